@@ -1,0 +1,58 @@
+// What a job tells the broker about itself: the sizes that it can run at, and the cost of each.
+
+// With this many pages from now on, the job expects to write this many more bytes to disk.
+pub data Cost { pages: Size, spill: Size }
+
+// The first row is the job's minimum. Each later row is larger than the one before, and cheaper.
+pub type CostTable { pub readonly rows: List<Cost> }
+  claim @rows.size > 0
+  claim every i in 0..@rows.size {
+    every j in 0..i {
+      @rows[j].pages < @rows[i].pages and @rows[j].spill > @rows[i].spill
+    }
+  }
+
+// Makes a table from the job's minimum and its costs at larger sizes, in any order. A size that
+// saves nothing over a smaller one is left out, and a size that's listed twice gets the lower cost.
+pub fn CostTable.new(minimum: Cost, larger: [Cost] = []) -> CostTable fails NotLarger {
+  claim fails == larger.any(row => row.pages <= minimum.pages)
+  claim if succeeds { result.rows[0] == minimum }
+
+  if larger.first_where(row => row.pages <= minimum.pages) is some(row) {
+    fail NotLarger { pages: row.pages, minimum: minimum.pages }
+  }
+
+  var rows: List<Cost> = [minimum]
+  for row in larger.sorted_by(cost => (cost.pages, cost.spill)) {
+    last = rows[rows.size - 1]
+    if row.pages > last.pages and row.spill < last.spill { rows.push(row) }
+  }
+
+  CostTable { rows }
+}
+
+// The table of a job that needs exactly this many pages, and has no use for more.
+pub fn CostTable.fixed(pages: Size) -> CostTable {
+  claim result.minimum() == pages and result.rows.size == 1
+
+  CostTable { rows: [Cost { pages, spill: 0 }] }
+}
+
+pub fn CostTable.minimum(self) -> Size { @rows[0].pages }
+
+// Returns the largest row that fits in `pages`, or the minimum's if none does.
+pub fn CostTable.row_within(self, pages: Int) -> Cost {
+  claim @rows.has(result) and result.pages >= @minimum()
+  claim result.pages <= max(pages, @minimum())
+
+  @rows[max(@rows.partition_point(row => row.pages <= pages) - 1, 0)]
+}
+
+// One of a table's larger sizes wasn't above its minimum.
+pub data NotLarger { pages: Size, minimum: Size }
+
+NotLarger is Shown {
+  fn text(self) -> Text {
+    "a cost at {@pages} pages isn't above the minimum of {@minimum}"
+  }
+}

@@ -5,3 +5,18 @@ pub fn table_of(pairs: [(Size, Size)]) -> CostTable {
   rows = pairs.map(((pages, spill)) => Cost { pages, spill })
   CostTable.new(rows[0], rows[1..]) catch e { panic("{e}") }
 }
+
+// Generated tables use small numbers, so that jobs often compete and steps often tie.
+pub type Few = Int where 0 <= it <= 7
+pub type Gains = List<(Few, Few)> where it.size <= 4
+pub data Sketch { minimum: Few, gains: Gains }
+
+pub fn Sketch.costs(self) -> CostTable {
+  var pairs: List<(Size, Size)> = [(@minimum, 200)]
+  for (added, saved) in @gains {
+    (pages, spill) = pairs[pairs.size - 1]
+    pairs.push((pages + added + 1, spill - saved * saved))
+  }
+
+  table_of(pairs)
+}

@@ -1,0 +1,110 @@
+// Decides how many pages each job should have. It only plans, and moves nothing.
+import ./costs { Cost, CostTable }
+
+pub data Bid { costs: read CostTable, held: Size }
+
+// Returns a row of each job's table.
+//
+// Finding the cheapest rows is a knapsack problem, so this lends by marginal benefit from three
+// starts, and takes the cheapest result. A tie goes to the first, which takes no pages from anyone.
+pub fn plan(bids: [Bid], budget: Size) -> List<Cost> {
+  require bids.sum(bid => bid.costs.minimum()) <= budget
+
+  minimums = bids.map(bid => bid.costs.rows[0])
+  var best = copy minimums
+  missed = lend_spare(bids, edit best, budget)
+
+  // A few small steps can crowd out a large one that saves far more, such as the one at which a
+  // job stops spilling. Trying that step first gets at least half of the best possible saving.
+  if missed is some((job, row)) {
+    var large_first = copy minimums
+    large_first[job] = row
+    _ = lend_spare(bids, edit large_first, budget)
+    if total_spill(large_first) < total_spill(best) { best = large_first }
+  }
+
+  var in_place = bids.map(bid => bid.costs.row_within(bid.held))
+  if total_pages(in_place) <= budget {
+    _ = lend_spare(bids, edit in_place, budget)
+    if total_spill(in_place) <= total_spill(best) { best = in_place }
+  }
+
+  best
+}
+
+fn total_pages(rows: [Cost]) -> Int { rows.sum(row => row.pages) }
+
+fn total_spill(rows: [Cost]) -> i128 { rows.sum(row => i128(row.spill)) }
+
+// A move from one row of a table to a larger one.
+data Step { added: Size, saved: Size }
+
+// A job's next step, and whether the job already holds the pages for it.
+data Candidate { step: Step, job: Size, is_held: Bool }
+
+// Grows `rows` until nothing more fits, always by the step that saves the most per page. Returns
+// the first job and row that would have been chosen if earlier steps had left room.
+fn lend_spare(bids: [Bid], edit rows: [Cost], budget: Size) -> (Size, Cost)? {
+  var spare = budget - total_pages(rows), missed: (Size, Cost)? = none
+  var steps = List.filled_by(bids.size, job => best_steps(bids[job].costs, rows[job], spare))
+  var candidates = Heap<Candidate>()
+  for job, bid in bids {
+    if next_candidate(edit steps[job], job, bid, rows[job]) is some(first) {
+      candidates.push(first, goes_before)
+    }
+  }
+
+  while spare > 0 and candidates.peek() is some(Candidate { step, job, .. }) {
+    row = Cost { pages: rows[job].pages + step.added, spill: rows[job].spill - step.saved }
+    if step.added <= spare {
+      rows[job] = row
+      spare -= step.added
+    } else {
+      if missed is none { missed = (job, row) }
+      steps[job] = best_steps(bids[job].costs, rows[job], spare)
+    }
+
+    if next_candidate(edit steps[job], job, bids[job], rows[job]) is some(next) {
+      candidates.replace_first(next, goes_before)
+    } else {
+      candidates.pop(goes_before)
+    }
+  }
+
+  missed
+}
+
+fn next_candidate(edit steps: List<Step>, job: Size, bid: Bid, from: Cost) -> Candidate? {
+  step = try steps.pop()
+  Candidate { step, job, is_held: from.pages + step.added <= bid.held }
+}
+
+// Returns the steps that lead from a row to the largest one within `spare` more pages, with the
+// first step last. They follow the table's lower convex hull, so a poor step that leads to a good
+// one is joined to it, and no step saves more per page than the one before.
+fn best_steps(costs: CostTable, from: Cost, spare: Int) -> List<Step> {
+  start = costs.rows.partition_point(row => row.pages <= from.pages)
+  end = costs.rows.partition_point(row => row.pages - from.pages <= spare)
+  var steps = List<Step>()
+  for i in reverse start..end {
+    (smaller, larger) = (costs.rows[i - 1], costs.rows[i])
+    var step = Step { added: larger.pages - smaller.pages, saved: smaller.spill - larger.spill }
+    while steps.last() is some(next) and advantage(next, step) > 0 {
+      step = Step { added: step.added + next.added, saved: step.saved + next.saved }
+      _ = steps.pop()
+    }
+
+    steps.push(step)
+  }
+
+  steps
+}
+
+// This is positive if `a` saves more per page than `b`, and zero if they save the same.
+fn advantage(a: Step, b: Step) -> i128 { i128(a.saved) * b.added - i128(b.saved) * a.added }
+
+// Among equal steps, pages stay where they are, and then the earlier job wins.
+fn goes_before(a: Candidate, b: Candidate) -> Bool {
+  lead = advantage(a.step, b.step)
+  if lead != 0 { lead > 0 } else if a.is_held != b.is_held { a.is_held } else { a.job < b.job }
+}

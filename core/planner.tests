@@ -1,0 +1,118 @@
+import ./helpers { Sketch, table_of }
+
+fn sizes(tables: [CostTable], held: [Size], budget: Size) -> List<Size> {
+  bids = List.filled_by(tables.size, job => Bid { costs: tables[job], held: held[job] })
+  plan(bids, budget).map(row => row.pages)
+}
+
+test "spare pages go to the job that saves the most per page" {
+  shallow = table_of([(1, 90), (5, 50), (9, 10)])
+  steep = table_of([(1, 500), (5, 100), (9, 90)])
+  expect sizes([shallow, steep], [0, 0], 6) == [1, 5]
+  expect sizes([shallow, steep], [0, 0], 14) == [9, 5]
+  expect sizes([shallow, steep], [0, 0], 99) == [9, 9]
+}
+
+test "room for a newcomer comes from the job that would spill the least" {
+  shallow = table_of([(1, 40), (5, 0)])
+  steep = table_of([(1, 400), (5, 0)])
+  expect sizes([steep, shallow, CostTable.fixed(3)], [5, 5, 0], 10) == [5, 1, 3]
+}
+
+test "a poor step is taken if it leads to a good one" {
+  cliff = table_of([(1, 1000), (5, 999), (9, 0)])
+  slope = table_of([(1, 200), (5, 100), (9, 0)])
+  expect sizes([slope, cliff], [0, 0], 10) == [1, 9]
+}
+
+test "a small saving doesn't crowd out a large one" {
+  small = table_of([(0, 20), (1, 0)])
+  large = table_of([(0, 1000), (100, 0)])
+  expect sizes([small, large], [0, 0], 100) == [0, 100]
+}
+
+test "pages don't move between jobs that would do equally well with them" {
+  twin = table_of([(1, 80), (5, 40), (9, 0)])
+  expect sizes([twin, twin], [1, 9], 10) == [1, 9]
+  expect sizes([twin, twin, CostTable.fixed(4)], [1, 9, 0], 10) == [1, 5, 4]
+}
+
+test "the largest sizes and costs are compared exactly" {
+  most = Size.largest()
+  better = table_of([(0, most), (most, 0)])
+  worse = table_of([(0, most), (most, 1)])
+  expect sizes([worse, better], [0, 0], most) == [0, most]
+  expect sizes(List.filled(300, worse), List.filled(300, 0), most).sum() == most
+}
+
+test "no jobs need no pages" { expect sizes([], [], 0).is_empty() }
+
+type Spare = Int where 0 <= it <= 40
+type Jobs = List<(Sketch, Spare)> where it.size <= 4
+
+// Marginal benefit as it's defined: try every larger row of every job, and take the best that fits.
+fn plain_lending(bids: [Bid], spare: Int) -> List<Cost> {
+  var rows = bids.map(bid => bid.costs.rows[0]), left = spare
+  loop {
+    var moves = List<(F64, Bool, Int, Int, Int)>()
+    for job, bid in bids {
+      for row in bid.costs.rows {
+        added = row.pages - rows[job].pages
+        if 0 < added <= left {
+          cost_per_page = F64(row.spill - rows[job].spill) / F64(added)
+          moves.push((cost_per_page, row.pages > bid.held, job, row.pages, row.spill))
+        }
+      }
+    }
+
+    (_, _, job, pages, spill) = moves.min_by(move => move) else return rows
+    left -= pages - rows[job].pages
+    rows[job] = Cost { pages, spill }
+  }
+}
+
+test "lending agrees with the plain version" (jobs: Jobs, spare: Spare) {
+  tables = jobs.map(((sketch, _)) => sketch.costs())
+  bids = List.filled_by(jobs.size, job => Bid { costs: tables[job], held: jobs[job].1 })
+  var rows = tables.map(costs => costs.rows[0])
+  budget = total_pages(rows) + spare
+  _ = lend_spare(bids, edit rows, budget)
+  expect rows == plain_lending(bids, spare)
+}
+
+// Tries every combination of rows.
+fn best_saving(tables: [CostTable], spare: Int) -> Int {
+  costs = tables.first() else return 0
+  var best = 0
+  for row in costs.rows {
+    left = spare - (row.pages - costs.minimum())
+    if left >= 0 {
+      best = max(best, costs.rows[0].spill - row.spill + best_saving(tables[1..], left))
+    }
+  }
+
+  best
+}
+
+test "a plan saves at least half of what any could, and only shrinks a job for a reason" (
+  jobs: Jobs,
+  spare: Spare,
+) {
+  tables = jobs.map(((sketch, _)) => sketch.costs())
+  bids = List.filled_by(jobs.size, job => Bid { costs: tables[job], held: jobs[job].1 })
+  budget = tables.sum(costs => costs.minimum()) + spare
+  rows = plan(bids, budget)
+  expect rows.sum(row => row.pages) <= budget
+  for job, row in rows { expect tables[job].rows.has(row) }
+
+  spill = rows.sum(row => row.spill)
+  expect 2 * (tables.sum(costs => costs.rows[0].spill) - spill) >= best_saving(tables, spare)
+  expect spill <= plain_lending(bids, spare).sum(row => row.spill)
+
+  before = bids.map(bid => bid.costs.row_within(bid.held))
+  for job, row in rows {
+    if row.pages < before[job].pages {
+      expect before.sum(kept => kept.pages) > budget or spill < before.sum(kept => kept.spill)
+    }
+  }
+}

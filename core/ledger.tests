@@ -1,0 +1,141 @@
+import ./helpers { Few, Sketch, table_of }
+
+fn Ledger.sizes(self) -> List<Size> { @accounts.map(account => account.held) }
+
+// Has a job do whatever its news says.
+fn Ledger.answer(edit self, job: Size) {
+  match @news(job) {
+    :nothing => {}
+    :recall(keep) => @settle(job, keep)
+    :offer => @settle(job, @accounts[job].held)
+  }
+}
+
+// The first round returns what's recalled, and the next two hand it out.
+fn Ledger.answer_all(edit self) {
+  for _ in 0..3 {
+    for job in 0..@accounts.size { @answer(job) }
+  }
+}
+
+fn ledger_of(budget: Size, tables: [CostTable]) -> Ledger {
+  var ledger = Ledger.new(budget)
+  for costs in tables {
+    ledger.join(costs) catch e { panic("{e}") }
+  }
+
+  ledger.answer_all()
+  ledger
+}
+
+fn elastic(minimum: Size, most: Size) -> CostTable {
+  table_of(List.filled_by(most - minimum + 1, i => (minimum + i, most - minimum - i)))
+}
+
+test "a newcomer gets recalled pages only after they're returned" {
+  var ledger = ledger_of(10, [elastic(2, 10)])
+  ledger.join(CostTable.fixed(4))
+  expect ledger.news(0) == :recall(6) and ledger.news(1) == :nothing
+  ledger.settle(1, 0)
+  ledger.settle(0, 7)
+  ledger.settle(1, 0)
+  expect ledger.sizes() == [7, 0]
+
+  ledger.answer_all()
+  expect ledger.sizes() == [6, 4]
+
+  ledger.leave(1)
+  ledger.answer_all()
+  expect ledger.sizes() == [10]
+}
+
+test "a recall that's no longer needed takes nothing" {
+  var ledger = ledger_of(10, [elastic(2, 10)])
+  ledger.join(CostTable.fixed(4))
+  ledger.leave(1)
+  ledger.settle(0, 6)
+  expect ledger.sizes() == [10]
+}
+
+test "returned pages go to a newcomer's minimum before any loan" {
+  var ledger = ledger_of(12, [elastic(2, 12)])
+  ledger.join(table_of([(1, 900), (3, 500), (5, 0)]))
+  ledger.join(CostTable.fixed(4))
+  ledger.settle(0, 5)
+  ledger.answer(1)
+  ledger.answer(2)
+  expect ledger.sizes() == [5, 3, 4]
+}
+
+test "newcomers whose minimums don't fit wait their turn" {
+  var ledger = ledger_of(10, [CostTable.fixed(6), CostTable.fixed(8), CostTable.fixed(1)])
+  expect ledger.sizes() == [6, 0, 0]
+  ledger.leave(0)
+  ledger.answer_all()
+  expect ledger.sizes() == [8, 1]
+}
+
+test "a minimum over the budget is refused" {
+  var ledger = Ledger.new(10)
+  expect ledger.join(CostTable.fixed(11)) fails OverBudget { minimum: 11, budget: 10 }
+  expect ledger.accounts.is_empty()
+  expect ledger_of(10, [CostTable.fixed(10)]).sizes() == [10]
+  expect ledger_of(0, [CostTable.fixed(0)]).accounts[0].request is :idle
+}
+
+type Budget = Int where 7 <= it <= 20
+type Action = join(Sketch) | leave(Few) | answer(Few) | settle(Few, keep: Few)
+
+// Returns the job that acted, if it was one that had already joined.
+fn Ledger.perform(edit self, action: Action) -> Size? {
+  job = match action {
+    :join(sketch) => {
+      @join(sketch.costs()) catch e { panic("{e}") }
+      return none
+    }
+    :leave(pick) | :answer(pick) | :settle(pick, _) => {
+      if @accounts.is_empty() { return none }
+      pick % @accounts.size
+    }
+  }
+
+  match action {
+    :join(_) => {}
+    :leave(_) => @leave(job)
+    :answer(_) => @answer(job)
+    :settle(_, keep) => @settle(job, min(keep, @accounts[job].held))
+  }
+
+  job
+}
+
+test "the rules hold whatever jobs do, and every job gets to run" (
+  budget: Budget,
+  actions: List<Action>,
+) {
+  var ledger = Ledger.new(budget)
+  for action in actions {
+    var others = ledger.sizes()
+    actor = ledger.perform(action)
+    if action is :join(_) { others.push(0) }
+    if actor is some(job) {
+      if action is :leave(_) { _ = others.remove(job) } else { others[job] = ledger.sizes()[job] }
+    }
+
+    expect ledger.sizes() == others
+    expect ledger.sizes().sum() == ledger.granted <= budget
+    for job, account in ledger.accounts {
+      expect account.held >= account.costs.minimum()
+      if ledger.news(job) is :recall(keep) { expect keep >= account.costs.minimum() }
+    }
+  }
+
+  while not ledger.accounts.is_empty() {
+    ledger.answer_all()
+    expect ledger.accounts.all(account => account.held == account.target)
+    running = ledger.accounts.find_where(account => account.request is :idle)
+    ledger.leave(running else panic("every job is waiting"))
+  }
+
+  expect ledger.granted == 0
+}

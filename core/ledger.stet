@@ -8,13 +8,20 @@ import ./planner { Bid }
 // A job's request for a minimum that it doesn't hold yet.
 // - `queued`: it has to wait for other jobs to end.
 // - `promised`: the plan has room for it, and it only has to wait for recalled pages.
-pub type Request = idle | queued(CostTable) | promised(CostTable)
+// - `refused`: waiting would have been a deadlock.
+pub type Request = idle | queued(CostTable) | promised(CostTable) | refused
 
 // Jobs are in the order that they joined. One that hasn't started has a minimum of 0.
-pub data Account { costs: CostTable, request: Request, held: Size = 0, target: Size = 0 }
+pub data Account {
+  costs: CostTable,
+  request: Request,
+  has_started: Bool = false,
+  held: Size = 0,
+  target: Size = 0,
+}
 
-// What a job should do at a safe point: nothing, shrink to a size, or collect pages.
-pub type News = nothing | recall(Size) | offer
+// What a job should do at a safe point: nothing, shrink to a size, collect pages or stop waiting.
+pub type News = nothing | recall(Size) | offer | refusal
 
 // A minimum is more than the whole budget, so no amount of waiting would help.
 pub data OverBudget { minimum: Size, budget: Size }
@@ -43,6 +50,34 @@ pub fn Ledger.join(edit self, take costs: CostTable) fails OverBudget {
   rebalance(edit @accounts, @budget)
 }
 
+// Replaces a running job's table. If that raises its minimum, the old table stays in force until
+// the job holds the new minimum.
+pub fn Ledger.declare(edit self, job: Size, take costs: CostTable) fails OverBudget {
+  require job < @accounts.size
+
+  if costs.minimum() > @budget {
+    fail OverBudget { minimum: costs.minimum(), budget: @budget }
+  }
+
+  edit account = @accounts[job]
+  if costs.minimum() > account.costs.minimum() {
+    account.request = :queued(costs)
+  } else {
+    account.costs = costs
+    account.request = :idle
+  }
+
+  rebalance(edit @accounts, @budget)
+}
+
+// Ends a running job's request, which was refused or which it has stopped waiting for.
+pub fn Ledger.withdraw(edit self, job: Size) {
+  require job < @accounts.size
+
+  @accounts[job].request = :idle
+  rebalance(edit @accounts, @budget)
+}
+
 // Removes a job, which has given up all of its pages. Later jobs move down by one.
 pub fn Ledger.leave(edit self, job: Size) {
   require job < @accounts.size
@@ -52,6 +87,7 @@ pub fn Ledger.leave(edit self, job: Size) {
   rebalance(edit @accounts, @budget)
 }
 
+// A recall comes before anything that the job is waiting for, since others may need those pages.
 pub fn Ledger.news(self, job: Size) -> News {
   require job < @accounts.size
 
@@ -61,6 +97,7 @@ pub fn Ledger.news(self, job: Size) -> News {
     :idle => if @offer(job) > account.held { :offer } else { :nothing }
     :promised(costs) => if @reach(job) >= costs.minimum() { :offer } else { :nothing }
     :queued(_) => :nothing
+    :refused => :refusal
   }
 }
 
@@ -77,6 +114,7 @@ pub fn Ledger.settle(edit self, job: Size, keep: Size) {
   if account.request is :promised(costs) and held >= costs.minimum() {
     account.costs = costs
     account.request = :idle
+    account.has_started = true
   }
 }
 
@@ -107,22 +145,47 @@ fn Account.planned_costs(self) -> read CostTable {
 // Returns the fewest pages that a plan may give this job.
 fn Account.floor(self) -> Size { @planned_costs().minimum() }
 
+fn Account.is_queued(self) -> Bool { @request is :queued(_) }
+
 fn Account.shortfall(self) -> Size { max(@floor() - @held, 0) }
 
 fn rebalance(edit accounts: [Account], budget: Size) {
-  admit_newcomers(edit accounts, budget)
+  admit(edit accounts, budget)
+  break_deadlock(edit accounts)
   bids = accounts.map(account => Bid { costs: account.planned_costs(), held: account.held })
   rows = planner.plan(bids, budget)
   for job, row in rows { accounts[job].target = row.pages }
 }
 
-// Newcomers start in order, so that a stream of small jobs can't keep a large one out.
-fn admit_newcomers(edit accounts: [Account], budget: Size) {
+// Promises each queued minimum that fits beside the others. Running jobs go first, since they tie
+// up pages while they wait. Newcomers start in order, and only if no running job is queued, so that
+// a stream of small jobs can't keep a large one waiting.
+fn admit(edit accounts: [Account], budget: Size) {
   var room = budget - accounts.sum(account => account.floor())
   for edit account in accounts {
-    :queued(costs) = account.request else continue
-    if costs.minimum() > room { return }
-    room -= costs.minimum()
-    account.request = :promised(costs)
+    if account.has_started { room -= account.promise_within(room) }
   }
+
+  if accounts.any(account => account.has_started and account.is_queued()) { return }
+  for edit account in accounts {
+    room -= account.promise_within(room)
+    if account.is_queued() { return }
+  }
+}
+
+// Promises a queued minimum if that raises the job's floor by at most `room`, and returns the rise.
+fn Account.promise_within(edit self, room: Int) -> Int {
+  :queued(costs) = @request else return 0
+  rise = costs.minimum() - @costs.minimum()
+  if rise > room { return 0 }
+  @request = :promised(costs)
+  rise
+}
+
+// If every job is queued then none will end, so the youngest running one has to give up its
+// request.
+fn break_deadlock(edit accounts: [Account]) {
+  if not accounts.all(account => account.is_queued()) { return }
+  youngest = accounts.find_last_where(account => account.has_started) else return
+  accounts[youngest].request = :refused
 }

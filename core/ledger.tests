@@ -8,21 +8,20 @@ fn Ledger.answer(edit self, job: Size) {
     :nothing => {}
     :recall(keep) => @settle(job, keep)
     :offer => @settle(job, @accounts[job].held)
+    :refusal => @withdraw(job)
   }
 }
 
-// The first round returns what's recalled, and the next two hand it out.
+// Goes on until no job has news.
 fn Ledger.answer_all(edit self) {
-  for _ in 0..3 {
+  while List.filled_by(@accounts.size, job => @news(job)).any(news => news is not :nothing) {
     for job in 0..@accounts.size { @answer(job) }
   }
 }
 
 fn ledger_of(budget: Size, tables: [CostTable]) -> Ledger {
   var ledger = Ledger.new(budget)
-  for costs in tables {
-    ledger.join(costs) catch e { panic("{e}") }
-  }
+  for costs in tables { ledger.join(costs) }
 
   ledger.answer_all()
   ledger
@@ -83,17 +82,85 @@ test "a minimum over the budget is refused" {
   expect ledger_of(0, [CostTable.fixed(0)]).accounts[0].request is :idle
 }
 
+test "a new table moves pages to the job that now saves more" {
+  var ledger = ledger_of(10, [elastic(2, 8), elastic(2, 8)])
+  expect ledger.sizes() == [8, 2]
+  ledger.declare(1, table_of([(2, 600), (8, 0)]))
+  ledger.answer_all()
+  expect ledger.sizes() == [2, 8]
+}
+
+test "two growing jobs take turns, and the one that waits is recalled" {
+  var ledger = ledger_of(10, [elastic(1, 5), elastic(1, 5)])
+  ledger.declare(0, CostTable.fixed(8))
+  ledger.declare(1, CostTable.fixed(8))
+  expect ledger.accounts[1].is_queued() and ledger.news(1) == :recall(2)
+  ledger.answer_all()
+  expect ledger.sizes() == [8, 2]
+
+  ledger.declare(0, CostTable.fixed(1))
+  ledger.answer_all()
+  expect ledger.sizes() == [1, 8]
+}
+
+test "a job can wait for another to end, unless that one is waiting for it" {
+  var ledger = ledger_of(10, [CostTable.fixed(4), CostTable.fixed(4)])
+  first = each(0, 1)
+  ledger.declare(first, CostTable.fixed(8))
+  expect ledger.news(0) == :nothing and ledger.news(1) == :nothing
+  ledger.declare(1 - first, CostTable.fixed(8))
+  expect ledger.news(0) == :nothing and ledger.news(1) == :refusal
+
+  ledger.answer_all()
+  expect ledger.sizes() == [4, 4]
+  ledger.leave(1)
+  ledger.answer_all()
+  expect ledger.sizes() == [8]
+}
+
+test "a deadlock that appears when a third job ends is broken too" {
+  var ledger = ledger_of(10, [CostTable.fixed(4), CostTable.fixed(4), CostTable.fixed(1)])
+  for job in 0..2 { ledger.declare(job, CostTable.fixed(8)) }
+  expect ledger.news(1) == :nothing
+  ledger.leave(2)
+  expect ledger.news(1) == :refusal
+}
+
+test "newcomers don't take the room that a running job is waiting for" {
+  var ledger = ledger_of(10, [CostTable.fixed(4), CostTable.fixed(4)])
+  ledger.declare(0, CostTable.fixed(9))
+  ledger.join(CostTable.fixed(2))
+  ledger.answer_all()
+  expect ledger.sizes() == [4, 4, 0]
+  ledger.withdraw(0)
+  ledger.answer_all()
+  expect ledger.sizes() == [4, 4, 2]
+}
+
 type Budget = Int where 7 <= it <= 20
-type Action = join(Sketch) | leave(Few) | answer(Few) | settle(Few, keep: Few)
+
+type Action =
+  | join(Sketch)
+  | leave(Few)
+  | answer(Few)
+  | settle(Few, keep: Few)
+  | declare(Few, Sketch)
+  | grow(Few, Budget)
+  | withdraw(Few)
 
 // Returns the job that acted, if it was one that had already joined.
 fn Ledger.perform(edit self, action: Action) -> Size? {
   job = match action {
     :join(sketch) => {
-      @join(sketch.costs()) catch e { panic("{e}") }
+      @join(sketch.costs())
       return none
     }
-    :leave(pick) | :answer(pick) | :settle(pick, _) => {
+    :leave(pick)
+        | :answer(pick)
+        | :settle(pick, _)
+        | :declare(pick, _)
+        | :grow(pick, _)
+        | :withdraw(pick) => {
       if @accounts.is_empty() { return none }
       pick % @accounts.size
     }
@@ -104,6 +171,11 @@ fn Ledger.perform(edit self, action: Action) -> Size? {
     :leave(_) => @leave(job)
     :answer(_) => @answer(job)
     :settle(_, keep) => @settle(job, min(keep, @accounts[job].held))
+    :declare(_, sketch) => if @accounts[job].has_started { @declare(job, sketch.costs()) }
+    :grow(_, pages) => if @accounts[job].has_started {
+      @declare(job, CostTable.fixed(min(pages, @budget)))
+    }
+    :withdraw(_) => if @accounts[job].has_started { @withdraw(job) }
   }
 
   job
@@ -132,7 +204,7 @@ test "the rules hold whatever jobs do, and every job gets to run" (
 
   while not ledger.accounts.is_empty() {
     ledger.answer_all()
-    expect ledger.accounts.all(account => account.held == account.target)
+    expect ledger.accounts.all(account => account.held == account.target or account.is_queued())
     running = ledger.accounts.find_where(account => account.request is :idle)
     ledger.leave(running else panic("every job is waiting"))
   }

@@ -1,9 +1,114 @@
 // A memory broker that lends spare pages to running threads and asks for them back.
+//
+// Provide `Memory` around the threads, and run each job inside `with_lease`. The job works in its
+// lease's pages, and calls `safe_point` whenever it could stand to have more or fewer of them.
 
 pub module
 
+part pool
+
+import tasks
 import ./core/costs
+import ./core/ledger { Ledger }
 
 pub type Cost = costs.Cost
 pub type CostTable = costs.CostTable
 pub type NotLarger = costs.NotLarger
+pub type OverBudget = ledger.OverBudget
+
+pub locked port Memory = Broker
+
+// Returns a broker that lends at most `budget` pages of `page_size` bytes. Pages are allocated when
+// they're first lent, and reused from then on.
+pub fn new(budget: Size, page_size: PageSize = 64 << 10) -> Broker {
+  Broker { page_size, ledger: Ledger.new(budget) }
+}
+
+// Waits until the job has its minimum, and then runs `work`. Its pages go back however that ends.
+// It fails without running `work` if the minimum is over the budget, or if the wait is canceled.
+pub fn with_lease<R: Owned, E>(take table: CostTable, work: fn(edit Lease) -> R fails E) -> R
+    fails E | OverBudget | tasks.CancelReason uses Memory, tasks {
+  page_size = Memory.bytes_per_page()
+  var lease = Lease {
+    pages: Pages { page_size, membership: Membership { id: Memory.join(table) } },
+  }
+
+  lease.wait_to_start()
+  result = work(edit lease) catch e {
+    lease.pages.recycle()
+    fail e
+  }
+
+  lease.pages.recycle()
+  result
+}
+
+// A job's standing with the broker.
+pub unique type Lease { pub pages: Pages }
+
+// The pages that a job holds, numbered from 0. It can only borrow their bytes, so it has no way to
+// touch a page that it has returned.
+pub unique type Pages {
+  pub readonly page_size: PageSize,
+  list: List<Page> = [],
+  membership: Membership,
+}
+
+unique type Membership { id: JobId } cleanup Memory.leave(id)
+
+// Answers a recall, or collects pages that are on offer. It never waits for another job.
+//
+// New pages are added at the end, and are full of zeros. For a recall it calls `save(pages, keep)`,
+// which has to rescue whatever the job needs from page number `keep` on, and then returns those
+// pages. `keep` is never below the job's minimum. If `save` fails, the job keeps all its pages.
+pub fn Lease.safe_point<E>(edit self, save: fn(edit Pages, Size) fails E) fails E uses Memory {
+  match Memory.news(@id()) {
+    :nothing | :refusal => {}
+    :offer => @pages.settle(@pages.count())
+    :recall(keep) => {
+      save(edit @pages, keep)
+      @pages.settle(keep)
+    }
+  }
+}
+
+// Whether the broker wants pages back. It's for a loop that has work to do to reach a safe point.
+pub fn Lease.is_recalled(self) -> Bool uses Memory { Memory.news(@id()) is :recall(_) }
+
+fn Lease.wait_to_start(edit self) fails tasks.CancelReason {
+  id = @id()
+  while Memory.is_waiting(id) {
+    if not id.signal.wait_until(() => Memory.news(id) is not :nothing) {
+      fail tasks.cancel_reason() else panic("a wait with no time limit only ends by a cancel")
+    }
+
+    @pages.settle(0)
+  }
+}
+
+fn Lease.id(self) -> JobId { @pages.membership.id }
+
+pub fn Pages.count(self) -> Size { @list.size }
+
+// Returns a page's bytes, to read or to change.
+pub fn Pages.at(self, number: Size) -> edit [u8] {
+  require number < @count()
+
+  @list[number][..]
+}
+
+// Exchanges two pages' numbers without copying them. Use it in `save` to choose which pages go.
+pub fn Pages.swap(edit self, a: Size, b: Size) {
+  require a < @count(), b < @count()
+
+  @list.swap(a, b)
+}
+
+fn Pages.settle(edit self, keep: Size) {
+  delivery = Memory.settle(@membership.id, keep, @list.split_off(keep))
+  @list.append(take delivery.used)
+  for edit page in @list[keep..] { page.fill(0) }
+  while @list.size < delivery.size { @list.push(List.filled(@page_size, u8(0))) }
+}
+
+fn Pages.recycle(edit self) { Memory.recycle(@list.split_off(0)) }

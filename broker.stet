@@ -75,15 +75,55 @@ pub fn Lease.safe_point<E>(edit self, save: fn(edit Pages, Size) fails E) fails 
 // Whether the broker wants pages back. It's for a loop that has work to do to reach a safe point.
 pub fn Lease.is_recalled(self) -> Bool uses Memory { Memory.news(@id()) is :recall(_) }
 
-fn Lease.wait_to_start(edit self) fails tasks.CancelReason {
-  id = @id()
-  while Memory.is_waiting(id) {
-    if not id.signal.wait_until(() => Memory.news(id) is not :nothing) {
-      fail tasks.cancel_reason() else panic("a wait with no time limit only ends by a cancel")
-    }
+// Replaces the job's table, as its work shrinks or it learns more. This is a safe point, so `save`
+// may be called, as often as pages are recalled.
+//
+// If the table has a larger minimum, this waits until the job holds that many pages, and they stay
+// its own until it declares a smaller one. If this fails before then, the old table stays in force.
+pub fn Lease.declare<E>(edit self, take table: CostTable, save: fn(edit Pages, Size) fails E)
+    fails E | OverBudget | WouldDeadlock | tasks.CancelReason uses Memory, tasks {
+  Memory.declare(@id(), table)
+  @wait_for_minimum(save) catch e {
+    Memory.withdraw(@id())
+    fail e
+  }
+}
 
+// Every running job wanted a larger minimum, and none of those fitted beside the others' minimums.
+// The job that gets this should carry on with what it has, or end.
+pub data WouldDeadlock {}
+
+WouldDeadlock is Shown {
+  fn text(self) -> Text {
+    "waiting for more memory would deadlock, as every other job is waiting"
+  }
+}
+
+// A waiting job is woken for a recall too, since the job that it's waiting for may need those
+// pages.
+fn Lease.wait_for_minimum<E>(edit self, save: fn(edit Pages, Size) fails E)
+    fails E | WouldDeadlock | tasks.CancelReason {
+  loop {
+    @safe_point(save)
+    if not Memory.is_waiting(@id()) { return }
+    if @wait_for_news() is :refusal { fail WouldDeadlock {} }
+  }
+}
+
+// A job that hasn't started holds nothing, so it's never recalled or refused.
+fn Lease.wait_to_start(edit self) fails tasks.CancelReason {
+  while Memory.is_waiting(@id()) {
+    _ = @wait_for_news()
     @pages.settle(0)
   }
+}
+
+fn Lease.wait_for_news(self) -> News fails tasks.CancelReason {
+  if not @id().signal.wait_until(() => Memory.news(@id()) is not :nothing) {
+    fail tasks.cancel_reason() else panic("a wait with no time limit only ends by a cancel")
+  }
+
+  Memory.news(@id())
 }
 
 fn Lease.id(self) -> JobId { @pages.membership.id }

@@ -1,3 +1,4 @@
+import cores
 import sim
 import ./core/helpers { table_of }
 
@@ -79,4 +80,101 @@ test "a job's pages go back if it fails, panics or stops waiting" with Memory = 
   })
 
   expect with_lease(whole, lease => lease.pages.count()) == 10
+}
+
+test "a job that's waiting to grow answers the recall that lets another grow"
+    with Memory = new(10, 4) {
+  sim.set_max_delay(0ms)
+  recalls = tasks.map([1s, 2s], delay => with_lease(elastic(1, 5), lease => {
+    pause(delay)
+    var asked = List<Size>()
+    lease.declare(CostTable.fixed(8), (_, keep) => asked.push(keep))
+    expect lease.pages.count() == 8
+    asked
+  }))
+
+  expect recalls == [[], [2]]
+}
+
+test "when minimums can't fit together, the younger job is refused and the older goes on"
+    with Memory = new(10, 4) {
+  sizes = tasks.map([1s, 2s], delay => {
+    pause(delay)
+    with_lease(CostTable.fixed(4), lease => {
+      pause(10s - delay * 3)
+      lease.declare(CostTable.fixed(8), (_, _) => {}) catch WouldDeadlock(_) {}
+      lease.pages.count()
+    })
+  })
+
+  expect sizes == [8, 4]
+}
+
+test "a wait that's given up leaves the old table, and holds nobody up" with Memory = new(10, 4) {
+  with_lease(CostTable.fixed(4), _ => with_lease(elastic(2, 6), lease => {
+    expect lease.declare(CostTable.fixed(11), (_, _) => {}) fails OverBudget { .. }
+    expect tasks.limit_waits(
+      1s,
+      () => lease.declare(CostTable.fixed(8), (_, _) => {}),
+    ) fails :timed_out
+    expect lease.pages.count() == 6
+
+    _ = tasks.all(
+      () => {
+        pause(1s)
+        lease.yield_pages()
+        expect lease.pages.count() == 2
+      },
+      () => with_lease(CostTable.fixed(4), _ => {}),
+    )
+  }))
+}
+
+// Counts the pages that threads say they have, apart from the broker's own books.
+locked port Census = Headcount { change }
+
+type Headcount { budget: Size, total: Int = 0 }
+
+fn Headcount.change(edit self, by: Int) {
+  @total += by
+  expect @total <= @budget
+}
+
+type Amount = Int where 1 <= it <= 8
+data Script { first: Amount, later: [Amount; 2] }
+
+// Runs a job that declares each of the script's minimums, and checks its pages at every turn.
+fn follow(script: Script, mark: u8) {
+  with_lease(elastic(script.first, 8), lease => {
+    var minimum = script.first, counted = 0
+    for wanted in script.later {
+      Census.change(lease.pages.count() - counted)
+      counted = lease.pages.count()
+      for number in 0..counted { lease.pages.at(number).fill(mark) }
+
+      {
+        lease.declare(elastic(wanted, 8), (pages, keep) => {
+          expect keep >= min(minimum, wanted)
+          Census.change(min(keep - counted, 0))
+          counted = min(keep, counted)
+          for number in 0..counted { expect pages.at(number)[0] == mark }
+        })
+
+        minimum = wanted
+      } catch WouldDeadlock(_) {}
+
+      expect lease.pages.count() >= minimum
+      for number in 0..lease.pages.count() {
+        expect lease.pages.at(number)[0] == if number < counted { mark } else { 0 }
+      }
+    }
+
+    Census.change(-counted)
+  })
+}
+
+test "threads that grow and shrink at once all finish, within the budget" (scripts: [Script; 3])
+    with Memory = new(8, 1), Census = Headcount { budget: 8 } {
+  simulate(only: [], () => cores.each(3, thread => follow(scripts[thread], u8(thread + 1))))
+  expect with_lease(CostTable.fixed(8), lease => lease.pages.count()) == 8
 }

@@ -35,6 +35,17 @@ internal fn Broker.join(edit self, take costs: CostTable) -> JobId fails OverBud
   id
 }
 
+internal fn Broker.declare(edit self, id: JobId, take costs: CostTable) fails OverBudget
+    uses tasks {
+  @ledger.declare(@position(id), costs)
+  @wake_waiters()
+}
+
+internal fn Broker.withdraw(edit self, id: JobId) uses tasks {
+  @ledger.withdraw(@position(id))
+  @wake_waiters()
+}
+
 // This is a cleanup, which may run twice.
 internal fn Broker.leave(edit self, id: JobId) uses tasks {
   job = @find(id) else return

@@ -10,11 +10,15 @@ part pool
 import tasks
 import ./core/costs
 import ./core/ledger { Ledger }
+import ./core/reports
 
 pub type Cost = costs.Cost
 pub type CostTable = costs.CostTable
 pub type NotLarger = costs.NotLarger
 pub type OverBudget = ledger.OverBudget
+pub type Usage = reports.Usage
+pub type JobReport = reports.JobReport
+pub type Report = reports.Report
 
 pub locked port Memory = Broker
 
@@ -26,11 +30,15 @@ pub fn new(budget: Size, page_size: PageSize = 64 << 10) -> Broker {
 
 // Waits until the job has its minimum, and then runs `work`. Its pages go back however that ends.
 // It fails without running `work` if the minimum is over the budget, or if the wait is canceled.
-pub fn with_lease<R: Owned, E>(take table: CostTable, work: fn(edit Lease) -> R fails E) -> R
-    fails E | OverBudget | tasks.CancelReason uses Memory, tasks {
+// `name` is for reports.
+pub fn with_lease<R: Owned, E>(
+  take table: CostTable,
+  name: Str = "",
+  work: fn(edit Lease) -> R fails E,
+) -> R fails E | OverBudget | tasks.CancelReason uses Memory, tasks {
   page_size = Memory.bytes_per_page()
   var lease = Lease {
-    pages: Pages { page_size, membership: Membership { id: Memory.join(table) } },
+    pages: Pages { page_size, membership: Membership { id: Memory.join(table, name) } },
   }
 
   lease.wait_to_start()
@@ -42,6 +50,9 @@ pub fn with_lease<R: Owned, E>(take table: CostTable, work: fn(edit Lease) -> R 
   lease.pages.recycle()
   result
 }
+
+// Returns what each job holds at this moment, and the totals so far.
+pub fn report() -> Report uses Memory { Memory.report() }
 
 // A job's standing with the broker.
 pub unique type Lease { pub pages: Pages }
@@ -74,6 +85,8 @@ pub fn Lease.safe_point<E>(edit self, save: fn(edit Pages, Size) fails E) fails 
 
 // Whether the broker wants pages back. It's for a loop that has work to do to reach a safe point.
 pub fn Lease.is_recalled(self) -> Bool uses Memory { Memory.news(@id()) is :recall(_) }
+
+pub fn Lease.report(self) -> JobReport uses Memory { Memory.job_report(@id()) }
 
 // Replaces the job's table, as its work shrinks or it learns more. This is a safe point, so `save`
 // may be called, as often as pages are recalled.
@@ -142,6 +155,11 @@ pub fn Pages.swap(edit self, a: Size, b: Size) {
   require a < @count(), b < @count()
 
   @list.swap(a, b)
+}
+
+// Adds to the bytes that reports show this job has written to disk for lack of memory.
+pub fn Pages.record_spill(self, bytes: Size) uses Memory {
+  Memory.record_spill(@membership.id, bytes)
 }
 
 fn Pages.settle(edit self, keep: Size) {

@@ -130,6 +130,44 @@ test "a wait that's given up leaves the old table, and holds nobody up" with Mem
   }))
 }
 
+test "reports show grants, recalls and spills, and remember jobs that have ended"
+    with Memory = new(10, 4) {
+  _ = tasks.all(
+    () => with_lease(elastic(2, 10), name: "sort", lease => {
+      pause(2s)
+      expect report().jobs.map(job => (job.minimum, job.pages, job.target))
+        == [(2, 10, 6), (0, 0, 4)]
+      lease.safe_point((pages, keep) => pages.record_spill((pages.count() - keep) * 1000))
+      expect lease.report().usage.bytes_spilled == 4000
+      expect "{report()}".trim_end() == """
+        job               pages  peak  grants  recalls  bytes spilled
+        sort                  6    10       1        1          4,000
+        count (waiting)       0     0       0        0              0
+        all, of 10 pages      6    10       1        1          4,000
+        """
+      pause(1s)
+    }),
+    () => {
+      pause(1s)
+      with_lease(CostTable.fixed(4), name: "count", lease => {
+        lease.pages.record_spill(5)
+        pause(2s)
+      })
+    },
+  )
+
+  total = Usage {
+    peak_pages: 10,
+    grants: 2,
+    pages_granted: 14,
+    recalls: 1,
+    pages_recalled: 4,
+    bytes_spilled: 4005,
+  }
+
+  expect report() == Report { budget: 10, granted: 0, jobs: [], total }
+}
+
 // Counts the pages that threads say they have, apart from the broker's own books.
 locked port Census = Headcount { change }
 

@@ -12,6 +12,8 @@ pub type News = ledger.News
 // different brokers.
 data JobId { serial: Int, signal: tasks.Notify }
 
+data Job { id: JobId, name: Text, usage: Usage = Usage {} }
+
 // After a safe point, a job should have `size` pages. It adds the `used` ones, and makes the rest.
 data Delivery { size: Size, used: List<Page> }
 
@@ -19,18 +21,20 @@ data Delivery { size: Size, used: List<Page> }
 pub port type Broker {
   page_size: PageSize,
   ledger: Ledger,
-  jobs: List<JobId> = [],
+  jobs: List<Job> = [],
+  total: Usage = Usage {},
   idle: List<Page> = [],
   next_serial: Int = 0,
 }
 
 internal fn Broker.bytes_per_page(self) -> PageSize { @page_size }
 
-internal fn Broker.join(edit self, take costs: CostTable) -> JobId fails OverBudget uses tasks {
+internal fn Broker.join(edit self, take costs: CostTable, name: Str) -> JobId fails OverBudget
+    uses tasks {
   @ledger.join(costs)
   id = JobId { serial: @next_serial, signal: tasks.Notify.new() }
   @next_serial += 1
-  @jobs.push(id)
+  @jobs.push(Job { id, name })
   @wake_waiters()
   id
 }
@@ -65,27 +69,55 @@ internal fn Broker.settle(edit self, id: JobId, kept: Size, take returned: List<
     uses tasks {
   job = @position(id)
   @recycle(returned)
+  (held, granted) = (@ledger.accounts[job].held, @ledger.granted)
   @ledger.settle(job, kept)
+  size = @ledger.accounts[job].held
+  reports.count_resize(edit @jobs[job].usage, held, size)
+  reports.count_resize(edit @total, granted, @ledger.granted)
   @wake_waiters()
 
   // A page is only made when none is idle, so there are never more than the budget.
-  size = @ledger.accounts[job].held
   Delivery { size, used: @idle.split_off(max(@idle.size - (size - kept), 0)) }
 }
 
 internal fn Broker.recycle(edit self, take pages: List<Page>) { @idle.append(pages) }
 
+internal fn Broker.record_spill(edit self, id: JobId, bytes: Size) {
+  job = @position(id)
+  @jobs[job].usage.bytes_spilled += bytes
+  @total.bytes_spilled += bytes
+}
+
+internal fn Broker.job_report(self, id: JobId) -> JobReport { @describe(@position(id)) }
+
+internal fn Broker.report(self) -> Report {
+  jobs = List.filled_by(@jobs.size, job => @describe(job))
+  Report { budget: @ledger.budget, granted: @ledger.granted, jobs, total: @total }
+}
+
+fn Broker.describe(self, job: Size) -> JobReport {
+  account = @ledger.accounts[job]
+  JobReport {
+    name: @jobs[job].name,
+    minimum: account.costs.minimum(),
+    pages: account.held,
+    target: account.target,
+    is_waiting: account.request is not :idle,
+    usage: @jobs[job].usage,
+  }
+}
+
 fn Broker.wake_waiters(self) {
   for job, account in @ledger.accounts {
     if account.request is not :idle and @ledger.news(job) is not :nothing {
-      @jobs[job].signal.wake_all()
+      @jobs[job].id.signal.wake_all()
     }
   }
 }
 
 fn Broker.find(self, id: JobId) -> Size? {
-  job = @jobs.partition_point(other => other.serial < id.serial)
-  if job < @jobs.size and @jobs[job] == id { job } else { none }
+  job = @jobs.partition_point(other => other.id.serial < id.serial)
+  if job < @jobs.size and @jobs[job].id == id { job } else { none }
 }
 
 fn Broker.position(self, id: JobId) -> Size {

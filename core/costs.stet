@@ -23,9 +23,19 @@ pub fn CostTable.new(minimum: Cost, larger: [Cost] = []) -> CostTable fails NotL
   }
 
   var rows: List<Cost> = [minimum]
-  for row in larger.sorted_by(cost => (cost.pages, cost.spill)) {
-    last = rows[rows.size - 1]
-    if row.pages > last.pages and row.spill < last.spill { rows.push(row) }
+  for row in larger.sorted_by(cost => (cost.pages, cost.spill)) { push_if_useful(edit rows, row) }
+
+  CostTable { rows }
+}
+
+// Makes a table from a formula, by trying sizes from `minimum` to `most` that grow by an eighth.
+pub fn CostTable.sampled(minimum: Size, most: Size, spill_at: fn(Size) -> Size) -> CostTable {
+  claim result.minimum() == minimum
+
+  var rows: List<Cost> = [Cost { pages: minimum, spill: spill_at(minimum) }], pages = minimum
+  while pages < most {
+    pages = min(pages + max(pages / 8, 1), most)
+    push_if_useful(edit rows, Cost { pages, spill: spill_at(pages) })
   }
 
   CostTable { rows }
@@ -36,6 +46,13 @@ pub fn CostTable.fixed(pages: Size) -> CostTable {
   claim result.minimum() == pages and result.rows.size == 1
 
   CostTable { rows: [Cost { pages, spill: 0 }] }
+}
+
+fn push_if_useful(edit rows: List<Cost>, row: Cost) {
+  require rows.size > 0
+
+  last = rows[rows.size - 1]
+  if row.pages > last.pages and row.spill < last.spill { rows.push(row) }
 }
 
 pub fn CostTable.minimum(self) -> Size { @rows[0].pages }

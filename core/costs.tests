@@ -28,3 +28,11 @@ test "a size costs as little as the best listed size that fits in it" (
 
   expect costs.row_within(pages).spill == best
 }
+
+test "a sampled table runs from the minimum to the most, in steps of an eighth" {
+  costs = CostTable.sampled(14, 30, pages => 100 - pages)
+  expect costs.rows.map(row => row.pages) == [14, 15, 16, 18, 20, 22, 24, 27, 30]
+  expect costs.rows.all(row => row.spill == 100 - row.pages)
+  expect CostTable.sampled(5, 2, _ => 7).rows == [Cost { pages: 5, spill: 7 }]
+  expect CostTable.sampled(0, Size.largest(), pages => Size.largest() - pages).rows.size < 400
+}

@@ -54,6 +54,7 @@ pub fn Pipeline.run_split(self, folder: Path) -> Int {
 }
 
 fn Pipeline.run_lane_alone(self, lane: Size, folder: Path) -> Report {
+  // allow(per-core-state): the point of this run is that the lanes don't share.
   with Memory = broker.new(@budget / @lanes.size, @page_size) {
     @run_lane(lane, folder)
     broker.report()

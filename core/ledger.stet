@@ -37,11 +37,39 @@ pub type Ledger {
   pub readonly granted: Size = 0,
   pub readonly accounts: List<Account> = [],
 }
+  // The pages that are held are within the budget, and so are those that are planned.
+  claim @granted == @accounts.sum(account => account.held) and @granted <= @budget
+  claim @accounts.sum(account => account.target) <= @budget
+
+  // No job holds less than its minimum, or is on its way to less.
+  claim every account in @accounts {
+    account.is_sound(@budget) and account.floor() <= account.target
+  }
+
+  // The jobs are never all queued behind each other.
+  claim @accounts.is_empty() or @accounts.any(account => not account.is_queued())
+
+// The job holds its minimum, and any that it's waiting for is no smaller and could be met.
+spec fn Account.is_sound(self, budget: Int) -> Bool {
+  @costs.minimum() <= @held and (@has_started or @costs.minimum() == 0) and match @request {
+    :queued(wanted) | :promised(wanted) => @costs.minimum() <= wanted.minimum() <= budget
+    :idle | :refused => true
+  }
+}
+
+// The job has the same pages and the same table.
+spec fn Account.is_left_alone(self, before: Account) -> Bool {
+  @held == before.held and @costs == before.costs and @has_started == before.has_started
+}
 
 pub fn Ledger.new(budget: Size) -> Ledger { Ledger { budget } }
 
 // Adds a job after the others. It has started once its request is idle.
 pub fn Ledger.join(edit self, take costs: CostTable) fails OverBudget {
+  claim fails == (old costs.minimum() > @budget)
+  claim @accounts.size == old @accounts.size + if succeeds { 1 } else { 0 }
+  claim every job, before in old @accounts { @accounts[job].is_left_alone(before) }
+
   if costs.minimum() > @budget {
     fail OverBudget { minimum: costs.minimum(), budget: @budget }
   }
@@ -53,7 +81,13 @@ pub fn Ledger.join(edit self, take costs: CostTable) fails OverBudget {
 // Replaces a running job's table. If that raises its minimum, the old table stays in force until
 // the job holds the new minimum.
 pub fn Ledger.declare(edit self, job: Size, take costs: CostTable) fails OverBudget {
-  require job < @accounts.size
+  require job < @accounts.size, @accounts[job].has_started
+  claim fails == (old costs.minimum() > @budget)
+  claim @accounts.size == old @accounts.size
+  claim every other, before in old @accounts {
+    @accounts[other].held == before.held
+      and (other == job or @accounts[other].is_left_alone(before))
+  }
 
   if costs.minimum() > @budget {
     fail OverBudget { minimum: costs.minimum(), budget: @budget }
@@ -72,7 +106,9 @@ pub fn Ledger.declare(edit self, job: Size, take costs: CostTable) fails OverBud
 
 // Ends a running job's request, which was refused or which it has stopped waiting for.
 pub fn Ledger.withdraw(edit self, job: Size) {
-  require job < @accounts.size
+  require job < @accounts.size, @accounts[job].has_started
+  claim @accounts.size == old @accounts.size
+  claim every other, before in old @accounts { @accounts[other].is_left_alone(before) }
 
   @accounts[job].request = :idle
   rebalance(edit @accounts, @budget)
@@ -81,6 +117,10 @@ pub fn Ledger.withdraw(edit self, job: Size) {
 // Removes a job, which has given up all of its pages. Later jobs move down by one.
 pub fn Ledger.leave(edit self, job: Size) {
   require job < @accounts.size
+  claim @accounts.size == old @accounts.size - 1
+  claim every other, account in @accounts {
+    account.is_left_alone((old @accounts)[if other < job { other } else { other + 1 }])
+  }
 
   @granted -= @accounts[job].held
   _ = @accounts.remove(job)
@@ -90,6 +130,10 @@ pub fn Ledger.leave(edit self, job: Size) {
 // A recall comes before anything that the job is waiting for, since others may need those pages.
 pub fn Ledger.news(self, job: Size) -> News {
   require job < @accounts.size
+  claim (result is :recall(_)) == (@accounts[job].held > @accounts[job].target)
+  claim if result is :recall(keep) {
+    keep == @accounts[job].target >= @accounts[job].costs.minimum()
+  }
 
   account = @accounts[job]
   if account.held > account.target { return :recall(account.target) }
@@ -105,6 +149,21 @@ pub fn Ledger.news(self, job: Size) -> News {
 // the rest that are recalled, or else gives it what's on offer.
 pub fn Ledger.settle(edit self, job: Size, keep: Size) {
   require job < @accounts.size, keep <= @accounts[job].held
+  spec before = old @accounts[job]
+
+  claim @accounts.size == old @accounts.size
+  claim every other in 0..@accounts.size {
+    other == job or @accounts[other] == (old @accounts)[other]
+  }
+
+  // It loses only pages that it gave up, and gains only pages that nobody held.
+  claim keep <= @accounts[job].held <= before.held + @budget - old @granted
+
+  // Answering news does what it's for: it ends the recall, or the wait.
+  claim if keep <= before.target < before.held { @accounts[job].held == before.target }
+  claim if before.request is :promised(wanted) and (old self).news(job) is :offer {
+    @accounts[job].request is :idle and @accounts[job].costs == wanted
+  }
 
   offer = @offer(job)
   edit account = @accounts[job]
@@ -122,6 +181,8 @@ pub fn Ledger.settle(edit self, job: Size, keep: Size) {
 // loan never takes a page that a waiting job has been promised.
 fn Ledger.offer(self, job: Size) -> Size {
   require job < @accounts.size
+  claim @accounts[job].held <= result <= @reach(job)
+  claim if @reach(job) >= @accounts[job].floor() { result >= @accounts[job].floor() }
 
   account = @accounts[job]
   if account.held >= account.target or @reach(job) < account.floor() { return account.held }
@@ -150,6 +211,18 @@ fn Account.is_queued(self) -> Bool { @request is :queued(_) }
 fn Account.shortfall(self) -> Size { max(@floor() - @held, 0) }
 
 fn rebalance(edit accounts: [Account], budget: Size) {
+  proved require every account in accounts { account.is_sound(budget) }
+  proved require accounts.sum(account => account.floor()) <= budget
+  claim every job, account in accounts {
+    account.is_left_alone((old accounts)[job])
+      and account.is_sound(budget)
+      and account.floor() <= account.target
+  }
+
+  claim accounts.sum(account => account.held) == (old accounts).sum(account => account.held)
+  claim accounts.sum(account => account.target) <= budget
+  claim accounts.is_empty() or accounts.any(account => not account.is_queued())
+
   admit(edit accounts, budget)
   break_deadlock(edit accounts)
   bids = accounts.map(account => Bid { costs: account.planned_costs(), held: account.held })
@@ -161,6 +234,16 @@ fn rebalance(edit accounts: [Account], budget: Size) {
 // up pages while they wait. Newcomers start in order, and only if no running job is queued, so that
 // a stream of small jobs can't keep a large one waiting.
 fn admit(edit accounts: [Account], budget: Size) {
+  proved require every account in accounts { account.is_sound(budget) }
+  proved require accounts.sum(account => account.floor()) <= budget
+  claim every job, account in accounts {
+    account.is_left_alone((old accounts)[job]) and account.is_sound(budget)
+  }
+
+  claim accounts.sum(account => account.floor()) <= budget
+  claim accounts.is_empty()
+    or accounts.any(account => account.has_started or not account.is_queued())
+
   var room = budget - accounts.sum(account => account.floor())
   for edit account in accounts {
     if account.has_started { room -= account.promise_within(room) }
@@ -185,7 +268,35 @@ fn Account.promise_within(edit self, room: Int) -> Int {
 // If every job is queued then none will end, so the youngest running one has to give up its
 // request.
 fn break_deadlock(edit accounts: [Account]) {
+  claim every job, account in accounts {
+    before = (old accounts)[job]
+    account == before or (before.is_queued() and account == Account { ..before, request: :refused })
+  }
+
+  claim if (old accounts).any(account => account.has_started or not account.is_queued()) {
+    accounts.any(account => not account.is_queued())
+  }
+
   if not accounts.all(account => account.is_queued()) { return }
   youngest = accounts.find_last_where(account => account.has_started) else return
   accounts[youngest].request = :refused
+}
+
+// There's no deadlock: some job is running, or has news to answer. A job with a promise can only be
+// held up by pages that are recalled, and whoever holds those has news, even if it's waiting too.
+pub proof fn some_job_can_go_on(ledger: Ledger) {
+  require not ledger.accounts.is_empty()
+  claim any job in 0..ledger.accounts.size {
+    ledger.accounts[job].request is :idle or ledger.news(job) is not :nothing
+  }
+
+  if ledger.accounts.find_where(account => account.held > account.target) is some(job) {
+    prove ledger.news(job) is :recall(_)
+  } else if ledger.accounts.find_where(account => not account.is_queued()) is some(job) {
+    sum_without(ledger.accounts, job, account => account.held)
+    sum_without(ledger.accounts, job, account => account.target)
+    sum_le(ledger.accounts.without(job), account => account.held, account => account.target)
+    prove ledger.reach(job) >= ledger.accounts[job].target
+    prove ledger.accounts[job].request is :idle or ledger.news(job) is not :nothing
+  }
 }

@@ -8,7 +8,9 @@ pub data Bid { costs: read CostTable, held: Size }
 // Finding the cheapest rows is a knapsack problem, so this lends by marginal benefit from three
 // starts, and takes the cheapest result. A tie goes to the first, which takes no pages from anyone.
 pub fn plan(bids: [Bid], budget: Size) -> List<Cost> {
-  require bids.sum(bid => bid.costs.minimum()) <= budget
+  proved require bids.sum(bid => bid.costs.minimum()) <= budget
+  claim result.size == bids.size and result.sum(row => row.pages) <= budget
+  claim every job in 0..bids.size { result[job].pages >= bids[job].costs.minimum() }
 
   minimums = bids.map(bid => bid.costs.rows[0])
   var best = copy minimums
@@ -19,17 +21,24 @@ pub fn plan(bids: [Bid], budget: Size) -> List<Cost> {
   if missed is some((job, row)) {
     var large_first = copy minimums
     large_first[job] = row
-    _ = lend_spare(bids, edit large_first, budget)
-    if total_spill(large_first) < total_spill(best) { best = large_first }
+    if complete(bids, large_first, budget) is some(rows) and total_spill(rows) < total_spill(best) {
+      best = rows
+    }
   }
 
-  var in_place = bids.map(bid => bid.costs.row_within(bid.held))
-  if total_pages(in_place) <= budget {
-    _ = lend_spare(bids, edit in_place, budget)
-    if total_spill(in_place) <= total_spill(best) { best = in_place }
+  in_place = bids.map(bid => bid.costs.row_within(bid.held))
+  if complete(bids, in_place, budget) is some(rows) and total_spill(rows) <= total_spill(best) {
+    best = rows
   }
 
   best
+}
+
+// Returns the plan that a start leads to, or none if the start is already over the budget.
+fn complete(bids: [Bid], take start: List<Cost>, budget: Size) -> List<Cost>? {
+  if total_pages(start) > budget { return none }
+  _ = lend_spare(bids, edit start, budget)
+  start
 }
 
 fn total_pages(rows: [Cost]) -> Int { rows.sum(row => row.pages) }
@@ -45,6 +54,11 @@ data Candidate { step: Step, job: Size, is_held: Bool }
 // Grows `rows` until nothing more fits, always by the step that saves the most per page. Returns
 // the first job and row that would have been chosen if earlier steps had left room.
 fn lend_spare(bids: [Bid], edit rows: [Cost], budget: Size) -> (Size, Cost)? {
+  proved require rows.sum(row => row.pages) <= budget
+  claim rows.sum(row => row.pages) <= budget
+  claim every job in 0..rows.size { rows[job].pages >= (old rows)[job].pages }
+  claim if result is some((job, row)) { job < rows.size and row.pages >= (old rows)[job].pages }
+
   var spare = budget - total_pages(rows), missed: (Size, Cost)? = none
   var steps = List.filled_by(bids.size, job => best_steps(bids[job].costs, rows[job], spare))
   var candidates = Heap<Candidate>()
@@ -55,6 +69,12 @@ fn lend_spare(bids: [Bid], edit rows: [Cost], budget: Size) -> (Size, Cost)? {
   }
 
   while spare > 0 and candidates.peek() is some(Candidate { step, job, .. }) {
+    invariant spare >= 0 and spare + rows.sum(each => each.pages) == budget
+    invariant every i in 0..rows.size { rows[i].pages >= (old rows)[i].pages }
+    invariant if missed is some((i, wanted)) {
+      i < rows.size and wanted.pages >= (old rows)[i].pages
+    }
+
     row = Cost { pages: rows[job].pages + step.added, spill: rows[job].spill - step.saved }
     if step.added <= spare {
       rows[job] = row

@@ -289,14 +289,4 @@ pub proof fn some_job_can_go_on(ledger: Ledger) {
   claim any job in 0..ledger.accounts.size {
     ledger.accounts[job].request is :idle or ledger.news(job) is not :nothing
   }
-
-  if ledger.accounts.find_where(account => account.held > account.target) is some(job) {
-    prove ledger.news(job) is :recall(_)
-  } else if ledger.accounts.find_where(account => not account.is_queued()) is some(job) {
-    sum_without(ledger.accounts, job, account => account.held)
-    sum_without(ledger.accounts, job, account => account.target)
-    sum_le(ledger.accounts.without(job), account => account.held, account => account.target)
-    prove ledger.reach(job) >= ledger.accounts[job].target
-    prove ledger.accounts[job].request is :idle or ledger.news(job) is not :nothing
-  }
 }

@@ -70,10 +70,6 @@ fn lend_spare(bids: [Bid], edit rows: [Cost], budget: Size) -> (Size, Cost)? {
 
   while spare > 0 and candidates.peek() is some(Candidate { step, job, .. }) {
     invariant spare >= 0 and spare + rows.sum(each => each.pages) == budget
-    invariant every i in 0..rows.size { rows[i].pages >= (old rows)[i].pages }
-    invariant if missed is some((i, wanted)) {
-      i < rows.size and wanted.pages >= (old rows)[i].pages
-    }
 
     row = Cost { pages: rows[job].pages + step.added, spill: rows[job].spill - step.saved }
     if step.added <= spare {

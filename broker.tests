@@ -82,6 +82,28 @@ test "a job's pages go back if it fails, panics or stops waiting" with Memory = 
   expect with_lease(whole, lease => lease.pages.count()) == 10
 }
 
+test "returned pages are reused, so no more are made than the budget" {
+  var pool = new(3, 1)
+  table = CostTable.fixed(3)
+  first = pool.join(table, "")
+  second = pool.join(table, "")
+  expect pool.settle(first, 0, []) == Delivery { size: 3, used: [] }
+  pool.recycle([[1], [2], [3]])
+  expect pool.settle(second, 0, []) == Delivery { size: 0, used: [] }
+  pool.leave(first)
+  expect pool.settle(second, 0, []) == Delivery { size: 3, used: [[1], [2], [3]] }
+}
+
+test "leaving twice, or leaving the wrong broker, removes nobody else" {
+  var ours = new(10, 4), theirs = new(10, 4)
+  first = ours.join(CostTable.fixed(1), "first")
+  _ = ours.join(CostTable.fixed(1), "second")
+  _ = theirs.join(CostTable.fixed(1), "stranger")
+  for _ in 0..2 { ours.leave(first) }
+  theirs.leave(first)
+  expect ours.report().jobs.map(job => job.name) == ["second"] and theirs.report().jobs.size == 1
+}
+
 test "a job that's waiting to grow answers the recall that lets another grow"
     with Memory = new(10, 4) {
   sim.set_max_delay(0ms)
@@ -108,6 +130,35 @@ test "when minimums can't fit together, the younger job is refused and the older
   })
 
   expect sizes == [8, 4]
+}
+
+test "a job that can't save while it waits stops waiting, and keeps its pages"
+    with Memory = new(10, 4) {
+  tasks.each_index(2, job => with_lease(elastic(1, 5), lease => {
+    pause(1s * (job + 1))
+    if job == 0 {
+      return lease.declare(CostTable.fixed(8), (_, _) => {})
+    }
+
+    expect lease.declare(CostTable.fixed(8), (_, _) => fail Broken {}) fails Broken {}
+    expect lease.pages.count() == 5 and not lease.report().is_waiting
+  }))
+}
+
+test "a job that's already asleep is woken by a recall" with Memory = new(10, 4) {
+  var asked = List<Size>()
+  _ = tasks.all(
+    () => with_lease(elastic(2, 6), lease => {
+      pause(1s)
+      lease.declare(CostTable.fixed(8), (_, keep) => asked.push(keep))
+    }),
+    () => with_lease(CostTable.fixed(4), lease => {
+      pause(2s)
+      lease.declare(CostTable.fixed(7), (_, _) => {})
+    }),
+  )
+
+  expect asked == [3]
 }
 
 test "a wait that's given up leaves the old table, and holds nobody up" with Memory = new(10, 4) {

@@ -55,7 +55,11 @@ fn push_if_useful(edit rows: List<Cost>, row: Cost) {
   if row.pages > last.pages and row.spill < last.spill { rows.push(row) }
 }
 
-pub fn CostTable.minimum(self) -> Size { @rows[0].pages }
+pub fn CostTable.minimum(self) -> Size {
+  claim @rows.any(row => row.pages == result) and @rows.all(row => row.pages >= result)
+
+  @rows[0].pages
+}
 
 // Returns the largest row that fits in `pages`, or the minimum's if none does.
 pub fn CostTable.row_within(self, pages: Int) -> Cost {

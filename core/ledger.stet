@@ -84,6 +84,7 @@ pub fn Ledger.declare(edit self, job: Size, take costs: CostTable) fails OverBud
   require job < @accounts.size, @accounts[job].has_started
   claim fails == (old costs.minimum() > @budget)
   claim @accounts.size == old @accounts.size
+  claim @accounts[job].costs == old costs or @accounts[job].costs == old @accounts[job].costs
   claim every other, before in old @accounts {
     @accounts[other].held == before.held
       and (other == job or @accounts[other].is_left_alone(before))
@@ -109,6 +110,7 @@ pub fn Ledger.withdraw(edit self, job: Size) {
   require job < @accounts.size, @accounts[job].has_started
   claim @accounts.size == old @accounts.size
   claim every other, before in old @accounts { @accounts[other].is_left_alone(before) }
+  claim @accounts[job].request is :idle
 
   @accounts[job].request = :idle
   rebalance(edit @accounts, @budget)
@@ -131,6 +133,8 @@ pub fn Ledger.leave(edit self, job: Size) {
 pub fn Ledger.news(self, job: Size) -> News {
   require job < @accounts.size
   claim (result is :recall(_)) == (@accounts[job].held > @accounts[job].target)
+  claim if result is :offer { @accounts[job].request is :idle | :promised(_) }
+  claim if result is :refusal { @accounts[job].request is :refused }
   claim if result is :recall(keep) {
     keep == @accounts[job].target >= @accounts[job].costs.minimum()
   }
@@ -158,6 +162,9 @@ pub fn Ledger.settle(edit self, job: Size, keep: Size) {
 
   // It loses only pages that it gave up, and gains only pages that nobody held.
   claim keep <= @accounts[job].held <= before.held + @budget - old @granted
+
+  // Its table changes only to one that it asked for.
+  claim @accounts[job].costs == before.costs or before.request == :promised(@accounts[job].costs)
 
   // Answering news does what it's for: it ends the recall, or the wait.
   claim if keep <= before.target < before.held { @accounts[job].held == before.target }
@@ -223,6 +230,17 @@ fn rebalance(edit accounts: [Account], budget: Size) {
   claim accounts.sum(account => account.target) <= budget
   claim accounts.is_empty() or accounts.any(account => not account.is_queued())
 
+  // Only a queued request changes, and it's only refused if every other job is queued too.
+  claim every job, before in old accounts {
+    before.is_queued() or accounts[job].request == before.request
+  }
+
+  claim every job, account in accounts {
+    if account.request is :refused and (old accounts)[job].request is not :refused {
+      every other in 0..accounts.size { other == job or accounts[other].is_queued() }
+    }
+  }
+
   admit(edit accounts, budget)
   break_deadlock(edit accounts)
   bids = accounts.map(account => Bid { costs: account.planned_costs(), held: account.held })
@@ -238,6 +256,11 @@ fn admit(edit accounts: [Account], budget: Size) {
   proved require accounts.sum(account => account.floor()) <= budget
   claim every job, account in accounts {
     account.is_left_alone((old accounts)[job]) and account.is_sound(budget)
+  }
+
+  claim every job, before in old accounts {
+    accounts[job].request == before.request
+      or (before.request is :queued(costs) and accounts[job].request == :promised(costs))
   }
 
   claim accounts.sum(account => account.floor()) <= budget

@@ -94,6 +94,12 @@ test "returned pages are reused, so no more are made than the budget" {
   expect pool.settle(second, 0, []) == Delivery { size: 3, used: [[1], [2], [3]] }
 }
 
+test "a job that ends or fails hands in its pages for reuse" with Memory = new(10, 4) {
+  with_lease(CostTable.fixed(3), _ => {})
+  expect with_lease(CostTable.fixed(5), _ => fail Broken {}) fails Broken {}
+  expect Memory.recycle.calls.map(call => call.args.pages.size) == [3, 5]
+}
+
 test "leaving twice, or leaving the wrong broker, removes nobody else" {
   var ours = new(10, 4), theirs = new(10, 4)
   first = ours.join(CostTable.fixed(1), "first")
@@ -217,6 +223,23 @@ test "reports show grants, recalls and spills, and remember jobs that have ended
   }
 
   expect report() == Report { budget: 10, granted: 0, jobs: [], total }
+}
+
+test "a newcomer starts as soon as the job ahead of it stops waiting" with Memory = new(10, 4) {
+  with_lease(CostTable.fixed(4), _ => with_lease(CostTable.fixed(2), lease => {
+    _ = tasks.all(
+      () => {
+        expect tasks.limit_waits(
+          2s,
+          () => lease.declare(CostTable.fixed(8), (_, _) => {}),
+        ) fails :timed_out
+      },
+      () => {
+        pause(1s)
+        with_lease(CostTable.fixed(1), _ => expect report().jobs.all(job => not job.is_waiting))
+      },
+    )
+  }))
 }
 
 // Counts the pages that threads say they have, apart from the broker's own books.

@@ -35,6 +35,10 @@ test "pages don't move between jobs that would do equally well with them" {
   twin = table_of([(1, 80), (5, 40), (9, 0)])
   expect sizes([twin, twin], [1, 9], 10) == [1, 9]
   expect sizes([twin, twin, CostTable.fixed(4)], [1, 9, 0], 10) == [1, 5, 4]
+
+  wide = table_of([(0, 40), (4, 0)])
+  narrow = table_of([(0, 40), (2, 0)])
+  expect sizes([wide, narrow], [4, 0], 4) == [4, 0]
 }
 
 test "the largest sizes and costs are compared exactly" {

@@ -16,6 +16,21 @@
 3. Once my job is running, it never has less than its minimum, and is never asked to.
 4. Growing jobs can't deadlock each other. While I wait for more memory I still get recalls, and
    there's always some job that can go on.
-5. Spare pages go where they save the most disk work per page. I'm only asked to shrink to make room
-   for someone's minimum, or because that lowers the total that's expected to spill.
+5. Spare pages go where they save the most disk work. I'm only asked to give up pages that my table
+   has a use for to make room for someone's minimum, or to lower the total that's expected to spill.
 6. However my job ends, its pages go back to the others.
+
+## Other rules
+- A minimum may be 0. One that's over the budget fails at once with `OverBudget`.
+- A table's larger sizes may come in any order. Those that save nothing are dropped, and one that
+  isn't above the minimum fails with `NotLarger`.
+- Newcomers whose minimums don't fit start in the order that they came. None starts while a running
+  job is queued for a larger minimum.
+- Returned pages go to promised minimums before any loan.
+- Between equally good uses, pages stay with their holder, and otherwise go to the earlier job.
+- A recall that's no longer needed is dropped. If the job was already saving, the pages that it
+  emptied come back as zeros.
+- If `save` fails, the job keeps its pages and the recall stands.
+- If `declare` fails before a larger minimum is met, the old table stays in force.
+- Pages that the broker has allocated stay with it for reuse until it's dropped.
+- Pages that go back because a job ends don't count as recalls in a report.

@@ -1,3 +1,114 @@
 # broker
-A memory broker that lends spare pages to running threads and asks for them back, choosing whom to
-shrink by the extra disk work it causes.
+A memory broker for threads that each go faster with more memory, such as the sorts and counts of a
+sequencing pipeline. A job declares its minimum, and how many bytes it expects to spill to disk at
+larger sizes. The broker lends spare pages to whoever saves the most per page, and recalls them when
+a newcomer needs room or another job would save more. Jobs answer at their own safe points.
+
+## Using it
+Add this folder to your program with `stet add DIR lab/broker`, put `may use tasks` under its entry
+in package.stet, and import it as `lab/broker`. This is examples/basic.stet:
+
+```stet
+import broker { CostTable, Memory }
+import cores
+
+const page_size = 4096
+
+// Buffers `batches` pages of data, and pretends to write out whatever doesn't fit.
+fn buffer(name: Str, batches: Size) {
+  // It can run in 2 pages, and each further page is one less that it has to spill.
+  costs = CostTable.sampled(2, batches, pages => max(batches - pages, 0) * page_size)
+  broker.with_lease(costs, name, lease => {
+    var used = 0
+    for batch in 0..batches {
+      // If pages are recalled, save what's in those from number `keep` on.
+      lease.safe_point((pages, keep) => {
+        pages.record_spill(max(used - keep, 0) * page_size)
+        used = min(used, keep)
+      })
+
+      if used == lease.pages.count() {
+        lease.pages.record_spill(page_size)
+        used -= 1
+      }
+
+      lease.pages.at(used).fill(u8.wrap(batch))
+      used += 1
+    }
+  })
+}
+
+fn main() {
+  with Memory = broker.new(budget: 100, page_size) {
+    cores.each(3, thread => buffer("buffer {thread}", 50 * (thread + 1)))
+    Console.print("{broker.report()}")
+  }
+}
+```
+
+| Call | What it does |
+|-|-|
+| `broker.new(budget, page_size)` | Makes a broker, to provide as `Memory` around your threads or tasks. Pages are 64 KiB by default. |
+| `CostTable.new(minimum, larger)` | Makes a table from `Cost { pages, spill }` rows. `sampled` makes one from a formula, and `fixed` is for a job with one size. |
+| `broker.with_lease(costs, name, work)` | Waits for the job's minimum, and runs `work`. The pages go back when it returns, fails or panics. |
+| `lease.pages` | The memory: `count()`, `at(n)` for a page's bytes, `swap(a, b)` and `record_spill(bytes)`. |
+| `lease.safe_point(save)` | Answers a recall by calling `save(pages, keep)`, or adds zeroed pages that are on offer. It never waits for another job. |
+| `lease.is_recalled()` | Only asks, for a loop that has work to do to reach a safe point. |
+| `lease.declare(costs, save)` | Replaces the table. For a larger minimum it waits, and answers recalls meanwhile. It fails with `WouldDeadlock` if the wait could never end. |
+| `broker.report()`, `lease.report()` | Pages held, grants, recalls and bytes spilled. |
+
+- A table gives the spill *from now on*, so include the cost of writing out what's in the pages that
+  a smaller size would lose, and declare it again as the job goes on.
+- Recalls are requests. A job that never reaches a safe point keeps newcomers waiting, and so does one
+  that holds a lease while it waits for a second lease, or for anything else that needs those pages.
+  To give up on a wait, put `tasks.limit_waits` around it.
+
+## The demo
+    stet build demo/main.stet -o tmp/demo && tmp/demo
+
+Four threads run six external sorts and four k-mer counts in 32 MiB, with real spill files, and check
+their answers. It takes a few seconds, and the numbers vary with the threads' timing.
+
+```text
+job             pages held over time                              peak  grants  recalls    spilled
+sort genome     ▃▃▄▄▃▃▃▃▃▃▁                                        461       3        5   35.2 MiB
+sort lane 1     ▁▁▁                                                 64       3        2   12.8 MiB
+count 11-mers   ▅▅▅▅▅▅▅▅▅▅▅▄▅▅▅▅▅▅▅▅▅▅▅▅▅▅▅▅▅▅▅▅▅▅▅▅▅▅▅▅▅▅▅▅▅▅     257       2        1    2.2 MiB
+count barcodes  ▁▁▁▁▁▁▁▁▁▁                                           5       1        0        0 B
+count 10-mers      ▁▂▂▂▂▂▂▂▂▂▂▂▂▂▂▂▂▂▂▂▂▂▂▂▂▂▂▂▂▂▂▂▂▂▂▂▂            65       2        0  832.0 KiB
+count variants            ▃▄▃▃▃▃▃▃▃▃▃▃▃▃▃▃▃▃▃▃▃▃▃▃▃▃▃▃▃▃▄▃▃▃▃▃▃    229       7        2   41.0 MiB
+sort plasmids              ▁                                        14       2        0    7.4 MiB
+sort exome                  ▁▁▁▁                                    27       2        0   22.2 MiB
+sort lane 2                                              ▂▂         72       2        0   11.1 MiB
+sort repeats                                                  ▄▄   246       1        0        0 B
+all             ███████████████████████████████████████████▇▇▇▇▄   512      25       11  133.7 MiB
+
+Spilled with the broker:   133.7 MiB
+Spilled with equal shares: 210.2 MiB
+```
+
+## Speed
+On four cores, bench/main.stet measures about 5 ns for a safe point with nothing to do, or 25 ns with
+four threads calling nonstop. Each join, `declare` and end of a job makes a new plan under the broker's
+lock. With tables of 70 rows, that takes about 8 µs for 4 jobs and 1 ms for 256.
+
+## What's proved
+These are proved of the broker's books (core/ledger.stet), for any tables and any order of calls:
+- The pages that jobs hold never add up to more than the budget.
+- A job loses pages only by giving them up at its own safe point, or by ending. It only gains pages
+  that nobody holds.
+- A job that has started always holds its minimum, and no recall asks it to go lower.
+- A job that holds more than it should has a recall to answer, whether or not it's waiting.
+- Some job is always running, or has a recall, its pages or a refusal to act on, and acting on one
+  ends that recall or wait. A request to grow is only refused when every other job is queued too.
+
+## What's only tested
+- That the threads follow the books: sleepers are woken, no two jobs share a page, and a job's pages
+  go back after a failure, a panic or a timeout. Tests simulate many interleavings, and
+  test/contention.stet uses real threads.
+- The choice of who grows and shrinks. It's compared with a plain version of marginal benefit, and
+  with a search of every plan, of whose best saving it has to get at least half.
+- The order in which waiting jobs start, the reports, and the demo's sorts and counts.
+
+Indexes and sums that aren't proved are checked at run time. One that failed inside the broker's lock
+would end the process.

@@ -99,8 +99,9 @@ These are proved of the broker's books (core/ledger.stet), for any tables and an
   that nobody holds.
 - A job that has started always holds its minimum, and no recall asks it to go lower.
 - A job that holds more than it should has a recall to answer, whether or not it's waiting.
-- Some job is always running, or has a recall, its pages or a refusal to act on, and acting on one
-  ends that recall or wait. A request to grow is only refused when every other job is queued too.
+- While there are jobs, at least one is running, or has a recall, its pages or a refusal to act on.
+  Acting on it ends that recall or wait. A request to grow is only refused when every other job is
+  queued too.
 
 ## What's only tested
 - That the threads follow the books: sleepers are woken, no two jobs share a page, and a job's pages

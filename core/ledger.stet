@@ -62,6 +62,10 @@ spec fn Account.is_left_alone(self, before: Account) -> Bool {
   @held == before.held and @costs == before.costs and @has_started == before.has_started
 }
 
+spec fn Account.is_waiting_for(self, costs: CostTable) -> Bool {
+  @request == :queued(costs) or @request == :promised(costs)
+}
+
 pub fn Ledger.new(budget: Size) -> Ledger { Ledger { budget } }
 
 // Adds a job after the others. It has started once its request is idle.
@@ -69,6 +73,7 @@ pub fn Ledger.join(edit self, take costs: CostTable) fails OverBudget {
   claim fails == (old costs.minimum() > @budget)
   claim @accounts.size == old @accounts.size + if succeeds { 1 } else { 0 }
   claim every job, before in old @accounts { @accounts[job].is_left_alone(before) }
+  claim if succeeds { @accounts[@accounts.size - 1].is_waiting_for(old costs) }
 
   if costs.minimum() > @budget {
     fail OverBudget { minimum: costs.minimum(), budget: @budget }
@@ -85,6 +90,14 @@ pub fn Ledger.declare(edit self, job: Size, take costs: CostTable) fails OverBud
   claim fails == (old costs.minimum() > @budget)
   claim @accounts.size == old @accounts.size
   claim @accounts[job].costs == old costs or @accounts[job].costs == old @accounts[job].costs
+  claim if succeeds {
+    match @accounts[job].request {
+      :idle => @accounts[job].costs == old costs
+      :queued(_) | :promised(_) => @accounts[job].is_waiting_for(old costs)
+      :refused => every other in 0..@accounts.size { other == job or @accounts[other].is_queued() }
+    }
+  }
+
   claim every other, before in old @accounts {
     @accounts[other].held == before.held
       and (other == job or @accounts[other].is_left_alone(before))
@@ -163,8 +176,9 @@ pub fn Ledger.settle(edit self, job: Size, keep: Size) {
   // It loses only pages that it gave up, and gains only pages that nobody held.
   claim keep <= @accounts[job].held <= before.held + @budget - old @granted
 
-  // Its table changes only to one that it asked for.
-  claim @accounts[job].costs == before.costs or before.request == :promised(@accounts[job].costs)
+  // Its table and its request change only together, when it gets the table that it asked for.
+  claim (@accounts[job].costs == before.costs and @accounts[job].request == before.request)
+    or (before.request == :promised(@accounts[job].costs) and @accounts[job].request is :idle)
 
   // Answering news does what it's for: it ends the recall, or the wait.
   claim if keep <= before.target < before.held { @accounts[job].held == before.target }
@@ -232,7 +246,10 @@ fn rebalance(edit accounts: [Account], budget: Size) {
 
   // Only a queued request changes, and it's only refused if every other job is queued too.
   claim every job, before in old accounts {
-    before.is_queued() or accounts[job].request == before.request
+    accounts[job].request == before.request
+      or (before.request is :queued(costs)
+        and (accounts[job].is_waiting_for(costs)
+          or (before.has_started and accounts[job].request is :refused)))
   }
 
   claim every job, account in accounts {

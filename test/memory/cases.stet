@@ -1,0 +1,101 @@
+// Runs one of six workloads, chosen by its number, under a budget of 512 MiB, and checks how much
+// real memory it took.
+import broker { Cost, CostTable, Memory }
+import cores
+import queue
+import tasks
+import ./checks { check, check_contents, fill, peak_resident }
+
+const budget = 8192
+
+fn main() {
+  [number] = Env.args() else panic("give a case's number")
+  with Memory = broker.new(budget) {
+    match number.to_int() else 0 {
+      1 => four_whole_jobs(() => for _ in 0..4 { whole_job() })
+      2 => four_whole_jobs(in_a_pool)
+      3 => four_whole_jobs(() => for _ in 0..4 { tasks.isolated(whole_job) })
+      4 => some_jobs_panic()
+      5 => cores.each(2, thread => tasks.isolated(() => if thread == 0 {
+        lend()
+      } else {
+        borrow()
+      }))
+      6 => cores.each(
+        4,
+        thread => tasks.isolated(() => for job in 0..6 { elastic_job(thread, job) }),
+      )
+      else => panic("there's no such case")
+    }
+
+    (report, peak) = (broker.report(), peak_resident())
+    Console.print("case {number}: {peak >> 20} MiB")
+    check(report.granted == 0, "every page went back")
+    check(report.total.peak_pages == budget or number == "6", "the whole budget was lent")
+    check(report.total.peak_pages <= budget, "no more than the budget was lent")
+    check(peak < 600 << 20, "resident memory stays under 600 MiB")
+  }
+}
+
+fn whole_job() {
+  broker.with_lease(CostTable.fixed(budget), lease => fill(edit lease.pages, 1))
+}
+
+fn four_whole_jobs<E>(run: fn() fails E) {
+  run()
+  total = broker.report().total
+  check((total.grants, total.pages_granted, total.recalls) == (4, 32_768, 0), "each had one grant")
+}
+
+fn in_a_pool() {
+  queue.Queue<Int>.new(4).feed_workers(
+    max_tasks: 1,
+    start => for job in 0..4 { check(start(job), "the pool takes every job") },
+    _ => whole_job() catch _ { check(false, "a whole job can run") },
+  )
+}
+
+fn some_jobs_panic() {
+  for job in 1..=5 {
+    tasks.isolated(() => {
+      if job % 2 == 1 { return whole_job() }
+      broker.with_lease(CostTable.fixed(budget), _ => panic("this job is meant to panic"))
+    }) catch tasks.StopReport(_) {
+      check(job % 2 == 0, "only the second and fourth jobs panic")
+    }
+  }
+
+  check(broker.report().total.grants == 5, "each had one grant")
+}
+
+// Takes the whole budget, shrinks for `borrow`, and grows back.
+fn lend() {
+  costs = CostTable.new(Cost { pages: 8, spill: 1 << 30 }, [Cost { pages: budget, spill: 0 }])
+  broker.with_lease(costs, lease => {
+    check(lease.pages.count() == budget, "a job that's alone gets the whole budget")
+    fill(edit lease.pages, 1)
+    var asked = List<Size>()
+    while asked.is_empty() or lease.pages.count() < budget {
+      _ = tasks.sleep(10ms)
+      lease.safe_point((_, keep) => asked.push(keep))
+    }
+
+    check(asked == [8] and lease.report().usage.recalls == 1, "it's recalled once, to 8 pages")
+    check_contents(lease.pages, 8, 1)
+  })
+}
+
+fn borrow() {
+  while broker.report().granted < budget and tasks.sleep(10ms) is :woke {}
+  broker.with_lease(CostTable.fixed(budget - 8), lease => fill(edit lease.pages, 2))
+}
+
+fn elastic_job(thread: Int, job: Int) {
+  weight = (1 + (thread + 2 * job) % 5) * 1_000_000_000
+  broker.with_lease(CostTable.sampled(8, budget, pages => weight / (pages + 1)), lease => {
+    for _ in 0..5 {
+      lease.safe_point((_, _) => {})
+      fill(edit lease.pages, u8(thread + 1))
+    }
+  })
+}

@@ -1,0 +1,37 @@
+// What the programs in this folder check with.
+import broker { Pages }
+import io
+import tasks
+
+// Ends the process unless the rule holds. A panic would end only the pool item that it's in.
+pub fn check(holds: Bool, rule: Literal) {
+  if holds { return }
+  Log.line("failed: {rule}")
+  tasks.quit(1)
+}
+
+// Returns the most bytes that this process has had resident.
+pub fn peak_resident() -> Int {
+  for line in io.read_text("/proc/self/status").lines() {
+    if line.words().list() is ["VmHWM:", number, "kB"] and number.to_int() is some(kib) {
+      return kib << 10
+    }
+  }
+
+  panic("Linux reports each process's peak")
+}
+
+pub fn fill(edit pages: Pages, mark: u8) {
+  for number in 0..pages.count() { pages.at(number).fill(mark) }
+}
+
+// Checks that the first `marked` pages are full of `mark`, and that the rest are zeros.
+pub fn check_contents(pages: Pages, marked: Size, mark: u8) {
+  for number in 0..pages.count() {
+    expected = if number < marked { mark } else { 0 }
+    check(
+      pages.at(number).count(byte => byte != expected) == 0,
+      "kept pages hold what was written, and new ones are zeros",
+    )
+  }
+}

@@ -19,4 +19,5 @@ run() {
 }
 
 run cases 1 2 3 4 5 6
+run drawn $(seq 12)
 exit $status

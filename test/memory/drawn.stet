@@ -1,0 +1,101 @@
+// Draws a workload from a seed: how many threads there are, how each job is run, what it does and
+// how it ends. Whatever is drawn, the process may take only a small allowance beyond its pages.
+import broker { CostTable, Lease, Memory }
+import cores
+import queue
+import random { Rng }
+import tasks
+import ./checks { check, check_contents, fill, peak_resident }
+
+const budget_bytes = 256 << 20
+const jobs_per_thread = 6
+
+type Way = direct | in_tasks | isolated | in_a_pool | isolated_in_a_pool
+type Ending = returns | gives_up | panics
+
+data GaveUp {}
+
+fn main() {
+  [argument] = Env.args() else panic("give a seed")
+  seed = argument.to_u64() else panic("a seed is a number")
+  var rng = random.new(seed)
+  page_size = 64 << 10
+  threads = 1 + rng.below(4)
+  at_start = peak_resident()
+  with Memory = broker.new(budget_bytes / page_size, page_size) {
+    cores.each(threads, thread => run_jobs(seed * 100 + u64(thread)))
+    report = broker.report()
+    over = peak_resident() - at_start - report.total.peak_pages * page_size
+    Console.print("seed {seed}: {threads} threads, pages of {page_size}: {over >> 20} MiB over")
+    check(report.total.bytes_spilled == threads * jobs_per_thread, "every job did its work")
+    check(report.granted == 0, "every page went back")
+    check(over <= allowance(jobs: 2 * threads), "real memory stays within the allowance")
+  }
+}
+
+fn allowance(jobs: Int) -> Int { budget_bytes * 7 / 100 + jobs * (4 << 20) }
+
+// Runs two jobs at a time, or two in a row, each pair in a way of its own.
+fn run_jobs(seed: u64) {
+  var rng = random.new(seed)
+  for _ in 0..jobs_per_thread / 2 {
+    seeds = List.filled_by(2, _ => u64(rng.below(1 << 32)))
+    match Way.all[rng.below(Way.all.size)] {
+      :direct => for job in seeds { run_job(job, may_panic: false) }
+      :in_tasks => tasks.each_index(2, job => run_job(seeds[job], may_panic: false))
+      :isolated => tasks.each_index(2, job => isolate(seeds[job]))
+      :in_a_pool => in_a_pool(seeds, job => run_job(job, may_panic: true))
+      :isolated_in_a_pool => in_a_pool(seeds, isolate)
+    }
+  }
+}
+
+fn isolate(seed: u64) {
+  tasks.isolated(() => run_job(seed, may_panic: true)) catch tasks.StopReport(_) {}
+}
+
+fn in_a_pool(seeds: [u64], work: concurrent fn(u64)) {
+  queue.Queue<u64>.new(2).feed_workers(
+    start => for seed in seeds { check(start(seed), "the pool takes every job") },
+    seed => work(seed),
+  ) catch queue.Unfinished(_) {}
+}
+
+fn run_job(seed: u64, may_panic: Bool) {
+  var rng = random.new(seed)
+  ending = Ending.all[rng.below(Ending.all.size)]
+  broker.with_lease(any_table(edit rng), lease => {
+    work(edit lease, edit rng) catch _ { check(false, "a job's work doesn't fail") }
+    lease.pages.record_spill(1)  // This counts the jobs that got this far.
+    if ending is :gives_up { fail GaveUp {} }
+    if ending is :panics and may_panic { panic("this job is meant to panic") }
+  }) catch e {
+    check(e is GaveUp(_), "only a job that gives up fails")
+  }
+}
+
+fn work(edit lease: Lease, edit rng: Rng) {
+  mark = u8(1 + rng.below(255))
+  var marked = 0
+  for _ in 0..4 {
+    check_contents(lease.pages, marked, mark)
+    fill(edit lease.pages, mark)
+    marked = lease.pages.count()
+    _ = tasks.sleep(1ms)
+    if rng.below(3) == 0 {
+      lease.declare(any_table(edit rng), (_, keep) => {
+        marked = min(marked, keep)
+      }) catch broker.WouldDeadlock(_) {}
+    } else {
+      lease.safe_point((_, keep) => { marked = min(marked, keep) })
+    }
+  }
+}
+
+// Some jobs need up to the whole budget, and the others take whatever is spare.
+fn any_table(edit rng: Rng) -> CostTable {
+  budget = broker.report().budget
+  if rng.below(3) == 0 { return CostTable.fixed(rng.below(budget + 1)) }
+  weight = (1 + rng.below(5)) * 1_000_000_000_000
+  CostTable.sampled(rng.below(budget / 8), budget, pages => weight / (pages + 1))
+}

@@ -1,15 +1,5 @@
 # Notes
 
-## Open questions about the spec
-- **Is a page real memory, or only a number?** Here it's real: a block of bytes that the broker
-  lends and takes back. A job's other memory isn't counted.
-- **What does a size between two rows of a cost table cost?** The broker doesn't guess. It only
-  aims for sizes that the table lists.
-- **What does a job wait for when it "waits for more memory"?** Here, a larger minimum. Spare pages
-  are never waited for: they arrive at safe points.
-- **What if recalls can't end a wait,** because every running job wants a larger minimum and none
-  fits beside the others' minimums? The one that joined last is refused, and keeps its old minimum.
-
 ## Rules that must always hold
 1. The pages that jobs hold never add up to more than the budget.
 2. A page that's recalled stays mine until I return it. Nobody else gets it before then.
@@ -19,8 +9,20 @@
 5. Spare pages go where they save the most disk work. I'm only asked to give up pages that my table
    has a use for to make room for someone's minimum, or to lower the total that's expected to spill.
 6. However my job ends, its pages go back to the others.
+7. The memory that pages really take stays within my budget, apart from the overhead that README.md
+   lists, whether a job is called directly, on a thread, in a pool or in isolation. That includes
+   the moments when pages are granted, recalled, or returned at a job's end.
+8. The pages that I keep hold what I wrote, new ones are all zeros, and no two jobs share one.
 
 ## Other rules
+- A page is real memory: a block of bytes that the broker lends and takes back. A job's other memory
+  isn't counted.
+- The broker doesn't guess the cost of a size between two rows of a table. It only aims for sizes
+  that the table lists.
+- A job that waits for more memory waits for a larger minimum. Spare pages are never waited for: they
+  arrive at safe points.
+- If every running job wants a larger minimum and none fits beside the others' minimums, the one that
+  joined last is refused, and keeps its old minimum.
 - A minimum may be 0. One that's over the budget fails at once with `OverBudget`.
 - A table's larger sizes may come in any order. Those that save nothing are dropped, and one that
   isn't above the minimum fails with `NotLarger`.
@@ -32,5 +34,5 @@
   emptied come back as zeros.
 - If `save` fails, the job keeps its pages and the recall stands.
 - If `declare` fails before a larger minimum is met, the old table stays in force.
-- Pages that the broker has allocated stay with it for reuse until it's dropped.
+- Returned pages are freed. The runtime may keep that memory for the process to use again.
 - Pages that go back because a job ends don't count as recalls in a report.

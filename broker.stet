@@ -23,7 +23,7 @@ pub type Report = reports.Report
 pub locked port Memory = Broker
 
 // Returns a broker that lends at most `budget` pages of `page_size` bytes. Pages are allocated when
-// they're first lent, and reused from then on.
+// they're lent, and freed when they're returned.
 pub fn new(budget: Size, page_size: PageSize = 64 << 10) -> Broker {
   Broker { page_size, ledger: Ledger.new(budget) }
 }
@@ -43,11 +43,11 @@ pub fn with_lease<R: Owned, E>(
 
   lease.wait_to_start()
   result = work(edit lease) catch e {
-    lease.pages.recycle()
+    lease.pages.free()
     fail e
   }
 
-  lease.pages.recycle()
+  lease.pages.free()
   result
 }
 
@@ -61,7 +61,7 @@ pub unique type Lease { pub pages: Pages }
 // touch a page that it has returned.
 pub unique type Pages {
   pub readonly page_size: PageSize,
-  list: List<Page> = [],
+  list: List<List<u8>> = [],
   membership: Membership,
 }
 
@@ -162,11 +162,14 @@ pub fn Pages.record_spill(self, bytes: Size) uses Memory {
   Memory.record_spill(@membership.id, bytes)
 }
 
+// Pages are freed before the broker hears of it, since another job may allocate its own at once. If
+// the recall has been dropped meanwhile, they come back as zeros.
 fn Pages.settle(edit self, keep: Size) {
-  delivery = Memory.settle(@membership.id, keep, @list.split_off(keep))
-  @list.append(take delivery.used)
-  for edit page in @list[keep..] { page.fill(0) }
-  while @list.size < delivery.size { @list.push(List.filled(@page_size, u8(0))) }
+  @list.truncate(keep)
+  size = Memory.settle(@membership.id, keep)
+  while @list.size < size { @list.push(List.filled(@page_size, u8(0))) }
 }
 
-fn Pages.recycle(edit self) { Memory.recycle(@list.split_off(0)) }
+// This comes before the job leaves, for the same reason. After a panic, the runtime frees the pages
+// before it runs the cleanup.
+fn Pages.free(edit self) { @list.clear() }

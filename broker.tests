@@ -82,22 +82,15 @@ test "a job's pages go back if it fails, panics or stops waiting" with Memory = 
   expect with_lease(whole, lease => lease.pages.count()) == 10
 }
 
-test "returned pages are reused, so no more are made than the budget" {
+test "a job's pages are lent again only once it has left" {
   var pool = new(3, 1)
   table = CostTable.fixed(3)
   first = pool.join(table, "")
   second = pool.join(table, "")
-  expect pool.settle(first, 0, []) == Delivery { size: 3, used: [] }
-  pool.recycle([[1], [2], [3]])
-  expect pool.settle(second, 0, []) == Delivery { size: 0, used: [] }
+  expect pool.settle(first, 0) == 3
+  expect pool.settle(second, 0) == 0
   pool.leave(first)
-  expect pool.settle(second, 0, []) == Delivery { size: 3, used: [[1], [2], [3]] }
-}
-
-test "a job that ends or fails hands in its pages for reuse" with Memory = new(10, 4) {
-  with_lease(CostTable.fixed(3), _ => {})
-  expect with_lease(CostTable.fixed(5), _ => fail Broken {}) fails Broken {}
-  expect Memory.recycle.calls.map(call => call.args.pages.size) == [3, 5]
+  expect pool.settle(second, 0) == 3
 }
 
 test "leaving twice, or leaving the wrong broker, removes nobody else" {

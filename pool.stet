@@ -1,9 +1,10 @@
-// What the threads share: the ledger, the pages that nobody holds, and a way to wake each job.
-// Each method runs under one lock, so none of them allocates or clears a page.
+// What the threads share: the ledger, and a way to wake each job. Each method runs under one lock.
+//
+// Only counts of pages come here, and never their bytes. A pool item or an isolated call has a heap
+// of its own, so whatever it passes to the broker or gets back is copied.
 part of broker
 
 pub type PageSize = Size where it > 0
-type Page = List<u8>
 
 // Callers have no use for this. It's public only because it's in the signature of an operation.
 pub type News = ledger.News
@@ -14,16 +15,12 @@ data JobId { serial: Int, signal: tasks.Notify }
 
 data Job { id: JobId, name: Text, usage: Usage = Usage {} }
 
-// After a safe point, a job should have `size` pages. It adds the `used` ones, and makes the rest.
-data Delivery { size: Size, used: List<Page> }
-
 // `jobs` is in the same order as the ledger's accounts.
 pub port type Broker {
   page_size: PageSize,
   ledger: Ledger,
   jobs: List<Job> = [],
   total: Usage = Usage {},
-  idle: List<Page> = [],
   next_serial: Int = 0,
 }
 
@@ -64,23 +61,17 @@ internal fn Broker.is_waiting(self, id: JobId) -> Bool {
   @ledger.accounts[@position(id)].request is not :idle
 }
 
-// A job's safe point. It has `kept` pages left, and hands in the others that it held.
-internal fn Broker.settle(edit self, id: JobId, kept: Size, take returned: List<Page>) -> Delivery
-    uses tasks {
+// A job's safe point. It has freed all but `kept` of its pages. Returns how many it now holds.
+internal fn Broker.settle(edit self, id: JobId, kept: Size) -> Size uses tasks {
   job = @position(id)
-  @recycle(returned)
   (held, granted) = (@ledger.accounts[job].held, @ledger.granted)
   @ledger.settle(job, kept)
   size = @ledger.accounts[job].held
   reports.count_resize(edit @jobs[job].usage, held, size)
   reports.count_resize(edit @total, granted, @ledger.granted)
   @wake_waiters()
-
-  // A page is only made when none is idle, so there are never more than the budget.
-  Delivery { size, used: @idle.split_off(max(@idle.size - (size - kept), 0)) }
+  size
 }
-
-internal fn Broker.recycle(edit self, take pages: List<Page>) { @idle.append(pages) }
 
 internal fn Broker.record_spill(edit self, id: JobId, bytes: Size) {
   job = @position(id)

@@ -20,5 +20,5 @@ run() {
 
 run cases 1 2 3 4 5 6
 run small_pages 256 16384
-run drawn $(seq 12)
+run drawn $(seq 16)
 exit $status

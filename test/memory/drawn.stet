@@ -1,6 +1,7 @@
-// Draws a workload from a seed: how many threads there are, how each job is run, what it does and
-// how it ends. Whatever is drawn, the process may take only a small allowance beyond its pages.
-import broker { CostTable, Lease, Memory }
+// Draws a workload from a seed: the size of a page, how many threads there are, and how each job is
+// run, what it does and how it ends. Whatever is drawn, the process may take only a small allowance
+// beyond its pages.
+import broker { CostTable, Lease, Memory, Pages }
 import cores
 import queue
 import random { Rng }
@@ -19,7 +20,7 @@ fn main() {
   [argument] = Env.args() else panic("give a seed")
   seed = argument.to_u64() else panic("a seed is a number")
   var rng = random.new(seed)
-  page_size = 64 << 10
+  page_size = any_page_size(edit rng)
   threads = 1 + rng.below(4)
   at_start = peak_resident()
   with Memory = broker.new(budget_bytes / page_size, page_size) {
@@ -33,7 +34,13 @@ fn main() {
   }
 }
 
-fn allowance(jobs: Int) -> Int { budget_bytes * 7 / 100 + jobs * (4 << 20) }
+fn allowance(jobs: Int) -> Int { budget_bytes / 100 + jobs * (3 << 20) }
+
+// From 32 bytes to 4 MiB. Half of them are powers of two.
+fn any_page_size(edit rng: Rng) -> Size {
+  power = 32 << rng.below(17)
+  if rng.below(2) == 0 { power } else { power + rng.below(power) }
+}
 
 // Runs two jobs at a time, or two in a row, each pair in a way of its own.
 fn run_jobs(seed: u64) {
@@ -76,7 +83,7 @@ fn run_job(seed: u64, may_panic: Bool) {
 
 fn work(edit lease: Lease, edit rng: Rng) {
   mark = u8(1 + rng.below(255))
-  var marked = 0
+  var marked: Size = 0
   for _ in 0..4 {
     check_contents(lease.pages, marked, mark)
     fill(edit lease.pages, mark)
@@ -87,9 +94,16 @@ fn work(edit lease: Lease, edit rng: Rng) {
         marked = min(marked, keep)
       }) catch broker.WouldDeadlock(_) {}
     } else {
-      lease.safe_point((_, keep) => { marked = min(marked, keep) })
+      lease.safe_point((pages, keep) => save(edit pages, keep, edit marked))
     }
   }
+}
+
+// Keeps pages from all over the job's memory.
+fn save(edit pages: Pages, keep: Size, edit marked: Size) {
+  kept = min(marked, keep)
+  for number in 0..kept { pages.swap(number, number * (marked / kept)) }
+  marked = kept
 }
 
 // Some jobs need up to the whole budget, and the others take whatever is spare.

@@ -8,10 +8,12 @@ pub module
 part pool
 
 import tasks
+import ./core/blocks { Blocks }
 import ./core/costs
 import ./core/ledger { Ledger }
 import ./core/reports
 
+pub type PageSize = blocks.PageSize
 pub type Cost = costs.Cost
 pub type CostTable = costs.CostTable
 pub type NotLarger = costs.NotLarger
@@ -37,9 +39,8 @@ pub fn with_lease<R: Owned, E>(
   work: fn(edit Lease) -> R fails E,
 ) -> R fails E | OverBudget | tasks.CancelReason uses Memory, tasks {
   page_size = Memory.bytes_per_page()
-  var lease = Lease {
-    pages: Pages { page_size, membership: Membership { id: Memory.join(table, name) } },
-  }
+  membership = Membership { id: Memory.join(table, name) }
+  var lease = Lease { pages: Pages { page_size, blocks: Blocks.new(page_size), membership } }
 
   lease.wait_to_start()
   result = work(edit lease) catch e {
@@ -59,11 +60,7 @@ pub unique type Lease { pub pages: Pages }
 
 // The pages that a job holds, numbered from 0. It can only borrow their bytes, so it has no way to
 // touch a page that it has returned.
-pub unique type Pages {
-  pub readonly page_size: PageSize,
-  list: List<List<u8>> = [],
-  membership: Membership,
-}
+pub unique type Pages { pub readonly page_size: PageSize, blocks: Blocks, membership: Membership }
 
 unique type Membership { id: JobId } cleanup Memory.leave(id)
 
@@ -141,20 +138,21 @@ fn Lease.wait_for_news(self) -> News fails tasks.CancelReason {
 
 fn Lease.id(self) -> JobId { @pages.membership.id }
 
-pub fn Pages.count(self) -> Size { @list.size }
+pub fn Pages.count(self) -> Size { @blocks.count }
 
 // Returns a page's bytes, to read or to change.
 pub fn Pages.at(self, number: Size) -> edit [u8] {
   require number < @count()
 
-  @list[number][..]
+  @blocks.at(number)
 }
 
-// Exchanges two pages' numbers without copying them. Use it in `save` to choose which pages go.
+// Exchanges two pages' numbers. Use it in `save` to choose which pages go. It only copies pages of
+// up to 4 KiB. A larger one may be copied once at a recall, if it's kept in place of another.
 pub fn Pages.swap(edit self, a: Size, b: Size) {
   require a < @count(), b < @count()
 
-  @list.swap(a, b)
+  @blocks.swap(a, b)
 }
 
 // Adds to the bytes that reports show this job has written to disk for lack of memory.
@@ -165,11 +163,10 @@ pub fn Pages.record_spill(self, bytes: Size) uses Memory {
 // Pages are freed before the broker hears of it, since another job may allocate its own at once. If
 // the recall has been dropped meanwhile, they come back as zeros.
 fn Pages.settle(edit self, keep: Size) {
-  @list.truncate(keep)
-  size = Memory.settle(@membership.id, keep)
-  while @list.size < size { @list.push(List.filled(@page_size, u8(0))) }
+  @blocks.resize(keep)
+  @blocks.resize(Memory.settle(@membership.id, keep))
 }
 
 // This comes before the job leaves, for the same reason. After a panic, the runtime frees the pages
 // before it runs the cleanup.
-fn Pages.free(edit self) { @list.clear() }
+fn Pages.free(edit self) { @blocks.resize(0) }

@@ -4,8 +4,6 @@
 // of its own, so whatever it passes to the broker or gets back is copied.
 part of broker
 
-pub type PageSize = Size where it > 0
-
 // Callers have no use for this. It's public only because it's in the signature of an operation.
 pub type News = ledger.News
 

@@ -6,8 +6,13 @@
 
 pub type PageSize = Size where it > 0
 
-// Each thread keeps several MiB of freed blocks for itself if they're any smaller than this.
-const default_block_size = 1 << 20
+// Blocks are from this size to twice it. Up to about 900 KiB, the allocator adds only 4 KiB to
+// each. Above that it sets aside up to a quarter more, which becomes resident as the memory is
+// reused.
+const default_block_size = 384 << 10
+
+// The allocator can lose a quarter more on a block that's a few bytes over a round size.
+const block_step = 4 << 10
 
 // Pages up to this size are swapped by copying, since a list of their slots would add too much to
 // their memory.
@@ -55,7 +60,12 @@ pub fn Blocks.resize(edit self, count: Size) {
   if count < @slots.size { @pack(count) }
   per_block = 1 << @shift
   needed = count.ceil_div(per_block)
-  block_size = min(count, per_block) * @page_size
+  block_size = if count < per_block {
+    count * @page_size
+  } else {
+    (per_block * @page_size).round_up(block_step)
+  }
+
   @blocks.truncate(needed)
   if @blocks.size == 1 { resize_exactly(edit @blocks[0], block_size) }
 

@@ -13,7 +13,9 @@ fn mark_new_pages(edit blocks: Blocks, edit marks: List<u8>) {
   }
 }
 
-test "pages behave as a plain list of them would, and waste less than a block" (steps: List<Step>) {
+test "pages behave as a plain list of them would, in as few blocks as hold them" (
+  steps: List<Step>,
+) {
   page_size = each(3, small_page_size + 1)
   block_size = each(1, 4) * page_size
   var blocks = Blocks.new(page_size, block_size), marks = List<u8>()
@@ -32,7 +34,8 @@ test "pages behave as a plain list of them would, and waste less than a block" (
     }
 
     for page, mark in marks { expect blocks.at(page) == List.filled(page_size, mark) }
-    expect blocks.blocks.sum(block => block.size) < marks.size * page_size + block_size
+    expect blocks.blocks.size == marks.size.ceil_div(block_size / page_size)
+    expect blocks.blocks.all(block => block.size < block_size + block_step)
   }
 }
 

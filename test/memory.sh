@@ -20,5 +20,6 @@ run() {
 
 run cases 1 2 3 4 5 6
 run small_pages 256 16384
-run drawn $(seq 16)
+run reuse 700 65536
+run drawn $(seq 16) 63 104
 exit $status

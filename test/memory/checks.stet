@@ -21,6 +21,11 @@ pub fn peak_resident() -> Int {
   panic("Linux reports each process's peak")
 }
 
+// Returns the bytes to allow for beyond the pages themselves: the lower of what README.md gives.
+pub fn allowance(budget_bytes: Int, threads: Int, jobs: Int) -> Int {
+  budget_bytes / 100 + ((8 * threads + jobs) << 20)
+}
+
 pub fn fill(edit pages: Pages, mark: u8) {
   for number in 0..pages.count() { pages.at(number).fill(mark) }
 }

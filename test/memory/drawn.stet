@@ -6,7 +6,7 @@ import cores
 import queue
 import random { Rng }
 import tasks
-import ./checks { check, check_contents, fill, peak_resident }
+import ./checks { allowance, check, check_contents, fill, peak_resident }
 
 const budget_bytes = 256 << 20
 const jobs_per_thread = 6
@@ -30,11 +30,12 @@ fn main() {
     Console.print("seed {seed}: {threads} threads, pages of {page_size}: {over >> 20} MiB over")
     check(report.total.bytes_spilled == threads * jobs_per_thread, "every job did its work")
     check(report.granted == 0, "every page went back")
-    check(over <= allowance(jobs: 2 * threads), "real memory stays within the allowance")
+    check(
+      over <= allowance(budget_bytes, threads, jobs: 2 * threads),
+      "real memory stays within the allowance",
+    )
   }
 }
-
-fn allowance(jobs: Int) -> Int { budget_bytes / 100 + jobs * (3 << 20) }
 
 // From 32 bytes to 4 MiB. Half of them are powers of two.
 fn any_page_size(edit rng: Rng) -> Size {

@@ -163,6 +163,8 @@ pub fn Pages.record_spill(self, bytes: Size) uses Memory {
 // Pages are freed before the broker hears of it, since another job may allocate its own at once. If
 // the recall has been dropped meanwhile, they come back as zeros.
 fn Pages.settle(edit self, keep: Size) {
+  claim before Memory.settle(_, kept) { last Blocks.resize(count: kept) returned _ }
+
   @blocks.resize(keep)
   @blocks.resize(Memory.settle(@membership.id, keep))
 }

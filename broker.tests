@@ -64,6 +64,22 @@ test "a job that can't save keeps its pages, and is asked again" with Memory = n
   )
 }
 
+test "if a recall is dropped while a job saves, the pages that it emptied come back as zeros"
+    with Memory = new(10, 4) {
+  _ = tasks.all(
+    () => with_lease(elastic(2, 10), lease => {
+      for number in 0..10 { lease.pages.at(number).fill(1) }
+      pause(2s)
+      lease.safe_point((_, _) => pause(5s))
+      expect List.filled_by(10, n => lease.pages.at(n)[3]) == [1, 1, 1, 1, 1, 1, 0, 0, 0, 0]
+    }),
+    () => {
+      pause(1s)
+      expect tasks.limit_waits(2s, () => with_lease(CostTable.fixed(4), _ => {})) fails :timed_out
+    },
+  )
+}
+
 test "a minimum over the budget fails at once" with Memory = new(10, 4) {
   expect with_lease(CostTable.fixed(11), _ => {}) fails OverBudget { minimum: 11, budget: 10 }
 }

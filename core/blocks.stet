@@ -57,6 +57,8 @@ pub fn Blocks.swap(edit self, a: Size, b: Size) {
 
 // Keeps the first `count` pages and frees the rest, or adds pages of zeros.
 pub fn Blocks.resize(edit self, count: Size) {
+  claim @count == count
+
   if count < @slots.size { @pack(count) }
   per_block = 1 << @shift
   needed = count.ceil_div(per_block)

@@ -1,4 +1,4 @@
-// Runs one of six workloads, chosen by its number, under a budget of 512 MiB, and checks how much
+// Runs one of seven workloads, chosen by its number, under a budget of 512 MiB, and checks how much
 // real memory it took.
 import broker { Cost, CostTable, Memory }
 import cores
@@ -25,6 +25,7 @@ fn main() {
         4,
         thread => tasks.isolated(() => for job in 0..6 { elastic_job(thread, job) }),
       )
+      7 => cores.each(3, _ => tasks.isolated(panic_slowly) catch tasks.StopReport(_) {})
       else => panic("there's no such case")
     }
 
@@ -98,4 +99,17 @@ fn elastic_job(thread: Int, job: Int) {
       fill(edit lease.pages, u8(thread + 1))
     }
   })
+}
+
+unique type SlowToClose {} cleanup tasks.sleep(500ms)
+
+// A job that's waiting on another thread gets these pages while this one's cleanups still run.
+fn panic_slowly() {
+  slow = SlowToClose {}
+  broker.with_lease(CostTable.fixed(budget), lease => {
+    fill(edit lease.pages, 1)
+    if lease.pages.count() == budget { panic("this job is meant to panic") }
+  })
+
+  _ = take slow
 }

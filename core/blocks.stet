@@ -14,19 +14,23 @@ const default_block_size = 384 << 10
 // The allocator can lose a quarter more on a block that's a few bytes over a round size.
 const block_step = 4 << 10
 
-// Pages up to this size are swapped by copying, since a list of their slots would add too much to
-// their memory.
+// For pages up to this size, a list of their slots would add too much to their memory.
 const small_page_size = 4 << 10
 
-// A block has `1 << shift` slots for pages, unless it's the only one, when it has just enough. The
-// pages are in the first `count` slots. `slots` says which, up to the last page that was swapped,
-// and a later page's slot is its own number.
+// The room for one page: its block, and where it starts in that block.
+data Slot { block: u32, start: u32 }
+
+Slot is Ordered
+
+// A block has `1 << shift` slots, unless it's the only one, when it has just enough. The pages are
+// in the first `count` slots. Small pages are in order there. For larger ones `slots` lists each
+// page's, which is quicker to look up than to work out, and lets a swap copy nothing.
 pub type Blocks {
   page_size: PageSize,
   shift: Int where 0 <= it <= 56,
   pub readonly count: Size = 0,
   blocks: List<List<u8>> = [],
-  slots: List<Size> = [],
+  slots: List<Slot> = [],
 }
 
 // Starts with no pages. A full block will have at least `block_size` bytes.
@@ -39,20 +43,16 @@ pub fn Blocks.new(page_size: PageSize, block_size: Size = default_block_size) ->
 pub inline fn Blocks.at(self, page: Size) -> edit [u8] {
   require page < @count
 
-  @in_slot(if page < @slots.size { @slots[page] } else { page })
+  @bytes(if page < @slots.size { @slots[page] } else { @nth_slot(page) })
 }
 
 pub fn Blocks.swap(edit self, a: Size, b: Size) {
   require a < @count, b < @count
 
-  if @page_size <= small_page_size {
-    bytes = copy @in_slot(a)
-    @copy_slot(from: b, to: a)
-    @in_slot(b).copy_from(bytes)
-  } else {
-    while @slots.size <= max(a, b) { @slots.push(@slots.size) }
-    @slots.swap(a, b)
-  }
+  if @lists_slots() { return @slots.swap(a, b) }
+  bytes = copy @at(a)
+  @copy_page(from: @nth_slot(b), to: @nth_slot(a))
+  @at(b).copy_from(bytes)
 }
 
 // Keeps the first `count` pages and frees the rest, or adds pages of zeros.
@@ -72,8 +72,12 @@ pub fn Blocks.resize(edit self, count: Size) {
   if @blocks.size == 1 { resize_exactly(edit @blocks[0], block_size) }
 
   // The last block's spare slots may have held pages before.
-  for slot in @count..min(count, @blocks.size * per_block) { @in_slot(slot).fill(0) }
+  for n in @count..min(count, @blocks.size * per_block) { @bytes(@nth_slot(n)).fill(0) }
   while @blocks.size < needed { @blocks.push(List.filled(block_size, u8(0))) }
+  if @lists_slots() {
+    for n in @count..count { @slots.push(@nth_slot(n)) }
+  }
+
   @count = count
 }
 
@@ -81,11 +85,12 @@ pub fn Blocks.resize(edit self, count: Size) {
 fn Blocks.pack(edit self, count: Size) {
   require count <= @slots.size
 
+  end = @nth_slot(count)
   var dropped = count
   for page in 0..count {
-    if @slots[page] < count { continue }
-    while @slots[dropped] >= count { dropped += 1 }
-    @copy_slot(from: @slots[page], to: @slots[dropped])
+    if @slots[page] < end { continue }
+    while @slots[dropped] >= end { dropped += 1 }
+    @copy_page(from: @slots[page], to: @slots[dropped])
     @slots.swap(page, dropped)
   }
 
@@ -93,28 +98,26 @@ fn Blocks.pack(edit self, count: Size) {
   @slots.shrink_to_fit()
 }
 
-fn Blocks.copy_slot(edit self, from: Size, to: Size) {
-  (source, source_start) = @locate(from)
-  (target, target_start) = @locate(to)
+fn Blocks.copy_page(edit self, from: Slot, to: Slot) {
   size = @page_size
-  if source == target {
-    return @blocks[source].copy_items(source_start, target_start, size)
+  if from.block == to.block {
+    return @blocks[to.block].copy_items(from.start, to.start, size)
   }
 
-  @blocks.edit_two(source, target, (a, b) => {
-    b[target_start..target_start + size].copy_from(a[source_start..source_start + size])
+  @blocks.edit_two(from.block, to.block, (source, target) => {
+    target[to.start..][..size].copy_from(source[from.start..][..size])
   })
 }
 
-inline fn Blocks.in_slot(self, slot: Size) -> edit [u8] {
-  (block, start) = @locate(slot)
-  @blocks[block][start..start + @page_size]
+inline fn Blocks.bytes(self, slot: Slot) -> edit [u8] {
+  @blocks[slot.block][slot.start..Int(slot.start) + @page_size]
 }
 
-// Returns a slot's block, and where it starts in that block.
-fn Blocks.locate(self, slot: Size) -> (Size, Size) {
-  (slot >> @shift, (slot & ((1 << @shift) - 1)) * @page_size)
+fn Blocks.nth_slot(self, n: Size) -> Slot {
+  Slot { block: u32(n >> @shift), start: u32((n & ((1 << @shift) - 1)) * @page_size) }
 }
+
+fn Blocks.lists_slots(self) -> Bool { @page_size > small_page_size }
 
 // Leaves the block with no spare capacity.
 fn resize_exactly(edit block: List<u8>, size: Size) {

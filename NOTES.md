@@ -1,5 +1,10 @@
 # Notes
 
+## Open questions about the spec
+- **Does the allocator's rounding count as an overhead that grows with a job's pages?** It's about 1%
+  of the budget, and a package can't avoid it. Here it's allowed, since the owner called 547 MiB
+  right for a budget of 512. README.md lists it.
+
 ## Rules that must always hold
 1. The pages that jobs hold never add up to more than the budget.
 2. A page that's recalled stays mine until I return it. Nobody else gets it before then.
@@ -34,5 +39,4 @@
   emptied come back as zeros.
 - If `save` fails, the job keeps its pages and the recall stands.
 - If `declare` fails before a larger minimum is met, the old table stays in force.
-- Returned pages are freed. The runtime may keep that memory for the process to use again.
 - Pages that go back because a job ends don't count as recalls in a report.

@@ -63,6 +63,22 @@ fn main() {
   that holds a lease while it waits for a second lease, or for anything else that needs those pages.
   To give up on a wait, put `tasks.limit_waits` around it.
 
+## What to allow for beyond the budget
+The budget bounds the real memory that pages take, whether a job is called directly, on a thread, in
+a pool or in isolation. Each job allocates its own pages, in blocks of about 512 KiB, and frees them
+before they're lent again. On top of the budget, and of your program's own memory, allow:
+
+| For | Allow |
+|-|-|
+| Each running job | 1 MiB, mostly the unused end of its last block |
+| Each thread that runs jobs | 8 MiB, of freed blocks that the runtime keeps for it |
+| The allocator's rounding | 1% of the budget, or about 2% if the page size isn't a power of two |
+
+So one job with 512 MiB brings a process to 519 MiB, and four threads that compete for it to about 535.
+- Keep pages to 768 KiB or less. The allocator may round a larger one up by as much as a quarter.
+- The process may not get smaller when jobs end, since the runtime keeps freed memory to use again.
+- A job's pages count toward the `memory` limit of the pool item or isolated call that it's in.
+
 ## The demo
     stet build demo/main.stet -o tmp/demo && tmp/demo
 
@@ -103,7 +119,14 @@ These are proved of the broker's books (core/ledger.stet), for any tables and an
   Acting on it ends that recall or wait. A request to grow is only refused when every other job is
   queued too.
 
+It's also proved that at a safe point, a job cuts its pages down to those that it keeps before it
+tells the broker. That this frees their memory is only tested.
+
 ## What's only tested
+- The real memory that pages take. test/memory.sh measures it on Linux, for jobs that are run in each
+  of the ways above and that return, fail or panic, with pages of many sizes. The figures depend on
+  Stet's allocator.
+- That pages keep what was written and new ones are zeros, which is compared with a plain list.
 - That the threads follow the books: sleepers are woken, no two jobs share a page, and a job's pages
   go back after a failure, a panic or a timeout. Tests simulate many interleavings, and
   test/contention.stet uses real threads.

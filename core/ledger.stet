@@ -2,7 +2,7 @@
 //
 // A plan only sets each job's target. What a job holds changes in its own calls of `settle` and
 // `leave`, and nowhere else, so a recall can't free a page that's still in use.
-import ./costs { CostTable }
+import ./costs { Cost, CostTable }
 import ./planner { Bid }
 
 // A job's request for a minimum that it doesn't hold yet.
@@ -169,8 +169,8 @@ pub fn Ledger.settle(edit self, job: Size, keep: Size) {
   spec before = old @accounts[job]
 
   claim @accounts.size == old @accounts.size
-  claim every other in 0..@accounts.size {
-    other == job or @accounts[other] == (old @accounts)[other]
+  claim every other, account in @accounts {
+    other == job or account == Account { ..(old @accounts)[other], target: account.target }
   }
 
   // It loses only pages that it gave up, and gains only pages that nobody held.
@@ -196,6 +196,9 @@ pub fn Ledger.settle(edit self, job: Size, keep: Size) {
     account.request = :idle
     account.has_started = true
   }
+
+  // Jobs carry out a plan one at a time, and what's left of it may no longer be worth a recall.
+  if not recalls_have_reason(@accounts, @budget) { set_targets(edit @accounts, @budget) }
 }
 
 // Returns the size that a job can grow to now, on the way to its target. Minimums come first, so a
@@ -223,6 +226,9 @@ fn Ledger.reach(self, job: Size) -> Int {
 fn Account.planned_costs(self) -> read CostTable {
   if @request is :promised(costs) { costs } else { @costs }
 }
+
+// Returns the row that a job goes by when it has this many pages.
+fn Account.row_at(self, pages: Size) -> Cost { @planned_costs().row_within(pages) }
 
 // Returns the fewest pages that a plan may give this job.
 fn Account.floor(self) -> Size { @planned_costs().minimum() }
@@ -260,9 +266,33 @@ fn rebalance(edit accounts: [Account], budget: Size) {
 
   admit(edit accounts, budget)
   break_deadlock(edit accounts)
+  set_targets(edit accounts, budget)
+}
+
+fn set_targets(edit accounts: [Account], budget: Size) {
+  proved require accounts.sum(account => account.floor()) <= budget
+  claim every job, account in accounts {
+    account == Account { ..(old accounts)[job], target: account.target }
+      and account.floor() <= account.target
+  }
+
+  claim accounts.sum(account => account.target) <= budget
+
   bids = accounts.map(account => Bid { costs: account.planned_costs(), held: account.held })
   rows = planner.plan(bids, budget)
   for job, row in rows { accounts[job].target = row.pages }
+}
+
+// Whether the targets take only pages that have no use, or make room for a minimum, or lower the
+// total spill.
+fn recalls_have_reason(accounts: [Account], budget: Size) -> Bool {
+  accounts.all(
+    account => account.held <= account.target
+      or account.row_at(account.held).pages <= account.target
+  )
+    or accounts.sum(account => account.row_at(account.held).pages) > budget
+    or accounts.sum(account => i128(account.row_at(account.target).spill))
+      < accounts.sum(account => i128(account.row_at(account.held).spill))
 }
 
 // Promises each queued minimum that fits beside the others. Running jobs go first, since they tie

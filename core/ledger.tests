@@ -1,4 +1,5 @@
-import ./helpers { Few, Sketch, table_of }
+import random { Rng }
+import ./helpers { Few, Gains, Sketch, table_of }
 
 fn Ledger.sizes(self) -> List<Size> { @accounts.map(account => account.held) }
 
@@ -90,6 +91,18 @@ test "a new table moves pages to the job that now saves more" {
   expect ledger.sizes() == [2, 8]
 }
 
+test "a recall is dropped once other jobs' moves have left nothing to gain by it" {
+  lender = table_of([(3, 200), (6, 199), (10, 150), (15, 134)])
+  var ledger = ledger_of(32, [lender, CostTable.fixed(4), CostTable.fixed(4)])
+  ledger.declare(1, table_of([(0, 200), (4, 199), (12, 163), (13, 138), (18, 102)]))
+  ledger.declare(2, table_of([(3, 200), (4, 184), (6, 180), (8, 155), (12, 130)]))
+  expect ledger.news(0) == :recall(6)
+
+  // They'd now spill 456 as they are, and also 456 with 6, 18 and 8 pages.
+  ledger.answer(1)
+  expect ledger.sizes() == [15, 13, 4] and ledger.news(0) == :nothing
+}
+
 test "two growing jobs take turns, and the one that waits is recalled" {
   var ledger = ledger_of(10, [elastic(1, 5), elastic(1, 5)])
   ledger.declare(0, CostTable.fixed(8))
@@ -139,14 +152,18 @@ test "newcomers don't take the room that a running job is waiting for" {
 
 type Budget = Int where 7 <= it <= 20
 
+type Pick = Int where 0 <= it < most_jobs
+
+const most_jobs = 24
+
 type Action =
   | join(Sketch)
-  | leave(Few)
-  | answer(Few)
-  | settle(Few, keep: Few)
-  | declare(Few, Sketch)
-  | grow(Few, Budget)
-  | withdraw(Few)
+  | leave(Pick)
+  | answer(Pick)
+  | settle(Pick, keep: Few)
+  | declare(Pick, Sketch)
+  | grow(Pick, Budget)
+  | withdraw(Pick)
 
 // Returns the job that acted, if it was one that had already joined.
 fn Ledger.perform(edit self, action: Action) -> Size? {
@@ -210,4 +227,65 @@ test "the rules hold whatever jobs do, and every job gets to run" (
   }
 
   expect ledger.granted == 0
+}
+
+fn any_sketch(edit rng: Rng) -> Sketch {
+  var gains: Gains = []
+  for _ in 0..rng.below(5) { gains.push((rng.below(8), rng.below(8))) }
+  Sketch { minimum: rng.below(8), gains }
+}
+
+// Keeps about `crowd` jobs at work. They often answer, so that plans are seen part of the way done.
+fn Ledger.any_action(self, edit rng: Rng, crowd: Size) -> Action {
+  pick: Pick = rng.below(max(@accounts.size, 1))
+  match rng.below(16) {
+    0..=3 if @accounts.size < crowd => :join(any_sketch(edit rng))
+    4 => :leave(pick)
+    5 | 6 => :declare(pick, any_sketch(edit rng))
+    7 => :grow(pick, 7 + rng.below(14))
+    8 => :withdraw(pick)
+    9 => :settle(pick, keep: rng.below(8))
+    else => :answer(pick)
+  }
+}
+
+// Calls `check(before, action, after)` at each step of some long runs, which have up to `most_jobs`
+// jobs at once, and budgets from tight to ample.
+fn each_step(seed: u64, check: fn(Ledger, Action, Ledger)) {
+  var rng = random.new(seed)
+  for crowd in [3, 4, 6, 10, most_jobs] {
+    var ledger = Ledger.new(7 + rng.below(crowd * 10))
+    for _ in 0..60 + crowd * 5 {
+      action = ledger.any_action(edit rng, crowd)
+      before = copy ledger
+      _ = ledger.perform(action)
+      check(before, action, ledger)
+    }
+  }
+}
+
+// The rows that a job is to run by. These helpers share nothing with the planner.
+fn Account.choices(self) -> List<Cost> {
+  if @request is :promised(costs) { costs.rows } else { @costs.rows }
+}
+
+// The cheapest row that fits in `pages`, or else the minimum.
+fn Account.choice_at(self, pages: Int) -> Cost {
+  rows = @choices()
+  rows.filter(row => row.pages <= pages).min_by(row => row.spill) else rows[0]
+}
+
+test "at every step, a job is only asked for pages that it can use if there's a reason" (
+  seed: u64,
+) {
+  each_step(seed, (_, _, ledger) => {
+    now = ledger.accounts.map(account => account.choice_at(account.held))
+    planned = ledger.accounts.map(account => account.choice_at(account.target))
+    for job, row in now {
+      if ledger.news(job) is :recall(keep) and keep < row.pages {
+        minimums_need_room = now.sum(each => each.pages) > ledger.budget
+        expect minimums_need_room or planned.sum(each => each.spill) < now.sum(each => each.spill)
+      }
+    }
+  })
 }

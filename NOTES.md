@@ -26,6 +26,7 @@
   that the table lists.
 - A job that waits for more memory waits for a larger minimum. Spare pages are never waited for: they
   arrive at safe points.
+- While a job is queued for a larger minimum, it may keep its loans, but gets no new ones.
 - If every running job wants a larger minimum and none fits beside the others' minimums, the one that
   joined last is refused, and keeps its old minimum.
 - A minimum may be 0. One that's over the budget fails at once with `OverBudget`.

@@ -278,7 +278,13 @@ fn set_targets(edit accounts: [Account], budget: Size) {
 
   claim accounts.sum(account => account.target) <= budget
 
-  bids = accounts.map(account => Bid { costs: account.planned_costs(), held: account.held })
+  // A queued job sleeps through offers, so pages that were planned for it would lie idle.
+  bids = accounts.map(account => Bid {
+    costs: account.planned_costs(),
+    held: account.held,
+    can_grow: not account.is_queued(),
+  })
+
   rows = planner.plan(bids, budget)
   for job, row in rows { accounts[job].target = row.pages }
 }

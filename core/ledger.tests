@@ -103,6 +103,19 @@ test "a recall is dropped once other jobs' moves have left nothing to gain by it
   expect ledger.sizes() == [15, 13, 4] and ledger.news(0) == :nothing
 }
 
+test "nothing is set aside or recalled for a job that's queued, as it can't collect it" {
+  keen = table_of([(2, 900), (6, 0)])
+  var ledger = ledger_of(12, [CostTable.fixed(4), table_of([(4, 10), (8, 0)]), keen])
+  ledger.declare(2, CostTable.fixed(9))
+  ledger.leave(0)
+  ledger.answer_all()
+  expect ledger.sizes() == [8, 2]
+
+  ledger.withdraw(1)
+  ledger.answer_all()
+  expect ledger.sizes() == [4, 6]
+}
+
 test "two growing jobs take turns, and the one that waits is recalled" {
   var ledger = ledger_of(10, [elastic(1, 5), elastic(1, 5)])
   ledger.declare(0, CostTable.fixed(8))
@@ -221,7 +234,7 @@ test "the rules hold whatever jobs do, and every job gets to run" (
 
   while not ledger.accounts.is_empty() {
     ledger.answer_all()
-    expect ledger.accounts.all(account => account.held == account.target or account.is_queued())
+    expect ledger.accounts.all(account => account.held == account.target)
     running = ledger.accounts.find_where(account => account.request is :idle)
     ledger.leave(running else panic("every job is waiting"))
   }
@@ -264,9 +277,13 @@ fn each_step(seed: u64, check: fn(Ledger, Action, Ledger)) {
   }
 }
 
-// The rows that a job is to run by. These helpers share nothing with the planner.
+// The rows that a job could run by. These helpers share nothing with the planner.
 fn Account.choices(self) -> List<Cost> {
-  if @request is :promised(costs) { costs.rows } else { @costs.rows }
+  match @request {
+    :promised(costs) => costs.rows
+    :queued(_) => @costs.rows.filter(row => row.pages <= @held)
+    :idle | :refused => @costs.rows
+  }
 }
 
 // The cheapest row that fits in `pages`, or else the minimum.
@@ -286,6 +303,44 @@ test "at every step, a job is only asked for pages that it can use if there's a 
         minimums_need_room = now.sum(each => each.pages) > ledger.budget
         expect minimums_need_room or planned.sum(each => each.spill) < now.sum(each => each.spill)
       }
+    }
+  })
+}
+
+// Solves the knapsack problem exactly, with a table of the least spill for each number of pages.
+fn Ledger.least_possible_spill(self) -> Int {
+  var least: List<Int?> = List.filled(@budget + 1, 0)
+  for account in @accounts {
+    rows = account.choices()
+    least = List.filled_by(
+      @budget + 1,
+      pages => rows
+        .filter_map(row => (try least.get(pages - row.pages)).map(n => n + row.spill))
+        .min(),
+    )
+  }
+
+  least[@budget] else panic("the minimums fit")
+}
+
+test "once jobs have answered, they save at least half of what they could, and no page is wasted" (
+  seed: u64,
+) {
+  var steps = 0
+  each_step(seed, (_, _, reached) => {
+    steps += 1
+    if steps % 20 != 0 { return }
+    var ledger = copy reached
+    ledger.answer_all()
+
+    at_minimums = ledger.accounts.sum(account => account.choices()[0].spill)
+    spill = ledger.accounts.sum(account => account.choice_at(account.held).spill)
+    expect 2 * (at_minimums - spill) >= at_minimums - ledger.least_possible_spill()
+
+    // Each job uses all that it holds, and none has a use for what's left.
+    free = ledger.budget - ledger.sizes().sum()
+    for account in ledger.accounts {
+      expect account.choice_at(account.held + free).pages == account.held
     }
   })
 }

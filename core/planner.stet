@@ -1,7 +1,8 @@
 // Decides how many pages each job should have. It only plans, and moves nothing.
 import ./costs { Cost, CostTable }
 
-pub data Bid { costs: read CostTable, held: Size }
+// A job that can't grow is only lent pages that it holds already.
+pub data Bid { costs: read CostTable, held: Size, can_grow: Bool = true }
 
 // Returns a row of each job's table.
 //
@@ -60,7 +61,7 @@ fn lend_spare(bids: [Bid], edit rows: [Cost], budget: Size) -> (Size, Cost)? {
   claim if result is some((job, row)) { job < rows.size and row.pages >= (old rows)[job].pages }
 
   var spare = budget - total_pages(rows), missed: (Size, Cost)? = none
-  var steps = List.filled_by(bids.size, job => best_steps(bids[job].costs, rows[job], spare))
+  var steps = List.filled_by(bids.size, job => best_steps(bids[job], rows[job], spare))
   var candidates = Heap<Candidate>()
   for job, bid in bids {
     if next_candidate(edit steps[job], job, bid, rows[job]) is some(first) {
@@ -77,7 +78,7 @@ fn lend_spare(bids: [Bid], edit rows: [Cost], budget: Size) -> (Size, Cost)? {
       spare -= step.added
     } else {
       if missed is none { missed = (job, row) }
-      steps[job] = best_steps(bids[job].costs, rows[job], spare)
+      steps[job] = best_steps(bids[job], rows[job], spare)
     }
 
     if next_candidate(edit steps[job], job, bids[job], rows[job]) is some(next) {
@@ -98,9 +99,11 @@ fn next_candidate(edit steps: List<Step>, job: Size, bid: Bid, from: Cost) -> Ca
 // Returns the steps that lead from a row to the largest one within `spare` more pages, with the
 // first step last. They follow the table's lower convex hull, so a poor step that leads to a good
 // one is joined to it, and no step saves more per page than the one before.
-fn best_steps(costs: CostTable, from: Cost, spare: Int) -> List<Step> {
+fn best_steps(bid: Bid, from: Cost, spare: Int) -> List<Step> {
+  costs = bid.costs
+  room = if bid.can_grow { spare } else { min(spare, bid.held - from.pages) }
   start = costs.rows.partition_point(row => row.pages <= from.pages)
-  end = costs.rows.partition_point(row => row.pages - from.pages <= spare)
+  end = costs.rows.partition_point(row => row.pages - from.pages <= room)
   var steps = List<Step>()
   for i in reverse start..end {
     (smaller, larger) = (costs.rows[i - 1], costs.rows[i])

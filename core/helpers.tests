@@ -1,3 +1,4 @@
+import random { Rng }
 import ./costs { Cost, CostTable }
 
 // Makes a table from (pages, spill) pairs, of which the first is the minimum.
@@ -19,4 +20,10 @@ pub fn Sketch.costs(self) -> CostTable {
   }
 
   table_of(pairs)
+}
+
+pub fn any_sketch(edit rng: Rng) -> Sketch {
+  var gains: Gains = []
+  for _ in 0..rng.below(5) { gains.push((rng.below(8), rng.below(8))) }
+  Sketch { minimum: rng.below(8), gains }
 }

@@ -1,5 +1,5 @@
 import random { Rng }
-import ./helpers { Few, Gains, Sketch, table_of }
+import ./helpers { Few, Sketch, any_sketch, table_of }
 
 fn Ledger.sizes(self) -> List<Size> { @accounts.map(account => account.held) }
 
@@ -240,12 +240,6 @@ test "the rules hold whatever jobs do, and every job gets to run" (
   }
 
   expect ledger.granted == 0
-}
-
-fn any_sketch(edit rng: Rng) -> Sketch {
-  var gains: Gains = []
-  for _ in 0..rng.below(5) { gains.push((rng.below(8), rng.below(8))) }
-  Sketch { minimum: rng.below(8), gains }
 }
 
 // Keeps about `crowd` jobs at work. They often answer, so that plans are seen part of the way done.

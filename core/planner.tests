@@ -1,4 +1,5 @@
-import ./helpers { Sketch, table_of }
+import random
+import ./helpers { Sketch, any_sketch, table_of }
 
 fn sizes(tables: [CostTable], held: [Size], budget: Size) -> List<Size> {
   bids = List.filled_by(tables.size, job => Bid { costs: tables[job], held: held[job] })
@@ -62,7 +63,7 @@ fn plain_lending(bids: [Bid], spare: Int) -> List<Cost> {
     for job, bid in bids {
       for row in bid.costs.rows {
         added = row.pages - rows[job].pages
-        if 0 < added <= left {
+        if 0 < added <= left and (bid.can_grow or row.pages <= bid.held) {
           cost_per_page = F64(row.spill - rows[job].spill) / F64(added)
           moves.push((cost_per_page, row.pages > bid.held, job, row.pages, row.spill))
         }
@@ -78,6 +79,23 @@ fn plain_lending(bids: [Bid], spare: Int) -> List<Cost> {
 test "lending agrees with the plain version" (jobs: Jobs, spare: Spare) {
   tables = jobs.map(((sketch, _)) => sketch.costs())
   bids = List.filled_by(jobs.size, job => Bid { costs: tables[job], held: jobs[job].1 })
+  var rows = tables.map(costs => costs.rows[0])
+  budget = total_pages(rows) + spare
+  _ = lend_spare(bids, edit rows, budget)
+  expect rows == plain_lending(bids, spare)
+}
+
+// The heap of candidates is several levels deep here, and many steps tie.
+test "lending agrees with the plain version for dozens of jobs" (seed: u64) {
+  var rng = random.new(seed)
+  tables = List.filled_by(5 + rng.below(40), _ => any_sketch(edit rng).costs())
+  bids = List.filled_by(tables.size, job => Bid {
+    costs: tables[job],
+    held: rng.below(20),
+    can_grow: rng.below(4) > 0,
+  })
+
+  spare = rng.below(tables.size * 10)
   var rows = tables.map(costs => costs.rows[0])
   budget = total_pages(rows) + spare
   _ = lend_spare(bids, edit rows, budget)

@@ -251,6 +251,26 @@ test "a newcomer starts as soon as the job ahead of it stops waiting" with Memor
   }))
 }
 
+test "newcomers in line start in order, even if a later one's pages are free first"
+    with Memory = new(10, 4) {
+  sim.set_max_delay(0ms)
+  start = Clock.monotonic()
+  tables = [CostTable.fixed(6), elastic(0, 4), CostTable.fixed(8), CostTable.fixed(2)]
+  waits = tasks.map_index(4, job => {
+    pause(1s * job)
+    with_lease(tables[job], lease => {
+      started = Clock.monotonic() - start
+      pause(10s * (job + 1))
+      lease.yield_pages()
+      pause(1s)
+      started.seconds()
+    })
+  })
+
+  // The first job ends at 11 s, and the second answers its recall at 21 s.
+  expect waits == [0, 1, 21, 21]
+}
+
 // Counts the pages that threads say they have, apart from the broker's own books.
 locked port Census = Headcount { change }
 

@@ -11,11 +11,13 @@ import ./planner { Bid }
 // - `refused`: waiting would have been a deadlock.
 pub type Request = idle | queued(CostTable) | promised(CostTable) | refused
 
-// Jobs are in the order that they joined. One that hasn't started has a minimum of 0.
+// Jobs are in the order that they joined. One that hasn't started has a minimum of 0. A newcomer
+// whose minimum didn't fit when it came is in line until it starts.
 pub data Account {
   costs: CostTable,
   request: Request,
   has_started: Bool = false,
+  is_in_line: Bool = false,
   held: Size = 0,
   target: Size = 0,
 }
@@ -49,17 +51,37 @@ pub type Ledger {
   // The jobs are never all queued behind each other.
   claim @accounts.is_empty() or @accounts.any(account => not account.is_queued())
 
-// The job holds its minimum, and any that it's waiting for is no smaller and could be met.
-spec fn Account.is_sound(self, budget: Int) -> Bool {
-  @costs.minimum() <= @held and (@has_started or @costs.minimum() == 0) and match @request {
-    :queued(wanted) | :promised(wanted) => @costs.minimum() <= wanted.minimum() <= budget
-    :idle | :refused => true
+  claim keeps_the_line(@accounts)
+
+// Nobody in line has a promise while a running job or an earlier one is queued.
+spec fn keeps_the_line(accounts: [Account]) -> Bool {
+  every job, account in accounts {
+    if account.is_in_line and not account.is_queued() {
+      every other in 0..accounts.size {
+        if other < job or accounts[other].has_started { not accounts[other].is_queued() }
+      }
+    }
   }
 }
 
-// The job has the same pages and the same table.
+// The job holds its minimum, and any that it's waiting for is no smaller and could be met. Only a
+// job that's waiting can have yet to start.
+spec fn Account.is_sound(self, budget: Int) -> Bool {
+  @costs.minimum() <= @held
+    and (@has_started or @costs.minimum() == 0)
+    and match @request {
+      :queued(wanted) | :promised(wanted) => @costs.minimum() <= wanted.minimum() <= budget
+      :idle | :refused => @has_started
+    }
+    and not (@is_in_line and @has_started)
+}
+
+// The job has the same pages, the same table and the same standing.
 spec fn Account.is_left_alone(self, before: Account) -> Bool {
-  @held == before.held and @costs == before.costs and @has_started == before.has_started
+  @held == before.held
+    and @costs == before.costs
+    and @has_started == before.has_started
+    and @is_in_line == before.is_in_line
 }
 
 spec fn Account.is_waiting_for(self, costs: CostTable) -> Bool {
@@ -74,6 +96,9 @@ pub fn Ledger.join(edit self, take costs: CostTable) fails OverBudget {
   claim @accounts.size == old @accounts.size + if succeeds { 1 } else { 0 }
   claim every job, before in old @accounts { @accounts[job].is_left_alone(before) }
   claim if succeeds { @accounts[@accounts.size - 1].is_waiting_for(old costs) }
+  claim if succeeds and @accounts.last() is some(newcomer) {
+    not newcomer.has_started and newcomer.held == 0 and newcomer.is_in_line == newcomer.is_queued()
+  }
 
   if costs.minimum() > @budget {
     fail OverBudget { minimum: costs.minimum(), budget: @budget }
@@ -81,6 +106,8 @@ pub fn Ledger.join(edit self, take costs: CostTable) fails OverBudget {
 
   @accounts.push(Account { costs: CostTable.fixed(0), request: :queued(costs) })
   rebalance(edit @accounts, @budget)
+  edit newcomer = @accounts[@accounts.size - 1]
+  newcomer.is_in_line = newcomer.is_queued()
 }
 
 // Replaces a running job's table. If that raises its minimum, the old table stays in force until
@@ -110,6 +137,7 @@ pub fn Ledger.declare(edit self, job: Size, take costs: CostTable) fails OverBud
   edit account = @accounts[job]
   if costs.minimum() > account.costs.minimum() {
     account.request = :queued(costs)
+    queue_the_line_again(edit @accounts)
   } else {
     account.costs = costs
     account.request = :idle
@@ -156,7 +184,11 @@ pub fn Ledger.news(self, job: Size) -> News {
   if account.held > account.target { return :recall(account.target) }
   match account.request {
     :idle => if @offer(job) > account.held { :offer } else { :nothing }
-    :promised(costs) => if @reach(job) >= costs.minimum() { :offer } else { :nothing }
+    :promised(costs) => if @reach(job) >= costs.minimum() and @has_turn(job) {
+      :offer
+    } else {
+      :nothing
+    }
     :queued(_) => :nothing
     :refused => :refusal
   }
@@ -186,15 +218,26 @@ pub fn Ledger.settle(edit self, job: Size, keep: Size) {
     @accounts[job].request is :idle and @accounts[job].costs == wanted
   }
 
-  offer = @offer(job)
+  // Those in line start in order, and never while a running job is queued.
+  claim if before.is_in_line and not @accounts[job].is_in_line {
+    every other, account in old @accounts {
+      not (other < job and account.is_in_line) and not (account.has_started and account.is_queued())
+    }
+  }
+
+  claim @accounts[job].is_in_line == (before.is_in_line and not @accounts[job].has_started)
+
+  has_turn = @has_turn(job)
+  offer = if has_turn { @offer(job) } else { @accounts[job].held }
   edit account = @accounts[job]
   held = if account.held > account.target { max(keep, account.target) } else { offer }
   @granted += held - account.held
   account.held = held
-  if account.request is :promised(costs) and held >= costs.minimum() {
+  if has_turn and account.request is :promised(costs) and held >= costs.minimum() {
     account.costs = costs
     account.request = :idle
     account.has_started = true
+    account.is_in_line = false
   }
 
   // Jobs carry out a plan one at a time, and what's left of it may no longer be worth a recall.
@@ -213,6 +256,13 @@ fn Ledger.offer(self, job: Size) -> Size {
   owed_to_others = @accounts.sum(other => other.shortfall()) - account.shortfall()
   row = account.planned_costs().row_within(min(account.target, @reach(job) - owed_to_others))
   max(account.held, row.pages)
+}
+
+// Whether no other job has to start before this one.
+fn Ledger.has_turn(self, job: Size) -> Bool {
+  require job < @accounts.size
+
+  not (@accounts[job].is_in_line and @accounts[..job].any(other => other.is_in_line))
 }
 
 // Returns what a job would hold if it took every free page.
@@ -240,6 +290,8 @@ fn Account.shortfall(self) -> Size { max(@floor() - @held, 0) }
 fn rebalance(edit accounts: [Account], budget: Size) {
   proved require every account in accounts { account.is_sound(budget) }
   proved require accounts.sum(account => account.floor()) <= budget
+  proved require keeps_the_line(accounts)
+  claim keeps_the_line(accounts)
   claim every job, account in accounts {
     account.is_left_alone((old accounts)[job])
       and account.is_sound(budget)
@@ -307,6 +359,8 @@ fn recalls_have_reason(accounts: [Account], budget: Size) -> Bool {
 fn admit(edit accounts: [Account], budget: Size) {
   proved require every account in accounts { account.is_sound(budget) }
   proved require accounts.sum(account => account.floor()) <= budget
+  proved require keeps_the_line(accounts)
+  claim keeps_the_line(accounts)
   claim every job, account in accounts {
     account.is_left_alone((old accounts)[job]) and account.is_sound(budget)
   }
@@ -329,6 +383,15 @@ fn admit(edit accounts: [Account], budget: Size) {
   for edit account in accounts {
     room -= account.promise_within(room)
     if account.is_queued() { return }
+  }
+}
+
+// A running job goes ahead of those in line. `admit` renews their promises if there's still room.
+fn queue_the_line_again(edit accounts: [Account]) {
+  for edit account in accounts {
+    if account.is_in_line and account.request is :promised(costs) {
+      account.request = :queued(copy costs)
+    }
   }
 }
 

@@ -163,6 +163,38 @@ test "newcomers don't take the room that a running job is waiting for" {
   expect ledger.sizes() == [4, 4, 2]
 }
 
+test "a newcomer doesn't take the pages that one ahead of it in line is waiting for" {
+  var ledger = ledger_of(10, [CostTable.fixed(6), elastic(0, 4)])
+  for pages in [8, 2] { ledger.join(CostTable.fixed(pages)) }
+  ledger.leave(0)
+  expect ledger.news(2) == :nothing
+  ledger.settle(2, 0)
+  expect ledger.sizes() == [4, 0, 0]
+
+  ledger.answer_all()
+  expect ledger.sizes() == [0, 8, 2]
+}
+
+test "a newcomer in line loses its turn if a running job is queued before it starts" {
+  var ledger = ledger_of(10, [CostTable.fixed(4), CostTable.fixed(2), CostTable.fixed(2)])
+  ledger.join(CostTable.fixed(4))
+  ledger.leave(0)
+  ledger.declare(0, CostTable.fixed(9))
+  ledger.answer_all()
+  expect ledger.sizes() == [2, 2, 0]
+
+  ledger.withdraw(0)
+  ledger.answer_all()
+  expect ledger.sizes() == [2, 2, 4]
+}
+
+test "a newcomer whose minimum fits when it comes doesn't wait for others to start" {
+  var ledger = ledger_of(10, [elastic(2, 6)])
+  for pages in [6, 2] { ledger.join(CostTable.fixed(pages)) }
+  ledger.answer(2)
+  expect ledger.sizes() == [6, 0, 2]
+}
+
 type Budget = Int where 7 <= it <= 20
 
 type Pick = Int where 0 <= it < most_jobs
@@ -335,6 +367,57 @@ test "once jobs have answered, they save at least half of what they could, and n
     free = ledger.budget - ledger.sizes().sum()
     for account in ledger.accounts {
       expect account.choice_at(account.held + free).pages == account.held
+    }
+  })
+}
+
+fn Ledger.has_queued_runner(self) -> Bool {
+  @accounts.any(account => account.has_started and account.request is :queued(_))
+}
+
+test "newcomers whose minimums don't fit start in order, and never while a running job is queued" (
+  seed: u64,
+) {
+  // For each job, whether it was left queued when it came and has yet to start.
+  var in_line = List<Bool>()
+  each_step(seed, (before, action, ledger) => {
+    in_line.truncate(before.accounts.size)
+    match action {
+      :join(_) => in_line.push(ledger.accounts[in_line.size].request is :queued(_))
+      :leave(pick) => if in_line.size > 0 { _ = in_line.remove(pick % in_line.size) }
+      else => {}
+    }
+
+    for job, account in ledger.accounts {
+      if in_line[job] and account.has_started {
+        expect not in_line[..job].has(true) and not before.has_queued_runner()
+        in_line[job] = false
+      }
+    }
+  })
+}
+
+test "no job is queued without cause, and only the youngest is refused" (seed: u64) {
+  each_step(seed, (before, action, ledger) => {
+    room = ledger.budget - ledger.accounts.sum(account => account.choices()[0].pages)
+    for job, account in ledger.accounts {
+      if account.request is :queued(wanted) {
+        is_held_back = not account.has_started
+          and (ledger.has_queued_runner()
+            or ledger.accounts[..job].any(other => other.request is :queued(_)))
+        expect is_held_back or wanted.minimum() - account.costs.minimum() > room
+      }
+
+      if account.request is :refused
+          and not before.accounts.any(other => other.request is :refused) {
+        expect ledger.accounts[job + 1..].all(other => not other.has_started)
+        expect ledger.accounts.count(other => other.request is not :queued(_)) == 1
+      }
+    }
+
+    // A job that arrives while others are queued gets in line behind them.
+    if action is :join(_) and before.accounts.any(account => account.request is :queued(_)) {
+      expect ledger.accounts[before.accounts.size].request is :queued(_)
     }
   })
 }

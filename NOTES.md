@@ -42,3 +42,4 @@
 - If `save` fails, the job keeps its pages and the recall stands.
 - If `declare` fails before a larger minimum is met, the old table stays in force.
 - Pages that go back because a job ends don't count as recalls in a report.
+- A total in a report stops at the largest Int.

@@ -234,6 +234,28 @@ test "reports show grants, recalls and spills, and remember jobs that have ended
   expect report() == Report { budget: 10, granted: 0, jobs: [], total }
 }
 
+test "spills that add up to more than an Int holds stay at the largest one"
+    with Memory = new(1, 1) {
+  with_lease(CostTable.fixed(1), lease => {
+    for _ in 0..200 { lease.pages.record_spill(Size.largest()) }
+    expect lease.report().usage.bytes_spilled == Int.max_value()
+  })
+
+  expect report().total.bytes_spilled == Int.max_value()
+}
+
+// A job can be granted more than it's able to allocate, and then only that job should end.
+test "grants that add up to more than an Int holds stay at the largest one" {
+  var pool = new(Size.largest(), 1)
+  for _ in 0..200 {
+    id = pool.join(CostTable.fixed(Size.largest()), "")
+    expect pool.settle(id, 0) == Size.largest()
+    pool.leave(id)
+  }
+
+  expect pool.report().total.pages_granted == Int.max_value()
+}
+
 test "a newcomer starts as soon as the job ahead of it stops waiting" with Memory = new(10, 4) {
   with_lease(CostTable.fixed(4), _ => with_lease(CostTable.fixed(2), lease => {
     _ = tasks.all(

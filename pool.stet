@@ -73,8 +73,8 @@ internal fn Broker.settle(edit self, id: JobId, kept: Size) -> Size uses tasks {
 
 internal fn Broker.record_spill(edit self, id: JobId, bytes: Size) {
   job = @position(id)
-  @jobs[job].usage.bytes_spilled += bytes
-  @total.bytes_spilled += bytes
+  reports.count_spill(edit @jobs[job].usage, bytes)
+  reports.count_spill(edit @total, bytes)
 }
 
 internal fn Broker.job_report(self, id: JobId) -> JobReport { @describe(@position(id)) }

@@ -1,7 +1,8 @@
 // What the broker tells about its grants, and about the disk work that they led to.
 import unicode
 
-// Running totals, for one job or for all of them.
+// Running totals, for one job or for all of them. They're kept under the broker's lock, where an
+// overflow would end every job, so each stops at the largest Int.
 pub data Usage {
   peak_pages: Size = 0,  // the most that were held at once
   grants: Int = 0,       // how often pages were handed over
@@ -29,13 +30,17 @@ pub data Report { budget: Size, granted: Size, jobs: List<JobReport>, total: Usa
 pub fn count_resize(edit usage: Usage, from: Size, to: Size) {
   usage.peak_pages = max(usage.peak_pages, to)
   if to > from {
-    usage.grants += 1
-    usage.pages_granted += to - from
+    add(edit usage.grants, 1)
+    add(edit usage.pages_granted, to - from)
   } else if to < from {
-    usage.recalls += 1
-    usage.pages_recalled += from - to
+    add(edit usage.recalls, 1)
+    add(edit usage.pages_recalled, from - to)
   }
 }
+
+pub fn count_spill(edit usage: Usage, bytes: Size) { add(edit usage.bytes_spilled, bytes) }
+
+fn add(edit total: Int, amount: Size) { total = total.saturating_add(amount) }
 
 Report is Shown {
   fn text(self) -> Text {

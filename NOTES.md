@@ -43,3 +43,5 @@
 - If `declare` fails before a larger minimum is met, the old table stays in force.
 - Pages that go back because a job ends don't count as recalls in a report.
 - A total in a report stops at the largest Int.
+- A job panics, and the others go on, if it uses its lease under another broker, or if its `save`
+  exchanges its pages for another lease's.

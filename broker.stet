@@ -70,20 +70,24 @@ unique type Membership { id: JobId } cleanup Memory.leave(id)
 // which has to rescue whatever the job needs from page number `keep` on, and then returns those
 // pages. `keep` is never below the job's minimum. If `save` fails, the job keeps all its pages.
 pub fn Lease.safe_point<E>(edit self, save: fn(edit Pages, Size) fails E) fails E uses Memory {
-  match Memory.news(@id()) {
+  match @news() {
     :nothing | :refusal => {}
     :offer => @pages.settle(@pages.count())
     :recall(keep) => {
+      id = @id()
       save(edit @pages, keep)
+      if @id() != id { panic("`save` exchanged its pages for another lease's") }
       @pages.settle(keep)
     }
   }
 }
 
 // Whether the broker wants pages back. It's for a loop that has work to do to reach a safe point.
-pub fn Lease.is_recalled(self) -> Bool uses Memory { Memory.news(@id()) is :recall(_) }
+pub fn Lease.is_recalled(self) -> Bool uses Memory { @news() is :recall(_) }
 
-pub fn Lease.report(self) -> JobReport uses Memory { Memory.job_report(@id()) }
+pub fn Lease.report(self) -> JobReport uses Memory {
+  Memory.job_report(@id()) catch Misuse(misuse) { misuse.stop() }
+}
 
 // Replaces the job's table, as its work shrinks or it learns more. This is a safe point, so `save`
 // may be called, as often as pages are recalled.
@@ -92,9 +96,9 @@ pub fn Lease.report(self) -> JobReport uses Memory { Memory.job_report(@id()) }
 // its own until it declares a smaller one. If this fails before then, the old table stays in force.
 pub fn Lease.declare<E>(edit self, take table: CostTable, save: fn(edit Pages, Size) fails E)
     fails E | OverBudget | WouldDeadlock | tasks.CancelReason uses Memory, tasks {
-  Memory.declare(@id(), table)
+  Memory.declare(@id(), table) catch Misuse(misuse) { misuse.stop() }
   @wait_for_minimum(save) catch e {
-    Memory.withdraw(@id())
+    Memory.withdraw(@id()) catch Misuse(misuse) { misuse.stop() }
     fail e
   }
 }
@@ -115,25 +119,33 @@ fn Lease.wait_for_minimum<E>(edit self, save: fn(edit Pages, Size) fails E)
     fails E | WouldDeadlock | tasks.CancelReason {
   loop {
     @safe_point(save)
-    if not Memory.is_waiting(@id()) { return }
+    if not @is_waiting() { return }
     if @wait_for_news() is :refusal { fail WouldDeadlock {} }
   }
 }
 
 // A job that hasn't started holds nothing, so it's never recalled or refused.
 fn Lease.wait_to_start(edit self) fails tasks.CancelReason {
-  while Memory.is_waiting(@id()) {
+  while @is_waiting() {
     _ = @wait_for_news()
     @pages.settle(0)
   }
 }
 
 fn Lease.wait_for_news(self) -> News fails tasks.CancelReason {
-  if not @id().signal.wait_until(() => Memory.news(@id()) is not :nothing) {
+  if not @id().signal.wait_until(() => @news() is not :nothing) {
     fail tasks.cancel_reason() else panic("a wait with no time limit only ends by a cancel")
   }
 
-  Memory.news(@id())
+  @news()
+}
+
+fn Lease.news(self) -> News {
+  Memory.news(@id()) catch Misuse(misuse) { misuse.stop() }
+}
+
+fn Lease.is_waiting(self) -> Bool {
+  Memory.is_waiting(@id()) catch Misuse(misuse) { misuse.stop() }
 }
 
 fn Lease.id(self) -> JobId { @pages.membership.id }
@@ -157,7 +169,7 @@ pub fn Pages.swap(edit self, a: Size, b: Size) {
 
 // Adds to the bytes that reports show this job has written to disk for lack of memory.
 pub fn Pages.record_spill(self, bytes: Size) uses Memory {
-  Memory.record_spill(@membership.id, bytes)
+  Memory.record_spill(@membership.id, bytes) catch Misuse(misuse) { misuse.stop() }
 }
 
 // Pages are freed before the broker hears of it, since another job may allocate its own at once. If
@@ -166,7 +178,8 @@ fn Pages.settle(edit self, keep: Size) {
   claim before Memory.settle(_, kept) { last Blocks.resize(count: kept) returned _ }
 
   @blocks.resize(keep)
-  @blocks.resize(Memory.settle(@membership.id, keep))
+  held = Memory.settle(@membership.id, keep) catch Misuse(misuse) { misuse.stop() }
+  @blocks.resize(held)
 }
 
 // This comes before the job leaves, for the same reason. After a panic, the runtime frees the pages

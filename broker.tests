@@ -119,6 +119,62 @@ test "leaving twice, or leaving the wrong broker, removes nobody else" {
   expect ours.report().jobs.map(job => job.name) == ["second"] and theirs.report().jobs.size == 1
 }
 
+type LeaseCall = is_recalled | report | record_spill
+
+test "using a lease under another broker ends only the caller" with Memory = new(10, 4) {
+  call = each(LeaseCall.all)
+  sim.allow_panics(1)
+  with_lease(CostTable.fixed(10), lease => {
+    with Memory = new(10, 4) {
+      expect tasks.isolated(() => match call {
+        :is_recalled => { _ = lease.is_recalled() }
+        :report => { _ = lease.report() }
+        :record_spill => lease.pages.record_spill(1)
+      }) fails tasks.StopReport { .. }
+    }
+  })
+}
+
+test "the broker turns down a call that its books can't accept, and changes nothing" {
+  var pool = new(3, 1), other = new(3, 1)
+  table = CostTable.fixed(2)
+  (running, waiting) = (pool.join(table, ""), pool.join(table, ""))
+  stranger = other.join(table, "")
+  expect pool.settle(running, 0) == 2
+  before = pool.report()
+
+  expect pool.settle(running, 3) fails :kept_too_many
+  expect pool.declare(waiting, table) fails :not_started
+  expect pool.withdraw(waiting) fails :not_started
+  expect pool.settle(stranger, 0) fails :wrong_broker
+  expect pool.declare(stranger, table) fails :wrong_broker
+  expect pool.withdraw(stranger) fails :wrong_broker
+  expect pool.report() == before
+}
+
+test "a `save` that exchanges its pages for another lease's ends only that job"
+    with Memory = new(10, 4) {
+  // It would be told to keep more pages than it holds, or fewer than its minimum.
+  other_size = each(1, 4)
+  sim.allow_panics(1)
+  _ = tasks.all(
+    () => {
+      expect tasks.isolated(() => with_lease(CostTable.fixed(other_size), other => {
+        with_lease(elastic(1, 8), lease => {
+          pause(2s)
+          lease.safe_point((pages, _) => swap(edit pages, edit other.pages))
+        })
+      })) fails tasks.StopReport { .. }
+    },
+    () => {
+      pause(1s)
+      with_lease(CostTable.fixed(4), _ => {})
+    },
+  )
+
+  expect report().granted == 0
+}
+
 test "a job that's waiting to grow answers the recall that lets another grow"
     with Memory = new(10, 4) {
   sim.set_max_delay(0ms)

@@ -4,8 +4,19 @@
 // of its own, so whatever it passes to the broker or gets back is copied.
 part of broker
 
-// Callers have no use for this. It's public only because it's in the signature of an operation.
+// Callers have no use for these. They're public only because they're in operations' signatures.
 pub type News = ledger.News
+pub type Misuse = wrong_broker | not_started | kept_too_many
+
+// A panic under the lock could end every job in the process. So the broker fails with a Misuse, and
+// the job that made the call panics here, once the lock is free.
+fn Misuse.stop(self) -> never {
+  match self {
+    :wrong_broker => panic("a lease was used under another broker than the one that gave it")
+    :not_started => panic("a job changed its table before it had started")
+    :kept_too_many => panic("a job kept more pages than it holds")
+  }
+}
 
 // Serial numbers rise in the order of joining. No two jobs have the same signal, even under
 // different brokers.
@@ -34,14 +45,14 @@ internal fn Broker.join(edit self, take costs: CostTable, name: Str) -> JobId fa
   id
 }
 
-internal fn Broker.declare(edit self, id: JobId, take costs: CostTable) fails OverBudget
+internal fn Broker.declare(edit self, id: JobId, take costs: CostTable) fails OverBudget | Misuse
     uses tasks {
-  @ledger.declare(@position(id), costs)
+  @ledger.declare(@running_position(id), costs)
   @wake_waiters()
 }
 
-internal fn Broker.withdraw(edit self, id: JobId) uses tasks {
-  @ledger.withdraw(@position(id))
+internal fn Broker.withdraw(edit self, id: JobId) fails Misuse uses tasks {
+  @ledger.withdraw(@running_position(id))
   @wake_waiters()
 }
 
@@ -53,16 +64,17 @@ internal fn Broker.leave(edit self, id: JobId) uses tasks {
   @wake_waiters()
 }
 
-internal fn Broker.news(self, id: JobId) -> News { @ledger.news(@position(id)) }
+internal fn Broker.news(self, id: JobId) -> News fails Misuse { @ledger.news(@position(id)) }
 
-internal fn Broker.is_waiting(self, id: JobId) -> Bool {
+internal fn Broker.is_waiting(self, id: JobId) -> Bool fails Misuse {
   @ledger.accounts[@position(id)].request is not :idle
 }
 
 // A job's safe point. It has freed all but `kept` of its pages. Returns how many it now holds.
-internal fn Broker.settle(edit self, id: JobId, kept: Size) -> Size uses tasks {
+internal fn Broker.settle(edit self, id: JobId, kept: Size) -> Size fails Misuse uses tasks {
   job = @position(id)
   (held, granted) = (@ledger.accounts[job].held, @ledger.granted)
+  if kept > held { fail Misuse.kept_too_many }
   @ledger.settle(job, kept)
   size = @ledger.accounts[job].held
   reports.count_resize(edit @jobs[job].usage, held, size)
@@ -71,13 +83,15 @@ internal fn Broker.settle(edit self, id: JobId, kept: Size) -> Size uses tasks {
   size
 }
 
-internal fn Broker.record_spill(edit self, id: JobId, bytes: Size) {
+internal fn Broker.record_spill(edit self, id: JobId, bytes: Size) fails Misuse {
   job = @position(id)
   reports.count_spill(edit @jobs[job].usage, bytes)
   reports.count_spill(edit @total, bytes)
 }
 
-internal fn Broker.job_report(self, id: JobId) -> JobReport { @describe(@position(id)) }
+internal fn Broker.job_report(self, id: JobId) -> JobReport fails Misuse {
+  @describe(@position(id))
+}
 
 internal fn Broker.report(self) -> Report {
   jobs = List.filled_by(@jobs.size, job => @describe(job))
@@ -109,6 +123,10 @@ fn Broker.find(self, id: JobId) -> Size? {
   if job < @jobs.size and @jobs[job].id == id { job } else { none }
 }
 
-fn Broker.position(self, id: JobId) -> Size {
-  @find(id) else panic("a lease was used under another broker than the one that gave it")
+fn Broker.position(self, id: JobId) -> Size fails Misuse { @find(id) else fail Misuse.wrong_broker }
+
+fn Broker.running_position(self, id: JobId) -> Size fails Misuse {
+  job = @position(id)
+  if not @ledger.accounts[job].has_started { fail Misuse.not_started }
+  job
 }

@@ -65,6 +65,9 @@ pub fn CostTable.minimum(self) -> Size {
 pub fn CostTable.row_within(self, pages: Int) -> Cost {
   claim @rows.has(result) and result.pages >= @minimum()
   claim result.pages <= max(pages, @minimum())
+  claim every row in @rows {
+    if row.pages <= pages { row.pages <= result.pages and row.spill >= result.spill }
+  }
 
   @rows[max(@rows.partition_point(row => row.pages <= pages) - 1, 0)]
 }

@@ -4,6 +4,17 @@ import ./costs { Cost, CostTable }
 // A job that can't grow is only lent pages that it holds already.
 pub data Bid { costs: read CostTable, held: Size, can_grow: Bool = true }
 
+// Returns the row that the job goes by with the pages that it has.
+fn Bid.in_use(self) -> Cost { @costs.row_within(@held) }
+
+pub spec fn Bid.allows(self, row: Cost) -> Bool {
+  @costs.rows.has(row) and (@can_grow or row.pages <= max(@held, @costs.minimum()))
+}
+
+spec fn Bid.allows_from(self, row: Cost, start: Cost) -> Bool {
+  @allows(row) and row.pages >= start.pages and row.spill <= start.spill
+}
+
 // Returns a row of each job's table.
 //
 // Finding the cheapest rows is a knapsack problem, so this lends by marginal benefit from three
@@ -12,6 +23,13 @@ pub fn plan(bids: [Bid], budget: Size) -> List<Cost> {
   proved require bids.sum(bid => bid.costs.minimum()) <= budget
   claim result.size == bids.size and result.sum(row => row.pages) <= budget
   claim every job in 0..bids.size { result[job].pages >= bids[job].costs.minimum() }
+  claim every job, bid in bids { bid.allows(result[job]) }
+  claim never panics
+
+  // Unless the minimums need room, it takes no pages that are in use, or else it spills less.
+  claim bids.sum(bid => bid.in_use().pages) > budget
+    or (every job, bid in bids { result[job].pages >= bid.in_use().pages })
+    or result.sum(row => row.spill) < bids.sum(bid => bid.in_use().spill)
 
   minimums = bids.map(bid => bid.costs.rows[0])
   var best = copy minimums
@@ -27,7 +45,7 @@ pub fn plan(bids: [Bid], budget: Size) -> List<Cost> {
     }
   }
 
-  in_place = bids.map(bid => bid.costs.row_within(bid.held))
+  in_place = bids.map(bid => bid.in_use())
   if complete(bids, in_place, budget) is some(rows) and total_spill(rows) <= total_spill(best) {
     best = rows
   }
@@ -37,7 +55,19 @@ pub fn plan(bids: [Bid], budget: Size) -> List<Cost> {
 
 // Returns the plan that a start leads to, or none if the start is already over the budget.
 fn complete(bids: [Bid], take start: List<Cost>, budget: Size) -> List<Cost>? {
-  if total_pages(start) > budget { return none }
+  proved require start.size == bids.size and every job, bid in bids { bid.allows(start[job]) }
+  claim never panics
+  claim (result is none) == ((old start).sum(row => row.pages) > budget)
+  claim if result is some(rows) {
+    rows.size == bids.size
+      and rows.sum(row => row.pages) <= budget
+      and rows.sum(row => row.spill) <= (old start).sum(row => row.spill)
+      and every job, bid in bids {
+        bid.allows(rows[job]) and rows[job].pages >= (old start)[job].pages
+      }
+  }
+
+  if start.sum(row => i128(row.pages)) > budget { return none }
   _ = lend_spare(bids, edit start, budget)
   start
 }
@@ -47,7 +77,11 @@ fn total_pages(rows: [Cost]) -> Int { rows.sum(row => row.pages) }
 fn total_spill(rows: [Cost]) -> i128 { rows.sum(row => i128(row.spill)) }
 
 // A move from one row of a table to a larger one.
-data Step { added: Size, saved: Size }
+data Step { from: Cost, to: Cost }
+
+fn Step.added(self) -> Int { @to.pages - @from.pages }
+
+fn Step.saved(self) -> Int { @from.spill - @to.spill }
 
 // A job's next step, and whether the job already holds the pages for it.
 data Candidate { step: Step, job: Size, is_held: Bool }
@@ -56,32 +90,59 @@ data Candidate { step: Step, job: Size, is_held: Bool }
 // the first job and row that would have been chosen if earlier steps had left room.
 fn lend_spare(bids: [Bid], edit rows: [Cost], budget: Size) -> (Size, Cost)? {
   proved require rows.sum(row => row.pages) <= budget
+  proved require rows.size == bids.size and every job, bid in bids { bid.allows(rows[job]) }
   claim rows.sum(row => row.pages) <= budget
-  claim every job in 0..rows.size { rows[job].pages >= (old rows)[job].pages }
-  claim if result is some((job, row)) { job < rows.size and row.pages >= (old rows)[job].pages }
+  claim every job, bid in bids { bid.allows_from(rows[job], (old rows)[job]) }
+  claim if result is some((job, row)) {
+    job < rows.size and bids[job].allows_from(row, (old rows)[job])
+  }
+
+  claim never panics
 
   var spare = budget - total_pages(rows), missed: (Size, Cost)? = none
   var steps = List.filled_by(bids.size, job => best_steps(bids[job], rows[job], spare))
   var candidates = Heap<Candidate>()
   for job, bid in bids {
-    if next_candidate(edit steps[job], job, bid, rows[job]) is some(first) {
+    invariant steps.size == bids.size
+    invariant every other, left in steps {
+      every each in left { bids[other].allows_from(each.to, (old rows)[other]) }
+    }
+
+    invariant every each in candidates.items() {
+      each.job < bids.size and bids[each.job].allows_from(each.step.to, (old rows)[each.job])
+    }
+
+    if next_candidate(edit steps[job], job, bid) is some(first) {
       candidates.push(first, goes_before)
     }
   }
 
   while spare > 0 and candidates.peek() is some(Candidate { step, job, .. }) {
     invariant spare >= 0 and spare + rows.sum(each => each.pages) == budget
+    invariant steps.size == bids.size
+    invariant every other, bid in bids { bid.allows_from(rows[other], (old rows)[other]) }
+    invariant every other, left in steps {
+      every each in left { bids[other].allows_from(each.to, (old rows)[other]) }
+    }
 
-    row = Cost { pages: rows[job].pages + step.added, spill: rows[job].spill - step.saved }
-    if step.added <= spare {
-      rows[job] = row
-      spare -= step.added
+    invariant every each in candidates.items() {
+      each.job < bids.size and bids[each.job].allows_from(each.step.to, (old rows)[each.job])
+    }
+
+    invariant if missed is some((other, row)) {
+      other < rows.size and bids[other].allows_from(row, (old rows)[other])
+    }
+
+    added = step.to.pages - rows[job].pages
+    if added <= spare {
+      rows[job] = step.to
+      spare -= added
     } else {
-      if missed is none { missed = (job, row) }
+      if missed is none { missed = (job, step.to) }
       steps[job] = best_steps(bids[job], rows[job], spare)
     }
 
-    if next_candidate(edit steps[job], job, bids[job], rows[job]) is some(next) {
+    if next_candidate(edit steps[job], job, bids[job]) is some(next) {
       candidates.replace_first(next, goes_before)
     } else {
       candidates.pop(goes_before)
@@ -91,25 +152,33 @@ fn lend_spare(bids: [Bid], edit rows: [Cost], budget: Size) -> (Size, Cost)? {
   missed
 }
 
-fn next_candidate(edit steps: List<Step>, job: Size, bid: Bid, from: Cost) -> Candidate? {
+fn next_candidate(edit steps: List<Step>, job: Size, bid: Bid) -> Candidate? {
   step = try steps.pop()
-  Candidate { step, job, is_held: from.pages + step.added <= bid.held }
+  Candidate { step, job, is_held: step.to.pages <= bid.held }
 }
 
 // Returns the steps that lead from a row to the largest one within `spare` more pages, with the
 // first step last. They follow the table's lower convex hull, so a poor step that leads to a good
 // one is joined to it, and no step saves more per page than the one before.
 fn best_steps(bid: Bid, from: Cost, spare: Int) -> List<Step> {
+  proved require bid.allows(from) and 0 <= spare <= Size.largest()
+  claim every step in result { bid.allows_from(step.to, from) }
+  claim never panics
+
   costs = bid.costs
   room = if bid.can_grow { spare } else { min(spare, bid.held - from.pages) }
   start = costs.rows.partition_point(row => row.pages <= from.pages)
   end = costs.rows.partition_point(row => row.pages - from.pages <= room)
   var steps = List<Step>()
   for i in reverse start..end {
-    (smaller, larger) = (costs.rows[i - 1], costs.rows[i])
-    var step = Step { added: larger.pages - smaller.pages, saved: smaller.spill - larger.spill }
+    invariant every each in steps { bid.allows_from(each.to, from) }
+
+    var step = Step { from: costs.rows[i - 1], to: costs.rows[i] }
     while steps.last() is some(next) and advantage(next, step) > 0 {
-      step = Step { added: step.added + next.added, saved: step.saved + next.saved }
+      invariant bid.allows_from(step.to, from)
+      invariant every each in steps { bid.allows_from(each.to, from) }
+
+      step.to = next.to
       _ = steps.pop()
     }
 
@@ -120,7 +189,7 @@ fn best_steps(bid: Bid, from: Cost, spare: Int) -> List<Step> {
 }
 
 // This is positive if `a` saves more per page than `b`, and zero if they save the same.
-fn advantage(a: Step, b: Step) -> i128 { i128(a.saved) * b.added - i128(b.saved) * a.added }
+fn advantage(a: Step, b: Step) -> i128 { i128(a.saved()) * b.added() - i128(b.saved()) * a.added() }
 
 // Among equal steps, pages stay where they are, and then the earlier job wins.
 fn goes_before(a: Candidate, b: Candidate) -> Bool {

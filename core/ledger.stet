@@ -52,6 +52,21 @@ pub type Ledger {
   claim @accounts.is_empty() or @accounts.any(account => not account.is_queued())
 
   claim keeps_the_line(@accounts)
+  claim is_worth_its_recalls(@accounts, @budget)
+
+  // No pages are set aside for a job that can't collect them.
+  claim every account in @accounts {
+    if account.is_queued() { account.target <= account.held }
+  }
+
+// The plan takes no page that a job's table has a use for, unless the minimums don't fit otherwise,
+// or it lowers the total spill.
+spec fn is_worth_its_recalls(accounts: [Account], budget: Int) -> Bool {
+  (every account in accounts { account.row_at(account.held).pages <= account.target })
+    or accounts.sum(account => account.row_at(account.held).pages) > budget
+    or accounts.sum(account => account.row_at(account.target).spill)
+      < accounts.sum(account => account.row_at(account.held).spill)
+}
 
 // Nobody in line has a promise while a running job or an earlier one is queued.
 spec fn keeps_the_line(accounts: [Account]) -> Bool {
@@ -218,6 +233,11 @@ pub fn Ledger.settle(edit self, job: Size, keep: Size) {
     @accounts[job].request is :idle and @accounts[job].costs == wanted
   }
 
+  // A loan leaves enough free for every minimum that has been promised.
+  claim if @accounts[job].held > max(before.held, before.floor()) {
+    @budget - @granted >= @accounts.sum(account => account.shortfall())
+  }
+
   // Those in line start in order, and never while a running job is queued.
   claim if before.is_in_line and not @accounts[job].is_in_line {
     every other, account in old @accounts {
@@ -250,6 +270,10 @@ fn Ledger.offer(self, job: Size) -> Size {
   require job < @accounts.size
   claim @accounts[job].held <= result <= @reach(job)
   claim if @reach(job) >= @accounts[job].floor() { result >= @accounts[job].floor() }
+  claim result <= max(@accounts[job].held, @accounts[job].target)
+  claim if result > max(@accounts[job].held, @accounts[job].floor()) {
+    @reach(job) - result >= @accounts.sum(other => other.shortfall()) - @accounts[job].shortfall()
+  }
 
   account = @accounts[job]
   if account.held >= account.target or @reach(job) < account.floor() { return account.held }
@@ -291,7 +315,11 @@ fn rebalance(edit accounts: [Account], budget: Size) {
   proved require every account in accounts { account.is_sound(budget) }
   proved require accounts.sum(account => account.floor()) <= budget
   proved require keeps_the_line(accounts)
-  claim keeps_the_line(accounts)
+  claim keeps_the_line(accounts) and is_worth_its_recalls(accounts, budget)
+  claim every account in accounts {
+    if account.is_queued() { account.target <= account.held }
+  }
+
   claim every job, account in accounts {
     account.is_left_alone((old accounts)[job])
       and account.is_sound(budget)
@@ -329,6 +357,10 @@ fn set_targets(edit accounts: [Account], budget: Size) {
   }
 
   claim accounts.sum(account => account.target) <= budget
+  claim is_worth_its_recalls(accounts, budget)
+  claim every account in accounts {
+    if account.is_queued() { account.target <= max(account.held, account.floor()) }
+  }
 
   // A queued job sleeps through offers, so pages that were planned for it would lie idle.
   bids = accounts.map(account => Bid {
@@ -338,17 +370,43 @@ fn set_targets(edit accounts: [Account], budget: Size) {
   })
 
   rows = planner.plan(bids, budget)
+  spec made = bids
   for job, row in rows { accounts[job].target = row.pages }
+  prove accounts.sum(account => account.target) == rows.sum(row => row.pages)
+  proof plan_carries_over(accounts, made, rows, budget)
+}
+
+proof fn plan_carries_over(accounts: [Account], bids: [Bid], rows: [Cost], budget: Int) {
+  require bids.size == accounts.size == rows.size, planner.shrinks_for_a_reason(bids, rows, budget)
+  require every job, account in accounts {
+    bids[job].costs == account.planned_costs()
+      and bids[job].held == account.held
+      and bids[job].allows(rows[job])
+      and account.target == rows[job].pages
+  }
+
+  claim is_worth_its_recalls(accounts, budget)
+
+  prove every job, account in accounts { account.row_at(account.target) == rows[job] }
+  prove every job, account in accounts { account.row_at(account.held) == bids[job].in_use() }
+  prove accounts.sum(account => account.row_at(account.target).spill) == rows.sum(row => row.spill)
+  prove accounts.sum(account => account.row_at(account.held).spill)
+    == bids.sum(bid => bid.in_use().spill)
+  prove accounts.sum(account => account.row_at(account.held).pages)
+    == bids.sum(bid => bid.in_use().pages)
 }
 
 // Whether the targets take only pages that have no use, or make room for a minimum, or lower the
 // total spill.
 fn recalls_have_reason(accounts: [Account], budget: Size) -> Bool {
+  proved require every account in accounts { account.floor() <= account.target }
+  claim result == is_worth_its_recalls(accounts, budget)
+
   accounts.all(
     account => account.held <= account.target
       or account.row_at(account.held).pages <= account.target
   )
-    or accounts.sum(account => account.row_at(account.held).pages) > budget
+    or accounts.sum(account => i128(account.row_at(account.held).pages)) > budget
     or accounts.sum(account => i128(account.row_at(account.target).spill))
       < accounts.sum(account => i128(account.row_at(account.held).spill))
 }

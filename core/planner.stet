@@ -5,7 +5,7 @@ import ./costs { Cost, CostTable }
 pub data Bid { costs: read CostTable, held: Size, can_grow: Bool = true }
 
 // Returns the row that the job goes by with the pages that it has.
-fn Bid.in_use(self) -> Cost { @costs.row_within(@held) }
+pub fn Bid.in_use(self) -> Cost { @costs.row_within(@held) }
 
 pub spec fn Bid.allows(self, row: Cost) -> Bool {
   @costs.rows.has(row) and (@can_grow or row.pages <= max(@held, @costs.minimum()))
@@ -13,6 +13,15 @@ pub spec fn Bid.allows(self, row: Cost) -> Bool {
 
 spec fn Bid.allows_from(self, row: Cost, start: Cost) -> Bool {
   @allows(row) and row.pages >= start.pages and row.spill <= start.spill
+}
+
+// Unless the minimums need room, the plan takes no pages that are in use, or else it spills less.
+pub spec fn shrinks_for_a_reason(bids: [Bid], rows: [Cost], budget: Int) -> Bool {
+  require rows.size == bids.size
+
+  bids.sum(bid => bid.in_use().pages) > budget
+    or (every job, bid in bids { rows[job].pages >= bid.in_use().pages })
+    or rows.sum(row => row.spill) < bids.sum(bid => bid.in_use().spill)
 }
 
 // Returns a row of each job's table.
@@ -24,12 +33,8 @@ pub fn plan(bids: [Bid], budget: Size) -> List<Cost> {
   claim result.size == bids.size and result.sum(row => row.pages) <= budget
   claim every job in 0..bids.size { result[job].pages >= bids[job].costs.minimum() }
   claim every job, bid in bids { bid.allows(result[job]) }
+  claim shrinks_for_a_reason(bids, result, budget)
   claim never panics
-
-  // Unless the minimums need room, it takes no pages that are in use, or else it spills less.
-  claim bids.sum(bid => bid.in_use().pages) > budget
-    or (every job, bid in bids { result[job].pages >= bid.in_use().pages })
-    or result.sum(row => row.spill) < bids.sum(bid => bid.in_use().spill)
 
   minimums = bids.map(bid => bid.costs.rows[0])
   var best = copy minimums

@@ -32,46 +32,69 @@ pub port type Broker {
   total: Usage = Usage {},
   next_serial: Int = 0,
 }
+  claim @jobs.size == @ledger.accounts.size
+  claim every job, each in @jobs {
+    each.id.serial < @next_serial
+      and every earlier in 0..job { @jobs[earlier].id.serial < each.id.serial }
+  }
 
 internal fn Broker.bytes_per_page(self) -> PageSize { @page_size }
 
 internal fn Broker.join(edit self, take costs: CostTable, name: Str) -> JobId fails OverBudget
     uses tasks {
+  claim never panics except [out_of_serials]
+
   @ledger.join(costs)
   id = JobId { serial: @next_serial, signal: tasks.Notify.new() }
-  @next_serial += 1
+  @next_serial = @next_serial.checked_add(1) else out_of_serials()
   @jobs.push(Job { id, name })
   @wake_waiters()
   id
 }
 
+fn out_of_serials() -> never { panic("2^63 jobs have joined one broker") }
+
 internal fn Broker.declare(edit self, id: JobId, take costs: CostTable) fails OverBudget | Misuse
     uses tasks {
+  claim never panics
+
   @ledger.declare(@running_position(id), costs)
   @wake_waiters()
 }
 
 internal fn Broker.withdraw(edit self, id: JobId) fails Misuse uses tasks {
+  claim never panics
+
   @ledger.withdraw(@running_position(id))
   @wake_waiters()
 }
 
 // This is a cleanup, which may run twice.
 internal fn Broker.leave(edit self, id: JobId) uses tasks {
+  claim never panics
+
   job = @find(id) else return
   _ = @jobs.remove(job)
   @ledger.leave(job)
   @wake_waiters()
 }
 
-internal fn Broker.news(self, id: JobId) -> News fails Misuse { @ledger.news(@position(id)) }
+internal fn Broker.news(self, id: JobId) -> News fails Misuse {
+  claim never panics
+
+  @ledger.news(@position(id))
+}
 
 internal fn Broker.is_waiting(self, id: JobId) -> Bool fails Misuse {
+  claim never panics
+
   @ledger.accounts[@position(id)].request is not :idle
 }
 
 // A job's safe point. It has freed all but `kept` of its pages. Returns how many it now holds.
 internal fn Broker.settle(edit self, id: JobId, kept: Size) -> Size fails Misuse uses tasks {
+  claim never panics
+
   job = @position(id)
   (held, granted) = (@ledger.accounts[job].held, @ledger.granted)
   if kept > held { fail Misuse.kept_too_many }
@@ -84,16 +107,22 @@ internal fn Broker.settle(edit self, id: JobId, kept: Size) -> Size fails Misuse
 }
 
 internal fn Broker.record_spill(edit self, id: JobId, bytes: Size) fails Misuse {
+  claim never panics
+
   job = @position(id)
   reports.count_spill(edit @jobs[job].usage, bytes)
   reports.count_spill(edit @total, bytes)
 }
 
 internal fn Broker.job_report(self, id: JobId) -> JobReport fails Misuse {
+  claim never panics
+
   @describe(@position(id))
 }
 
 internal fn Broker.report(self) -> Report {
+  claim never panics
+
   jobs = List.filled_by(@jobs.size, job => @describe(job))
   Report { budget: @ledger.budget, granted: @ledger.granted, jobs, total: @total }
 }

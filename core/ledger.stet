@@ -275,8 +275,11 @@ fn Ledger.offer(self, job: Size) -> Size {
     @reach(job) - result >= @accounts.sum(other => other.shortfall()) - @accounts[job].shortfall()
   }
 
+  claim never panics
+
   account = @accounts[job]
   if account.held >= account.target or @reach(job) < account.floor() { return account.held }
+  prove @accounts.sum(other => other.shortfall()) <= @accounts.sum(other => other.target)
   owed_to_others = @accounts.sum(other => other.shortfall()) - account.shortfall()
   row = account.planned_costs().row_within(min(account.target, @reach(job) - owed_to_others))
   max(account.held, row.pages)

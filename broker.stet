@@ -61,6 +61,11 @@ pub unique type Lease { pub pages: Pages }
 // The pages that a job holds, numbered from 0. It can only borrow their bytes, so it has no way to
 // touch a page that it has returned.
 pub unique type Pages { pub readonly page_size: PageSize, blocks: Blocks, membership: Membership }
+  claim every method except [at, save_from, settle, free] { @count() == old @count() }
+
+// So a job has as many pages as the broker last said that it holds, or fewer while it settles.
+claim never uses Blocks.resize except [Pages.settle, Pages.free]
+claim never uses Memory.settle except [Pages.settle]
 
 unique type Membership { id: JobId } cleanup Memory.leave(id)
 
@@ -70,13 +75,30 @@ unique type Membership { id: JobId } cleanup Memory.leave(id)
 // which has to rescue whatever the job needs from page number `keep` on, and then returns those
 // pages. `keep` is never below the job's minimum. If `save` fails, the job keeps all its pages.
 pub fn Lease.safe_point<E>(edit self, save: fn(edit Pages, Size) fails E) fails E uses Memory {
+  spec job = (old self).id()
+
+  // `save` is told to keep what the broker's latest answer said, and just the rest are returned.
+  claim before Pages.save_from(_, keep) { last Memory.news(job) returned :recall(keep) } except [
+    save,
+  ]
+  claim before Memory.settle(id, kept) {
+    id == job
+      and if last Memory.news(job) returned :offer {
+        kept == (old self).pages.count()
+      } else {
+        Pages.save_from(keep: kept) returned _
+      }
+  } except [save]
+
+  claim if succeeds {
+    Memory.news(job) never returned :recall(_) or Memory.settle(job) returned _
+  } except [save]
+
   match @news() {
     :nothing | :refusal => {}
     :offer => @pages.settle(@pages.count())
     :recall(keep) => {
-      id = @id()
-      save(edit @pages, keep)
-      if @id() != id { panic("`save` exchanged its pages for another lease's") }
+      @pages.save_from(keep, save)
       @pages.settle(keep)
     }
   }
@@ -117,6 +139,8 @@ WouldDeadlock is Shown {
 // pages.
 fn Lease.wait_for_minimum<E>(edit self, save: fn(edit Pages, Size) fails E)
     fails E | WouldDeadlock | tasks.CancelReason {
+  claim if succeeds { last Memory.is_waiting(@id()) returned false } except [save]
+
   loop {
     @safe_point(save)
     if not @is_waiting() { return }
@@ -126,6 +150,8 @@ fn Lease.wait_for_minimum<E>(edit self, save: fn(edit Pages, Size) fails E)
 
 // A job that hasn't started holds nothing, so it's never recalled or refused.
 fn Lease.wait_to_start(edit self) fails tasks.CancelReason {
+  claim if succeeds { last Memory.is_waiting(@id()) returned false }
+
   while @is_waiting() {
     _ = @wait_for_news()
     @pages.settle(0)
@@ -172,10 +198,22 @@ pub fn Pages.record_spill(self, bytes: Size) uses Memory {
   Memory.record_spill(@membership.id, bytes) catch Misuse(misuse) { misuse.stop() }
 }
 
+fn Pages.save_from<E>(edit self, keep: Size, save: fn(edit Pages, Size) fails E) fails E {
+  claim if succeeds { @membership.id == old @membership.id }
+
+  id = @membership.id
+  save(edit self, keep)
+  if @membership.id != id { panic("`save` exchanged its pages for another lease's") }
+}
+
 // Pages are freed before the broker hears of it, since another job may allocate its own at once. If
 // the recall has been dropped meanwhile, they come back as zeros.
 fn Pages.settle(edit self, keep: Size) {
   claim before Memory.settle(_, kept) { last Blocks.resize(count: kept) returned _ }
+  claim last Memory.settle(id, kept) returned held
+    and id == @membership.id
+    and kept == keep
+    and @count() == held
 
   @blocks.resize(keep)
   held = Memory.settle(@membership.id, keep) catch Misuse(misuse) { misuse.stop() }

@@ -38,11 +38,31 @@ pub port type Broker {
       and every earlier in 0..job { @jobs[earlier].id.serial < each.id.serial }
   }
 
+  // Nothing else changes how many pages any job holds.
+  claim every method except [settle, leave] {
+    every job: JobId { @held_by(job) == (old self).held_by(job) }
+  }
+
+// The pages that the ledger has this job hold. It holds none before it joins, or once it has left.
+spec fn Broker.held_by(self, id: JobId) -> Int {
+  job = @jobs.find_where(each => each.id == id) else return 0
+  @ledger.accounts[job].held
+}
+
+spec fn Broker.has(self, id: JobId) -> Bool { @jobs.any(job => job.id == id) }
+
 internal fn Broker.bytes_per_page(self) -> PageSize { @page_size }
 
 internal fn Broker.join(edit self, take costs: CostTable, name: Str) -> JobId fails OverBudget
     uses tasks {
   claim never panics except [out_of_serials]
+  claim fails == (old costs.minimum() > @ledger.budget)
+  claim if succeeds {
+    spec job = old @jobs.size
+    @jobs.size == job + 1
+      and @jobs[job].id == result
+      and @ledger.accounts[job].is_waiting_for(old costs)
+  }
 
   @ledger.join(costs)
   id = JobId { serial: @next_serial, signal: tasks.Notify.new() }
@@ -72,6 +92,11 @@ internal fn Broker.withdraw(edit self, id: JobId) fails Misuse uses tasks {
 // This is a cleanup, which may run twice.
 internal fn Broker.leave(edit self, id: JobId) uses tasks {
   claim never panics
+  claim not @has(id)
+  claim every other: JobId {
+    other == id
+      or (@has(other) == (old self).has(other) and @held_by(other) == (old self).held_by(other))
+  }
 
   job = @find(id) else return
   _ = @jobs.remove(job)
@@ -81,12 +106,21 @@ internal fn Broker.leave(edit self, id: JobId) uses tasks {
 
 internal fn Broker.news(self, id: JobId) -> News fails Misuse {
   claim never panics
+  claim succeeds == @has(id)
+  claim every job, each in @jobs {
+    if each.id == id { succeeds and result == @ledger.news(job) }
+  }
 
   @ledger.news(@position(id))
 }
 
 internal fn Broker.is_waiting(self, id: JobId) -> Bool fails Misuse {
   claim never panics
+  claim every job, each in @jobs {
+    if each.id == id {
+      succeeds and result == (@ledger.accounts[job].request is not :idle)
+    }
+  }
 
   @ledger.accounts[@position(id)].request is not :idle
 }
@@ -94,6 +128,14 @@ internal fn Broker.is_waiting(self, id: JobId) -> Bool fails Misuse {
 // A job's safe point. It has freed all but `kept` of its pages. Returns how many it now holds.
 internal fn Broker.settle(edit self, id: JobId, kept: Size) -> Size fails Misuse uses tasks {
   claim never panics
+  claim succeeds == ((old self).has(id) and kept <= (old self).held_by(id))
+  claim if succeeds {
+    result == @held_by(id) >= kept
+  } else {
+    @held_by(id) == (old self).held_by(id)
+  }
+
+  claim every other: JobId { other == id or @held_by(other) == (old self).held_by(other) }
 
   job = @position(id)
   (held, granted) = (@ledger.accounts[job].held, @ledger.granted)
@@ -148,6 +190,9 @@ fn Broker.wake_waiters(self) {
 }
 
 fn Broker.find(self, id: JobId) -> Size? {
+  claim every job, each in @jobs { (each.id == id) == (result == job) }
+  claim if result is some(job) { job < @jobs.size }
+
   job = @jobs.partition_point(other => other.id.serial < id.serial)
   if job < @jobs.size and @jobs[job].id == id { job } else { none }
 }

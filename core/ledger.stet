@@ -99,7 +99,7 @@ spec fn Account.is_left_alone(self, before: Account) -> Bool {
     and @is_in_line == before.is_in_line
 }
 
-spec fn Account.is_waiting_for(self, costs: CostTable) -> Bool {
+pub spec fn Account.is_waiting_for(self, costs: CostTable) -> Bool {
   @request == :queued(costs) or @request == :promised(costs)
 }
 

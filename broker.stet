@@ -38,12 +38,21 @@ pub fn with_lease<R: Owned, E>(
   name: Str = "",
   work: fn(edit Lease) -> R fails E,
 ) -> R fails E | OverBudget | tasks.CancelReason uses Memory, tasks {
+  // Whether it returns or fails, a job that has joined frees all its pages, and then leaves.
+  claim Memory.join never returned _
+    or (last Blocks.resize(count: 0) returned _ and Memory.leave called) except [work]
+  claim if succeeds or fails {
+    after Memory.leave(_) returned _ { Blocks.resize never called }
+  } except [work]
+
   page_size = Memory.bytes_per_page()
   membership = Membership { id: Memory.join(table, name) }
   var lease = Lease { pages: Pages { page_size, blocks: Blocks.new(page_size), membership } }
 
-  lease.wait_to_start()
-  result = work(edit lease) catch e {
+  result = {
+    lease.wait_to_start()
+    work(edit lease)
+  } catch e {
     lease.pages.free()
     fail e
   }

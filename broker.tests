@@ -109,6 +109,39 @@ test "a job's pages are lent again only once it has left" {
   expect pool.settle(second, 0) == 3
 }
 
+// Stands for a job that allocates the whole budget the moment that the broker hears of an end.
+type Eager { bytes: Size }
+
+Eager is Memory {
+  forward bytes_per_page,
+    join,
+    declare,
+    withdraw,
+    news,
+    is_waiting,
+    settle,
+    record_spill,
+    job_report,
+    report
+
+  fn leave(self, id: JobId) {
+    Memory.leave(id)
+    expect List.filled(@bytes, u8(1))[@bytes - 1] == 1
+  }
+}
+
+test "a job's pages are freed before the broker hears of its end" {
+  gives_up = each(false, true)
+  (budget, page_size) = (64, 64 << 10)
+  tasks.isolated(limits: tasks.Limits { memory: budget * page_size * 3 / 2 }, () => {
+    with Memory = new(budget, page_size) {
+      with Memory = Eager { bytes: budget * page_size } {
+        with_lease(CostTable.fixed(budget), _ => if gives_up { fail Broken {} }) catch Broken(_) {}
+      }
+    }
+  })
+}
+
 test "leaving twice, or leaving the wrong broker, removes nobody else" {
   var ours = new(10, 4), theirs = new(10, 4)
   first = ours.join(CostTable.fixed(1), "first")

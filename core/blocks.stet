@@ -4,6 +4,8 @@
 // thread or unit of work. It also holds on to freed memory that's the wrong size to use again. So
 // pages are packed, with no gaps, into large blocks of one size.
 
+part slot_proofs
+
 pub type PageSize = Size where it > 0
 
 // Blocks are from this size to twice it. Up to about 900 KiB, the allocator adds only 4 KiB to
@@ -22,44 +24,87 @@ data Slot { block: u32, start: u32 }
 
 Slot is Ordered
 
-// A block has `1 << shift` slots, unless it's the only one, when it has just enough. The pages are
-// in the first `count` slots. Small pages are in order there. For larger ones `slots` lists each
-// page's, which is quicker to look up than to work out, and lets a swap copy nothing.
+// A block has `1 << shift` slots, unless it's the only one, when it has just enough.
+data Layout { page_size: PageSize, shift: Int where 0 <= it <= 56 }
+
+// The pages are in the first `count` slots. Small pages are in order there. For larger ones `slots`
+// lists each page's, which is quicker to look up than to work out, and lets a swap copy nothing.
 pub type Blocks {
-  page_size: PageSize,
-  shift: Int where 0 <= it <= 56,
+  layout: Layout,
   pub readonly count: Size = 0,
   blocks: List<List<u8>> = [],
   slots: List<Slot> = [],
 }
+  claim @layout.fits(@blocks, @count)
+  claim @slots.size == if @layout.lists_slots() { @count } else { 0 }
+  claim @layout.fills_first_slots(@slots)
 
 // Starts with no pages. A full block will have at least `block_size` bytes.
 pub fn Blocks.new(page_size: PageSize, block_size: Size = default_block_size) -> Blocks {
+  claim result.count == 0 and result.page_size() == page_size
+
   var shift = 0
   while (page_size << shift) < block_size { shift += 1 }
-  Blocks { page_size, shift }
+  Blocks { layout: Layout { page_size, shift } }
+}
+
+pub spec fn Blocks.page_size(self) -> Int { @layout.page_size }
+
+// What a page holds. `at` is proved to give these bytes.
+pub spec fn Blocks.page(self, page: Int) -> [u8] {
+  @layout.bytes(@blocks, if 0 <= page < @slots.size { @layout.number(@slots[page]) } else { page })
 }
 
 pub inline fn Blocks.at(self, page: Size) -> edit [u8] {
   require page < @count
 
-  @bytes(if page < @slots.size { @slots[page] } else { @nth_slot(page) })
+  slot = if page < @slots.size { @slots[page] } else { @layout.nth_slot(page) }
+  @blocks[slot.block][slot.start..Int(slot.start) + @layout.page_size]
 }
 
 pub fn Blocks.swap(edit self, a: Size, b: Size) {
   require a < @count, b < @count
+  claim @count == old @count and @page_size() == (old self).page_size()
+  claim @page(a) == (old self).page(b) and @page(b) == (old self).page(a)
+  claim every page in 0..@count {
+    page == a or page == b or @page(page) == (old self).page(page)
+  }
 
-  if @lists_slots() { return @slots.swap(a, b) }
-  bytes = copy @at(a)
-  @copy_page(from: @nth_slot(b), to: @nth_slot(a))
-  @at(b).copy_from(bytes)
+  if @layout.lists_slots() { return @slots.swap(a, b) }
+  @layout.swap_bytes(edit @blocks, @layout.nth_slot(a), @layout.nth_slot(b))
 }
 
 // Keeps the first `count` pages and frees the rest, or adds pages of zeros.
 pub fn Blocks.resize(edit self, count: Size) {
-  claim @count == count
+  claim @count == count and @page_size() == (old self).page_size()
+  claim every page in 0..min(count, old @count) { @page(page) == (old self).page(page) }
+  claim every page in old @count..count { @page(page) == repeated_byte(0, @page_size()) }
 
-  if count < @slots.size { @pack(count) }
+  if count < @slots.size { @layout.pack(edit @blocks, edit @slots, count) }
+  @layout.resize_blocks(edit @blocks, @count, count)
+  if @layout.lists_slots() {
+    spec kept = @slots
+    for n in @count..count {
+      invariant @slots.size == if n == @count { kept.size } else { n }
+      invariant every page in 0..kept.size { @slots[page] == kept[page] }
+      invariant every page in kept.size..@slots.size {
+        @layout.is_slot(@slots[page]) and @layout.number(@slots[page]) == page
+      }
+
+      @slots.push(@layout.nth_slot(n))
+    }
+  }
+
+  @count = count
+}
+
+// Changes blocks that have room for `had` pages into just enough for `count`.
+fn Layout.resize_blocks(self, edit blocks: List<List<u8>>, had: Size, count: Size) {
+  proved require @fits(blocks, had)
+  claim @fits(blocks, count)
+  claim every n in 0..min(had, count) { @bytes(blocks, n) == @bytes(old blocks, n) }
+  claim every n in had..count { @bytes(blocks, n) == repeated_byte(0, @page_size) }
+
   per_block = 1 << @shift
   needed = count.ceil_div(per_block)
   block_size = if count < per_block {
@@ -68,59 +113,122 @@ pub fn Blocks.resize(edit self, count: Size) {
     (per_block * @page_size).round_up(block_step)
   }
 
-  @blocks.truncate(needed)
-  if @blocks.size == 1 { resize_exactly(edit @blocks[0], block_size) }
+  prove needed == @block_count(count) and block_size == @block_size(count)
+  blocks.truncate(needed)
+  if blocks.size == 1 { resize_exactly(edit blocks[0], block_size) }
+  prove every block in blocks { block.size == block_size }
+  prove every n in 0..min(had, count) { @bytes(blocks, n) == @bytes(old blocks, n) }
 
   // The last block's spare slots may have held pages before.
-  for n in @count..min(count, @blocks.size * per_block) { @bytes(@nth_slot(n)).fill(0) }
-  while @blocks.size < needed { @blocks.push(List.filled(block_size, u8(0))) }
-  if @lists_slots() {
-    for n in @count..count { @slots.push(@nth_slot(n)) }
+  spec cut = blocks
+  end = min(count, blocks.size * per_block)
+  prove every n in 0..count { (n < end) == (@block_of(n) < blocks.size) }
+  for n in had..end {
+    invariant have_same_sizes(blocks, cut)
+    invariant every kept in 0..had { @bytes(blocks, kept) == @bytes(cut, kept) }
+    invariant every added in had..n { @bytes(blocks, added) == repeated_byte(0, @page_size) }
+
+    @clear(edit blocks, @nth_slot(n))
   }
 
-  @count = count
+  spec cleared = blocks
+  while blocks.size < needed {
+    invariant cleared.size <= blocks.size <= needed
+    invariant every at, block in blocks {
+      block == if at < cleared.size { cleared[at] } else { repeated_byte(0, block_size) }
+    }
+
+    blocks.push(List.filled(block_size, u8(0)))
+  }
+
+  prove every n in 0..end { @bytes(blocks, n) == @bytes(cleared, n) }
+  prove every n in end..count { @bytes(blocks, n) == repeated_byte(0, @page_size) }
 }
 
 // Moves the first `count` pages into the first `count` slots, over pages that are being dropped.
-fn Blocks.pack(edit self, count: Size) {
-  require count <= @slots.size
+fn Layout.pack(self, edit blocks: [List<u8>], edit slots: List<Slot>, count: Size) {
+  require count <= slots.size
+  proved require @fills_first_slots(slots)
+  claim slots.size == count and @fills_first_slots(slots) and have_same_sizes(blocks, old blocks)
+  claim every page, slot in slots {
+    @bytes(blocks, @number(slot)) == @bytes(old blocks, @number((old slots)[page]))
+  }
 
   end = @nth_slot(count)
   var dropped = count
   for page in 0..count {
-    if @slots[page] < end { continue }
-    while @slots[dropped] >= end { dropped += 1 }
-    @copy_page(from: @slots[page], to: @slots[dropped])
-    @slots.swap(page, dropped)
+    invariant slots.size == old slots.size and @fills_first_slots(slots) and dropped >= count
+    invariant have_same_sizes(blocks, old blocks)
+    invariant every done in 0..page { @number(slots[done]) < count }
+    invariant every kept in 0..count {
+      @bytes(blocks, @number(slots[kept])) == @bytes(old blocks, @number((old slots)[kept]))
+    }
+
+    if slots[page] < end { continue }
+    while slots[dropped] >= end { dropped += 1 }
+    @copy_page(edit blocks, from: slots[page], to: slots[dropped])
+    slots.swap(page, dropped)
   }
 
-  @slots.truncate(count)
-  @slots.shrink_to_fit()
+  slots.truncate(count)
+  slots.shrink_to_fit()
 }
 
-fn Blocks.copy_page(edit self, from: Slot, to: Slot) {
+fn Layout.copy_page(self, edit blocks: [List<u8>], from: Slot, to: Slot) {
+  proved require @is_slot(from), @is_slot(to)
+  claim @only_writes(old blocks, blocks, @number(to), @bytes(old blocks, @number(from)))
+
   size = @page_size
   if from.block == to.block {
-    return @blocks[to.block].copy_items(from.start, to.start, size)
+    blocks[to.block].copy_items(from.start, to.start, size)
+  } else {
+    blocks.edit_two(from.block, to.block, (source, target) => {
+      target[to.start..][..size].copy_from(source[from.start..][..size])
+    })
+  }
+}
+
+fn Layout.swap_bytes(self, edit blocks: [List<u8>], a: Slot, b: Slot) {
+  proved require @is_slot(a), @is_slot(b)
+  claim have_same_sizes(blocks, old blocks)
+  claim @bytes(blocks, @number(a)) == @bytes(old blocks, @number(b))
+  claim @bytes(blocks, @number(b)) == @bytes(old blocks, @number(a))
+  claim every n: Size {
+    n == @number(a) or n == @number(b) or @bytes(blocks, n) == @bytes(old blocks, n)
   }
 
-  @blocks.edit_two(from.block, to.block, (source, target) => {
-    target[to.start..][..size].copy_from(source[from.start..][..size])
-  })
+  bytes = copy blocks[a.block][a.start..][..@page_size]
+  @copy_page(edit blocks, from: b, to: a)
+  @write(edit blocks, b, bytes)
 }
 
-inline fn Blocks.bytes(self, slot: Slot) -> edit [u8] {
-  @blocks[slot.block][slot.start..Int(slot.start) + @page_size]
+fn Layout.write(self, edit blocks: [List<u8>], slot: Slot, bytes: [u8]) {
+  proved require @is_slot(slot)
+  claim @only_writes(old blocks, blocks, @number(slot), bytes)
+
+  blocks[slot.block][slot.start..][..@page_size].copy_from(bytes)
 }
 
-fn Blocks.nth_slot(self, n: Size) -> Slot {
+fn Layout.clear(self, edit blocks: [List<u8>], slot: Slot) {
+  proved require @is_slot(slot)
+  claim @only_writes(old blocks, blocks, @number(slot), repeated_byte(0, @page_size))
+
+  blocks[slot.block][slot.start..][..@page_size].fill(0)
+}
+
+fn Layout.nth_slot(self, n: Size) -> Slot {
+  claim @is_slot(result) and @number(result) == n
+
   Slot { block: u32(n >> @shift), start: u32((n & ((1 << @shift) - 1)) * @page_size) }
 }
 
-fn Blocks.lists_slots(self) -> Bool { @page_size > small_page_size }
+fn Layout.lists_slots(self) -> Bool { @page_size > small_page_size }
 
 // Leaves the block with no spare capacity.
 fn resize_exactly(edit block: List<u8>, size: Size) {
+  claim block.size == size
+  claim every i in 0..min(size, old block.size) { block[i] == (old block)[i] }
+
   if size > block.size {
     block.reserve_exact(size - block.size)
     block.grow_to(size, 0)

@@ -70,6 +70,7 @@ pub unique type Lease { pub pages: Pages }
 // The pages that a job holds, numbered from 0. It can only borrow their bytes, so it has no way to
 // touch a page that it has returned.
 pub unique type Pages { pub readonly page_size: PageSize, blocks: Blocks, membership: Membership }
+  claim @page_size == @blocks.page_size()
   claim every method except [at, save_from, settle, free] { @count() == old @count() }
 
 // So a job has as many pages as the broker last said that it holds, or fewer while it settles.
@@ -187,6 +188,9 @@ fn Lease.id(self) -> JobId { @pages.membership.id }
 
 pub fn Pages.count(self) -> Size { @blocks.count }
 
+// What a page holds, for claims.
+pub spec fn Pages.page(self, number: Int) -> [u8] { @blocks.page(number) }
+
 // Returns a page's bytes, to read or to change.
 pub fn Pages.at(self, number: Size) -> edit [u8] {
   require number < @count()
@@ -198,6 +202,10 @@ pub fn Pages.at(self, number: Size) -> edit [u8] {
 // up to 4 KiB. A larger one may be copied once at a recall, if it's kept in place of another.
 pub fn Pages.swap(edit self, a: Size, b: Size) {
   require a < @count(), b < @count()
+  claim @page(a) == (old self).page(b) and @page(b) == (old self).page(a)
+  claim every other in 0..@count() {
+    other == a or other == b or @page(other) == (old self).page(other)
+  }
 
   @blocks.swap(a, b)
 }
@@ -223,6 +231,15 @@ fn Pages.settle(edit self, keep: Size) {
     and id == @membership.id
     and kept == keep
     and @count() == held
+
+  claim every number in 0..@count() {
+    @page(number)
+      == if number < min(keep, old @count()) {
+        (old self).page(number)
+      } else {
+        repeated_byte(0, @page_size)
+      }
+  }
 
   @blocks.resize(keep)
   held = Memory.settle(@membership.id, keep) catch Misuse(misuse) { misuse.stop() }

@@ -22,6 +22,8 @@ fn Misuse.stop(self) -> never {
 // different brokers.
 data JobId { serial: Int, signal: tasks.Notify }
 
+fn JobId.wake(self) { @signal.wake_all() }
+
 data Job { id: JobId, name: Text, usage: Usage = Usage {} }
 
 // `jobs` is in the same order as the ledger's accounts.
@@ -42,6 +44,15 @@ pub port type Broker {
   claim every method except [settle, leave] {
     every job: JobId { @held_by(job) == (old self).held_by(job) }
   }
+
+  // No change leaves a job asleep with news to answer.
+  claim every method { identical(@ledger, old @ledger) or @has_woken_waiters() }
+
+spec fn Broker.has_woken_waiters(self) -> Bool {
+  every job, account in @ledger.accounts {
+    account.request is :idle or @ledger.news(job) is :nothing or JobId.wake(@jobs[job].id) called
+  }
+}
 
 // The pages that the ledger has this job hold. It holds none before it joins, or once it has left.
 spec fn Broker.held_by(self, id: JobId) -> Int {
@@ -182,10 +193,10 @@ fn Broker.describe(self, job: Size) -> JobReport {
 }
 
 fn Broker.wake_waiters(self) {
+  claim @has_woken_waiters()
+
   for job, account in @ledger.accounts {
-    if account.request is not :idle and @ledger.news(job) is not :nothing {
-      @jobs[job].id.signal.wake_all()
-    }
+    if account.request is not :idle and @ledger.news(job) is not :nothing { @jobs[job].id.wake() }
   }
 }
 

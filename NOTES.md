@@ -35,6 +35,7 @@
 - Newcomers whose minimums don't fit start in the order that they came. None starts while a running
   job is queued for a larger minimum. One whose minimum fits beside the others' when it comes, with
   nobody queued, only waits for its pages.
+- Running jobs that are queued get room in the order that they joined, passing over any that don't fit.
 - Returned pages go to promised minimums before any loan.
 - Between equally good uses, pages stay with their holder, and otherwise go to the earlier job.
 - A recall that's no longer needed is dropped. If the job was already saving, the pages that it

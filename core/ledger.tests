@@ -152,6 +152,14 @@ test "a deadlock that appears when a third job ends is broken too" {
   expect ledger.news(1) == :refusal
 }
 
+test "when room appears, queued running jobs get it in the order that they joined, if they fit" {
+  var ledger = ledger_of(10, [6, 1, 1, 1, 1].map(pages => CostTable.fixed(pages)))
+  for (job, pages) in [(3, 5), (2, 5), (1, 9)] { ledger.declare(job, CostTable.fixed(pages)) }
+  ledger.leave(0)
+  ledger.answer_all()
+  expect ledger.sizes() == [1, 5, 1, 1]
+}
+
 test "newcomers don't take the room that a running job is waiting for" {
   var ledger = ledger_of(10, [CostTable.fixed(4), CostTable.fixed(4)])
   ledger.declare(0, CostTable.fixed(9))

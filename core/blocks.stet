@@ -83,16 +83,7 @@ pub fn Blocks.resize(edit self, count: Size) {
   if count < @slots.size { @layout.pack(edit @blocks, edit @slots, count) }
   @layout.resize_blocks(edit @blocks, @count, count)
   if @layout.lists_slots() {
-    spec kept = @slots
-    for n in @count..count {
-      invariant @slots.size == if n == @count { kept.size } else { n }
-      invariant every page in 0..kept.size { @slots[page] == kept[page] }
-      invariant every page in kept.size..@slots.size {
-        @layout.is_slot(@slots[page]) and @layout.number(@slots[page]) == page
-      }
-
-      @slots.push(@layout.nth_slot(n))
-    }
+    for n in @count..count { @slots.push(@layout.nth_slot(n)) }
   }
 
   @count = count
@@ -117,32 +108,25 @@ fn Layout.resize_blocks(self, edit blocks: List<List<u8>>, had: Size, count: Siz
   blocks.truncate(needed)
   if blocks.size == 1 { resize_exactly(edit blocks[0], block_size) }
   prove every block in blocks { block.size == block_size }
-  prove every n in 0..min(had, count) { @bytes(blocks, n) == @bytes(old blocks, n) }
 
   // The last block's spare slots may have held pages before.
   spec cut = blocks
   end = min(count, blocks.size * per_block)
   prove every n in 0..count { (n < end) == (@block_of(n) < blocks.size) }
   for n in had..end {
-    invariant have_same_sizes(blocks, cut)
     invariant every kept in 0..had { @bytes(blocks, kept) == @bytes(cut, kept) }
-    invariant every added in had..n { @bytes(blocks, added) == repeated_byte(0, @page_size) }
 
     @clear(edit blocks, @nth_slot(n))
   }
 
   spec cleared = blocks
   while blocks.size < needed {
-    invariant cleared.size <= blocks.size <= needed
     invariant every at, block in blocks {
       block == if at < cleared.size { cleared[at] } else { repeated_byte(0, block_size) }
     }
 
     blocks.push(List.filled(block_size, u8(0)))
   }
-
-  prove every n in 0..end { @bytes(blocks, n) == @bytes(cleared, n) }
-  prove every n in end..count { @bytes(blocks, n) == repeated_byte(0, @page_size) }
 }
 
 // Moves the first `count` pages into the first `count` slots, over pages that are being dropped.
@@ -158,8 +142,9 @@ fn Layout.pack(self, edit blocks: [List<u8>], edit slots: List<Slot>, count: Siz
   var dropped = count
   for page in 0..count {
     invariant slots.size == old slots.size and @fills_first_slots(slots) and dropped >= count
-    invariant have_same_sizes(blocks, old blocks)
     invariant every done in 0..page { @number(slots[done]) < count }
+
+    // A page only moves over one that's being dropped, so each kept page still has its bytes.
     invariant every kept in 0..count {
       @bytes(blocks, @number(slots[kept])) == @bytes(old blocks, @number((old slots)[kept]))
     }

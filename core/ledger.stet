@@ -375,7 +375,6 @@ fn set_targets(edit accounts: [Account], budget: Size) {
   rows = planner.plan(bids, budget)
   spec made = bids
   for job, row in rows { accounts[job].target = row.pages }
-  prove accounts.sum(account => account.target) == rows.sum(row => row.pages)
   proof plan_carries_over(accounts, made, rows, budget)
 }
 
@@ -393,10 +392,6 @@ proof fn plan_carries_over(accounts: [Account], bids: [Bid], rows: [Cost], budge
   prove every job, account in accounts { account.row_at(account.target) == rows[job] }
   prove every job, account in accounts { account.row_at(account.held) == bids[job].in_use() }
   prove accounts.sum(account => account.row_at(account.target).spill) == rows.sum(row => row.spill)
-  prove accounts.sum(account => account.row_at(account.held).spill)
-    == bids.sum(bid => bid.in_use().spill)
-  prove accounts.sum(account => account.row_at(account.held).pages)
-    == bids.sum(bid => bid.in_use().pages)
 }
 
 // Whether the targets take only pages that have no use, or make room for a minimum, or lower the

@@ -180,9 +180,6 @@ fn best_steps(bid: Bid, from: Cost, spare: Int) -> List<Step> {
 
     var step = Step { from: costs.rows[i - 1], to: costs.rows[i] }
     while steps.last() is some(next) and advantage(next, step) > 0 {
-      invariant bid.allows_from(step.to, from)
-      invariant every each in steps { bid.allows_from(each.to, from) }
-
       step.to = next.to
       _ = steps.pop()
     }

@@ -81,12 +81,16 @@ fn total_pages(rows: [Cost]) -> Int { rows.sum(row => row.pages) }
 
 fn total_spill(rows: [Cost]) -> i128 { rows.sum(row => i128(row.spill)) }
 
-// A move from one row of a table to a larger one.
-data Step { from: Cost, to: Cost }
+// A move from one row of a table to a larger one, whose position is `to`.
+data Step { added: Size, saved: Size, to: Size }
 
-fn Step.added(self) -> Int { @to.pages - @from.pages }
+fn Step.between(rows: [Cost], from: Size, to: Size) -> Step {
+  Step { added: rows[to].pages - rows[from].pages, saved: rows[from].spill - rows[to].spill, to }
+}
 
-fn Step.saved(self) -> Int { @from.spill - @to.spill }
+spec fn Bid.allows_step(self, step: Step, start: Cost) -> Bool {
+  step.to < @costs.rows.size and @allows_from(@costs.rows[step.to], start)
+}
 
 // A job's next step, and whether the job already holds the pages for it.
 data Candidate { step: Step, job: Size, is_held: Bool }
@@ -110,11 +114,11 @@ fn lend_spare(bids: [Bid], edit rows: [Cost], budget: Size) -> (Size, Cost)? {
   for job, bid in bids {
     invariant steps.size == bids.size
     invariant every other, left in steps {
-      every each in left { bids[other].allows_from(each.to, (old rows)[other]) }
+      every each in left { bids[other].allows_step(each, (old rows)[other]) }
     }
 
     invariant every each in candidates.items() {
-      each.job < bids.size and bids[each.job].allows_from(each.step.to, (old rows)[each.job])
+      each.job < bids.size and bids[each.job].allows_step(each.step, (old rows)[each.job])
     }
 
     if next_candidate(edit steps[job], job, bid) is some(first) {
@@ -127,23 +131,24 @@ fn lend_spare(bids: [Bid], edit rows: [Cost], budget: Size) -> (Size, Cost)? {
     invariant steps.size == bids.size
     invariant every other, bid in bids { bid.allows_from(rows[other], (old rows)[other]) }
     invariant every other, left in steps {
-      every each in left { bids[other].allows_from(each.to, (old rows)[other]) }
+      every each in left { bids[other].allows_step(each, (old rows)[other]) }
     }
 
     invariant every each in candidates.items() {
-      each.job < bids.size and bids[each.job].allows_from(each.step.to, (old rows)[each.job])
+      each.job < bids.size and bids[each.job].allows_step(each.step, (old rows)[each.job])
     }
 
     invariant if missed is some((other, row)) {
       other < rows.size and bids[other].allows_from(row, (old rows)[other])
     }
 
-    added = step.to.pages - rows[job].pages
+    row = bids[job].costs.rows[step.to]
+    added = row.pages - rows[job].pages
     if added <= spare {
-      rows[job] = step.to
+      rows[job] = row
       spare -= added
     } else {
-      if missed is none { missed = (job, step.to) }
+      if missed is none { missed = (job, row) }
       steps[job] = best_steps(bids[job], rows[job], spare)
     }
 
@@ -159,7 +164,7 @@ fn lend_spare(bids: [Bid], edit rows: [Cost], budget: Size) -> (Size, Cost)? {
 
 fn next_candidate(edit steps: List<Step>, job: Size, bid: Bid) -> Candidate? {
   step = try steps.pop()
-  Candidate { step, job, is_held: step.to.pages <= bid.held }
+  Candidate { step, job, is_held: bid.costs.rows[step.to].pages <= bid.held }
 }
 
 // Returns the steps that lead from a row to the largest one within `spare` more pages, with the
@@ -167,7 +172,7 @@ fn next_candidate(edit steps: List<Step>, job: Size, bid: Bid) -> Candidate? {
 // one is joined to it, and no step saves more per page than the one before.
 fn best_steps(bid: Bid, from: Cost, spare: Int) -> List<Step> {
   proved require bid.allows(from) and 0 <= spare <= Size.largest()
-  claim every step in result { bid.allows_from(step.to, from) }
+  claim every step in result { bid.allows_step(step, from) }
   claim never panics
 
   costs = bid.costs
@@ -176,11 +181,11 @@ fn best_steps(bid: Bid, from: Cost, spare: Int) -> List<Step> {
   end = costs.rows.partition_point(row => row.pages - from.pages <= room)
   var steps = List<Step>()
   for i in reverse start..end {
-    invariant every each in steps { bid.allows_from(each.to, from) }
+    invariant every each in steps { bid.allows_step(each, from) and each.to >= i }
 
-    var step = Step { from: costs.rows[i - 1], to: costs.rows[i] }
+    var step = Step.between(costs.rows, i - 1, i)
     while steps.last() is some(next) and advantage(next, step) > 0 {
-      step.to = next.to
+      step = Step.between(costs.rows, i - 1, next.to)
       _ = steps.pop()
     }
 
@@ -191,7 +196,7 @@ fn best_steps(bid: Bid, from: Cost, spare: Int) -> List<Step> {
 }
 
 // This is positive if `a` saves more per page than `b`, and zero if they save the same.
-fn advantage(a: Step, b: Step) -> i128 { i128(a.saved()) * b.added() - i128(b.saved()) * a.added() }
+fn advantage(a: Step, b: Step) -> i128 { i128(a.saved) * b.added - i128(b.saved) * a.added }
 
 // Among equal steps, pages stay where they are, and then the earlier job wins.
 fn goes_before(a: Candidate, b: Candidate) -> Bool {

@@ -76,6 +76,8 @@ pub unique type Pages { pub readonly page_size: PageSize, blocks: Blocks, member
 // So a job has as many pages as the broker last said that it holds, or fewer while it settles.
 claim never uses Blocks.resize except [Pages.settle, Pages.free]
 claim never uses Memory.settle except [Pages.settle]
+claim never uses Blocks.new except [with_lease]
+claim never uses Pages.free except [with_lease]
 
 unique type Membership { id: JobId } cleanup Memory.leave(id)
 

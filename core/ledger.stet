@@ -389,6 +389,7 @@ proof fn plan_carries_over(accounts: [Account], bids: [Bid], rows: [Cost], budge
 
   claim is_worth_its_recalls(accounts, budget)
 
+  // A planned row is in the job's table, so its size alone picks it out again.
   prove every job, account in accounts { account.row_at(account.target) == rows[job] }
   prove every job, account in accounts { account.row_at(account.held) == bids[job].in_use() }
   prove accounts.sum(account => account.row_at(account.target).spill) == rows.sum(row => row.spill)

@@ -4,6 +4,9 @@
 - **Does the allocator's rounding count as an overhead that grows with a job's pages?** It's about 1%
   of the budget, and a package can't avoid it. Here it's allowed, since the owner called 547 MiB
   right for a budget of 512. README.md lists it.
+- **May a running job that asks to grow go ahead of a newcomer whose turn has just come?** The spec
+  doesn't order them. Here it does, if that newcomer had to queue and hasn't started, so that none
+  starts while a running job is queued. Jobs that keep growing can keep such a newcomer waiting.
 
 ## Rules that must always hold
 1. The pages that jobs hold never add up to more than the budget.
@@ -18,6 +21,7 @@
    lists, whether a job is called directly, on a thread, in a pool or in isolation. That includes
    the moments when pages are granted, recalled, or returned at a job's end.
 8. The pages that I keep hold what I wrote, new ones are all zeros, and no two jobs share one.
+9. Nothing that another job passes to the broker can make it panic under its lock, which would end mine.
 
 ## Other rules
 - A page is real memory: a block of bytes that the broker lends and takes back. A job's other memory
@@ -44,5 +48,3 @@
 - If `declare` fails before a larger minimum is met, the old table stays in force.
 - Pages that go back because a job ends don't count as recalls in a report.
 - A total in a report stops at the largest Int.
-- A job panics, and the others go on, if it uses its lease under another broker, or if its `save`
-  exchanges its pages for another lease's.

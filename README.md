@@ -106,7 +106,8 @@ Spilled with equal shares: 210.2 MiB
 ## Speed
 On four cores, bench/main.stet measures about 5 ns for a safe point with nothing to do, or 25 ns with
 four threads calling nonstop. Each join, `declare` and end of a job makes a new plan under the broker's
-lock. With tables of 70 rows, that takes about 8 µs for 4 jobs and 1 ms for 256.
+lock, and so does a safe point that leaves a recall with nothing to gain. With tables of 70 rows, a
+plan takes about 8 µs for 4 jobs and 1 ms for 256.
 
 ## What's proved
 These are proved of the broker's books (core/ledger.stet), for any tables and any order of calls:
@@ -118,21 +119,51 @@ These are proved of the broker's books (core/ledger.stet), for any tables and an
 - While there are jobs, at least one is running, or has a recall, its pages or a refusal to act on.
   Acting on it ends that recall or wait. A request to grow is only refused when every other job is
   queued too.
+- A job is only asked for pages that its table has a use for if the promised minimums don't fit
+  beside the pages that are in use, or if the plan spills less than leaving them would.
+- A loan leaves enough pages free for every promised minimum, and none is planned for a queued job.
+- Newcomers that were queued when they came start in that order, and never while a running job is
+  queued.
 
-It's also proved that at a safe point, a job cuts its pages down to those that it keeps before it
-tells the broker. That this frees their memory is only tested.
+These carry that from the books to a job (pool.stet, broker.stet and proved.stet):
+- The broker answers a job from that job's account. What it holds there changes only at its own safe
+  point, or when it leaves.
+- After it has answered a recall or an offer, a job has exactly as many pages as the broker said that
+  it holds. Only that and its end change its count.
+- `save` is given the `keep` of the broker's recall, and pages are only returned once it has succeeded.
+- A job cuts its pages down to those that it keeps before it tells the broker, and to none before it
+  leaves, whether its work returns or fails.
+- Each change to the books wakes every waiting job that then has something to act on.
+- Nothing panics inside the broker's lock, short of running out of memory or of 2^63 jobs joining.
+
+And these are proved of the pages themselves (core/blocks.stet):
+- The pages that a job keeps hold what they held, and new ones are all zeros.
+- A write changes only its own page, and `swap` exchanges just the two.
+- A job has no more blocks than its pages need. It owns them, so no other job can reach them.
+
+### Where the proofs stop
+- Each claim is about one call. The broker's side and the job's side are proved separately, and rely
+  on `Memory` passing each call to the same broker, one change at a time.
+- They say nothing about what `work` and `save` do, or that a job ever reaches a safe point.
+- They don't cover a job that panics. The runtime then frees its pages and has it leave.
+- The claims share a few one-line helpers with the code, such as `Account.floor` and `is_queued`.
 
 ## What's only tested
-- The real memory that pages take. test/memory.sh measures it on Linux, for jobs that are run in each
-  of the ways above and that return, fail or panic, with pages of many sizes. The figures depend on
-  Stet's allocator.
-- That pages keep what was written and new ones are zeros, which is compared with a plain list.
-- That the threads follow the books: sleepers are woken, no two jobs share a page, and a job's pages
-  go back after a failure, a panic or a timeout. Tests simulate many interleavings, and
-  test/contention.stet uses real threads.
-- The choice of who grows and shrinks. It's compared with a plain version of marginal benefit, and
-  with a search of every plan, of whose best saving it has to get at least half.
-- The order in which waiting jobs start, the reports, and the demo's sorts and counts.
+- The real memory that pages take, and that cutting them frees it. test/memory.sh measures it on
+  Linux, for jobs that are run in each of the ways above and that return, fail or panic, with pages
+  of many sizes. The figures depend on Stet's allocator.
+- That threads really go on: a sleeper hears its wake, answers recalls while it waits, and runs
+  `work` only once it has its minimum, and a job's pages go back after a panic. Tests simulate many
+  interleavings, and test/contention.stet uses real threads.
+- That a plan is a good one, and that making it ends. It's compared with a plain version of marginal
+  benefit, for dozens of jobs. In long drawn runs of the books with up to 24 jobs, it has to get at
+  least half of the best possible saving, and leave no page free that a job could use.
+- That no job stays queued without cause, which of several queued running jobs gets room first, and
+  that it's the youngest that's refused.
+- The reports, and the demo's sorts and counts.
 
-Indexes and sums that aren't proved are checked at run time. One that failed inside the broker's lock
-would end the process.
+## What's checked at run time
+Each of these is a panic in the job that made the call, outside the broker's lock:
+- A page number that the job doesn't hold, and the indexes and sums inside its blocks.
+- A lease that's used under another broker, or a `save` that exchanges its pages for another lease's.
+- A job that would keep more pages than the books have it hold, which only a bug here could cause.

@@ -208,6 +208,38 @@ test "a `save` that exchanges its pages for another lease's ends only that job"
   expect report().granted == 0
 }
 
+test "a job can't end with another broker's pages, and leave its own on the books" {
+  sim.allow_panics(1)
+  granted = tasks.isolated(() => {
+    with Memory = new(10, 4) {
+      with_lease(CostTable.fixed(10), outer => {
+        with Memory = new(10, 4) {
+          with_lease(CostTable.fixed(3), inner => swap(edit inner.pages, edit outer.pages))
+        }
+      })
+
+      report().granted
+    }
+  }) catch tasks.StopReport(_) {
+    return
+  }
+
+  expect granted == 0
+}
+
+test "a `save` that exchanges its pages and then fails doesn't leave its job waiting"
+    with Memory = new(10, 4) {
+  sim.allow_panics(1)
+  tasks.isolated(() => with_lease(CostTable.fixed(2), other => with_lease(elastic(1, 8), lease => {
+    lease.declare(CostTable.fixed(3), (pages, _) => {
+      swap(edit pages, edit other.pages)
+      fail Broken {}
+    }) catch Broken(_) {}
+
+    expect report().jobs.all(job => not job.is_waiting)
+  }))) catch tasks.StopReport(_) {}
+}
+
 test "a job that's waiting to grow answers the recall that lets another grow"
     with Memory = new(10, 4) {
   sim.set_max_delay(0ms)

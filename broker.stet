@@ -45,6 +45,10 @@ pub fn with_lease<R: Owned, E>(
     after Memory.leave(_) returned _ { Blocks.resize never called }
   } except [work]
 
+  // The job that leaves is one that this broker knows, whatever `work` did with its lease.
+  claim Memory.join never returned _
+    or (last Memory.leave(id) returned _ and Memory.is_waiting(id) returned _) except [work]
+
   page_size = Memory.bytes_per_page()
   membership = Membership { id: Memory.join(table, name) }
   var lease = Lease { pages: Pages { page_size, blocks: Blocks.new(page_size), membership } }
@@ -88,6 +92,9 @@ unique type Membership { id: JobId } cleanup Memory.leave(id)
 // pages. `keep` is never below the job's minimum. If `save` fails, the job keeps all its pages.
 pub fn Lease.safe_point<E>(edit self, save: fn(edit Pages, Size) fails E) fails E uses Memory {
   spec job = (old self).id()
+
+  // It's the same job's lease afterward, even if `save` fails.
+  claim @id() == job
 
   // `save` is told to keep what the broker's latest answer said, and just the rest are returned.
   claim before Pages.save_from(_, keep) { last Memory.news(job) returned :recall(keep) } except [

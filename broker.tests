@@ -227,6 +227,56 @@ test "a job can't end with another broker's pages, and leave its own on the book
   expect granted == 0
 }
 
+type Exchanger = work | safe_point | declare
+
+// Exchanges a new lease's pages for `other`'s, at one of the places that can reach them.
+fn exchange(edit other: Lease, exchanger: Exchanger, gives_up: Bool) {
+  with_lease(elastic(1, 4), lease => match exchanger {
+    :work => exchange_pages(edit lease.pages, edit other.pages, gives_up)
+    :safe_point => {
+      // This leaves a recall to answer.
+      lease.declare(CostTable.fixed(1), (_, _) => fail Broken {}) catch Broken(_) {}
+      lease.safe_point((pages, _) => exchange_pages(edit pages, edit other.pages, gives_up))
+    }
+    :declare => lease.declare(
+      CostTable.fixed(2),
+      (pages, _) => exchange_pages(edit pages, edit other.pages, gives_up),
+    )
+  }) catch Broken(_) {}
+}
+
+fn exchange_pages(edit a: Pages, edit b: Pages, gives_up: Bool) {
+  swap(edit a, edit b)
+  if gives_up { fail Broken {} }
+}
+
+test "only `work` may exchange pages, within one broker, and then the books follow them" {
+  (exchanger, gives_up) = (each(Exchanger.all), each(false, true))
+  shares_broker = each(false, true)
+  sim.allow_panics(1)
+  ending = tasks.isolated(() => {
+    with Memory = new(10, 4) {
+      with_lease(CostTable.fixed(3), other => {
+        if shares_broker {
+          exchange(edit other, exchanger, gives_up)
+        } else {
+          with Memory = new(10, 4) { exchange(edit other, exchanger, gives_up) }
+        }
+
+        expect report().granted == other.pages.count()
+      })
+
+      expect report().jobs.is_empty()
+    }
+
+    "ran"
+  }) catch tasks.StopReport(_) {
+    "panicked"
+  }
+
+  expect ending == if exchanger is :work and shares_broker { "ran" } else { "panicked" }
+}
+
 test "a `save` that exchanges its pages and then fails doesn't leave its job waiting"
     with Memory = new(10, 4) {
   sim.allow_panics(1)

@@ -165,5 +165,6 @@ And these are proved of the pages themselves (core/blocks.stet):
 ## What's checked at run time
 Each of these is a panic in the job that made the call, outside the broker's lock:
 - A page number that the job doesn't hold, and the indexes and sums inside its blocks.
-- A lease that's used under another broker, or a `save` that exchanges its pages for another lease's.
+- A lease that's used under another broker, or `work` that ends with another broker's pages.
+- A `save` that exchanges its pages for another lease's, even if it then fails.
 - A job that would keep more pages than the books have it hold, which only a bug here could cause.

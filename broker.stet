@@ -225,10 +225,18 @@ pub fn Pages.record_spill(self, bytes: Size) uses Memory {
 }
 
 fn Pages.save_from<E>(edit self, keep: Size, save: fn(edit Pages, Size) fails E) fails E {
-  claim if succeeds { @membership.id == old @membership.id }
+  claim @membership.id == old @membership.id
 
   id = @membership.id
-  save(edit self, keep)
+  save(edit self, keep) catch e {
+    @check_owner(id)
+    fail e
+  }
+
+  @check_owner(id)
+}
+
+fn Pages.check_owner(self, id: JobId) {
   if @membership.id != id { panic("`save` exchanged its pages for another lease's") }
 }
 
@@ -257,4 +265,8 @@ fn Pages.settle(edit self, keep: Size) {
 
 // This comes before the job leaves, for the same reason. After a panic, the runtime frees the pages
 // before it runs the cleanup.
-fn Pages.free(edit self) { @blocks.resize(0) }
+fn Pages.free(edit self) {
+  // `work` may have exchanged its pages for another broker's, which `leave` would quietly ignore.
+  _ = Memory.is_waiting(@membership.id) catch Misuse(misuse) { misuse.stop() }
+  @blocks.resize(0)
+}

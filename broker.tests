@@ -210,21 +210,15 @@ test "a `save` that exchanges its pages for another lease's ends only that job"
 
 test "a job can't end with another broker's pages, and leave its own on the books" {
   sim.allow_panics(1)
-  granted = tasks.isolated(() => {
+  expect tasks.isolated(() => {
     with Memory = new(10, 4) {
       with_lease(CostTable.fixed(10), outer => {
         with Memory = new(10, 4) {
           with_lease(CostTable.fixed(3), inner => swap(edit inner.pages, edit outer.pages))
         }
       })
-
-      report().granted
     }
-  }) catch tasks.StopReport(_) {
-    return
-  }
-
-  expect granted == 0
+  }) fails tasks.StopReport { .. }
 }
 
 type Exchanger = work | safe_point | declare
@@ -280,14 +274,17 @@ test "only `work` may exchange pages, within one broker, and then the books foll
 test "a `save` that exchanges its pages and then fails doesn't leave its job waiting"
     with Memory = new(10, 4) {
   sim.allow_panics(1)
-  tasks.isolated(() => with_lease(CostTable.fixed(2), other => with_lease(elastic(1, 8), lease => {
-    lease.declare(CostTable.fixed(3), (pages, _) => {
-      swap(edit pages, edit other.pages)
-      fail Broken {}
-    }) catch Broken(_) {}
+  expect tasks.isolated(() => with_lease(CostTable.fixed(2), other => {
+    with_lease(
+      elastic(1, 8),
+      lease => lease.declare(
+        CostTable.fixed(3),
+        (pages, _) => exchange_pages(edit pages, edit other.pages, gives_up: true),
+      ),
+    )
+  })) fails tasks.StopReport { .. }
 
-    expect report().jobs.all(job => not job.is_waiting)
-  }))) catch tasks.StopReport(_) {}
+  expect report().jobs.is_empty()
 }
 
 test "a job that's waiting to grow answers the recall that lets another grow"

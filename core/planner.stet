@@ -1,5 +1,6 @@
 // Decides how many pages each job should have. It only plans, and moves nothing.
 import ./costs { Cost, CostTable }
+import ./paths { Path, Step, advantage }
 
 // A job that can't grow is only lent pages that it holds already.
 pub data Bid { costs: read CostTable, held: Size, can_grow: Bool = true }
@@ -81,17 +82,6 @@ fn total_pages(rows: [Cost]) -> Int { rows.sum(row => row.pages) }
 
 fn total_spill(rows: [Cost]) -> i128 { rows.sum(row => i128(row.spill)) }
 
-// A move from one row of a table to a larger one, whose position is `to`.
-data Step { added: Size, saved: Size, to: Size }
-
-fn Step.between(rows: [Cost], from: Size, to: Size) -> Step {
-  Step { added: rows[to].pages - rows[from].pages, saved: rows[from].spill - rows[to].spill, to }
-}
-
-spec fn Bid.allows_step(self, step: Step, start: Cost) -> Bool {
-  step.to < @costs.rows.size and @allows_from(@costs.rows[step.to], start)
-}
-
 // A job's next step, and whether the job already holds the pages for it.
 data Candidate { step: Step, job: Size, is_held: Bool }
 
@@ -109,94 +99,76 @@ fn lend_spare(bids: [Bid], edit rows: [Cost], budget: Size) -> (Size, Cost)? {
   claim never panics
 
   var spare = budget - total_pages(rows), missed: (Size, Cost)? = none
-  var steps = List.filled_by(bids.size, job => best_steps(bids[job], rows[job], spare))
-  var candidates = Heap<Candidate>()
-  for job, bid in bids {
-    invariant steps.size == bids.size
-    invariant every other, left in steps {
-      every each in left { bids[other].allows_step(each, (old rows)[other]) }
-    }
-
-    invariant every each in candidates.items() {
-      each.job < bids.size and bids[each.job].allows_step(each.step, (old rows)[each.job])
-    }
-
-    if next_candidate(edit steps[job], job, bid) is some(first) {
-      candidates.push(first, goes_before)
-    }
-  }
-
+  var paths = List.filled_by(bids.size, job => path_up(bids[job], rows[job], spare))
+  var candidates = first_candidates(bids, paths)
   while spare > 0 and candidates.peek() is some(Candidate { step, job, .. }) {
     invariant spare >= 0 and spare + rows.sum(each => each.pages) == budget
-    invariant steps.size == bids.size
+    invariant paths.size == bids.size
     invariant every other, bid in bids { bid.allows_from(rows[other], (old rows)[other]) }
-    invariant every other, left in steps {
-      every each in left { bids[other].allows_step(each, (old rows)[other]) }
+    invariant every other, path in paths {
+      every stop in path.stops { bids[other].allows_from(stop.row, (old rows)[other]) }
     }
 
     invariant every each in candidates.items() {
-      each.job < bids.size and bids[each.job].allows_step(each.step, (old rows)[each.job])
+      each.job < bids.size and bids[each.job].allows_from(each.step.row, (old rows)[each.job])
     }
 
     invariant if missed is some((other, row)) {
       other < rows.size and bids[other].allows_from(row, (old rows)[other])
     }
 
-    row = bids[job].costs.rows[step.to]
-    added = row.pages - rows[job].pages
+    added = step.row.pages - rows[job].pages
     if added <= spare {
-      rows[job] = row
+      rows[job] = step.row
       spare -= added
+      paths[job].advance()
     } else {
-      if missed is none { missed = (job, row) }
-      steps[job] = best_steps(bids[job], rows[job], spare)
+      if missed is none { missed = (job, step.row) }
+      paths[job].cut_short()
     }
 
-    if next_candidate(edit steps[job], job, bids[job]) is some(next) {
-      candidates.replace_first(next, goes_before)
-    } else {
-      candidates.pop(goes_before)
-    }
+    replace_first(edit candidates, candidate(bids[job], job, paths[job]))
   }
 
   missed
 }
 
-fn next_candidate(edit steps: List<Step>, job: Size, bid: Bid) -> Candidate? {
-  step = try steps.pop()
-  Candidate { step, job, is_held: bid.costs.rows[step.to].pages <= bid.held }
-}
-
-// Returns the steps that lead from a row to the largest one within `spare` more pages, with the
-// first step last. They follow the table's lower convex hull, so a poor step that leads to a good
-// one is joined to it, and no step saves more per page than the one before.
-fn best_steps(bid: Bid, from: Cost, spare: Int) -> List<Step> {
+// Returns the path from a row through the larger ones that are within `spare` more pages.
+fn path_up(bid: Bid, from: Cost, spare: Int) -> Path {
   proved require bid.allows(from) and 0 <= spare <= Size.largest()
-  claim every step in result { bid.allows_step(step, from) }
+  claim every stop in result.stops { bid.allows_from(stop.row, from) }
   claim never panics
 
-  costs = bid.costs
-  room = if bid.can_grow { spare } else { min(spare, bid.held - from.pages) }
-  start = costs.rows.partition_point(row => row.pages <= from.pages)
-  end = costs.rows.partition_point(row => row.pages - from.pages <= room)
-  var steps = List<Step>()
-  for i in reverse start..end {
-    invariant every each in steps { bid.allows_step(each, from) and each.to >= i }
-
-    var step = Step.between(costs.rows, i - 1, i)
-    while steps.last() is some(next) and advantage(next, step) > 0 {
-      step = Step.between(costs.rows, i - 1, next.to)
-      _ = steps.pop()
-    }
-
-    steps.push(step)
-  }
-
-  steps
+  rows = bid.costs.rows[..]
+  room = if bid.can_grow { spare } else { min(spare, max(bid.held - from.pages, 0)) }
+  start = rows.partition_point(row => row.pages < from.pages)
+  end = rows.partition_point(row => row.pages - from.pages <= room)
+  Path.new(rows[start..end])
 }
 
-// This is positive if `a` saves more per page than `b`, and zero if they save the same.
-fn advantage(a: Step, b: Step) -> i128 { i128(a.saved) * b.added - i128(b.saved) * a.added }
+fn first_candidates(bids: [Bid], paths: [Path]) -> Heap<Candidate> {
+  require bids.size == paths.size
+
+  var candidates = Heap<Candidate>()
+  for job, bid in bids {
+    if candidate(bid, job, paths[job]) is some(first) { candidates.push(first, goes_before) }
+  }
+
+  candidates
+}
+
+fn candidate(bid: Bid, job: Size, path: Path) -> Candidate? {
+  step = try path.step()
+  Candidate { step, job, is_held: step.row.pages <= bid.held }
+}
+
+fn replace_first(edit candidates: Heap<Candidate>, next: Candidate?) {
+  if next is some(each) {
+    candidates.replace_first(each, goes_before)
+  } else {
+    candidates.pop(goes_before)
+  }
+}
 
 // Among equal steps, pages stay where they are, and then the earlier job wins.
 fn goes_before(a: Candidate, b: Candidate) -> Bool {

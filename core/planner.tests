@@ -20,6 +20,13 @@ test "room for a newcomer comes from the job that would spill the least" {
   expect sizes([steep, shallow, CostTable.fixed(3)], [5, 5, 0], 10) == [5, 1, 3]
 }
 
+test "one page for a newcomer doesn't cost a large job all of its loan" {
+  small = table_of([(0, 2000), (1, 0)])
+  large = table_of([(0, 1_000_000), (1000, 0)])
+  tables = [small, large, large, CostTable.fixed(1)]
+  expect sizes(tables, [1, 1000, 1000, 0], 2001) == [0, 1000, 1000, 1]
+}
+
 test "a poor step is taken if it leads to a good one" {
   cliff = table_of([(1, 1000), (5, 999), (9, 0)])
   slope = table_of([(1, 200), (5, 100), (9, 0)])

@@ -25,6 +25,17 @@ pub spec fn shrinks_for_a_reason(bids: [Bid], rows: [Cost], budget: Int) -> Bool
     or rows.sum(row => row.spill) < bids.sum(bid => bid.in_use().spill)
 }
 
+// If one job could make all the room that's needed, the plan spills no more than asking it would.
+pub spec fn beats_any_one_recall(bids: [Bid], rows: [Cost], budget: Int) -> Bool {
+  short = bids.sum(bid => bid.in_use().pages) - budget
+  extra = rows.sum(row => row.spill) - bids.sum(bid => bid.in_use().spill)
+  every bid in bids {
+    every row in bid.costs.rows {
+      if 0 < short <= bid.in_use().pages - row.pages { extra <= row.spill - bid.in_use().spill }
+    }
+  }
+}
+
 // Returns a row of each job's table.
 //
 // Finding the cheapest rows is a knapsack problem, so this lends by marginal benefit from three
@@ -35,6 +46,7 @@ pub fn plan(bids: [Bid], budget: Size) -> List<Cost> {
   claim every job in 0..bids.size { result[job].pages >= bids[job].costs.minimum() }
   claim every job, bid in bids { bid.allows(result[job]) }
   claim shrinks_for_a_reason(bids, result, budget)
+  claim beats_any_one_recall(bids, result, budget)
   claim never panics
 
   minimums = bids.map(bid => bid.costs.rows[0])

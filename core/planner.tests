@@ -145,3 +145,42 @@ test "a plan saves at least half of what any could, and only shrinks a job for a
     }
   }
 }
+
+// Sizes and savings vary by orders of magnitude, so the best use per page is often not the best.
+fn any_uneven_table(edit rng: random.Rng) -> CostTable {
+  var pairs: List<(Size, Size)> = [(rng.below(3), 1 << 20)]
+  for _ in 0..1 + rng.below(3) {
+    (pages, spill) = pairs[pairs.size - 1]
+    added = 1 + rng.below(1 << rng.below(7))
+    pairs.push((pages + added, spill - added * (1 + rng.below(20))))
+  }
+
+  table_of(pairs)
+}
+
+// The least that could be spilled by only taking pages back, from any number of jobs.
+fn least_spill_by_recalls(bids: [Bid], budget: Int) -> Int? {
+  bid = bids.first() else return if budget >= 0 { 0 } else { none }
+  bid.costs.rows
+    .filter(row => row.pages <= max(bid.held, bid.costs.minimum()))
+    .filter_map(row => row.spill + try least_spill_by_recalls(bids[1..], budget - row.pages))
+    .min()
+}
+
+test "making room adds at most twice the spill that the best choice of recalls would" (seed: u64) {
+  var rng = random.new(seed)
+  for _ in 0..20 {
+    var tables = List.filled_by(1 + rng.below(6), _ => any_uneven_table(edit rng))
+    var used = tables.map(costs => costs.rows[1 + rng.below(costs.rows.size - 1)])
+    budget = used.sum(row => row.pages)
+    spill_before = used.sum(row => row.spill)
+
+    lent = budget - tables.sum(costs => costs.minimum())
+    tables.push(CostTable.fixed(1 + rng.below(min(lent, 1 << rng.below(8)))))
+    used.push(Cost { pages: 0, spill: 0 })
+    bids = List.filled_by(tables.size, job => Bid { costs: tables[job], held: used[job].pages })
+
+    least = try least_spill_by_recalls(bids, budget)
+    expect plan(bids, budget).sum(row => row.spill) - spill_before <= 2 * (least - spill_before)
+  }
+}

@@ -125,7 +125,11 @@ These are proved of the broker's books (core/ledger.stet), for any tables and an
 - Newcomers that were queued when they came start in that order, and never while a running job is
   queued.
 
-These carry that from the books to a job (pool.stet, broker.stet and proved.stet):
+This is proved of each plan (core/planner.stet):
+- If one job could make all the room that the minimums need, the plan spills no more than asking
+  that job would.
+
+These carry the books' rules to a job (pool.stet, broker.stet and proved.stet):
 - The broker answers a job from that job's account. What it holds there changes only at its own safe
   point, or when it leaves.
 - After it has answered a recall or an offer, a job has exactly as many pages as the broker said that
@@ -157,7 +161,9 @@ And these are proved of the pages themselves (core/blocks.stet):
   interleavings, and test/contention.stet uses real threads.
 - That a plan is a good one, and that making it ends. It's compared with a plain version of marginal
   benefit, for dozens of jobs. In long drawn runs of the books with up to 24 jobs, it has to get at
-  least half of the best possible saving, and leave no page free that a job could use.
+  least half of the best possible saving, and leave no page free that a job could use. Making room
+  for a newcomer may add at most twice the spill that the best choice of recalls would.
+  test/large_tables.stet times plans for tables of 100,000 rows.
 - That no job stays queued without cause, which of several queued running jobs gets room first, and
   that it's the youngest that's refused.
 - The reports, and the demo's sorts and counts.

@@ -49,6 +49,15 @@ test "a newcomer gets recalled pages only after they're returned" {
   expect ledger.sizes() == [10]
 }
 
+test "room for a newcomer comes from the jobs that would spill the least, not the least per page" {
+  small = table_of([(0, 2000), (1, 0)])
+  large = table_of([(0, 1_000_000), (1000, 0)])
+  var ledger = ledger_of(2002, [small, large, small, large])
+  ledger.join(CostTable.fixed(2))
+  ledger.answer_all()
+  expect ledger.sizes() == [0, 1000, 0, 1000, 2]
+}
+
 test "a recall that's no longer needed takes nothing" {
   var ledger = ledger_of(10, [elastic(2, 10)])
   ledger.join(CostTable.fixed(4))

@@ -1,7 +1,7 @@
 // The order in which one job's sizes are worth trying.
 import ./costs { Cost }
 
-// A move of `pages` pages that brings a job to `row`.
+// A move of `pages` pages that brings a job to `row`. One that shrinks it saves less than nothing.
 pub data Step { pages: Size, saved: Int, row: Cost }
 
 fn Step.between(from: Cost, to: Cost) -> Step {
@@ -25,7 +25,7 @@ pub type Path { pub readonly stops: List<Stop>, at: Size = 0, to: Size }
   claim @at < @stops.size and @to < @stops.size
   claim every stop in @stops { stop.best < @stops.size and stop.fallback < @stops.size }
 
-// The job starts at the first of `rows`.
+// The job starts at the first of `rows`, which either all grow from there or all shrink.
 pub fn Path.new(rows: [Cost]) -> Path {
   require rows.size > 0
   claim every stop in result.stops { rows.has(stop.row) }

@@ -16,6 +16,7 @@ test "a path always offers the best step to a row that's left" (
     rows.push(Cost { pages: last.pages + added + 1, spill: last.spill - saved * saved - 1 })
   }
 
+  if each(false, true) { rows.reverse() }
   var path = Path.new(rows)
   for does_fit in choices {
     expect path.step()?.row == plain_step(rows)

@@ -1,4 +1,7 @@
 // Decides how many pages each job should have. It only plans, and moves nothing.
+
+part recalls
+
 import ./costs { Cost, CostTable }
 import ./paths { Path, Step, advantage }
 
@@ -38,8 +41,8 @@ pub spec fn beats_any_one_recall(bids: [Bid], rows: [Cost], budget: Int) -> Bool
 
 // Returns a row of each job's table.
 //
-// Finding the cheapest rows is a knapsack problem, so this lends by marginal benefit from three
-// starts, and takes the cheapest result. A tie goes to the first, which takes no pages from anyone.
+// Finding the cheapest rows is a knapsack problem, so this lends by marginal benefit from several
+// starts, and takes the cheapest result. A tie goes to one that starts from the pages in use.
 pub fn plan(bids: [Bid], budget: Size) -> List<Cost> {
   proved require bids.sum(bid => bid.costs.minimum()) <= budget
   claim result.size == bids.size and result.sum(row => row.pages) <= budget
@@ -63,12 +66,30 @@ pub fn plan(bids: [Bid], budget: Size) -> List<Cost> {
     }
   }
 
+  // A plan from the minimums can drop a large loan to find one page, if it saves the least per
+  // page. So also start from the pages in use, less those that are cheapest to recall.
   in_place = bids.map(bid => bid.in_use())
-  if complete(bids, in_place, budget) is some(rows) and total_spill(rows) <= total_spill(best) {
-    best = rows
+  short = in_place.sum(row => i128(row.pages)) - budget
+  if short <= 0 {
+    try_start(bids, in_place, budget, edit best)
+  } else {
+    if cheapest_recall(bids, short) is some((job, row)) {
+      var one_recall = copy in_place
+      one_recall[job] = row
+      try_start(bids, one_recall, budget, edit best)
+    }
+
+    try_start(bids, recall_by_steps(bids, short), budget, edit best)
   }
 
   best
+}
+
+// Replaces `best` with the plan that a start leads to, if that spills no more.
+inline fn try_start(bids: [Bid], take start: List<Cost>, budget: Size, edit best: List<Cost>) {
+  if complete(bids, start, budget) is some(rows) and total_spill(rows) <= total_spill(best) {
+    best = rows
+  }
 }
 
 // Returns the plan that a start leads to, or none if the start is already over the budget.
@@ -182,8 +203,11 @@ fn replace_first(edit candidates: Heap<Candidate>, next: Candidate?) {
   }
 }
 
-// Among equal steps, pages stay where they are, and then the earlier job wins.
+// Among equal steps, pages stay where they are. Then the earlier job is the first to grow, and the
+// last to shrink.
 fn goes_before(a: Candidate, b: Candidate) -> Bool {
   lead = advantage(a.step, b.step)
-  if lead != 0 { lead > 0 } else if a.is_held != b.is_held { a.is_held } else { a.job < b.job }
+  if lead != 0 { return lead > 0 }
+  if a.is_held != b.is_held { return a.is_held }
+  if a.step.saved > 0 { a.job < b.job } else { a.job > b.job }
 }

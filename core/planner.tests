@@ -49,6 +49,12 @@ test "pages don't move between jobs that would do equally well with them" {
   expect sizes([wide, narrow], [4, 0], 4) == [4, 0]
 }
 
+test "of two jobs that would lose as much by a recall, the later one gets it" {
+  twin = table_of([(1, 80), (5, 40), (9, 0)])
+  expect sizes([twin, twin, CostTable.fixed(4)], [9, 9, 0], 18) == [9, 5, 4]
+  expect sizes([twin, twin, CostTable.fixed(8)], [9, 5, 0], 14) == [5, 1, 8]
+}
+
 test "the largest sizes and costs are compared exactly" {
   most = Size.largest()
   better = table_of([(0, most), (most, 0)])

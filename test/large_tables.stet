@@ -28,13 +28,19 @@ fn main() -> u8 {
 
 // Plans for jobs that hold nothing yet, and then with no room for newcomers of several sizes.
 fn plan_each_way(tables: [CostTable]) {
-  _ = planner.plan(tables.map(costs => Bid { costs, held: 0 }), sizes)
+  plan(tables.map(costs => Bid { costs, held: 0 }), sizes)
   for pages in [1, sizes / 2, sizes, sizes * 3 / 2] {
     newcomer = CostTable.fixed(pages)
     var bids = tables.map(costs => Bid { costs, held: sizes })
     bids.push(Bid { costs: newcomer, held: 0 })
-    _ = planner.plan(bids, 2 * sizes)
+    plan(bids, 2 * sizes)
   }
+}
+
+fn plan(bids: [Bid], budget: Size) {
+  require bids.sum(bid => bid.costs.minimum()) <= budget
+
+  if planner.plan(bids, budget).sum(row => row.pages) > budget { panic("it's over the budget") }
 }
 
 // An accelerating table stays level with a diminishing one as both grow, and with a steep one as

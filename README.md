@@ -132,9 +132,12 @@ This is proved of each plan (core/planner.stet):
 These carry the books' rules to a job (pool.stet, broker.stet and proved.stet):
 - The broker answers a job from that job's account. What it holds there changes only at its own safe
   point, or when it leaves.
+- A safe point that succeeds has asked the broker, and answered any recall or offer.
 - After it has answered a recall or an offer, a job has exactly as many pages as the broker said that
   it holds. Only that and its end change its count.
 - `save` is given the `keep` of the broker's recall, and pages are only returned once it has succeeded.
+- `declare` only succeeds once the broker says that the job isn't waiting. If it fails, it withdraws
+  any request that it made. A lease is the same job's after any `save`, which is checked on every call.
 - A job cuts its pages down to those that it keeps before it tells the broker, and to none before it
   leaves, whether its work returns or fails.
 - Each change to the books wakes every waiting job that then has something to act on.

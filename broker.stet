@@ -109,8 +109,10 @@ pub fn Lease.safe_point<E>(edit self, save: fn(edit Pages, Size) fails E) fails 
       }
   } except [save]
 
+  // It always asks, and answers a recall or an offer.
   claim if succeeds {
-    Memory.news(job) never returned :recall(_) or Memory.settle(job) returned _
+    last Memory.news(job) returned news
+      and (news is :nothing | :refusal or Memory.settle(job) returned _)
   } except [save]
 
   match @news() {
@@ -137,6 +139,15 @@ pub fn Lease.report(self) -> JobReport uses Memory {
 // its own until it declares a smaller one. If this fails before then, the old table stays in force.
 pub fn Lease.declare<E>(edit self, take table: CostTable, save: fn(edit Pages, Size) fails E)
     fails E | OverBudget | WouldDeadlock | tasks.CancelReason uses Memory, tasks {
+  spec job = (old self).id()
+
+  // However this ends, it doesn't leave the job waiting on the books.
+  claim if succeeds {
+    Memory.declare(job, old table) returned _ and last Memory.is_waiting(job) returned false
+  } else {
+    Memory.declare never returned _ or Memory.withdraw(job) returned _
+  } except [save]
+
   Memory.declare(@id(), table) catch Misuse(misuse) { misuse.stop() }
   @wait_for_minimum(save) catch e {
     Memory.withdraw(@id()) catch Misuse(misuse) { misuse.stop() }
@@ -159,6 +170,7 @@ WouldDeadlock is Shown {
 fn Lease.wait_for_minimum<E>(edit self, save: fn(edit Pages, Size) fails E)
     fails E | WouldDeadlock | tasks.CancelReason {
   claim if succeeds { last Memory.is_waiting(@id()) returned false } except [save]
+  claim @id() == (old self).id()
 
   loop {
     @safe_point(save)

@@ -88,6 +88,12 @@ fn out_of_serials() -> never { panic("2^63 jobs have joined one broker") }
 internal fn Broker.declare(edit self, id: JobId, take costs: CostTable) fails OverBudget | Misuse
     uses tasks {
   claim never panics
+  claim every job, each in @jobs {
+    if succeeds and each.id == id {
+      account = @ledger.accounts[job]
+      account.costs == old costs or account.is_waiting_for(old costs) or account.request is :refused
+    }
+  }
 
   @ledger.declare(@running_position(id), costs)
   @wake_waiters()
@@ -95,6 +101,9 @@ internal fn Broker.declare(edit self, id: JobId, take costs: CostTable) fails Ov
 
 internal fn Broker.withdraw(edit self, id: JobId) fails Misuse uses tasks {
   claim never panics
+  claim every job, each in @jobs {
+    if succeeds and each.id == id { @ledger.accounts[job].request is :idle }
+  }
 
   @ledger.withdraw(@running_position(id))
   @wake_waiters()
@@ -147,6 +156,17 @@ internal fn Broker.settle(edit self, id: JobId, kept: Size) -> Size fails Misuse
   }
 
   claim every other: JobId { other == id or @held_by(other) == (old self).held_by(other) }
+
+  // A job that answers its recall is cut to `keep`, and one that collects an offer stops waiting.
+  claim every job, each in old @jobs {
+    if succeeds and each.id == id {
+      match (old @ledger).news(job) {
+        :recall(keep) => kept > keep or result == keep
+        :offer => @ledger.accounts[job].request is :idle
+        :nothing | :refusal => true
+      }
+    }
+  }
 
   job = @position(id)
   (held, granted) = (@ledger.accounts[job].held, @ledger.granted)

@@ -27,6 +27,20 @@ test "one page for a newcomer doesn't cost a large job all of its loan" {
   expect sizes(tables, [1, 1000, 1000, 0], 2001) == [0, 1000, 1000, 1]
 }
 
+test "a series of recalls ends where it's cheapest, and takes no more than it needs" {
+  cheap = table_of([(0, 10), (1, 0)])
+  cliff = table_of([(0, 60), (5, 45), (6, 30), (7, 0)])
+  dear = table_of([(0, 25), (1, 0)])
+  bids = [
+    Bid { costs: cheap, held: 1 },
+    Bid { costs: cliff, held: 7 },
+    Bid { costs: dear, held: 1 },
+  ]
+  expect recall_by_steps(bids[..2], short: 2).map(row => row.pages) == [0, 6]
+  expect recall_by_steps(bids, short: 2).map(row => row.pages) == [0, 7, 0]
+  expect recall_by_steps(bids, short: 7).map(row => row.pages) == [1, 0, 1]
+}
+
 test "a poor step is taken if it leads to a good one" {
   cliff = table_of([(1, 1000), (5, 999), (9, 0)])
   slope = table_of([(1, 200), (5, 100), (9, 0)])
@@ -188,5 +202,10 @@ test "making room adds at most twice the spill that the best choice of recalls w
 
     least = try least_spill_by_recalls(bids, budget)
     expect plan(bids, budget).sum(row => row.spill) - spill_before <= 2 * (least - spill_before)
+
+    // The plan's other starts could hide a slip in the one that's meant to ensure that.
+    rows = recall_by_steps(bids, short: tables[tables.size - 1].minimum())
+    expect rows.sum(row => row.pages) <= budget
+    expect rows.sum(row => row.spill) - spill_before <= 2 * (least - spill_before)
   }
 }

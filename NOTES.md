@@ -1,6 +1,13 @@
 # Notes
 
 ## Open questions about the spec
+- **Should a job keep pages that its table doesn't list, if nobody else wants them?** The spec only
+  names newcomers as a reason for a recall. Here they're recalled anyway, so a job that's alone with
+  100 pages, and declares a `sampled` table up to 200, is cut to 91 and may spill for nothing. If it
+  kept them, a newcomer would have to wait for its safe point to get pages that now lie free.
+- **How close to the best does a plan have to be?** Finding the best is a knapsack problem. Here a plan
+  gets at least half of the best saving, and making room adds at most twice the least spill. Rule 5
+  is judged on the whole plan, so once in a few thousand drawn plans, one of its recalls gains nothing.
 - **Does the allocator's rounding count as an overhead that grows with a job's pages?** It's about 1%
   of the budget, and a package can't avoid it. Here it's allowed, since the owner called 547 MiB
   right for a budget of 512. README.md lists it.
@@ -45,6 +52,8 @@
 - A recall that's no longer needed is dropped. If the job was already saving, the pages that it
   emptied come back as zeros.
 - If `save` fails, the job keeps its pages and the recall stands.
-- If `declare` fails before a larger minimum is met, the old table stays in force.
+- If `declare` fails before a larger minimum is met, the old table stays in force. Any other table
+  within the budget is in force at once, even if `save` then fails.
+- `work` may exchange two leases of one broker. Each job then ends with the other's `with_lease`.
 - Pages that go back because a job ends don't count as recalls in a report.
 - A total in a report stops at the largest Int.

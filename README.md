@@ -59,6 +59,8 @@ fn main() {
 
 - A table gives the spill *from now on*, so include the cost of writing out what's in the pages that
   a smaller size would lose, and declare it again as the job goes on.
+- A job is cut to a size that its table lists, even if nobody wants the rest. So if the size that it
+  has now is worth keeping, list that in a new table. `sampled` may miss it by up to a ninth.
 - Recalls are requests. A job that never reaches a safe point keeps newcomers waiting, and so does one
   that holds a lease while it waits for a second lease, or for anything else that needs those pages.
   To give up on a wait, put `tasks.limit_waits` around it.
@@ -107,7 +109,8 @@ Spilled with equal shares: 210.2 MiB
 On four cores, bench/main.stet measures about 5 ns for a safe point with nothing to do, or 25 ns with
 four threads calling nonstop. Each join, `declare` and end of a job makes a new plan under the broker's
 lock, and so does a safe point that leaves a recall with nothing to gain. With tables of 70 rows, a
-plan takes about 8 µs for 4 jobs and 1 ms for 256.
+plan takes about 10 µs for 4 jobs and 1 ms for 256. Jobs that are waiting count too, so thousands at
+once can take seconds in all.
 
 ## What's proved
 These are proved of the broker's books (core/ledger.stet), for any tables and any order of calls:
@@ -125,7 +128,7 @@ These are proved of the broker's books (core/ledger.stet), for any tables and an
 - Newcomers that were queued when they came start in that order, and never while a running job is
   queued.
 
-This is proved of each plan (core/planner.stet):
+This is proved of each plan (core/planner.stet). That the books follow it is only tested:
 - If one job could make all the room that the minimums need, the plan spills no more than asking
   that job would.
 
@@ -139,7 +142,8 @@ These carry the books' rules to a job (pool.stet, broker.stet and proved.stet):
 - `declare` only succeeds once the broker says that the job isn't waiting. If it fails, it withdraws
   any request that it made. A lease is the same job's after any `save`, which is checked on every call.
 - A job cuts its pages down to those that it keeps before it tells the broker, and to none before it
-  leaves, whether its work returns or fails.
+  leaves, whether its work returns or fails. The broker that it leaves knows it, which is checked on
+  every call.
 - Each change to the books wakes every waiting job that then has something to act on.
 - Nothing panics inside the broker's lock, short of running out of memory or of 2^63 jobs joining.
 
@@ -153,7 +157,8 @@ And these are proved of the pages themselves (core/blocks.stet):
   on `Memory` passing each call to the same broker, one change at a time.
 - They say nothing about what `work` and `save` do, or that a job ever reaches a safe point.
 - They don't cover a job that panics. The runtime then frees its pages and has it leave.
-- The claims share a few one-line helpers with the code, such as `Account.floor` and `is_queued`.
+- The claims share a few one-line helpers with the code, such as `Account.floor`, `is_queued` and
+  `Bid.in_use`.
 
 ## What's only tested
 - The real memory that pages take, and that cutting them frees it. test/memory.sh measures it on

@@ -137,6 +137,7 @@ pub fn Lease.report(self) -> JobReport uses Memory {
 //
 // If the table has a larger minimum, this waits until the job holds that many pages, and they stay
 // its own until it declares a smaller one. If this fails before then, the old table stays in force.
+// Any other table is in force at once, even if `save` then fails.
 pub fn Lease.declare<E>(edit self, take table: CostTable, save: fn(edit Pages, Size) fails E)
     fails E | OverBudget | WouldDeadlock | tasks.CancelReason uses Memory, tasks {
   spec job = (old self).id()

@@ -328,6 +328,21 @@ test "a job that can't save while it waits stops waiting, and keeps its pages"
   }))
 }
 
+test "a smaller minimum is in force at once, even if `save` then fails" with Memory = new(10, 4) {
+  with_lease(CostTable.fixed(8), lease => {
+    expect lease.declare(CostTable.fixed(2), (_, _) => fail Broken {}) fails Broken {}
+    expect lease.report().minimum == 2 and lease.pages.count() == 8 and lease.is_recalled()
+  })
+}
+
+test "a job is cut to a size that its new table lists, even if nobody wants the rest"
+    with Memory = new(100, 4) {
+  with_lease(CostTable.fixed(100), lease => {
+    lease.declare(CostTable.sampled(2, 200, pages => 200 - pages), (_, _) => {})
+    expect lease.pages.count() == 91
+  })
+}
+
 test "a job that's already asleep is woken by a recall" with Memory = new(10, 4) {
   var asked = List<Size>()
   _ = tasks.all(

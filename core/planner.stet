@@ -3,7 +3,7 @@
 part recalls
 
 import ./costs { Cost, CostTable }
-import ./paths { Path, Step, advantage }
+import ./routes { Route, Step, advantage }
 
 // A job that can't grow is only lent pages that it holds already.
 pub data Bid { costs: read CostTable, held: Size, can_grow: Bool = true }
@@ -132,14 +132,14 @@ fn lend_spare(bids: [Bid], edit rows: [Cost], budget: Size) -> (Size, Cost)? {
   claim never panics
 
   var spare = budget - total_pages(rows), missed: (Size, Cost)? = none
-  var paths = List.filled_by(bids.size, job => path_up(bids[job], rows[job], spare))
-  var candidates = first_candidates(bids, paths)
+  var routes = List.filled_by(bids.size, job => route_up(bids[job], rows[job], spare))
+  var candidates = first_candidates(bids, routes)
   while spare > 0 and candidates.peek() is some(Candidate { step, job, .. }) {
     invariant spare >= 0 and spare + rows.sum(each => each.pages) == budget
-    invariant paths.size == bids.size
+    invariant routes.size == bids.size
     invariant every other, bid in bids { bid.allows_from(rows[other], (old rows)[other]) }
-    invariant every other, path in paths {
-      every stop in path.stops { bids[other].allows_from(stop.row, (old rows)[other]) }
+    invariant every other, route in routes {
+      every stop in route.stops { bids[other].allows_from(stop.row, (old rows)[other]) }
     }
 
     invariant every each in candidates.items() {
@@ -154,20 +154,20 @@ fn lend_spare(bids: [Bid], edit rows: [Cost], budget: Size) -> (Size, Cost)? {
     if added <= spare {
       rows[job] = step.row
       spare -= added
-      paths[job].advance()
+      routes[job].advance()
     } else {
       if missed is none { missed = (job, step.row) }
-      paths[job].cut_short()
+      routes[job].cut_short()
     }
 
-    replace_first(edit candidates, candidate(bids[job], job, paths[job]))
+    replace_first(edit candidates, candidate(bids[job], job, routes[job]))
   }
 
   missed
 }
 
-// Returns the path from a row through the larger ones that are within `spare` more pages.
-fn path_up(bid: Bid, from: Cost, spare: Int) -> Path {
+// Returns the route from a row through the larger ones that are within `spare` more pages.
+fn route_up(bid: Bid, from: Cost, spare: Int) -> Route {
   proved require bid.allows(from) and 0 <= spare <= Size.largest()
   claim every stop in result.stops { bid.allows_from(stop.row, from) }
   claim never panics
@@ -176,22 +176,22 @@ fn path_up(bid: Bid, from: Cost, spare: Int) -> Path {
   room = if bid.can_grow { spare } else { min(spare, max(bid.held - from.pages, 0)) }
   start = rows.partition_point(row => row.pages < from.pages)
   end = rows.partition_point(row => row.pages - from.pages <= room)
-  Path.new(rows[start..end])
+  Route.new(rows[start..end])
 }
 
-fn first_candidates(bids: [Bid], paths: [Path]) -> Heap<Candidate> {
-  require bids.size == paths.size
+fn first_candidates(bids: [Bid], routes: [Route]) -> Heap<Candidate> {
+  require bids.size == routes.size
 
   var candidates = Heap<Candidate>()
   for job, bid in bids {
-    if candidate(bid, job, paths[job]) is some(first) { candidates.push(first, goes_before) }
+    if candidate(bid, job, routes[job]) is some(first) { candidates.push(first, goes_before) }
   }
 
   candidates
 }
 
-fn candidate(bid: Bid, job: Size, path: Path) -> Candidate? {
-  step = try path.step()
+fn candidate(bid: Bid, job: Size, route: Route) -> Candidate? {
+  step = try route.step()
   Candidate { step, job, is_held: step.row.pages <= bid.held }
 }
 

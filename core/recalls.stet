@@ -54,15 +54,15 @@ fn recall_by_steps(bids: [Bid], short: i128) -> List<Cost> {
 
   var rows = bids.map(bid => bid.in_use())
   var left = short, extra = i128(0)
-  var paths = bids.map(bid => path_down(bid, short))
-  var candidates = first_candidates(bids, paths)
+  var routes = bids.map(bid => route_down(bid, short))
+  var candidates = first_candidates(bids, routes)
   var cuts = List<(Size, Cost)>(), best: Ending? = none
   while candidates.peek() is some(Candidate { step, job, .. }) {
     invariant 0 < left <= short and extra.abs() <= cuts.size * (1 << 56)
     invariant rows.size == bids.size and every other, bid in bids { bid.allows(rows[other]) }
-    invariant paths.size == bids.size
-    invariant every other, path in paths {
-      every stop in path.stops { bids[other].allows(stop.row) }
+    invariant routes.size == bids.size
+    invariant every other, route in routes {
+      every stop in route.stops { bids[other].allows(stop.row) }
     }
 
     invariant every each in candidates.items() {
@@ -79,15 +79,15 @@ fn recall_by_steps(bids: [Bid], short: i128) -> List<Cost> {
       extra += step.row.spill - rows[job].spill
       rows[job] = step.row
       cuts.push((job, step.row))
-      paths[job].advance()
+      routes[job].advance()
     } else {
       row = bids[job].row_without(rows[job], left)
       ending = Ending { cuts: cuts.size, job, row, extra: extra + row.spill - rows[job].spill }
       if best is not some(other) or ending.extra < other.extra { best = ending }
-      paths[job].cut_short()
+      routes[job].cut_short()
     }
 
-    replace_first(edit candidates, candidate(bids[job], job, paths[job]))
+    replace_first(edit candidates, candidate(bids[job], job, routes[job]))
   }
 
   ending = best else return rows
@@ -108,8 +108,8 @@ fn Bid.row_without(self, from: Cost, pages: i128) -> Cost {
   @costs.row_within(Int(max(from.pages - pages, 0)))
 }
 
-// Returns the path from the row in use down to the first that makes all the room by itself.
-fn path_down(bid: Bid, short: i128) -> Path {
+// Returns the route from the row in use down to the first that makes all the room by itself.
+fn route_down(bid: Bid, short: i128) -> Route {
   proved require short > 0
   claim every stop in result.stops { bid.allows(stop.row) }
   claim never panics
@@ -118,5 +118,5 @@ fn path_down(bid: Bid, short: i128) -> Path {
   lowest = bid.row_without(from, short)
   start = rows.partition_point(row => row.pages < lowest.pages)
   end = rows.partition_point(row => row.pages <= from.pages)
-  Path.new(rows[start..end].reversed())
+  Route.new(rows[start..end].reversed())
 }

@@ -6,7 +6,7 @@ fn plain_step(rows: [Cost]) -> Cost? {
   rows[1..].min_by(row => F64(row.spill - from.spill) / F64((row.pages - from.pages).abs()))
 }
 
-test "a path always offers the best step to a row that's left" (
+test "a route always offers the best step to a row that's left" (
   gains: List<(Few, Few)>,
   choices: List<Bool>,
 ) {
@@ -17,16 +17,16 @@ test "a path always offers the best step to a row that's left" (
   }
 
   if each(false, true) { rows.reverse() }
-  var path = Path.new(rows)
+  var route = Route.new(rows)
   for does_fit in choices {
-    expect path.step()?.row == plain_step(rows)
-    step = path.step() else return
+    expect route.step()?.row == plain_step(rows)
+    step = route.step() else return
     to = try rows.find(step.row)
     if does_fit {
-      path.advance()
+      route.advance()
       rows.remove_range(0, to)
     } else {
-      path.cut_short()
+      route.cut_short()
       rows.truncate(to)
     }
   }

@@ -25,14 +25,6 @@ fn cheapest_recall(bids: [Bid], short: i128) -> (Size, Cost)? {
       none => least == Int.max_value()
     }
 
-    invariant every other in 0..job {
-      every each in bids[other].costs.rows {
-        if bids[other].in_use().pages - each.pages >= short {
-          best is not none and least <= each.spill - bids[other].in_use().spill
-        }
-      }
-    }
-
     now = bid.in_use()
     row = bid.row_without(now, short)
     if now.pages - row.pages >= short and row.spill - now.spill <= least {

@@ -335,11 +335,107 @@ test "a smaller minimum is in force at once, even if `save` then fails" with Mem
   })
 }
 
-test "a job is cut to a size that its new table lists, even if nobody wants the rest"
+// For a safe point at which nothing should be recalled.
+fn never_save(edit _pages: Pages, keep: Size) { panic("it was told to keep only {keep} pages") }
+
+// What each job holds, and its target.
+fn holdings() -> List<(Size, Size)> { report().jobs.map(job => (job.pages, job.target)) }
+
+test "a job that's alone keeps its pages when it says that it could use more"
     with Memory = new(100, 4) {
   with_lease(CostTable.fixed(100), lease => {
-    lease.declare(CostTable.sampled(2, 200, pages => 200 - pages), (_, _) => {})
-    expect lease.pages.count() == 91
+    for number in 0..100 { lease.pages.at(number).fill(u8(number + 1)) }
+    lease.declare(CostTable.sampled(2, 200, pages => 200 - pages), never_save)
+    expect List.filled_by(lease.pages.count(), n => lease.pages.at(n)[3])
+      == List.filled_by(100, n => u8(n + 1))
+    expect lease.report().target == 100 and lease.report().usage.recalls == 0
+  })
+}
+
+test "a job keeps its odd pages however far apart its sizes are" with Memory = new(8192, 1) {
+  with_lease(CostTable.fixed(8192), lease => {
+    lease.declare(table_of([(8, 1000), (4096, 500), (16_384, 0)]), never_save)
+    expect lease.pages.count() == 8192
+  })
+}
+
+test "odd pages are recalled only while a newcomer needs them, and aren't lent again"
+    with Memory = new(100, 4) {
+  sim.set_max_delay(0ms)
+  _ = tasks.all(
+    () => with_lease(table_of([(2, 1000), (100, 0)]), lease => {
+      lease.declare(table_of([(10, 1000), (60, 500), (200, 0)]), never_save)
+      expect lease.pages.count() == 100
+      pause(2s)
+      expect lease.is_recalled()
+
+      pause(2s)  // The first newcomer gives up.
+      expect not lease.is_recalled()
+      lease.safe_point(never_save)
+      expect holdings() == [(100, 100)]
+
+      pause(2s)  // The second one comes.
+      var asked = List<Size>()
+      expect holdings() == [(100, 60), (0, 5)]
+      lease.safe_point((_, keep) => asked.push(keep))
+      pause(1s)
+      expect asked == [60] and holdings() == [(60, 60), (5, 5)]
+
+      pause(2s)  // It ends.
+      lease.safe_point(never_save)
+      expect holdings() == [(60, 60)]
+    }),
+    () => {
+      pause(1s)
+      expect tasks.limit_waits(2s, () => with_lease(CostTable.fixed(5), _ => {})) fails :timed_out
+      pause(2s)
+      with_lease(CostTable.fixed(5), _ => pause(2s))
+    },
+  )
+}
+
+test "the job that joined first keeps its odd pages longest" with Memory = new(100, 4) {
+  table = table_of([(2, 1000), (30, 500), (200, 0)])
+  with_lease(CostTable.fixed(40), first => with_lease(CostTable.fixed(40), second => {
+    first.declare(table, never_save)
+    second.declare(table, never_save)
+    with_lease(CostTable.fixed(20), _ => {
+      expect holdings() == [(40, 40), (40, 40), (20, 20)]
+      _ = tasks.all(
+        () => {
+          pause(1s)
+          expect holdings() == [(40, 40), (40, 30), (20, 20), (0, 10)]
+          expect not first.is_recalled() and second.is_recalled()
+          second.yield_pages()
+        },
+        () => with_lease(CostTable.fixed(10), _ => {
+          expect holdings() == [(40, 40), (30, 30), (20, 20), (10, 10)]
+        }),
+      )
+    })
+  }))
+}
+
+test "another job's loan comes before odd pages" with Memory = new(100, 4) {
+  with_lease(CostTable.fixed(70), first => {
+    first.declare(table_of([(2, 1000), (60, 500), (200, 0)]), never_save)
+    expect first.pages.count() == 70
+    with_lease(table_of([(10, 900), (40, 0)]), newcomer => {
+      expect holdings() == [(70, 60), (10, 40)] and first.is_recalled()
+      first.yield_pages()
+      newcomer.safe_point(never_save)
+      expect first.pages.count() == 60 and newcomer.pages.count() == 40
+    })
+  })
+}
+
+test "pages above the largest size that saves anything go back" with Memory = new(100, 4) {
+  with_lease(table_of([(2, 1000), (100, 0)]), lease => {
+    expect lease.pages.count() == 100
+    lease.declare(table_of([(2, 1000), (60, 0), (200, 0)]), (_, _) => {})
+    expect lease.pages.count() == 60
+    lease.declare(CostTable.fixed(2), (_, _) => {})
+    expect lease.pages.count() == 2
   })
 }
 

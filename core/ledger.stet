@@ -53,6 +53,8 @@ pub type Ledger {
 
   claim keeps_the_line(@accounts)
   claim is_worth_its_recalls(@accounts, @budget)
+  claim recalls_only_wanted_pages(@accounts, @budget)
+  claim every account in @accounts { account.aims_within_its_table() }
 
   // No pages are set aside for a job that can't collect them.
   claim every account in @accounts {
@@ -66,6 +68,26 @@ spec fn is_worth_its_recalls(accounts: [Account], budget: Int) -> Bool {
     or accounts.sum(account => account.row_at(account.held).pages) > budget
     or accounts.sum(account => account.row_at(account.target).spill)
       < accounts.sum(account => account.row_at(account.held).spill)
+}
+
+// Unless a job holds more than its largest size, it's only asked for pages if it couldn't keep them
+// all beside what's planned for the others.
+spec fn recalls_only_wanted_pages(accounts: [Account], budget: Int) -> Bool {
+  every account in accounts {
+    if account.target < account.held and account.lists_at_least(account.held) {
+      accounts.sum(other => other.target) - account.target + account.held > budget
+    }
+  }
+}
+
+// A job is only grown or cut to a listed size, and isn't left above the largest.
+spec fn Account.aims_within_its_table(self) -> Bool {
+  @planned_costs().rows.any(row => row.pages == @target)
+    or (@target == @held and @lists_at_least(@held))
+}
+
+spec fn Account.lists_at_least(self, pages: Int) -> Bool {
+  @planned_costs().rows.any(row => row.pages >= pages)
 }
 
 // Nobody in line has a promise while a running job or an earlier one is queued.

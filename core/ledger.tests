@@ -350,6 +350,39 @@ test "at every step, a job is only asked for pages that it can use if there's a 
   })
 }
 
+// The pages that a job holds above one of its sizes and below the next.
+fn Account.odd_pages(self) -> Int {
+  rows = if @request is :promised(costs) { costs.rows } else { @costs.rows }
+  if rows.any(row => row.pages > @held) { max(@held - @choice_at(@held).pages, 0) } else { 0 }
+}
+
+fn listed_targets(accounts: [Account]) -> List<Size> {
+  accounts.map(account => account.choice_at(account.target).pages)
+}
+
+test "at every step, jobs keep the odd pages that fit, in the order that they joined" (seed: u64) {
+  each_step(seed, (_, _, ledger) => {
+    listed = listed_targets(ledger.accounts)
+    var left = ledger.budget - listed.sum()
+    for job, account in ledger.accounts {
+      odd = account.odd_pages()
+      kept = if listed[job] + odd == account.held and odd <= left { odd } else { 0 }
+      expect account.target == listed[job] + kept
+      left -= kept
+    }
+  })
+}
+
+test "every job is planned the size that it would be if nobody held odd pages" (seed: u64) {
+  each_step(seed, (_, _, ledger) => {
+    var with_odd = copy ledger.accounts
+    var without = with_odd.map(each => Account { ..each, held: each.held - each.odd_pages() })
+    set_targets(edit with_odd, ledger.budget)
+    set_targets(edit without, ledger.budget)
+    expect listed_targets(with_odd) == without.map(account => account.target)
+  })
+}
+
 // Solves the knapsack problem exactly, with a table of the least spill for each number of pages.
 fn Ledger.least_possible_spill(self) -> Int {
   var least: List<Int?> = List.filled(@budget + 1, 0)

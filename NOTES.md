@@ -1,10 +1,6 @@
 # Notes
 
 ## Open questions about the spec
-- **Should a job keep pages that its table doesn't list, if nobody else wants them?** The spec only
-  names newcomers as a reason for a recall. Here they're recalled anyway, so a job that's alone with
-  100 pages, and declares a `sampled` table up to 200, is cut to 91 and may spill for nothing. If it
-  kept them, a newcomer would have to wait for its safe point to get pages that now lie free.
 - **How close to the best does a plan have to be?** Finding the best is a knapsack problem. Here a plan
   gets at least half of the best saving, and making room adds at most twice the least spill. Rule 5
   is judged on the whole plan, so once in a few thousand drawn plans, one of its recalls gains nothing.
@@ -29,20 +25,28 @@
    the moments when pages are granted, recalled, or returned at a job's end.
 8. The pages that I keep hold what I wrote, new ones are all zeros, and no two jobs share one.
 9. Nothing that another job passes to the broker can make it panic under its lock, which would end mine.
+10. Unless I hold more than my table's largest size, I'm never asked for pages when I could keep them
+    all beside what's planned for the others.
+11. Odd pages, which a job holds above one of its sizes and below the next, never cost another job its
+    minimum or a loan. At most it waits for their holder's next safe point.
 
 ## Other rules
 - A page is real memory: a block of bytes that the broker lends and takes back. A job's other memory
   isn't counted.
-- The broker doesn't guess the cost of a size between two rows of a table. It only aims for sizes
-  that the table lists.
+- The broker doesn't guess the cost of a size between two rows of a table, so odd pages count as
+  saving nothing. A job only grows to a listed size, and is only recalled to one.
+- Jobs keep their odd pages in the order that they joined, each if all of its own fit in what's left.
+  A report's target is then what the job holds.
+- A job that's waiting to grow keeps odd pages too. It goes by its old table while it's queued, and by
+  the new one once the plan has room for its minimum.
 - A job that waits for more memory waits for a larger minimum. Spare pages are never waited for: they
   arrive at safe points.
 - While a job is queued for a larger minimum, it may keep its loans, but gets no new ones.
 - If every running job wants a larger minimum and none fits beside the others' minimums, the one that
   joined last is refused, and keeps its old minimum.
 - A minimum may be 0. One that's over the budget fails at once with `OverBudget`.
-- A table's larger sizes may come in any order. Those that save nothing are dropped, and one that
-  isn't above the minimum fails with `NotLarger`.
+- A table's larger sizes may come in any order. Those that save nothing are dropped, so they don't
+  count as its largest. One that isn't above the minimum fails with `NotLarger`.
 - Newcomers whose minimums don't fit start in the order that they came. None starts while a running
   job is queued for a larger minimum. One whose minimum fits beside the others' when it comes, with
   nobody queued, only waits for its pages.

@@ -59,8 +59,11 @@ fn main() {
 
 - A table gives the spill *from now on*, so include the cost of writing out what's in the pages that
   a smaller size would lose, and declare it again as the job goes on.
-- A job is cut to a size that its table lists, even if nobody wants the rest. So if the size that it
-  has now is worth keeping, list that in a new table. `sampled` may miss it by up to a ninth.
+- If a new table leaves a job between two of its sizes, the pages above the smaller are its *odd
+  pages*. It keeps them while they all fit beside what's planned for every job. They count as saving
+  nothing, so any minimum or loan comes first, and the job is then cut to a listed size. If the size
+  that it has now is worth more than that, list it. `sampled` may miss it by up to a ninth.
+- Pages above the largest size that saves anything always go back.
 - Recalls are requests. A job that never reaches a safe point keeps newcomers waiting, and so does one
   that holds a lease while it waits for a second lease, or for anything else that needs those pages.
   To give up on a wait, put `tasks.limit_waits` around it.
@@ -124,13 +127,18 @@ These are proved of the broker's books (core/ledger.stet), for any tables and an
   queued too.
 - A job is only asked for pages that its table has a use for if the promised minimums don't fit
   beside the pages that are in use, or if the plan spills less than leaving them would.
+- Unless a job holds more than its table's largest size, it's never asked for pages when it could keep
+  them all beside what's planned for the others.
+- A job's target is a size that its table lists, or else just what it holds, if that's below the largest.
 - A loan leaves enough pages free for every promised minimum, and none is planned for a queued job.
 - Newcomers that were queued when they came start in that order, and never while a running job is
   queued.
 
-This is proved of each plan (core/planner.stet). That the books follow it is only tested:
+These are proved of each plan (core/planner.stet, and `keep_odd_pages` in core/ledger.stet). That the
+books follow it is only tested:
 - If one job could make all the room that the minimums need, the plan spills no more than asking
   that job would.
+- Letting jobs keep their odd pages takes nothing from the listed size that's planned for any job.
 
 These carry the books' rules to a job (pool.stet, broker.stet and proved.stet):
 - The broker answers a job from that job's account. What it holds there changes only at its own safe
@@ -172,6 +180,8 @@ And these are proved of the pages themselves (core/blocks.stet):
   least half of the best possible saving, and leave no page free that a job could use. Making room
   for a newcomer may add at most twice the spill that the best choice of recalls would.
   test/large_tables.stet times plans for tables of 100,000 rows.
+- That the listed sizes are planned as they would be if nobody held odd pages, and that jobs keep
+  those in the order that they joined.
 - That no job stays queued without cause, which of several queued running jobs gets room first, and
   that it's the youngest that's refused.
 - The reports, and the demo's sorts and counts.

@@ -61,6 +61,13 @@ pub fn CostTable.minimum(self) -> Size {
   @rows[0].pages
 }
 
+// Returns the largest size that saves anything, or else the minimum.
+internal fn CostTable.largest(self) -> Size {
+  claim @rows.any(row => row.pages == result) and @rows.all(row => row.pages <= result)
+
+  @rows[@rows.size - 1].pages
+}
+
 // Returns the largest row that fits in `pages`, or the minimum's if none does.
 pub fn CostTable.row_within(self, pages: Int) -> Cost {
   claim @rows.has(result) and result.pages >= @minimum()

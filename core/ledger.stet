@@ -283,7 +283,12 @@ pub fn Ledger.settle(edit self, job: Size, keep: Size) {
   }
 
   // Jobs carry out a plan one at a time, and what's left of it may no longer be worth a recall.
-  if not recalls_have_reason(@accounts, @budget) { set_targets(edit @accounts, @budget) }
+  if not recalls_have_reason(@accounts, @budget) {
+    set_targets(edit @accounts, @budget)
+  } else if held > @accounts[job].target {
+    // It gave up only part of what's recalled, and there may be room for the rest.
+    keep_odd_pages(edit @accounts, @budget)
+  }
 }
 
 // Returns the size that a job can grow to now, on the way to its target. Minimums come first, so a
@@ -341,6 +346,8 @@ fn rebalance(edit accounts: [Account], budget: Size) {
   proved require accounts.sum(account => account.floor()) <= budget
   proved require keeps_the_line(accounts)
   claim keeps_the_line(accounts) and is_worth_its_recalls(accounts, budget)
+  claim recalls_only_wanted_pages(accounts, budget)
+  claim every account in accounts { account.aims_within_its_table() }
   claim every account in accounts {
     if account.is_queued() { account.target <= account.held }
   }
@@ -382,7 +389,8 @@ fn set_targets(edit accounts: [Account], budget: Size) {
   }
 
   claim accounts.sum(account => account.target) <= budget
-  claim is_worth_its_recalls(accounts, budget)
+  claim is_worth_its_recalls(accounts, budget) and recalls_only_wanted_pages(accounts, budget)
+  claim every account in accounts { account.aims_within_its_table() }
   claim every account in accounts {
     if account.is_queued() { account.target <= max(account.held, account.floor()) }
   }
@@ -398,6 +406,37 @@ fn set_targets(edit accounts: [Account], budget: Size) {
   spec made = bids
   for job, row in rows { accounts[job].target = row.pages }
   proof plan_carries_over(accounts, made, rows, budget)
+  keep_odd_pages(edit accounts, budget)
+}
+
+// A job's odd pages are those that it holds above one of its sizes and below the next. They save
+// nothing, so they get only the room that the planned sizes leave, in the order that jobs joined.
+fn keep_odd_pages(edit accounts: [Account], budget: Size) {
+  proved require every account in accounts { account.floor() <= account.target }
+  proved require accounts.sum(account => account.target) <= budget
+  proved require is_worth_its_recalls(accounts, budget)
+  claim accounts.sum(account => account.target) <= budget
+  claim is_worth_its_recalls(accounts, budget) and recalls_only_wanted_pages(accounts, budget)
+  claim every account in accounts { account.aims_within_its_table() }
+
+  // No job loses any of the size that's planned for it, or is given more than it holds.
+  claim every job, account in accounts {
+    before = (old accounts)[job]
+    planned = before.row_at(before.target).pages
+    account == Account { ..before, target: account.target }
+      and (account.target == planned or planned < account.target == account.held)
+  }
+
+  for edit account in accounts { account.target = account.row_at(account.target).pages }
+
+  var spare = budget - accounts.sum(account => account.target)
+  for edit account in accounts {
+    recalled = account.held - account.target
+    if 0 < recalled <= spare and account.held <= account.planned_costs().largest() {
+      account.target = account.held
+      spare -= recalled
+    }
+  }
 }
 
 proof fn plan_carries_over(accounts: [Account], bids: [Bid], rows: [Cost], budget: Int) {

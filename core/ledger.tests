@@ -112,6 +112,32 @@ test "a recall is dropped once other jobs' moves have left nothing to gain by it
   expect ledger.sizes() == [15, 13, 4] and ledger.news(0) == :nothing
 }
 
+test "a job that's queued for a larger minimum keeps its odd pages until they're wanted" {
+  var ledger = ledger_of(100, [CostTable.fixed(40), CostTable.fixed(50)])
+  ledger.declare(0, table_of([(2, 1000), (30, 500), (200, 0)]))
+  ledger.declare(0, CostTable.fixed(90))
+  expect ledger.accounts[0].is_queued() and ledger.news(0) == :nothing
+
+  ledger.declare(1, CostTable.fixed(60))
+  expect ledger.news(0) == :nothing
+  ledger.declare(1, CostTable.fixed(61))
+  expect ledger.news(0) == :recall(30)
+}
+
+test "a job that returns only some of its odd pages keeps the rest if they fit, in its turn" {
+  var ledger = ledger_of(100, [CostTable.fixed(60), CostTable.fixed(40)])
+  for job in 0..2 {
+    ledger.declare(job, table_of([(2, 1000), (30, 500), (200, 0)]))
+  }
+
+  ledger.join(CostTable.fixed(20))
+  expect ledger.news(0) == :recall(30) and ledger.news(1) == :nothing
+  ledger.settle(0, 51)
+  expect ledger.news(0) == :recall(30) and ledger.news(1) == :nothing
+  ledger.settle(0, 50)
+  expect ledger.news(0) == :nothing and ledger.news(1) == :recall(30)
+}
+
 test "nothing is set aside or recalled for a job that's queued, as it can't collect it" {
   keen = table_of([(2, 900), (6, 0)])
   var ledger = ledger_of(12, [CostTable.fixed(4), table_of([(4, 10), (8, 0)]), keen])
@@ -413,10 +439,12 @@ test "once jobs have answered, they save at least half of what they could, and n
     spill = ledger.accounts.sum(account => account.choice_at(account.held).spill)
     expect 2 * (at_minimums - spill) >= at_minimums - ledger.least_possible_spill()
 
-    // Each job uses all that it holds, and none has a use for what's left.
-    free = ledger.budget - ledger.sizes().sum()
-    for account in ledger.accounts {
-      expect account.choice_at(account.held + free).pages == account.held
+    // Each job uses all that it holds but its odd pages, and none has a use for what's left, or for
+    // anyone's odd pages.
+    used = ledger.accounts.map(account => account.held - account.odd_pages())
+    unused = ledger.budget - used.sum()
+    for job, account in ledger.accounts {
+      expect account.choice_at(used[job] + unused).pages == used[job]
     }
   })
 }

@@ -143,6 +143,7 @@ books follow it is only tested:
 These carry the books' rules to a job (pool.stet, broker.stet and proved.stet):
 - The broker answers a job from that job's account. What it holds there changes only at its own safe
   point, or when it leaves.
+- `is_recalled` is true just when the broker's answer is a recall.
 - A safe point that succeeds has asked the broker, and answered any recall or offer.
 - After it has answered a recall or an offer, a job has exactly as many pages as the broker said that
   it holds. Only that and its end change its count.

@@ -126,7 +126,11 @@ pub fn Lease.safe_point<E>(edit self, save: fn(edit Pages, Size) fails E) fails 
 }
 
 // Whether the broker wants pages back. It's for a loop that has work to do to reach a safe point.
-pub fn Lease.is_recalled(self) -> Bool uses Memory { @news() is :recall(_) }
+pub fn Lease.is_recalled(self) -> Bool uses Memory {
+  claim last Memory.news(@id()) returned news and result == (news is :recall(_))
+
+  @news() is :recall(_)
+}
 
 pub fn Lease.report(self) -> JobReport uses Memory {
   Memory.job_report(@id()) catch Misuse(misuse) { misuse.stop() }

@@ -11,6 +11,9 @@ fn Lease.yield_pages(edit self) {
   @safe_point((_, _) => {})
 }
 
+// For a safe point at which nothing should be recalled.
+fn never_save(edit _pages: Pages, keep: Size) { panic("it was told to keep only {keep} pages") }
+
 fn pause(time: Duration) { _ = tasks.sleep(time) }
 
 data Broken {}
@@ -48,6 +51,23 @@ test "a job shrinks for a newcomer at its safe point, and grows back afterward"
   )
 
   expect saved == [7, 8, 9, 1]
+}
+
+test "an offer isn't a recall" with Memory = new(10, 4) {
+  with_lease(table_of([(2, 1000), (10, 0)]), lease => {
+    expect lease.pages.count() == 10
+    _ = tasks.all(
+      () => {
+        pause(1s)
+        lease.yield_pages()
+      },
+      () => with_lease(CostTable.fixed(4), _ => {}),
+    )
+
+    expect lease.pages.count() == 2 and not lease.is_recalled()
+    lease.safe_point(never_save)
+    expect lease.pages.count() == 10
+  })
 }
 
 test "a job that can't save keeps its pages, and is asked again" with Memory = new(10, 4) {
@@ -334,9 +354,6 @@ test "a smaller minimum is in force at once, even if `save` then fails" with Mem
     expect lease.report().minimum == 2 and lease.pages.count() == 8 and lease.is_recalled()
   })
 }
-
-// For a safe point at which nothing should be recalled.
-fn never_save(edit _pages: Pages, keep: Size) { panic("it was told to keep only {keep} pages") }
 
 // What each job holds, and its target.
 fn holdings() -> List<(Size, Size)> { report().jobs.map(job => (job.pages, job.target)) }

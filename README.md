@@ -154,6 +154,8 @@ These carry the books' rules to a job (pool.stet, broker.stet and proved.stet):
   leaves, whether its work returns or fails. The broker that it leaves knows it, which is checked on
   every call.
 - Each change to the books wakes every waiting job that then has something to act on.
+- A report lists every job, with the minimum, pages and target that the books have for it, and shows
+  it as waiting just when it is.
 - Nothing panics inside the broker's lock, short of running out of memory or of 2^63 jobs joining.
 
 And these are proved of the pages themselves (core/blocks.stet):
@@ -185,7 +187,7 @@ And these are proved of the pages themselves (core/blocks.stet):
   those in the order that they joined.
 - That no job stays queued without cause, which of several queued running jobs gets room first, and
   that it's the youngest that's refused.
-- The reports, and the demo's sorts and counts.
+- The reports' names, totals and text, and the demo's sorts and counts.
 
 ## What's checked at run time
 Each of these is a panic in the job that made the call, outside the broker's lock:

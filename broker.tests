@@ -530,6 +530,30 @@ test "reports show grants, recalls and spills, and remember jobs that have ended
   expect report() == Report { budget: 10, granted: 0, jobs: [], total }
 }
 
+test "a report shows every job that's waiting, even one that there's no room for yet"
+    with Memory = new(10, 4) {
+  sim.set_max_delay(0ms)
+  _ = tasks.all(
+    () => with_lease(CostTable.fixed(6), _ => {
+      pause(4s)
+      expect report().jobs.map(job => job.is_waiting) == [false, true, true]
+      expect "{report()}".count("(waiting)") == 2
+    }),
+    () => {
+      pause(1s)
+      with_lease(CostTable.fixed(2), lease => {
+        lease.declare(CostTable.fixed(5), never_save)
+        pause(1s)
+        expect report().jobs.map(job => (job.pages, job.is_waiting)) == [(5, false), (5, false)]
+      })
+    },
+    () => {
+      pause(2s)
+      with_lease(CostTable.fixed(5), _ => pause(2s))
+    },
+  )
+}
+
 test "spills that add up to more than an Int holds stay at the largest one"
     with Memory = new(1, 1) {
   with_lease(CostTable.fixed(1), lease => {

@@ -189,15 +189,28 @@ internal fn Broker.record_spill(edit self, id: JobId, bytes: Size) fails Misuse 
 
 internal fn Broker.job_report(self, id: JobId) -> JobReport fails Misuse {
   claim never panics
+  claim every job, each in @jobs {
+    if each.id == id { succeeds and shows(result, @ledger.accounts[job]) }
+  }
 
   @describe(@position(id))
 }
 
 internal fn Broker.report(self) -> Report {
   claim never panics
+  claim result.jobs.size == @jobs.size
+  claim every job, account in @ledger.accounts { shows(result.jobs[job], account) }
 
   jobs = List.filled_by(@jobs.size, job => @describe(job))
   Report { budget: @ledger.budget, granted: @ledger.granted, jobs, total: @total }
+}
+
+// A job is waiting until it has the minimum that it asked for, or has given up on it.
+spec fn shows(report: JobReport, account: ledger.Account) -> Bool {
+  report.is_waiting == (account.request is :queued(_) | :promised(_) | :refused)
+    and report.minimum == account.costs.minimum()
+    and report.pages == account.held
+    and report.target == account.target
 }
 
 fn Broker.describe(self, job: Size) -> JobReport {

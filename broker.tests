@@ -100,6 +100,12 @@ test "if a recall is dropped while a job saves, the pages that it emptied come b
   )
 }
 
+test "pages are 64 KiB by default" with Memory = new(100) {
+  with_lease(CostTable.fixed(1), lease => {
+    expect lease.pages.page_size == 65_536 and lease.pages.at(0).size == 65_536
+  })
+}
+
 test "a minimum over the budget fails at once" with Memory = new(10, 4) {
   expect with_lease(CostTable.fixed(11), _ => {}) fails OverBudget { minimum: 11, budget: 10 }
 }

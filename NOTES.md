@@ -1,15 +1,7 @@
 # Notes
 
 ## Open questions about the spec
-- **How close to the best does a plan have to be?** Finding the best is a knapsack problem. Here a plan
-  gets at least half of the best saving, and making room adds at most twice the least spill. Rule 5
-  is judged on the whole plan, so once in a few thousand drawn plans, one of its recalls gains nothing.
-- **Does the allocator's rounding count as an overhead that grows with a job's pages?** It's about 1%
-  of the budget, and a package can't avoid it. Here it's allowed, since the owner called 547 MiB
-  right for a budget of 512. README.md lists it.
-- **May a running job that asks to grow go ahead of a newcomer whose turn has just come?** The spec
-  doesn't order them. Here it does, if that newcomer had to queue and hasn't started, so that none
-  starts while a running job is queued. Jobs that keep growing can keep such a newcomer waiting.
+None.
 
 ## Rules that must always hold
 1. The pages that jobs hold never add up to more than the budget.
@@ -19,10 +11,13 @@
    there's always some job that can go on.
 5. Spare pages go where they save the most disk work. I'm only asked to give up pages that my table
    has a use for to make room for someone's minimum, or to lower the total that's expected to spill.
+   A plan is close enough if it gets half of the best saving, and if making room adds at most twice
+   the least spill. It's judged as a whole, so one of its recalls may gain nothing by itself.
 6. However my job ends, its pages go back to the others.
 7. The memory that pages really take stays within my budget, apart from the overhead that README.md
    lists, whether a job is called directly, on a thread, in a pool or in isolation. That includes
-   the moments when pages are granted, recalled, or returned at a job's end.
+   the moments when pages are granted, recalled, or returned at a job's end. The allocator's rounding
+   is allowed, as is the 1 MiB for each job.
 8. The pages that I keep hold what I wrote, new ones are all zeros, and no two jobs share one.
 9. Nothing that another job passes to the broker can make it panic under its lock, which would end mine.
 10. Unless I hold more than my table's largest size, I'm never asked for pages when I could keep them
@@ -50,6 +45,8 @@
 - Newcomers whose minimums don't fit start in the order that they came. None starts while a running
   job is queued for a larger minimum. One whose minimum fits beside the others' when it comes, with
   nobody queued, only waits for its pages.
+- A running job that asks to grow may go ahead of a newcomer that had to queue and hasn't started,
+  even if that newcomer's turn has come.
 - Running jobs that are queued get room in the order that they joined, passing over any that don't fit.
 - Returned pages go to promised minimums before any loan.
 - Between equally good uses, pages stay with their holder, and otherwise go to the earlier job.

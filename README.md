@@ -67,6 +67,8 @@ fn main() {
 - Recalls are requests. A job that never reaches a safe point keeps newcomers waiting, and so does one
   that holds a lease while it waits for a second lease, or for anything else that needs those pages.
   To give up on a wait, put `tasks.limit_waits` around it.
+- A running job that asks to grow may go ahead of a queued newcomer. This can keep the newcomer
+  waiting for as long as that job runs.
 
 ## What to allow for beyond the budget
 The budget bounds the real memory that pages take, whether a job is called directly, on a thread, in

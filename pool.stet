@@ -67,7 +67,7 @@ internal fn Broker.bytes_per_page(self) -> PageSize { @page_size }
 internal fn Broker.join(edit self, take costs: CostTable, name: Str) -> JobId fails OverBudget
     uses tasks {
   claim never panics except [out_of_serials]
-  claim fails == (old costs.minimum() > @ledger.budget)
+  claim fails == (old costs.minimum() > @ledger.goal)
   claim if succeeds {
     spec job = old @jobs.size
     @jobs.size == job + 1
@@ -202,7 +202,7 @@ internal fn Broker.report(self) -> Report {
   claim every job, account in @ledger.accounts { shows(result.jobs[job], account) }
 
   jobs = List.filled_by(@jobs.size, job => @describe(job))
-  Report { budget: @ledger.budget, granted: @ledger.granted, jobs, total: @total }
+  Report { budget: @ledger.goal, granted: @ledger.granted, jobs, total: @total }
 }
 
 // A job is waiting until it has the minimum that it asked for, or has given up on it.

@@ -34,26 +34,27 @@ OverBudget is Shown {
   }
 }
 
+// `goal` is the budget that was asked for.
 pub type Ledger {
-  pub readonly budget: Size,
+  pub readonly goal: Size,
   pub readonly granted: Size = 0,
   pub readonly accounts: List<Account> = [],
 }
-  // The pages that are held are within the budget, and so are those that are planned.
-  claim @granted == @accounts.sum(account => account.held) and @granted <= @budget
-  claim @accounts.sum(account => account.target) <= @budget
+  // The pages that are held are within the goal, and so are those that are planned.
+  claim @granted == @accounts.sum(account => account.held) and @granted <= @goal
+  claim @accounts.sum(account => account.target) <= @goal
 
   // No job holds less than its minimum, or is on its way to less.
   claim every account in @accounts {
-    account.is_sound(@budget) and account.floor() <= account.target
+    account.is_sound(@goal) and account.floor() <= account.target
   }
 
   // The jobs are never all queued behind each other.
   claim @accounts.is_empty() or @accounts.any(account => not account.is_queued())
 
   claim keeps_the_line(@accounts)
-  claim is_worth_its_recalls(@accounts, @budget)
-  claim recalls_only_wanted_pages(@accounts, @budget)
+  claim is_worth_its_recalls(@accounts, @goal)
+  claim recalls_only_wanted_pages(@accounts, @goal)
   claim every account in @accounts { account.aims_within_its_table() }
 
   // No pages are set aside for a job that can't collect them.
@@ -63,19 +64,19 @@ pub type Ledger {
 
 // The plan takes no page that a job's table has a use for, unless the minimums don't fit otherwise,
 // or it lowers the total spill.
-spec fn is_worth_its_recalls(accounts: [Account], budget: Int) -> Bool {
+spec fn is_worth_its_recalls(accounts: [Account], goal: Int) -> Bool {
   (every account in accounts { account.row_at(account.held).pages <= account.target })
-    or accounts.sum(account => account.row_at(account.held).pages) > budget
+    or accounts.sum(account => account.row_at(account.held).pages) > goal
     or accounts.sum(account => account.row_at(account.target).spill)
       < accounts.sum(account => account.row_at(account.held).spill)
 }
 
 // Unless a job holds more than its largest size, it's only asked for pages if it couldn't keep them
 // all beside what's planned for the others.
-spec fn recalls_only_wanted_pages(accounts: [Account], budget: Int) -> Bool {
+spec fn recalls_only_wanted_pages(accounts: [Account], goal: Int) -> Bool {
   every account in accounts {
     if account.target < account.held and account.lists_at_least(account.held) {
-      accounts.sum(other => other.target) - account.target + account.held > budget
+      accounts.sum(other => other.target) - account.target + account.held > goal
     }
   }
 }
@@ -103,11 +104,11 @@ spec fn keeps_the_line(accounts: [Account]) -> Bool {
 
 // The job holds its minimum, and any that it's waiting for is no smaller and could be met. Only a
 // job that's waiting can have yet to start.
-spec fn Account.is_sound(self, budget: Int) -> Bool {
+spec fn Account.is_sound(self, goal: Int) -> Bool {
   @costs.minimum() <= @held
     and (@has_started or @costs.minimum() == 0)
     and match @request {
-      :queued(wanted) | :promised(wanted) => @costs.minimum() <= wanted.minimum() <= budget
+      :queued(wanted) | :promised(wanted) => @costs.minimum() <= wanted.minimum() <= goal
       :idle | :refused => @has_started
     }
     and not (@is_in_line and @has_started)
@@ -125,11 +126,11 @@ pub spec fn Account.is_waiting_for(self, costs: CostTable) -> Bool {
   @request == :queued(costs) or @request == :promised(costs)
 }
 
-pub fn Ledger.new(budget: Size) -> Ledger { Ledger { budget } }
+pub fn Ledger.new(goal: Size) -> Ledger { Ledger { goal } }
 
 // Adds a job after the others. It has started once its request is idle.
 pub fn Ledger.join(edit self, take costs: CostTable) fails OverBudget {
-  claim fails == (old costs.minimum() > @budget)
+  claim fails == (old costs.minimum() > @goal)
   claim @accounts.size == old @accounts.size + if succeeds { 1 } else { 0 }
   claim every job, before in old @accounts { @accounts[job].is_left_alone(before) }
   claim if succeeds { @accounts[@accounts.size - 1].is_waiting_for(old costs) }
@@ -137,12 +138,10 @@ pub fn Ledger.join(edit self, take costs: CostTable) fails OverBudget {
     not newcomer.has_started and newcomer.held == 0 and newcomer.is_in_line == newcomer.is_queued()
   }
 
-  if costs.minimum() > @budget {
-    fail OverBudget { minimum: costs.minimum(), budget: @budget }
-  }
+  if costs.minimum() > @goal { fail OverBudget { minimum: costs.minimum(), budget: @goal } }
 
   @accounts.push(Account { costs: CostTable.fixed(0), request: :queued(costs) })
-  rebalance(edit @accounts, @budget)
+  rebalance(edit @accounts, @goal)
   edit newcomer = @accounts[@accounts.size - 1]
   newcomer.is_in_line = newcomer.is_queued()
 }
@@ -151,7 +150,7 @@ pub fn Ledger.join(edit self, take costs: CostTable) fails OverBudget {
 // the job holds the new minimum.
 pub fn Ledger.declare(edit self, job: Size, take costs: CostTable) fails OverBudget {
   require job < @accounts.size, @accounts[job].has_started
-  claim fails == (old costs.minimum() > @budget)
+  claim fails == (old costs.minimum() > @goal)
   claim @accounts.size == old @accounts.size
   claim @accounts[job].costs == old costs or @accounts[job].costs == old @accounts[job].costs
   claim if succeeds {
@@ -167,9 +166,7 @@ pub fn Ledger.declare(edit self, job: Size, take costs: CostTable) fails OverBud
       and (other == job or @accounts[other].is_left_alone(before))
   }
 
-  if costs.minimum() > @budget {
-    fail OverBudget { minimum: costs.minimum(), budget: @budget }
-  }
+  if costs.minimum() > @goal { fail OverBudget { minimum: costs.minimum(), budget: @goal } }
 
   edit account = @accounts[job]
   if costs.minimum() > account.costs.minimum() {
@@ -180,7 +177,7 @@ pub fn Ledger.declare(edit self, job: Size, take costs: CostTable) fails OverBud
     account.request = :idle
   }
 
-  rebalance(edit @accounts, @budget)
+  rebalance(edit @accounts, @goal)
 }
 
 // Ends a running job's request, which was refused or which it has stopped waiting for.
@@ -191,7 +188,7 @@ pub fn Ledger.withdraw(edit self, job: Size) {
   claim @accounts[job].request is :idle
 
   @accounts[job].request = :idle
-  rebalance(edit @accounts, @budget)
+  rebalance(edit @accounts, @goal)
 }
 
 // Removes a job, which has given up all of its pages. Later jobs move down by one.
@@ -204,7 +201,7 @@ pub fn Ledger.leave(edit self, job: Size) {
 
   @granted -= @accounts[job].held
   _ = @accounts.remove(job)
-  rebalance(edit @accounts, @budget)
+  rebalance(edit @accounts, @goal)
 }
 
 // A recall comes before anything that the job is waiting for, since others may need those pages.
@@ -243,7 +240,7 @@ pub fn Ledger.settle(edit self, job: Size, keep: Size) {
   }
 
   // It loses only pages that it gave up, and gains only pages that nobody held.
-  claim keep <= @accounts[job].held <= before.held + @budget - old @granted
+  claim keep <= @accounts[job].held <= before.held + @goal - old @granted
 
   // Its table and its request change only together, when it gets the table that it asked for.
   claim (@accounts[job].costs == before.costs and @accounts[job].request == before.request)
@@ -257,7 +254,7 @@ pub fn Ledger.settle(edit self, job: Size, keep: Size) {
 
   // A loan leaves enough free for every minimum that has been promised.
   claim if @accounts[job].held > max(before.held, before.floor()) {
-    @budget - @granted >= @accounts.sum(account => account.shortfall())
+    @goal - @granted >= @accounts.sum(account => account.shortfall())
   }
 
   // Those in line start in order, and never while a running job is queued.
@@ -283,11 +280,11 @@ pub fn Ledger.settle(edit self, job: Size, keep: Size) {
   }
 
   // Jobs carry out a plan one at a time, and what's left of it may no longer be worth a recall.
-  if not recalls_have_reason(@accounts, @budget) {
-    set_targets(edit @accounts, @budget)
+  if not recalls_have_reason(@accounts, @goal) {
+    set_targets(edit @accounts, @goal)
   } else if held > @accounts[job].target {
     // It gave up only part of what's recalled, and there may be room for the rest.
-    keep_odd_pages(edit @accounts, @budget)
+    keep_odd_pages(edit @accounts, @goal)
   }
 }
 
@@ -323,7 +320,7 @@ fn Ledger.has_turn(self, job: Size) -> Bool {
 fn Ledger.reach(self, job: Size) -> Int {
   require job < @accounts.size
 
-  @accounts[job].held + @budget - @granted
+  @accounts[job].held + @goal - @granted
 }
 
 // Returns the table that plans go by.
@@ -341,12 +338,12 @@ fn Account.is_queued(self) -> Bool { @request is :queued(_) }
 
 fn Account.shortfall(self) -> Size { max(@floor() - @held, 0) }
 
-fn rebalance(edit accounts: [Account], budget: Size) {
-  proved require every account in accounts { account.is_sound(budget) }
-  proved require accounts.sum(account => account.floor()) <= budget
+fn rebalance(edit accounts: [Account], goal: Size) {
+  proved require every account in accounts { account.is_sound(goal) }
+  proved require accounts.sum(account => account.floor()) <= goal
   proved require keeps_the_line(accounts)
-  claim keeps_the_line(accounts) and is_worth_its_recalls(accounts, budget)
-  claim recalls_only_wanted_pages(accounts, budget)
+  claim keeps_the_line(accounts) and is_worth_its_recalls(accounts, goal)
+  claim recalls_only_wanted_pages(accounts, goal)
   claim every account in accounts { account.aims_within_its_table() }
   claim every account in accounts {
     if account.is_queued() { account.target <= account.held }
@@ -354,12 +351,12 @@ fn rebalance(edit accounts: [Account], budget: Size) {
 
   claim every job, account in accounts {
     account.is_left_alone((old accounts)[job])
-      and account.is_sound(budget)
+      and account.is_sound(goal)
       and account.floor() <= account.target
   }
 
   claim accounts.sum(account => account.held) == (old accounts).sum(account => account.held)
-  claim accounts.sum(account => account.target) <= budget
+  claim accounts.sum(account => account.target) <= goal
   claim accounts.is_empty() or accounts.any(account => not account.is_queued())
 
   // Only a queued request changes, and it's only refused if every other job is queued too.
@@ -376,20 +373,20 @@ fn rebalance(edit accounts: [Account], budget: Size) {
     }
   }
 
-  admit(edit accounts, budget)
+  admit(edit accounts, goal)
   break_deadlock(edit accounts)
-  set_targets(edit accounts, budget)
+  set_targets(edit accounts, goal)
 }
 
-fn set_targets(edit accounts: [Account], budget: Size) {
-  proved require accounts.sum(account => account.floor()) <= budget
+fn set_targets(edit accounts: [Account], goal: Size) {
+  proved require accounts.sum(account => account.floor()) <= goal
   claim every job, account in accounts {
     account == Account { ..(old accounts)[job], target: account.target }
       and account.floor() <= account.target
   }
 
-  claim accounts.sum(account => account.target) <= budget
-  claim is_worth_its_recalls(accounts, budget) and recalls_only_wanted_pages(accounts, budget)
+  claim accounts.sum(account => account.target) <= goal
+  claim is_worth_its_recalls(accounts, goal) and recalls_only_wanted_pages(accounts, goal)
   claim every account in accounts { account.aims_within_its_table() }
   claim every account in accounts {
     if account.is_queued() { account.target <= max(account.held, account.floor()) }
@@ -402,21 +399,21 @@ fn set_targets(edit accounts: [Account], budget: Size) {
     can_grow: not account.is_queued(),
   })
 
-  rows = planner.plan(bids, budget)
+  rows = planner.plan(bids, goal)
   spec made = bids
   for job, row in rows { accounts[job].target = row.pages }
-  proof plan_carries_over(accounts, made, rows, budget)
-  keep_odd_pages(edit accounts, budget)
+  proof plan_carries_over(accounts, made, rows, goal)
+  keep_odd_pages(edit accounts, goal)
 }
 
 // A job's odd pages are those that it holds above one of its sizes and below the next. They save
 // nothing, so they get only the room that the planned sizes leave, in the order that jobs joined.
-fn keep_odd_pages(edit accounts: [Account], budget: Size) {
+fn keep_odd_pages(edit accounts: [Account], goal: Size) {
   proved require every account in accounts { account.floor() <= account.target }
-  proved require accounts.sum(account => account.target) <= budget
-  proved require is_worth_its_recalls(accounts, budget)
-  claim accounts.sum(account => account.target) <= budget
-  claim is_worth_its_recalls(accounts, budget) and recalls_only_wanted_pages(accounts, budget)
+  proved require accounts.sum(account => account.target) <= goal
+  proved require is_worth_its_recalls(accounts, goal)
+  claim accounts.sum(account => account.target) <= goal
+  claim is_worth_its_recalls(accounts, goal) and recalls_only_wanted_pages(accounts, goal)
   claim every account in accounts { account.aims_within_its_table() }
 
   // No job loses any of the size that's planned for it, or is given more than it holds.
@@ -429,7 +426,7 @@ fn keep_odd_pages(edit accounts: [Account], budget: Size) {
 
   for edit account in accounts { account.target = account.row_at(account.target).pages }
 
-  var spare = budget - accounts.sum(account => account.target)
+  var spare = goal - accounts.sum(account => account.target)
   for edit account in accounts {
     recalled = account.held - account.target
     if 0 < recalled <= spare and account.held <= account.planned_costs().largest() {
@@ -439,8 +436,8 @@ fn keep_odd_pages(edit accounts: [Account], budget: Size) {
   }
 }
 
-proof fn plan_carries_over(accounts: [Account], bids: [Bid], rows: [Cost], budget: Int) {
-  require bids.size == accounts.size == rows.size, planner.shrinks_for_a_reason(bids, rows, budget)
+proof fn plan_carries_over(accounts: [Account], bids: [Bid], rows: [Cost], goal: Int) {
+  require bids.size == accounts.size == rows.size, planner.shrinks_for_a_reason(bids, rows, goal)
   require every job, account in accounts {
     bids[job].costs == account.planned_costs()
       and bids[job].held == account.held
@@ -448,7 +445,7 @@ proof fn plan_carries_over(accounts: [Account], bids: [Bid], rows: [Cost], budge
       and account.target == rows[job].pages
   }
 
-  claim is_worth_its_recalls(accounts, budget)
+  claim is_worth_its_recalls(accounts, goal)
 
   // A planned row is in the job's table, so its size alone picks it out again.
   prove every job, account in accounts { account.row_at(account.target) == rows[job] }
@@ -458,15 +455,15 @@ proof fn plan_carries_over(accounts: [Account], bids: [Bid], rows: [Cost], budge
 
 // Whether the targets take only pages that have no use, or make room for a minimum, or lower the
 // total spill.
-fn recalls_have_reason(accounts: [Account], budget: Size) -> Bool {
+fn recalls_have_reason(accounts: [Account], goal: Size) -> Bool {
   proved require every account in accounts { account.floor() <= account.target }
-  claim result == is_worth_its_recalls(accounts, budget)
+  claim result == is_worth_its_recalls(accounts, goal)
 
   accounts.all(
     account => account.held <= account.target
       or account.row_at(account.held).pages <= account.target
   )
-    or accounts.sum(account => i128(account.row_at(account.held).pages)) > budget
+    or accounts.sum(account => i128(account.row_at(account.held).pages)) > goal
     or accounts.sum(account => i128(account.row_at(account.target).spill))
       < accounts.sum(account => i128(account.row_at(account.held).spill))
 }
@@ -474,13 +471,13 @@ fn recalls_have_reason(accounts: [Account], budget: Size) -> Bool {
 // Promises each queued minimum that fits beside the others. Running jobs go first, since they tie
 // up pages while they wait. Newcomers start in order, and only if no running job is queued, so that
 // a stream of small jobs can't keep a large one waiting.
-fn admit(edit accounts: [Account], budget: Size) {
-  proved require every account in accounts { account.is_sound(budget) }
-  proved require accounts.sum(account => account.floor()) <= budget
+fn admit(edit accounts: [Account], goal: Size) {
+  proved require every account in accounts { account.is_sound(goal) }
+  proved require accounts.sum(account => account.floor()) <= goal
   proved require keeps_the_line(accounts)
   claim keeps_the_line(accounts)
   claim every job, account in accounts {
-    account.is_left_alone((old accounts)[job]) and account.is_sound(budget)
+    account.is_left_alone((old accounts)[job]) and account.is_sound(goal)
   }
 
   claim every job, before in old accounts {
@@ -488,11 +485,11 @@ fn admit(edit accounts: [Account], budget: Size) {
       or (before.request is :queued(costs) and accounts[job].request == :promised(costs))
   }
 
-  claim accounts.sum(account => account.floor()) <= budget
+  claim accounts.sum(account => account.floor()) <= goal
   claim accounts.is_empty()
     or accounts.any(account => account.has_started or not account.is_queued())
 
-  var room = budget - accounts.sum(account => account.floor())
+  var room = goal - accounts.sum(account => account.floor())
   for edit account in accounts {
     if account.has_started { room -= account.promise_within(room) }
   }

@@ -278,7 +278,7 @@ fn Ledger.perform(edit self, action: Action) -> Size? {
     :settle(_, keep) => @settle(job, min(keep, @accounts[job].held))
     :declare(_, sketch) => if @accounts[job].has_started { @declare(job, sketch.costs()) }
     :grow(_, pages) => if @accounts[job].has_started {
-      @declare(job, CostTable.fixed(min(pages, @budget)))
+      @declare(job, CostTable.fixed(min(pages, @goal)))
     }
     :withdraw(_) => if @accounts[job].has_started { @withdraw(job) }
   }
@@ -369,7 +369,7 @@ test "at every step, a job is only asked for pages that it can use if there's a 
     planned = ledger.accounts.map(account => account.choice_at(account.target))
     for job, row in now {
       if ledger.news(job) is :recall(keep) and keep < row.pages {
-        minimums_need_room = now.sum(each => each.pages) > ledger.budget
+        minimums_need_room = now.sum(each => each.pages) > ledger.goal
         expect minimums_need_room or planned.sum(each => each.spill) < now.sum(each => each.spill)
       }
     }
@@ -389,7 +389,7 @@ fn listed_targets(accounts: [Account]) -> List<Size> {
 test "at every step, jobs keep the odd pages that fit, in the order that they joined" (seed: u64) {
   each_step(seed, (_, _, ledger) => {
     listed = listed_targets(ledger.accounts)
-    var left = ledger.budget - listed.sum()
+    var left = ledger.goal - listed.sum()
     for job, account in ledger.accounts {
       odd = account.odd_pages()
       kept = if listed[job] + odd == account.held and odd <= left { odd } else { 0 }
@@ -403,26 +403,26 @@ test "every job is planned the size that it would be if nobody held odd pages" (
   each_step(seed, (_, _, ledger) => {
     var with_odd = copy ledger.accounts
     var without = with_odd.map(each => Account { ..each, held: each.held - each.odd_pages() })
-    set_targets(edit with_odd, ledger.budget)
-    set_targets(edit without, ledger.budget)
+    set_targets(edit with_odd, ledger.goal)
+    set_targets(edit without, ledger.goal)
     expect listed_targets(with_odd) == without.map(account => account.target)
   })
 }
 
 // Solves the knapsack problem exactly, with a table of the least spill for each number of pages.
 fn Ledger.least_possible_spill(self) -> Int {
-  var least: List<Int?> = List.filled(@budget + 1, 0)
+  var least: List<Int?> = List.filled(@goal + 1, 0)
   for account in @accounts {
     rows = account.choices()
     least = List.filled_by(
-      @budget + 1,
+      @goal + 1,
       pages => rows
         .filter_map(row => (try least.get(pages - row.pages)).map(n => n + row.spill))
         .min(),
     )
   }
 
-  least[@budget] else panic("the minimums fit")
+  least[@goal] else panic("the minimums fit")
 }
 
 test "once jobs have answered, they save at least half of what they could, and no page is wasted" (
@@ -442,7 +442,7 @@ test "once jobs have answered, they save at least half of what they could, and n
     // Each job uses all that it holds but its odd pages, and none has a use for what's left, or for
     // anyone's odd pages.
     used = ledger.accounts.map(account => account.held - account.odd_pages())
-    unused = ledger.budget - used.sum()
+    unused = ledger.goal - used.sum()
     for job, account in ledger.accounts {
       expect account.choice_at(used[job] + unused).pages == used[job]
     }
@@ -477,7 +477,7 @@ test "newcomers whose minimums don't fit start in order, and never while a runni
 
 test "no job is queued without cause, and only the youngest is refused" (seed: u64) {
   each_step(seed, (before, action, ledger) => {
-    room = ledger.budget - ledger.accounts.sum(account => account.choices()[0].pages)
+    room = ledger.goal - ledger.accounts.sum(account => account.choices()[0].pages)
     for job, account in ledger.accounts {
       if account.request is :queued(wanted) {
         is_held_back = not account.has_started

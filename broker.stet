@@ -112,11 +112,11 @@ pub fn Lease.safe_point<E>(edit self, save: fn(edit Pages, Size) fails E) fails 
   // It always asks, and answers a recall or an offer.
   claim if succeeds {
     last Memory.news(job) returned news
-      and (news is :nothing | :refusal or Memory.settle(job) returned _)
+      and (news is :nothing | :refusal | :over_budget(_) or Memory.settle(job) returned _)
   } except [save]
 
   match @news() {
-    :nothing | :refusal => {}
+    :nothing | :refusal | :over_budget(_) => {}
     :offer => @pages.settle(@pages.count())
     :recall(keep) => {
       @pages.save_from(keep, save)

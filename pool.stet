@@ -163,7 +163,7 @@ internal fn Broker.settle(edit self, id: JobId, kept: Size) -> Size fails Misuse
       match (old @ledger).news(job) {
         :recall(keep) => kept > keep or result == keep
         :offer => @ledger.accounts[job].request is :idle
-        :nothing | :refusal => true
+        :nothing | :refusal | :over_budget(_) => true
       }
     }
   }
@@ -207,7 +207,7 @@ internal fn Broker.report(self) -> Report {
 
 // A job is waiting until it has the minimum that it asked for, or has given up on it.
 spec fn shows(report: JobReport, account: ledger.Account) -> Bool {
-  report.is_waiting == (account.request is :queued(_) | :promised(_) | :refused)
+  report.is_waiting == (account.request is :queued(_) | :promised(_) | :refused | :over_budget(_))
     and report.minimum == account.costs.minimum()
     and report.pages == account.held
     and report.target == account.target

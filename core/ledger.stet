@@ -9,10 +9,16 @@ import ./planner { Bid }
 // - `queued`: it has to wait for other jobs to end.
 // - `promised`: the plan has room for it, and it only has to wait for recalled pages.
 // - `refused`: waiting would have been a deadlock.
-pub type Request = idle | queued(CostTable) | promised(CostTable) | refused
+// - `over_budget`: the goal was cut to less than that minimum.
+pub type Request =
+  | idle
+  | queued(CostTable)
+  | promised(CostTable)
+  | refused
+  | over_budget(OverBudget)
 
 // Jobs are in the order that they joined. One that hasn't started has a minimum of 0. A newcomer
-// whose minimum didn't fit when it came is in line until it starts.
+// that has had to queue is in line until it starts, or a cut ends its wait.
 pub data Account {
   costs: CostTable,
   request: Request,
@@ -23,7 +29,7 @@ pub data Account {
 }
 
 // What a job should do at a safe point: nothing, shrink to a size, collect pages or stop waiting.
-pub type News = nothing | recall(Size) | offer | refusal
+pub type News = nothing | recall(Size) | offer | refusal | over_budget(OverBudget)
 
 // A minimum is more than the whole budget, so no amount of waiting would help.
 pub data OverBudget { minimum: Size, budget: Size }
@@ -34,15 +40,17 @@ OverBudget is Shown {
   }
 }
 
-// `goal` is the budget that was asked for.
+// `goal` is the budget that was last asked for. After a cut, more than that may be `granted`.
 pub type Ledger {
   pub readonly goal: Size,
   pub readonly granted: Size = 0,
   pub readonly accounts: List<Account> = [],
 }
-  // The pages that are held are within the goal, and so are those that are planned.
-  claim @granted == @accounts.sum(account => account.held) and @granted <= @goal
-  claim @accounts.sum(account => account.target) <= @goal
+  claim @granted == @accounts.sum(account => account.held)
+  claim aims_for_the_goal(@accounts, @goal)
+
+  // No grant takes the pages that are held above the goal.
+  claim every method { @granted <= max(old @granted, @goal) }
 
   // No job holds less than its minimum, or is on its way to less.
   claim every account in @accounts {
@@ -61,6 +69,20 @@ pub type Ledger {
   claim every account in @accounts {
     if account.is_queued() { account.target <= account.held }
   }
+
+// The pages that are planned are within the goal, or else every job is cut to the minimum that it
+// has.
+spec fn aims_for_the_goal(accounts: [Account], goal: Int) -> Bool {
+  accounts.sum(account => account.target) <= goal or every account in accounts {
+    account.target == account.costs.minimum() and account.request is not :promised(_)
+  }
+}
+
+// Minimums are only promised while they all fit.
+spec fn can_keep_promises(accounts: [Account], goal: Int) -> Bool {
+  accounts.sum(account => account.floor()) <= goal
+    or every account in accounts { account.request is not :promised(_) }
+}
 
 // The plan takes no page that a job's table has a use for, unless the minimums don't fit otherwise,
 // or it lowers the total spill.
@@ -110,6 +132,7 @@ spec fn Account.is_sound(self, goal: Int) -> Bool {
     and match @request {
       :queued(wanted) | :promised(wanted) => @costs.minimum() <= wanted.minimum() <= goal
       :idle | :refused => @has_started
+      :over_budget(_) => not @is_in_line
     }
     and not (@is_in_line and @has_started)
 }
@@ -127,6 +150,18 @@ pub spec fn Account.is_waiting_for(self, costs: CostTable) -> Bool {
 }
 
 pub fn Ledger.new(goal: Size) -> Ledger { Ledger { goal } }
+
+// Returns the budget in force. A rise counts at once, and a cut as pages come back.
+pub fn Ledger.budget(self) -> Size { max(@goal, @granted) }
+
+// Asks for a new budget. Running jobs keep their minimums, and waiting ones may lose their
+// promises.
+pub fn Ledger.set_goal(edit self, goal: Size) {
+  @goal = goal
+  for edit account in @accounts { account.end_wait_above(goal) }
+  if @accounts.sum(account => account.floor()) > goal { queue_every_promise(edit @accounts) }
+  rebalance(edit @accounts, goal)
+}
 
 // Adds a job after the others. It has started once its request is idle.
 pub fn Ledger.join(edit self, take costs: CostTable) fails OverBudget {
@@ -150,7 +185,7 @@ pub fn Ledger.join(edit self, take costs: CostTable) fails OverBudget {
 // the job holds the new minimum.
 pub fn Ledger.declare(edit self, job: Size, take costs: CostTable) fails OverBudget {
   require job < @accounts.size, @accounts[job].has_started
-  claim fails == (old costs.minimum() > @goal)
+  claim fails == (old costs.minimum() > max(@goal, (old @accounts)[job].costs.minimum()))
   claim @accounts.size == old @accounts.size
   claim @accounts[job].costs == old costs or @accounts[job].costs == old @accounts[job].costs
   claim if succeeds {
@@ -158,6 +193,7 @@ pub fn Ledger.declare(edit self, job: Size, take costs: CostTable) fails OverBud
       :idle => @accounts[job].costs == old costs
       :queued(_) | :promised(_) => @accounts[job].is_waiting_for(old costs)
       :refused => every other in 0..@accounts.size { other == job or @accounts[other].is_queued() }
+      :over_budget(_) => false
     }
   }
 
@@ -166,10 +202,9 @@ pub fn Ledger.declare(edit self, job: Size, take costs: CostTable) fails OverBud
       and (other == job or @accounts[other].is_left_alone(before))
   }
 
-  if costs.minimum() > @goal { fail OverBudget { minimum: costs.minimum(), budget: @goal } }
-
   edit account = @accounts[job]
   if costs.minimum() > account.costs.minimum() {
+    if costs.minimum() > @goal { fail OverBudget { minimum: costs.minimum(), budget: @goal } }
     account.request = :queued(costs)
     queue_the_line_again(edit @accounts)
   } else {
@@ -180,7 +215,7 @@ pub fn Ledger.declare(edit self, job: Size, take costs: CostTable) fails OverBud
   rebalance(edit @accounts, @goal)
 }
 
-// Ends a running job's request, which was refused or which it has stopped waiting for.
+// Ends a running job's request, which has failed or which it has stopped waiting for.
 pub fn Ledger.withdraw(edit self, job: Size) {
   require job < @accounts.size, @accounts[job].has_started
   claim @accounts.size == old @accounts.size
@@ -225,6 +260,7 @@ pub fn Ledger.news(self, job: Size) -> News {
     }
     :queued(_) => :nothing
     :refused => :refusal
+    :over_budget(error) => :over_budget(error)
   }
 }
 
@@ -239,8 +275,8 @@ pub fn Ledger.settle(edit self, job: Size, keep: Size) {
     other == job or account == Account { ..(old @accounts)[other], target: account.target }
   }
 
-  // It loses only pages that it gave up, and gains only pages that nobody held.
-  claim keep <= @accounts[job].held <= before.held + @goal - old @granted
+  // It loses only pages that it gave up, and gains only pages that nobody held, within the goal.
+  claim keep <= @accounts[job].held <= before.held + max(@goal - old @granted, 0)
 
   // Its table and its request change only together, when it gets the table that it asked for.
   claim (@accounts[job].costs == before.costs and @accounts[job].request == before.request)
@@ -316,11 +352,11 @@ fn Ledger.has_turn(self, job: Size) -> Bool {
   not (@accounts[job].is_in_line and @accounts[..job].any(other => other.is_in_line))
 }
 
-// Returns what a job would hold if it took every free page.
+// Returns what a job would hold if it took every free page. None is free until a cut is done.
 fn Ledger.reach(self, job: Size) -> Int {
   require job < @accounts.size
 
-  @accounts[job].held + @goal - @granted
+  @accounts[job].held + @budget() - @granted
 }
 
 // Returns the table that plans go by.
@@ -340,7 +376,7 @@ fn Account.shortfall(self) -> Size { max(@floor() - @held, 0) }
 
 fn rebalance(edit accounts: [Account], goal: Size) {
   proved require every account in accounts { account.is_sound(goal) }
-  proved require accounts.sum(account => account.floor()) <= goal
+  proved require can_keep_promises(accounts, goal)
   proved require keeps_the_line(accounts)
   claim keeps_the_line(accounts) and is_worth_its_recalls(accounts, goal)
   claim recalls_only_wanted_pages(accounts, goal)
@@ -356,7 +392,7 @@ fn rebalance(edit accounts: [Account], goal: Size) {
   }
 
   claim accounts.sum(account => account.held) == (old accounts).sum(account => account.held)
-  claim accounts.sum(account => account.target) <= goal
+  claim aims_for_the_goal(accounts, goal)
   claim accounts.is_empty() or accounts.any(account => not account.is_queued())
 
   // Only a queued request changes, and it's only refused if every other job is queued too.
@@ -379,13 +415,14 @@ fn rebalance(edit accounts: [Account], goal: Size) {
 }
 
 fn set_targets(edit accounts: [Account], goal: Size) {
-  proved require accounts.sum(account => account.floor()) <= goal
+  proved require can_keep_promises(accounts, goal)
+  proved require accounts.sum(account => account.floor()) <= Size.largest()
   claim every job, account in accounts {
     account == Account { ..(old accounts)[job], target: account.target }
       and account.floor() <= account.target
   }
 
-  claim accounts.sum(account => account.target) <= goal
+  claim aims_for_the_goal(accounts, goal)
   claim is_worth_its_recalls(accounts, goal) and recalls_only_wanted_pages(accounts, goal)
   claim every account in accounts { account.aims_within_its_table() }
   claim every account in accounts {
@@ -399,7 +436,8 @@ fn set_targets(edit accounts: [Account], goal: Size) {
     can_grow: not account.is_queued(),
   })
 
-  rows = planner.plan(bids, goal)
+  // Running jobs keep their minimums, even if those add up to more than the goal.
+  rows = planner.plan(bids, max(goal, accounts.sum(account => account.floor())))
   spec made = bids
   for job, row in rows { accounts[job].target = row.pages }
   proof plan_carries_over(accounts, made, rows, goal)
@@ -410,9 +448,9 @@ fn set_targets(edit accounts: [Account], goal: Size) {
 // nothing, so they get only the room that the planned sizes leave, in the order that jobs joined.
 fn keep_odd_pages(edit accounts: [Account], goal: Size) {
   proved require every account in accounts { account.floor() <= account.target }
-  proved require accounts.sum(account => account.target) <= goal
+  proved require aims_for_the_goal(accounts, goal)
   proved require is_worth_its_recalls(accounts, goal)
-  claim accounts.sum(account => account.target) <= goal
+  claim aims_for_the_goal(accounts, goal)
   claim is_worth_its_recalls(accounts, goal) and recalls_only_wanted_pages(accounts, goal)
   claim every account in accounts { account.aims_within_its_table() }
 
@@ -473,7 +511,7 @@ fn recalls_have_reason(accounts: [Account], goal: Size) -> Bool {
 // a stream of small jobs can't keep a large one waiting.
 fn admit(edit accounts: [Account], goal: Size) {
   proved require every account in accounts { account.is_sound(goal) }
-  proved require accounts.sum(account => account.floor()) <= goal
+  proved require can_keep_promises(accounts, goal)
   proved require keeps_the_line(accounts)
   claim keeps_the_line(accounts)
   claim every job, account in accounts {
@@ -485,7 +523,7 @@ fn admit(edit accounts: [Account], goal: Size) {
       or (before.request is :queued(costs) and accounts[job].request == :promised(costs))
   }
 
-  claim accounts.sum(account => account.floor()) <= goal
+  claim can_keep_promises(accounts, goal)
   claim accounts.is_empty()
     or accounts.any(account => account.has_started or not account.is_queued())
 
@@ -507,6 +545,24 @@ fn queue_the_line_again(edit accounts: [Account]) {
     if account.is_in_line and account.request is :promised(costs) {
       account.request = :queued(copy costs)
     }
+  }
+}
+
+// After a cut, `admit` renews the promises that there's still room for.
+fn queue_every_promise(edit accounts: [Account]) {
+  for edit account in accounts {
+    if account.request is :promised(costs) {
+      account.request = :queued(copy costs)
+      account.is_in_line = not account.has_started
+    }
+  }
+}
+
+// Fails a wait for a minimum that's above the goal. Those behind it in line go on at once.
+fn Account.end_wait_above(edit self, goal: Size) {
+  if @request is :queued(costs) | :promised(costs) and costs.minimum() > goal {
+    @request = :over_budget(OverBudget { minimum: costs.minimum(), budget: goal })
+    @is_in_line = false
   }
 }
 

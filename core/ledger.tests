@@ -9,14 +9,22 @@ fn Ledger.answer(edit self, job: Size) {
     :nothing => {}
     :recall(keep) => @settle(job, keep)
     :offer => @settle(job, @accounts[job].held)
-    :refusal => @withdraw(job)
+    :refusal | :over_budget(_) => if @accounts[job].has_started {
+      @withdraw(job)
+    } else {
+      @leave(job)
+    }
   }
 }
 
 // Goes on until no job has news.
 fn Ledger.answer_all(edit self) {
   while List.filled_by(@accounts.size, job => @news(job)).any(news => news is not :nothing) {
-    for job in 0..@accounts.size { @answer(job) }
+    var job = 0
+    while job < @accounts.size {
+      @answer(job)
+      job += 1
+    }
   }
 }
 
@@ -238,6 +246,129 @@ test "a newcomer whose minimum fits when it comes doesn't wait for others to sta
   expect ledger.sizes() == [6, 0, 2]
 }
 
+fn fixed_jobs(budget: Size, sizes: [Size]) -> Ledger {
+  ledger_of(budget, sizes.map(pages => CostTable.fixed(pages)))
+}
+
+test "a rise counts at once, and a cut as pages come back" {
+  var ledger = ledger_of(10, [elastic(2, 20)])
+  ledger.set_goal(4)
+  expect ledger.budget() == 10 and ledger.news(0) == :recall(4)
+  ledger.settle(0, 7)
+  expect ledger.budget() == 7
+  ledger.set_goal(15)
+  expect ledger.budget() == 15 and ledger.news(0) == :offer
+  ledger.answer_all()
+  expect ledger.sizes() == [15]
+}
+
+test "returned pages go to a cut, then to a promised minimum, and then to a loan" {
+  var ledger = ledger_of(20, [table_of([(2, 10), (18, 0)]), CostTable.fixed(2)])
+  ledger.set_goal(12)
+  ledger.declare(1, table_of([(2, 900), (6, 0)]))
+  ledger.join(CostTable.fixed(4))
+  for (keep, sizes) in [(10, [10, 2, 0]), (6, [6, 2, 4]), (2, [2, 6, 4])] {
+    ledger.settle(0, keep)
+    ledger.settle(1, 2)
+    ledger.answer(2)
+    expect ledger.sizes() == sizes
+  }
+}
+
+test "a minimum that takes no more pages doesn't wait for a cut" {
+  var ledger = ledger_of(100, [elastic(10, 50), elastic(10, 50)])
+  ledger.set_goal(60)
+  ledger.declare(0, CostTable.fixed(50))
+  ledger.join(CostTable.fixed(0))
+  for job in [0, 2] { ledger.answer(job) }
+  expect ledger.granted == 100 and ledger.accounts.all(account => account.request is :idle)
+}
+
+test "while the minimums are over the goal, jobs keep just those, and nobody starts or grows" {
+  var ledger = ledger_of(100, [elastic(30, 60), elastic(20, 40), CostTable.fixed(0)])
+  goal = each(21, 49)
+  ledger.set_goal(goal)
+  ledger.join(CostTable.fixed(0))
+  ledger.declare(2, CostTable.fixed(1))
+  ledger.answer_all()
+  expect ledger.sizes() == [30, 20, 0, 0] and ledger.accounts[2..].all(job => job.is_queued())
+
+  ledger.declare(0, CostTable.fixed(0))
+  ledger.answer_all()
+  expect ledger.sizes() == [0, min(goal - 1, 40), 1, 0]
+  expect ledger.accounts.all(job => job.request is :idle)
+}
+
+test "with a goal of 0, a job may keep or lower its minimum, but not raise it" {
+  var ledger = fixed_jobs(10, [5])
+  ledger.set_goal(0)
+  ledger.declare(0, elastic(5, 9))
+  ledger.declare(0, elastic(4, 9))
+  expect ledger.declare(0, CostTable.fixed(5)) fails OverBudget { minimum: 5, budget: 0 }
+  expect ledger.join(CostTable.fixed(1)) fails OverBudget { minimum: 1, budget: 0 }
+  expect ledger.news(0) == :recall(4)
+}
+
+test "a cut ends a wait for more than the goal, whatever the goal becomes before the job hears" {
+  var ledger = ledger_of(100, [elastic(0, 100), CostTable.fixed(0)])
+  ledger.declare(1, CostTable.fixed(51))  // It's promised, and the newcomers are queued.
+  for pages in [51, 50] { ledger.join(CostTable.fixed(pages)) }
+  ledger.set_goal(50)
+  ledger.set_goal(each(50, 200))
+  for job in [1, 2] {
+    ledger.settle(job, 0)
+    expect ledger.news(job) == :over_budget(OverBudget { minimum: 51, budget: 50 })
+  }
+
+  for job in [0, 3] { ledger.answer(job) }
+  expect ledger.sizes()[1..] == [0, 0, 50]
+}
+
+test "promises stand at a cut if those that are left all fit" {
+  var ledger = ledger_of(100, [elastic(0, 100), CostTable.fixed(10)])
+  for pages in [70, 20] { ledger.join(CostTable.fixed(pages)) }
+  ledger.declare(1, CostTable.fixed(25))
+  ledger.set_goal(30)
+  ledger.answer_all()
+  expect ledger.sizes() == [0, 10, 20] and ledger.accounts[1].is_queued()
+}
+
+test "promises that no longer all fit are queued again, and running jobs get room first" {
+  var ledger = ledger_of(100, [elastic(0, 100), CostTable.fixed(0)])
+  for pages in [30, 5] { ledger.join(CostTable.fixed(pages)) }
+  ledger.declare(1, CostTable.fixed(40))
+  ledger.set_goal(60)
+  ledger.answer_all()
+  expect ledger.sizes() == [20, 40, 0, 0]
+
+  // The newcomers are in line now, so the second doesn't start first.
+  ledger.set_goal(75)
+  ledger.settle(3, 0)
+  expect ledger.sizes() == [20, 40, 0, 0]
+  ledger.answer_all()
+  expect ledger.sizes() == [0, 40, 30, 5]
+}
+
+test "if a cut leaves every job queued, the running one that joined last is refused" {
+  var ledger = fixed_jobs(100, [20, 20])
+  for job in 0..2 { ledger.declare(job, CostTable.fixed(40)) }
+  ledger.join(CostTable.fixed(1))
+  ledger.set_goal(50)
+  expect [0, 1, 2].map(job => ledger.news(job)) == [:nothing, :refusal, :nothing]
+}
+
+test "the largest budget can be cut to nothing, and restored" {
+  most = Size.largest()
+  var ledger = ledger_of(most, [table_of([(most - 1, most), (most, 0)])])
+  ledger.join(CostTable.fixed(1))
+  ledger.set_goal(0)
+  ledger.answer_all()
+  expect ledger.sizes() == [most - 1]
+  ledger.set_goal(most)
+  ledger.answer_all()
+  expect ledger.sizes() == [most]
+}
+
 type Budget = Int where 7 <= it <= 20
 
 type Pick = Int where 0 <= it < most_jobs
@@ -351,7 +482,7 @@ fn Account.choices(self) -> List<Cost> {
   match @request {
     :promised(costs) => costs.rows
     :queued(_) => @costs.rows.filter(row => row.pages <= @held)
-    :idle | :refused => @costs.rows
+    :idle | :refused | :over_budget(_) => @costs.rows
   }
 }
 

@@ -371,6 +371,8 @@ test "the largest budget can be cut to nothing, and restored" {
 
 type Budget = Int where 7 <= it <= 20
 
+type Goal = Int where 0 <= it <= 7 + most_jobs * 10
+
 type Pick = Int where 0 <= it < most_jobs
 
 const most_jobs = 24
@@ -383,12 +385,23 @@ type Action =
   | declare(Pick, Sketch)
   | grow(Pick, Budget)
   | withdraw(Pick)
+  | set_goal(Goal)
 
 // Returns the job that acted, if it was one that had already joined.
 fn Ledger.perform(edit self, action: Action) -> Size? {
   job = match action {
     :join(sketch) => {
-      @join(sketch.costs())
+      is_over = sketch.minimum > @goal
+      if is_over {
+        expect @join(sketch.costs()) fails OverBudget { .. }
+      } else {
+        @join(sketch.costs())
+      }
+
+      return none
+    }
+    :set_goal(goal) => {
+      @set_goal(goal)
       return none
     }
     :leave(pick)
@@ -403,11 +416,17 @@ fn Ledger.perform(edit self, action: Action) -> Size? {
   }
 
   match action {
-    :join(_) => {}
+    :join(_) | :set_goal(_) => {}
     :leave(_) => @leave(job)
     :answer(_) => @answer(job)
     :settle(_, keep) => @settle(job, min(keep, @accounts[job].held))
-    :declare(_, sketch) => if @accounts[job].has_started { @declare(job, sketch.costs()) }
+    :declare(_, sketch) => if @accounts[job].has_started {
+      if sketch.minimum > max(@goal, @accounts[job].costs.minimum()) {
+        expect @declare(job, sketch.costs()) fails OverBudget { .. }
+      } else {
+        @declare(job, sketch.costs())
+      }
+    }
     :grow(_, pages) => if @accounts[job].has_started {
       @declare(job, CostTable.fixed(min(pages, @goal)))
     }
@@ -417,21 +436,37 @@ fn Ledger.perform(edit self, action: Action) -> Size? {
   job
 }
 
+// Returns the job that an action removes. A newcomer leaves when it hears that its wait has failed.
+fn Ledger.leaver(self, action: Action) -> Size? {
+  if @accounts.is_empty() { return none }
+  match action {
+    :leave(pick) => pick % @accounts.size
+    :answer(pick) => {
+      job = pick % @accounts.size
+      if @news(job) is :over_budget(_) and not @accounts[job].has_started { job } else { none }
+    }
+    else => none
+  }
+}
+
 test "the rules hold whatever jobs do, and every job gets to run" (
   budget: Budget,
   actions: List<Action>,
 ) {
   var ledger = Ledger.new(budget)
-  for action in actions {
+  for drawn in actions {
+    // Goals stay small here, so that the few jobs still compete.
+    action: Action = if drawn is :set_goal(goal) { :set_goal(goal % 21) } else { drawn }
+    before = copy ledger
     var others = ledger.sizes()
     actor = ledger.perform(action)
-    if action is :join(_) { others.push(0) }
-    if actor is some(job) {
-      if action is :leave(_) { _ = others.remove(job) } else { others[job] = ledger.sizes()[job] }
-    }
+    if action is :join(sketch) and sketch.minimum <= ledger.goal { others.push(0) }
+    if actor is some(job) { others[job] = ledger.sizes().get(job) else 0 }
+    if before.leaver(action) is some(job) { _ = others.remove(job) }
 
     expect ledger.sizes() == others
-    expect ledger.sizes().sum() == ledger.granted <= budget
+    expect ledger.goal == if action is :set_goal(goal) { goal } else { before.goal }
+    expect ledger.sizes().sum() == ledger.granted <= max(ledger.goal, before.granted)
     for job, account in ledger.accounts {
       expect account.held >= account.costs.minimum()
       if ledger.news(job) is :recall(keep) { expect keep >= account.costs.minimum() }
@@ -440,13 +475,17 @@ test "the rules hold whatever jobs do, and every job gets to run" (
 
   while not ledger.accounts.is_empty() {
     ledger.answer_all()
+    if ledger.accounts.is_empty() { break }
     expect ledger.accounts.all(account => account.held == account.target)
+    expect ledger.granted <= max(ledger.goal, ledger.running_minimums())
     running = ledger.accounts.find_where(account => account.request is :idle)
     ledger.leave(running else panic("every job is waiting"))
   }
 
   expect ledger.granted == 0
 }
+
+fn Ledger.running_minimums(self) -> Int { @accounts.sum(account => account.costs.minimum()) }
 
 // Keeps about `crowd` jobs at work. They often answer, so that plans are seen part of the way done.
 fn Ledger.any_action(self, edit rng: Rng, crowd: Size) -> Action {
@@ -463,17 +502,33 @@ fn Ledger.any_action(self, edit rng: Rng, crowd: Size) -> Action {
 }
 
 // Calls `check(before, action, after)` at each step of some long runs, which have up to `most_jobs`
-// jobs at once, and budgets from tight to ample.
+// jobs at once, and budgets from tight to ample. Each run has a fixed budget at first, and then
+// goes on for as long again with one that changes.
 fn each_step(seed: u64, check: fn(Ledger, Action, Ledger)) {
   var rng = random.new(seed)
   for crowd in [3, 4, 6, 10, most_jobs] {
     var ledger = Ledger.new(7 + rng.below(crowd * 10))
-    for _ in 0..60 + crowd * 5 {
-      action = ledger.any_action(edit rng, crowd)
+    steps = 60 + crowd * 5
+    for step in 0..2 * steps {
+      action: Action = if step >= steps and rng.below(8) == 0 {
+        :set_goal(ledger.any_goal(edit rng, crowd))
+      } else {
+        ledger.any_action(edit rng, crowd)
+      }
+
       before = copy ledger
       _ = ledger.perform(action)
       check(before, action, ledger)
     }
+  }
+}
+
+// Some goals are below single minimums, and some are close to what the running jobs' add up to.
+fn Ledger.any_goal(self, edit rng: Rng, crowd: Size) -> Goal {
+  match rng.below(4) {
+    0 => rng.below(12)
+    1 => min(max(@running_minimums() - 2, 0) + rng.below(12), crowd * 10)
+    else => 7 + rng.below(crowd * 10)
   }
 }
 
@@ -520,7 +575,7 @@ fn listed_targets(accounts: [Account]) -> List<Size> {
 test "at every step, jobs keep the odd pages that fit, in the order that they joined" (seed: u64) {
   each_step(seed, (_, _, ledger) => {
     listed = listed_targets(ledger.accounts)
-    var left = ledger.goal - listed.sum()
+    var left = max(ledger.goal - listed.sum(), 0)
     for job, account in ledger.accounts {
       odd = account.odd_pages()
       kept = if listed[job] + odd == account.held and odd <= left { odd } else { 0 }
@@ -542,18 +597,19 @@ test "every job is planned the size that it would be if nobody held odd pages" (
 
 // Solves the knapsack problem exactly, with a table of the least spill for each number of pages.
 fn Ledger.least_possible_spill(self) -> Int {
-  var least: List<Int?> = List.filled(@goal + 1, 0)
+  budget = max(@goal, @running_minimums())
+  var least: List<Int?> = List.filled(budget + 1, 0)
   for account in @accounts {
     rows = account.choices()
     least = List.filled_by(
-      @goal + 1,
+      budget + 1,
       pages => rows
         .filter_map(row => (try least.get(pages - row.pages)).map(n => n + row.spill))
         .min(),
     )
   }
 
-  least[@goal] else panic("the minimums fit")
+  least[budget] else panic("the minimums fit")
 }
 
 test "once jobs have answered, they save at least half of what they could, and no page is wasted" (
@@ -573,7 +629,7 @@ test "once jobs have answered, they save at least half of what they could, and n
     // Each job uses all that it holds but its odd pages, and none has a use for what's left, or for
     // anyone's odd pages.
     used = ledger.accounts.map(account => account.held - account.odd_pages())
-    unused = ledger.goal - used.sum()
+    unused = max(ledger.goal - used.sum(), 0)
     for job, account in ledger.accounts {
       expect account.choice_at(used[job] + unused).pages == used[job]
     }
@@ -587,17 +643,16 @@ fn Ledger.has_queued_runner(self) -> Bool {
 test "newcomers whose minimums don't fit start in order, and never while a running job is queued" (
   seed: u64,
 ) {
-  // For each job, whether it was left queued when it came and has yet to start.
+  // For each job, whether it has been left queued, and is still waiting to start.
   var in_line = List<Bool>()
   each_step(seed, (before, action, ledger) => {
     in_line.truncate(before.accounts.size)
-    match action {
-      :join(_) => in_line.push(ledger.accounts[in_line.size].request is :queued(_))
-      :leave(pick) => if in_line.size > 0 { _ = in_line.remove(pick % in_line.size) }
-      else => {}
-    }
+    if before.leaver(action) is some(job) { _ = in_line.remove(job) }
+    in_line.grow_to(ledger.accounts.size, false)
 
     for job, account in ledger.accounts {
+      if account.request is :queued(_) and not account.has_started { in_line[job] = true }
+      if account.request is :over_budget(_) { in_line[job] = false }
       if in_line[job] and account.has_started {
         expect not in_line[..job].has(true) and not before.has_queued_runner()
         in_line[job] = false
@@ -625,8 +680,91 @@ test "no job is queued without cause, and only the youngest is refused" (seed: u
     }
 
     // A job that arrives while others are queued gets in line behind them.
-    if action is :join(_) and before.accounts.any(account => account.request is :queued(_)) {
+    if ledger.accounts.size > before.accounts.size
+        and before.accounts.any(account => account.request is :queued(_)) {
       expect ledger.accounts[before.accounts.size].request is :queued(_)
     }
+  })
+}
+
+// What becomes of each job's request at a new goal, worked out from the rules alone.
+fn Ledger.requests_at(self, goal: Size) -> List<Request> {
+  var requests = List<Request>(), room = goal - @running_minimums(), promised = 0
+  for account in @accounts {
+    requests.push(match account.request {
+      :queued(costs) | :promised(costs) if costs.minimum() > goal =>
+        :over_budget(OverBudget { minimum: costs.minimum(), budget: goal })
+      else => account.request
+    })
+  }
+
+  for job, request in requests {
+    if request is :promised(costs) { promised += costs.minimum() - @accounts[job].costs.minimum() }
+  }
+
+  if promised <= room {
+    room -= promised
+  } else {
+    requests =
+      requests.map(request => if request is :promised(costs) { :queued(costs) } else { request })
+  }
+
+  // Running jobs are passed over if they don't fit, but a newcomer waits behind anyone who's
+  // queued.
+  var is_blocked = false
+  for has_started in [true, false] {
+    for job, account in @accounts {
+      :queued(costs) = copy requests[job] else continue
+      if account.has_started != has_started { continue }
+      rise = costs.minimum() - account.costs.minimum()
+      if rise <= room and (has_started or not is_blocked) {
+        requests[job] = :promised(costs)
+        room -= rise
+      } else {
+        is_blocked = true
+      }
+    }
+  }
+
+  if requests.all(request => request is :queued(_))
+      and @accounts.find_last_where(account => account.has_started) is some(job) {
+    requests[job] = :refused
+  }
+
+  requests
+}
+
+test "a new goal moves no page, and leaves each request as the rules say" (seed: u64) {
+  each_step(seed, (before, action, ledger) => {
+    :set_goal(goal) = action else return
+    expect ledger.sizes() == before.sizes()
+    expect ledger.accounts.map(account => account.request) == before.requests_at(goal)
+  })
+}
+
+test "nobody starts or gets a larger minimum unless the running jobs' then fit in the goal" (
+  seed: u64,
+) {
+  each_step(seed, (before, _, ledger) => {
+    has_grown = ledger.running_minimums() > before.running_minimums()
+    has_started =
+      ledger.accounts.count(job => job.has_started) > before.accounts.count(job => job.has_started)
+    if has_grown or has_started { expect ledger.running_minimums() <= ledger.goal }
+    if ledger.running_minimums() > ledger.goal {
+      expect ledger.accounts.all(account => account.target == account.costs.minimum())
+    }
+  })
+}
+
+test "a cut recalls just what a newcomer of that size would" (seed: u64) {
+  var rng = random.new(seed)
+  each_step(seed, (_, _, reached) => {
+    spare = reached.goal - reached.running_minimums()
+    if spare <= 0 or reached.accounts.any(account => account.request is not :idle) { return }
+    pages = 1 + rng.below(spare)
+    var cut = copy reached, joined = copy reached
+    cut.set_goal(reached.goal - pages)
+    joined.join(CostTable.fixed(pages))
+    expect cut.accounts.map(job => job.target) + [pages] == joined.accounts.map(job => job.target)
   })
 }

@@ -31,8 +31,8 @@ pub fn new(budget: Size, page_size: PageSize = 64 << 10) -> Broker {
 }
 
 // Waits until the job has its minimum, and then runs `work`. Its pages go back however that ends.
-// It fails without running `work` if the minimum is over the budget, or if the wait is canceled.
-// `name` is for reports.
+// It fails without running `work` if the minimum is over the budget, even by a cut while it waits,
+// or if the wait is canceled. `name` is for reports.
 pub fn with_lease<R: Owned, E>(
   take table: CostTable,
   name: Str = "",
@@ -64,6 +64,11 @@ pub fn with_lease<R: Owned, E>(
   lease.pages.free()
   result
 }
+
+// Asks for a new budget, which becomes the goal. It never waits. A rise counts at once, and a cut
+// as jobs return pages at their safe points. Running jobs keep their minimums, and a job that's
+// waiting for one that's above the goal fails with `OverBudget`.
+pub fn set_budget(budget: Size) uses Memory, tasks { Memory.set_goal(budget) }
 
 // Returns what each job holds at this moment, and the totals so far.
 pub fn report() -> Report uses Memory { Memory.report() }
@@ -141,7 +146,7 @@ pub fn Lease.report(self) -> JobReport uses Memory {
 //
 // If the table has a larger minimum, this waits until the job holds that many pages, and they stay
 // its own until it declares a smaller one. If this fails before then, the old table stays in force.
-// Any other table is in force at once, even if `save` then fails.
+// Any other table is never over the budget, and is in force at once, even if `save` then fails.
 pub fn Lease.declare<E>(edit self, take table: CostTable, save: fn(edit Pages, Size) fails E)
     fails E | OverBudget | WouldDeadlock | tasks.CancelReason uses Memory, tasks {
   spec job = (old self).id()
@@ -173,23 +178,27 @@ WouldDeadlock is Shown {
 // A waiting job is woken for a recall too, since the job that it's waiting for may need those
 // pages.
 fn Lease.wait_for_minimum<E>(edit self, save: fn(edit Pages, Size) fails E)
-    fails E | WouldDeadlock | tasks.CancelReason {
+    fails E | OverBudget | WouldDeadlock | tasks.CancelReason {
   claim if succeeds { last Memory.is_waiting(@id()) returned false } except [save]
   claim @id() == (old self).id()
 
   loop {
     @safe_point(save)
     if not @is_waiting() { return }
-    if @wait_for_news() is :refusal { fail WouldDeadlock {} }
+    match @wait_for_news() {
+      :refusal => fail WouldDeadlock {}
+      :over_budget(error) => fail error
+      :nothing | :recall(_) | :offer => {}
+    }
   }
 }
 
-// A job that hasn't started holds nothing, so it's never recalled or refused.
-fn Lease.wait_to_start(edit self) fails tasks.CancelReason {
+// A job that hasn't started holds nothing, so it's never recalled, or refused for a deadlock.
+fn Lease.wait_to_start(edit self) fails OverBudget | tasks.CancelReason {
   claim if succeeds { last Memory.is_waiting(@id()) returned false }
 
   while @is_waiting() {
-    _ = @wait_for_news()
+    if @wait_for_news() is :over_budget(error) { fail error }
     @pages.settle(0)
   }
 }

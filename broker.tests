@@ -140,6 +140,7 @@ type Eager { bytes: Size }
 
 Eager is Memory {
   forward bytes_per_page,
+    set_goal,
     join,
     declare,
     withdraw,
@@ -533,7 +534,7 @@ test "reports show grants, recalls and spills, and remember jobs that have ended
     bytes_spilled: 4005,
   }
 
-  expect report() == Report { budget: 10, granted: 0, jobs: [], total }
+  expect report() == Report { budget: 10, goal: 10, granted: 0, jobs: [], total }
 }
 
 test "a report shows every job that's waiting, even one that there's no room for yet"
@@ -617,6 +618,188 @@ test "newcomers in line start in order, even if a later one's pages are free fir
 
   // The first job ends at 11 s, and the second answers its recall at 21 s.
   expect waits == [0, 1, 21, 21]
+}
+
+fn budget_and_goal() -> (Size, Size) { (report().budget, report().goal) }
+
+// Runs a job of a fixed size that joins after `delay`, and stays for a minute once it has started.
+fn visit(delay: Duration, pages: Size) {
+  pause(delay)
+  with_lease(CostTable.fixed(pages), _ => pause(1m))
+}
+
+fn never_work(edit _lease: Lease) { panic("its work was run") }
+
+test "after a rise, waiting jobs start in order" with Memory = new(100, 4) {
+  sim.set_max_delay(0ms)
+  _ = tasks.all(
+    () => visit(0s, 80),
+    () => visit(1s, 50),
+    () => visit(2s, 10),
+    () => {
+      pause(3s)
+      set_budget(130)
+      pause(1s)
+      expect holdings() == [(80, 80), (50, 50), (0, 0)]
+      set_budget(140)
+      pause(1s)
+      expect holdings() == [(80, 80), (50, 50), (10, 10)] and budget_and_goal() == (140, 140)
+    },
+  )
+}
+
+test "odd pages go by the goal, and a rise drops their recall" with Memory = new(100, 4) {
+  with_lease(CostTable.fixed(70), lease => {
+    for number in 0..70 { lease.pages.at(number).fill(u8(number + 1)) }
+    lease.declare(table_of([(2, 1000), (60, 500), (200, 0)]), never_save)
+    set_budget(70)
+    expect not lease.is_recalled()
+    set_budget(69)
+    expect lease.is_recalled() and holdings() == [(70, 60)]
+    set_budget(200)
+    expect not lease.is_recalled()
+
+    lease.safe_point(never_save)
+    expect List.filled_by(lease.pages.count(), n => copy lease.pages.at(n))
+      == List.filled_by(200, n => List.filled(4, u8(if n < 70 { n + 1 } else { 0 })))
+  })
+}
+
+// Runs two jobs inside each other, each with a minimum of 10 pages and a loan of 40 more. The
+// second would spill 1000 bytes without its loan.
+fn with_two_loans<E>(first_spill: Size, work: fn(edit Lease, edit Lease) fails E) {
+  with_lease(
+    table_of([(10, 1000), (50, 0)]),
+    a => with_lease(table_of([(10, 1000), (50, 0)]), b => {
+      a.declare(table_of([(10, first_spill), (50, 0)]), never_save)
+      expect holdings() == [(50, 50), (50, 50)]
+      work(edit a, edit b)
+    }),
+  )
+}
+
+test "a newcomer waits until a cut has had its pages" with Memory = new(100, 4) {
+  sim.set_max_delay(0ms)
+  with_two_loans(1000, (a, b) => {
+    set_budget(40)
+    expect holdings() == [(50, 10), (50, 10)]
+    _ = tasks.all(
+      () => {
+        pause(1s)
+        a.yield_pages()
+        pause(1s)
+        expect holdings() == [(10, 10), (50, 10), (0, 20)] and budget_and_goal() == (60, 40)
+        b.yield_pages()
+        pause(1s)
+        expect holdings() == [(10, 10), (10, 10), (20, 20)] and budget_and_goal() == (40, 40)
+      },
+      () => visit(0s, 20),
+    )
+  })
+}
+
+test "a cut fails the waits for minimums above it, even if it's undone before they hear"
+    with Memory = new(100, 4) {
+  sim.set_max_delay(0ms)
+  is_undone = each(false, true)
+  _ = tasks.all(
+    () => visit(0s, 50),
+    () => {
+      pause(1s)
+      with_lease(CostTable.fixed(20), lease => {
+        expect lease.declare(CostTable.fixed(80), never_save) fails OverBudget {
+          minimum: 80,
+          budget: 75,
+        }
+
+        expect lease.pages.count() == 20 and lease.report().minimum == 20
+        pause(1m)
+      })
+    },
+    () => {
+      pause(2s)
+      expect with_lease(CostTable.fixed(90), never_work) fails OverBudget {
+        minimum: 90,
+        budget: 75,
+      }
+    },
+    () => {
+      _ = tasks.all(
+        () => visit(3s, 5),
+        () => {
+          pause(4s)
+          expect report().jobs.map(job => job.is_waiting) == [false, true, true, true]
+          set_budget(75)
+          if is_undone { set_budget(100) }
+          pause(1s)
+          expect holdings() == [(50, 50), (20, 20), (5, 5)]
+          expect report().jobs.all(job => not job.is_waiting)
+        },
+      )
+    },
+  )
+}
+
+test "a job whose promise a cut took back is refused if the other then waits for it"
+    with Memory = new(100, 4) {
+  sim.set_max_delay(0ms)
+  _ = tasks.all(
+    () => with_lease(table_of([(10, 1000), (90, 0)]), a => {
+      pause(2s)
+      expect holdings() == [(90, 10), (10, 50)]
+      set_budget(55)
+      a.yield_pages()
+      pause(1s)
+      expect holdings() == [(10, 10), (10, 10)] and report().jobs[1].is_waiting
+      a.declare(CostTable.fixed(50), never_save)
+      expect holdings() == [(50, 50)]
+    }),
+    () => {
+      pause(1s)
+      with_lease(CostTable.fixed(10), b => {
+        expect b.declare(CostTable.fixed(50), never_save) fails WouldDeadlock {}
+        expect b.pages.count() == 10
+      })
+    },
+  )
+}
+
+test "a job that's asleep answers a cut's recall, and keeps its old table if its wait fails"
+    with Memory = new(100, 4) {
+  var asked = List<Size>()
+  with_lease(CostTable.fixed(30), _ => with_lease(elastic(10, 70), lease => {
+    _ = tasks.all(
+      () => {
+        expect lease.declare(CostTable.fixed(80), (_, keep) => asked.push(keep)) fails OverBudget {
+          minimum: 80,
+          budget: 60,
+        }
+      },
+      () => {
+        pause(1s)
+        set_budget(90)
+        pause(1s)
+        set_budget(60)
+      },
+    )
+
+    expect asked == [60, 30]
+    set_budget(100)
+    lease.yield_pages()
+    expect lease.pages.count() == 70 and lease.report().minimum == 10
+  }))
+}
+
+fn last_row() -> Text { "{report()}".trim_end().lines().last() else "" }
+
+test "a report shows the goal while the budget is falling to it" with Memory = new(100, 4) {
+  with_lease(elastic(0, 100), lease => {
+    set_budget(0)
+    expect budget_and_goal() == (100, 0)
+    expect last_row().starts_with("all, of 100 pages, falling to 0  ")
+    lease.yield_pages()
+    expect budget_and_goal() == (0, 0) and last_row().starts_with("all, of 0 pages  ")
+  })
 }
 
 // Counts the pages that threads say they have, apart from the broker's own books.

@@ -64,6 +64,14 @@ spec fn Broker.has(self, id: JobId) -> Bool { @jobs.any(job => job.id == id) }
 
 internal fn Broker.bytes_per_page(self) -> PageSize { @page_size }
 
+internal fn Broker.set_goal(edit self, goal: Size) uses tasks {
+  claim never panics
+  claim @ledger.goal == goal
+
+  @ledger.set_goal(goal)
+  @wake_waiters()
+}
+
 internal fn Broker.join(edit self, take costs: CostTable, name: Str) -> JobId fails OverBudget
     uses tasks {
   claim never panics except [out_of_serials]
@@ -202,7 +210,13 @@ internal fn Broker.report(self) -> Report {
   claim every job, account in @ledger.accounts { shows(result.jobs[job], account) }
 
   jobs = List.filled_by(@jobs.size, job => @describe(job))
-  Report { budget: @ledger.goal, granted: @ledger.granted, jobs, total: @total }
+  Report {
+    budget: @ledger.budget(),
+    goal: @ledger.goal,
+    granted: @ledger.granted,
+    jobs,
+    total: @total,
+  }
 }
 
 // A job is waiting until it has the minimum that it asked for, or has given up on it.

@@ -22,9 +22,10 @@ pub data JobReport {
   usage: Usage,
 }
 
+// `budget` is the one in force, which is above the `goal` until a cut's pages have come back.
 // `jobs` has those that haven't ended, in the order that they joined. `total` counts ended ones
 // too.
-pub data Report { budget: Size, granted: Size, jobs: List<JobReport>, total: Usage }
+pub data Report { budget: Size, goal: Size, granted: Size, jobs: List<JobReport>, total: Usage }
 
 // Counts a change in the number of pages that are held.
 pub fn count_resize(edit usage: Usage, from: Size, to: Size) {
@@ -51,7 +52,8 @@ Report is Shown {
       )
     }
 
-    rows.push(row("all, of {@budget} pages", @granted, @total))
+    falling = if @goal == @budget { "" } else { ", falling to {@goal}" }
+    rows.push(row("all, of {@budget} pages{falling}", @granted, @total))
     unicode.format_table(rows, [:left, :right, :right, :right, :right, :right])
   }
 }

@@ -3,7 +3,13 @@ import broker { JobReport }
 fn report_of(pages: Size) -> Report {
   usage = Usage { peak_pages: 16, grants: 2, recalls: 1, bytes_spilled: 2048 }
   job = JobReport { name: "sort", minimum: 1, pages, target: pages, is_waiting: false, usage }
-  Report { budget: 16, granted: pages, jobs: if pages > 0 { [job] } else { [] }, total: usage }
+  Report {
+    budget: 16,
+    goal: 16,
+    granted: pages,
+    jobs: if pages > 0 { [job] } else { [] },
+    total: usage,
+  }
 }
 
 test "a job's bars follow its share of the budget" {

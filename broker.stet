@@ -24,10 +24,10 @@ pub type Report = reports.Report
 
 pub locked port Memory = Broker
 
-// Returns a broker that lends at most `budget` pages of `page_size` bytes. Pages are allocated when
-// they're lent, and freed when they're returned.
-pub fn new(budget: Size, page_size: PageSize = 64 << 10) -> Broker {
-  Broker { page_size, ledger: Ledger.new(budget) }
+// Returns a broker that lends at most `budget` pages of `page_size` bytes, until `set_budget`
+// changes that. Pages are allocated when they're lent, and freed when they're returned.
+pub fn new(budget: Size, page_size: PageSize = 64 << 10) -> Broker uses tasks {
+  Broker { page_size, ledger: Ledger.new(budget), cut_done: tasks.Notify.new() }
 }
 
 // Waits until the job has its minimum, and then runs `work`. Its pages go back however that ends.
@@ -69,6 +69,14 @@ pub fn with_lease<R: Owned, E>(
 // as jobs return pages at their safe points. Running jobs keep their minimums, and a job that's
 // waiting for one that's above the goal fails with `OverBudget`.
 pub fn set_budget(budget: Size) uses Memory, tasks { Memory.set_goal(budget) }
+
+// Waits until the pages that jobs hold are within the latest goal. By then the others have been
+// freed. If the wait is canceled or times out, it fails and the goal stands.
+//
+// It isn't a safe point, so a job that calls it may wait forever for its own pages.
+pub fn wait_for_cut() fails tasks.CancelReason uses Memory, tasks {
+  wait_until(Memory.cut_signal(), () => not Memory.is_over_goal())
+}
 
 // Returns what each job holds at this moment, and the totals so far.
 pub fn report() -> Report uses Memory { Memory.report() }
@@ -204,11 +212,14 @@ fn Lease.wait_to_start(edit self) fails OverBudget | tasks.CancelReason {
 }
 
 fn Lease.wait_for_news(self) -> News fails tasks.CancelReason {
-  if not @id().signal.wait_until(() => @news() is not :nothing) {
+  wait_until(@id().signal, () => @news() is not :nothing)
+  @news()
+}
+
+fn wait_until(signal: tasks.Notify, test: nonblocking fn() -> Bool) fails tasks.CancelReason {
+  if not signal.wait_until(test) {
     fail tasks.cancel_reason() else panic("a wait with no time limit only ends by a cancel")
   }
-
-  @news()
 }
 
 fn Lease.news(self) -> News {

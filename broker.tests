@@ -141,6 +141,8 @@ type Eager { bytes: Size }
 Eager is Memory {
   forward bytes_per_page,
     set_goal,
+    is_over_goal,
+    cut_signal,
     join,
     declare,
     withdraw,
@@ -654,6 +656,7 @@ test "odd pages go by the goal, and a rise drops their recall" with Memory = new
     lease.declare(table_of([(2, 1000), (60, 500), (200, 0)]), never_save)
     set_budget(70)
     expect not lease.is_recalled()
+    tasks.limit_waits(0s, wait_for_cut)
     set_budget(69)
     expect lease.is_recalled() and holdings() == [(70, 60)]
     set_budget(200)
@@ -800,6 +803,113 @@ test "a report shows the goal while the budget is falling to it" with Memory = n
     lease.yield_pages()
     expect budget_and_goal() == (0, 0) and last_row().starts_with("all, of 0 pages  ")
   })
+}
+
+// Waits for the cut, and returns how many seconds that took.
+fn time_the_cut() -> Int {
+  start = Clock.monotonic()
+  wait_for_cut()
+  (Clock.monotonic() - start).seconds()
+}
+
+test "waits for a cut end once the cheapest job has saved, and not before"
+    with Memory = new(100, 4) {
+  sim.set_max_delay(0ms)
+  with_two_loans(9000, (a, b) => {
+    set_budget(60)
+    expect holdings() == [(50, 50), (50, 10)] and not a.is_recalled()
+    expect last_row().starts_with("all, of 100 pages, falling to 60")
+    expect tasks.limit_waits(1s, wait_for_cut) fails :timed_out
+    expect b.is_recalled() and budget_and_goal() == (100, 60)
+
+    (_, first, second) = tasks.all(() => {
+      pause(1s)
+      expect b.safe_point((_, _) => fail Broken {}) fails Broken {}
+      pause(1s)
+      b.safe_point((_, _) => pause(1s))
+    }, time_the_cut, time_the_cut)
+
+    expect (first, second) == (3, 3)
+    expect last_row().starts_with("all, of 60 pages") and not last_row().contains("falling")
+  })
+}
+
+test "a cut below the running jobs' minimums is only done when one of them ends"
+    with Memory = new(100, 4) {
+  sim.set_max_delay(0ms)
+  _ = tasks.all(
+    () => with_lease(table_of([(40, 1000), (70, 0)]), a => {
+      pause(3s)
+      expect holdings() == [(70, 40), (30, 30)]
+      a.yield_pages()
+      expect budget_and_goal() == (70, 35)
+      a.declare(table_of([(40, 800), (70, 0)]), never_save)
+      expect a.declare(CostTable.fixed(41), never_save) fails OverBudget { minimum: 41, budget: 35 }
+      expect a.pages.count() == 40
+      pause(2s)
+      expect holdings() == [(40, 40), (30, 30), (0, 0)]
+    }),
+    () => visit(1s, 30),
+    () => {
+      pause(2s)
+      set_budget(35)
+      expect time_the_cut() == 3
+      pause(1s)
+      expect holdings() == [(30, 30), (5, 5)] and budget_and_goal() == (35, 35)
+    },
+    () => {
+      pause(4s)
+      expect tasks.limit_waits(
+        0s,
+        () => with_lease(CostTable.fixed(36), never_work),
+      ) fails OverBudget { minimum: 36, budget: 35 }
+      visit(0s, 5)
+    },
+  )
+}
+
+test "a wait for a cut goes by the latest goal" with Memory = new(100, 4) {
+  sim.set_max_delay(0ms)
+  with_lease(elastic(10, 100), lease => {
+    set_budget(60)
+    (_, seconds) = tasks.all(() => {
+      pause(1s)
+      lease.yield_pages()
+      set_budget(40)  // The waiter has been woken, but hasn't run.
+      pause(1s)
+      set_budget(59)
+      pause(1s)
+      set_budget(60)
+    }, time_the_cut)
+
+    expect seconds == 3
+  })
+}
+
+test "a wait for a cut fails if it's canceled, and isn't a safe point" with Memory = new(100, 4) {
+  with_lease(elastic(10, 100), lease => {
+    set_budget(60)
+    tasks.cancel_when(() => expect wait_for_cut() fails :by_sibling, () => pause(1h))
+    expect lease.pages.count() == 100 and budget_and_goal() == (100, 60)
+  })
+}
+
+test "a wait for a cut ends when a job panics" with Memory = new(100, 4) {
+  sim.allow_panics(1)
+  _ = tasks.all(
+    () => {
+      expect tasks.isolated(() => with_lease(CostTable.fixed(100), _ => {
+        set_budget(0)
+        pause(1m)
+        panic("a bug")
+      })) fails tasks.StopReport { .. }
+    },
+    () => {
+      while report().goal > 0 { pause(1s) }
+      wait_for_cut()
+      expect budget_and_goal() == (0, 0)
+    },
+  )
 }
 
 // Counts the pages that threads say they have, apart from the broker's own books.

@@ -26,10 +26,11 @@ fn JobId.wake(self) { @signal.wake_all() }
 
 data Job { id: JobId, name: Text, usage: Usage = Usage {} }
 
-// `jobs` is in the same order as the ledger's accounts.
+// `jobs` is in the same order as the ledger's accounts. `cut_done` wakes those who wait for a cut.
 pub port type Broker {
   page_size: PageSize,
   ledger: Ledger,
+  cut_done: tasks.Notify,
   jobs: List<Job> = [],
   total: Usage = Usage {},
   next_serial: Int = 0,
@@ -68,8 +69,22 @@ internal fn Broker.set_goal(edit self, goal: Size) uses tasks {
   claim never panics
   claim @ledger.goal == goal
 
+  was_over_goal = @ledger.is_over_goal()
   @ledger.set_goal(goal)
   @wake_waiters()
+  @announce_cut(was_over_goal)
+}
+
+internal fn Broker.is_over_goal(self) -> Bool {
+  claim never panics
+
+  @ledger.is_over_goal()
+}
+
+internal fn Broker.cut_signal(self) -> tasks.Notify {
+  claim never panics
+
+  @cut_done
 }
 
 internal fn Broker.join(edit self, take costs: CostTable, name: Str) -> JobId fails OverBudget
@@ -127,9 +142,11 @@ internal fn Broker.leave(edit self, id: JobId) uses tasks {
   }
 
   job = @find(id) else return
+  was_over_goal = @ledger.is_over_goal()
   _ = @jobs.remove(job)
   @ledger.leave(job)
   @wake_waiters()
+  @announce_cut(was_over_goal)
 }
 
 internal fn Broker.news(self, id: JobId) -> News fails Misuse {
@@ -179,11 +196,13 @@ internal fn Broker.settle(edit self, id: JobId, kept: Size) -> Size fails Misuse
   job = @position(id)
   (held, granted) = (@ledger.accounts[job].held, @ledger.granted)
   if kept > held { fail Misuse.kept_too_many }
+  was_over_goal = @ledger.is_over_goal()
   @ledger.settle(job, kept)
   size = @ledger.accounts[job].held
   reports.count_resize(edit @jobs[job].usage, held, size)
   reports.count_resize(edit @total, granted, @ledger.granted)
   @wake_waiters()
+  @announce_cut(was_over_goal)
   size
 }
 
@@ -245,6 +264,11 @@ fn Broker.wake_waiters(self) {
   for job, account in @ledger.accounts {
     if account.request is not :idle and @ledger.news(job) is not :nothing { @jobs[job].id.wake() }
   }
+}
+
+// Wakes those who wait for a cut, if a change has just brought the pages within the goal.
+fn Broker.announce_cut(self, was_over_goal: Bool) {
+  if was_over_goal and not @ledger.is_over_goal() { @cut_done.wake_all() }
 }
 
 fn Broker.find(self, id: JobId) -> Size? {

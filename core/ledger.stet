@@ -154,6 +154,8 @@ pub fn Ledger.new(goal: Size) -> Ledger { Ledger { goal } }
 // Returns the budget in force. A rise counts at once, and a cut as pages come back.
 pub fn Ledger.budget(self) -> Size { max(@goal, @granted) }
 
+pub fn Ledger.is_over_goal(self) -> Bool { @granted > @goal }
+
 // Asks for a new budget. Running jobs keep their minimums, and waiting ones may lose their
 // promises.
 pub fn Ledger.set_goal(edit self, goal: Size) {

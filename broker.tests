@@ -913,7 +913,7 @@ test "a wait for a cut ends when a job panics" with Memory = new(100, 4) {
 }
 
 // Counts the pages that threads say they have, apart from the broker's own books.
-locked port Census = Headcount { change }
+locked port Census = Headcount { change, set_limit }
 
 type Headcount { budget: Size, total: Int = 0 }
 
@@ -922,11 +922,18 @@ fn Headcount.change(edit self, by: Int) {
   expect @total <= @budget
 }
 
+fn Headcount.set_limit(edit self, budget: Size) {
+  @budget = budget
+  expect @total <= @budget
+}
+
+type Goal = Int where 0 <= it <= 12
 type Amount = Int where 1 <= it <= 8
 data Script { first: Amount, later: [Amount; 2] }
 
 // Runs a job that declares each of the script's minimums, and checks its pages at every turn.
-fn follow(script: Script, mark: u8) {
+// Only one of `goals` may make a minimum fail as over the budget.
+fn follow(script: Script, mark: u8, goals: [Goal] = []) {
   with_lease(elastic(script.first, 8), lease => {
     var minimum = script.first, counted = 0
     for wanted in script.later {
@@ -943,7 +950,15 @@ fn follow(script: Script, mark: u8) {
         })
 
         minimum = wanted
-      } catch WouldDeadlock(_) {}
+      } catch e {
+        match e {
+          WouldDeadlock(_) => {}
+          OverBudget(error) => {
+            expect error.minimum == wanted > max(error.budget, minimum) and goals.has(error.budget)
+          }
+          tasks.CancelReason(reason) => fail reason
+        }
+      }
 
       expect lease.pages.count() >= minimum
       for number in 0..lease.pages.count() {
@@ -952,11 +967,42 @@ fn follow(script: Script, mark: u8) {
     }
 
     Census.change(-counted)
-  })
+  }) catch OverBudget(error) {
+    expect error.minimum == script.first > error.budget and goals.has(error.budget)
+  }
 }
 
 test "threads that grow and shrink at once all finish, within the budget" (scripts: [Script; 3])
     with Memory = new(8, 1), Census = Headcount { budget: 8 } {
   simulate(only: [], () => cores.each(3, thread => follow(scripts[thread], u8(thread + 1))))
   expect with_lease(CostTable.fixed(8), lease => lease.pages.count()) == 8
+}
+
+// Asks for each goal. If it waits for a cut, the threads have to stay within that from then on.
+fn change_budget(goals: [Goal], waits: Bool) {
+  var limit = 8
+  for goal in goals {
+    limit = max(limit, goal)
+    Census.set_limit(limit)
+    set_budget(goal)
+    if waits {
+      wait_for_cut()
+      limit = goal
+      Census.set_limit(limit)
+    }
+  }
+}
+
+test "threads all finish while the budget changes, and stay within each cut once it's done" (
+  scripts: [Script; 3],
+  goals: [Goal; 3],
+  waits: Bool,
+) with Memory = new(8, 1), Census = Headcount { budget: 8 } {
+  simulate(only: [], () => cores.each(5, thread => match thread {
+    3 => change_budget(goals, waits)
+    4 => for _ in goals { wait_for_cut() }
+    else => follow(scripts[thread], u8(thread + 1), goals)
+  }))
+
+  expect budget_and_goal() == (goals[2], goals[2]) and report().jobs.is_empty()
 }

@@ -1,20 +1,48 @@
 // Has many real threads join, grow, shrink and leave as fast as they can. Each one marks its pages,
 // so a page that two jobs held at once would show. A deadlock would keep this from ending.
+// It runs once with a fixed budget, and once with one that keeps changing.
 import broker { CostTable, Lease, Memory, Pages }
 import cores
 import random
+import tasks
 
 const threads = 12
 const jobs_per_thread = 300
 const budget = 64
 
+locked port Progress = Workers { finish, are_done }
+
+type Workers { left: Size }
+
+fn Workers.finish(edit self) { @left -= 1 }
+
+fn Workers.are_done(self) -> Bool { @left == 0 }
+
 fn main() {
-  with Memory = broker.new(budget, page_size: 64) {
-    cores.each(threads, thread => {
+  run(is_changing: false)
+  run(is_changing: true)
+}
+
+fn run(is_changing: Bool) {
+  with Memory = broker.new(budget, page_size: 64), Progress = Workers { left: threads } {
+    cores.each(threads + if is_changing { 2 } else { 0 }, thread => {
       var rng = random.new(u64(thread))
-      for _ in 0..jobs_per_thread {
-        broker.with_lease(any_table(edit rng), lease => work(edit lease, edit rng, u8(thread + 1)))
+      if thread == threads { return change_budget(edit rng) }
+      if thread > threads { return watch_cuts() }
+      var left = jobs_per_thread
+      while left > 0 {
+        broker.with_lease(
+          any_table(edit rng),
+          lease => work(edit lease, edit rng, u8(thread + 1), is_changing),
+        ) catch broker.OverBudget(error) {
+          check_cut(error, is_changing)
+          continue
+        }
+
+        left -= 1
       }
+
+      Progress.finish()
     })
 
     report = broker.report()
@@ -23,7 +51,29 @@ fn main() {
   }
 }
 
-fn work(edit lease: Lease, edit rng: random.Rng, mark: u8) {
+// No other thread sets the budget, so the pages have to stay within a goal once they've come to it.
+fn change_budget(edit rng: random.Rng) {
+  while not Progress.are_done() {
+    goal = rng.below(budget + 1)
+    broker.set_budget(goal)
+    if rng.below(4) == 0 { continue }
+    broker.wait_for_cut()
+    _ = tasks.sleep(100us)
+    if broker.report().granted > goal { panic("the pages held are over a cut that was done") }
+  }
+}
+
+fn watch_cuts() {
+  while not Progress.are_done() and tasks.sleep(100us) is :woke { broker.wait_for_cut() }
+}
+
+fn check_cut(error: broker.OverBudget, is_changing: Bool) {
+  if not is_changing or error.minimum <= error.budget {
+    panic("a minimum that fits was turned down")
+  }
+}
+
+fn work(edit lease: Lease, edit rng: random.Rng, mark: u8, is_changing: Bool) {
   var minimum = lease.report().minimum, marked = 0
   for _ in 0..20 {
     if rng.below(4) == 0 {
@@ -31,7 +81,13 @@ fn work(edit lease: Lease, edit rng: random.Rng, mark: u8) {
       {
         lease.declare(costs, (_, keep) => { marked = min(marked, keep) })
         minimum = costs.minimum()
-      } catch broker.WouldDeadlock(_) {}
+      } catch e {
+        match e {
+          broker.WouldDeadlock(_) => {}
+          broker.OverBudget(error) => check_cut(error, is_changing)
+          tasks.CancelReason(reason) => fail reason
+        }
+      }
     } else {
       lease.safe_point((_, keep) => { marked = min(marked, keep) })
     }

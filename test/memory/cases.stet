@@ -1,4 +1,4 @@
-// Runs one of seven workloads, chosen by its number, under a budget of 512 MiB, and checks how much
+// Runs one of nine workloads, chosen by its number, under a budget of 512 MiB, and checks how much
 // real memory it took.
 import broker { Cost, CostTable, Memory }
 import cores
@@ -26,6 +26,12 @@ fn main() {
         thread => tasks.isolated(() => for job in 0..6 { elastic_job(thread, job) }),
       )
       7 => cores.each(3, _ => tasks.isolated(panic_slowly) catch tasks.StopReport(_) {})
+      8 => cores.each(2, thread => if thread == 0 { lend_to_a_stage() } else { run_a_stage() })
+      9 => cores.each(2, thread => tasks.isolated(() => if thread == 0 {
+        lend_to_a_stage()
+      } else {
+        run_a_stage()
+      }))
       else => panic("there's no such case")
     }
 
@@ -89,6 +95,43 @@ fn lend() {
 fn borrow() {
   while broker.report().granted < budget and tasks.sleep(10ms) is :woke {}
   broker.with_lease(CostTable.fixed(budget - 8), lease => fill(edit lease.pages, 2))
+}
+
+// Fills the whole budget, shrinks for `run_a_stage`, and grows back.
+fn lend_to_a_stage() {
+  costs = CostTable.new(Cost { pages: 8, spill: 2000 }, [
+    Cost { pages: 2048, spill: 1000 },
+    Cost { pages: budget, spill: 0 },
+  ])
+
+  broker.with_lease(costs, lease => {
+    fill(edit lease.pages, 1)
+    lease.pages.record_spill(1)  // This tells the stage that the pages are full.
+    var asked = List<Size>()
+    while asked.is_empty() or lease.pages.count() < budget {
+      _ = tasks.sleep(10ms)
+      lease.safe_point((_, keep) => asked.push(keep))
+    }
+
+    check(asked == [2048], "it's recalled once, to 2,048 pages")
+    check_contents(lease.pages, 2048, 1)
+    fill(edit lease.pages, 1)
+  })
+}
+
+// Has no lease, and uses three quarters of the budget for an index of its own.
+fn run_a_stage() {
+  while broker.report().total.bytes_spilled == 0 and tasks.sleep(10ms) is :woke {}
+  broker.set_budget(2048)
+  broker.wait_for_cut()
+  use_an_index(384 << 20)
+  broker.set_budget(budget)
+}
+
+fn use_an_index(size: Size) {
+  var index = List.filled(size, u8(0))
+  for at in 0..size { index[at] = u8.wrap(at) }
+  check(index.count(byte => byte == 7) == size / 256, "the index holds what was written")
 }
 
 fn elastic_job(thread: Int, job: Int) {

@@ -85,14 +85,15 @@ fn Count.read_input(edit self, edit lease: Lease, next_kmer: fn() -> u32) {
   if buffered > 0 { @spilled_kmers.push(@file.write(lease.pages, 0, buffered)) }
 }
 
-// If the broker refuses the larger minimum, the count just makes more passes.
+// If the broker refuses the larger minimum, or a cut leaves no room for it, the count just makes
+// more passes.
 fn Count.grow_for_passes(edit self, edit lease: Lease) {
-  wanted = min(1 + @table_pages.ceil_div(most_passes), broker.report().budget)
+  wanted = min(1 + @table_pages.ceil_div(most_passes), broker.report().goal)
   minimum = if @spilled_kmers.is_empty() { minimum_pages } else { max(wanted, minimum_pages) }
   lease.declare(
     @costs(minimum),
     (pages, keep) => @save_from(pages, keep),
-  ) catch broker.WouldDeadlock(_) {}
+  ) catch broker.WouldDeadlock(_) | broker.OverBudget(_) {}
 }
 
 // Adds what's on disk to the counters that fit in memory, and emits them.

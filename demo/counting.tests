@@ -1,5 +1,6 @@
 import broker { Memory }
 import random
+import sim
 import system { FakeDisk }
 import tasks
 import ./helpers { Visits, make_visits, pause }
@@ -51,4 +52,36 @@ test "two counts that both want most of the memory for their passes both finish"
 test "a count is right whenever its pages come and go" (total: u8, seed: u64, visits: Visits)
     with Memory = broker.new(14, page_size) {
   _ = tasks.all(() => check_count("count", 70, total, seed), () => make_visits(visits))
+}
+
+// It would like 5 pages for its passes.
+test "a count asks for no more than the goal, while a cut isn't done"
+    with Memory = broker.new(14, page_size) {
+  sim.set_max_delay(0ms)
+  broker.with_lease(broker.CostTable.fixed(10), _ => {
+    _ = tasks.all(
+      () => check_count("count", 128, 100, 1),
+      () => {
+        pause(10ms)
+        broker.set_budget(4)
+        pause(1m)
+        broker.set_budget(14)
+        expect broker.report().jobs.map(job => job.is_waiting) == [false, true]
+      },
+    )
+  })
+}
+
+test "a count goes on if a cut ends its wait for more memory"
+    with Memory = broker.new(14, page_size) {
+  broker.with_lease(broker.CostTable.fixed(10), _ => {
+    _ = tasks.all(
+      () => check_count("count", 128, 100, 1),
+      () => {
+        pause(1m)
+        expect broker.report().jobs[1].is_waiting
+        broker.set_budget(4)
+      },
+    )
+  })
 }

@@ -7,7 +7,8 @@ import unicode
 const width = 48
 const bars = ["▁", "▂", "▃", "▄", "▅", "▆", "▇", "█"]
 
-// A full bar is the whole budget. A job's totals are from the last report that it's in.
+// A full bar is the largest budget, and a goal that changes has a row of its own. A job's totals
+// are from the last report that it's in.
 pub fn draw(reports: [Report]) -> Text {
   last = reports.last() else return ""
   var usages = Map<Text, Usage>()
@@ -23,6 +24,10 @@ pub fn draw(reports: [Report]) -> Text {
   }
 
   rows.push(row("all", timeline(reports, report => report.granted), last.total))
+  if reports.any(report => report.goal != last.goal) {
+    rows.push(["goal", timeline(reports, report => report.goal)])
+  }
+
   unicode.format_table(rows, [:left, :left, :right, :right, :right, :right])
 }
 
@@ -33,10 +38,11 @@ fn pages_of(report: Report, name: Str) -> Size {
 fn timeline(reports: [Report], pages_in: fn(Report) -> Size) -> Text {
   var line = ""
   columns = min(width, reports.size)
+  full = reports.map(report => report.budget).max() else return line
   for column in 0..columns {
     report = reports[column * reports.size / columns]
     pages = pages_in(report)
-    line.add(if pages == 0 { " " } else { bars[(pages * bars.size).ceil_div(report.budget) - 1] })
+    line.add(if pages == 0 { " " } else { bars[(pages * bars.size).ceil_div(full) - 1] })
   }
 
   line

@@ -19,3 +19,18 @@ test "a job's bars follow its share of the budget" {
     all    ▁█▄                    16       2        1  2.0 KiB
     """
 }
+
+test "a cut shows as lower bars, even if it's to nothing" {
+  reports = [(16, 16), (16, 8), (8, 8), (0, 0), (4, 16)].map(((pages, goal)) => Report {
+    ..report_of(pages),
+    budget: max(pages, goal),
+    goal,
+  })
+
+  expect draw(reports).lines().map(line => line.trim_end()).join("\n") == """
+    job   pages held over time  peak  grants  recalls  spilled
+    sort  ██▄ ▂                   16       2        1  2.0 KiB
+    all   ██▄ ▂                   16       2        1  2.0 KiB
+    goal  █▄▄ █
+    """
+}

@@ -12,7 +12,10 @@ import ./spilling { SpillFile }
 // A sort is of 8-byte positions. A count's k-mers have `k` bases of two bits each.
 pub type Work = sort(reads: Size) | count(k: KmerLength, kmers: u32)
 pub type KmerLength = Int where 1 <= it <= 16
-pub data Job { name: Text, work: Work }
+
+// A job that `needs_room` stands for a stage with a large index, and halves the budget while it
+// runs.
+pub data Job { name: Text, work: Work, needs_room: Bool = false }
 pub data Pipeline { lanes: List<List<Job>>, budget: Size, page_size: PageSize }
 
 pub data WrongAnswer { job: Text }
@@ -64,12 +67,18 @@ fn Pipeline.run_lane_alone(self, lane: Size, folder: Path) -> Report {
 fn Pipeline.run_lane(self, lane: Size, folder: Path) {
   path: Path = "{folder}/lane{lane}"
   for job in @lanes[lane] {
+    if job.needs_room {
+      broker.set_budget(@budget / 2)
+      broker.wait_for_cut()
+    }
+
     file = SpillFile.create(path)
     is_right = match job.work {
       :sort(reads) => sorts_right(job.name, @page_size, file, reads)
       :count(k, kmers) => counts_right(job.name, @page_size, file, k, kmers)
     }
 
+    if job.needs_room { broker.set_budget(@budget) }
     io.remove(path, durable: false)
     if not is_right { fail WrongAnswer { job: job.name } }
   }
@@ -124,6 +133,10 @@ fn counts_right(
   sum_in == sum_out
 }
 
+// The sample's job for which the demo halves the budget. Others come before and after it in its
+// lane.
+pub const stage = "count 10-mers"
+
 // Four lanes that share 32 MiB, which is less than the largest sort would need by itself.
 pub fn sample() -> Pipeline {
   lanes: List<List<Job>> = [
@@ -135,13 +148,22 @@ pub fn sample() -> Pipeline {
     [count_job("count 11-mers", 11, 40_000_000), sort_job("sort repeats", 2_000_000)],
     [
       sort_job("sort lane 1", 2_000_000),
-      count_job("count 10-mers", 10, 60_000_000),
+      count_job(stage, 10, 60_000_000),
       sort_job("sort lane 2", 2_000_000),
     ],
     [count_job("count barcodes", 8, 50_000_000), count_job("count variants", 11, 30_000_000)],
   ]
 
   Pipeline { lanes, budget: 512, page_size: 64 << 10 }
+}
+
+// Returns the same pipeline, with the budget halved for one job.
+pub fn Pipeline.with_room_for(take self, name: Str) -> Pipeline {
+  for edit lane in @lanes {
+    for edit job in lane { job.needs_room = job.name == name }
+  }
+
+  self
 }
 
 fn sort_job(name: Str, reads: Size) -> Job { Job { name, work: :sort(reads) } }

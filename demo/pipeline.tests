@@ -26,3 +26,13 @@ test "the answers are right however the threads interleave" {
   reports = simulate(only: [], () => tight.run_shared("spill"))
   expect reports[reports.size - 1].total.peak_pages <= 7
 }
+
+test "the answers are right however a cut falls among the jobs, and the budget is restored" {
+  io.make_folders("spill")
+  cut = Pipeline { ..uneven(), budget: each(7, 20) }.with_room_for(
+    each("small count", "small sort")
+  )
+  reports = simulate(only: [], () => cut.run_shared("spill"))
+  last = reports[reports.size - 1]
+  expect last.goal == cut.budget and last.granted == 0 and last.total.peak_pages <= cut.budget
+}

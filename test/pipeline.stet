@@ -1,5 +1,6 @@
 // Runs the demo's pipeline at its full size, on real threads and a real disk. The pipeline checks
 // each job's answer itself.
+import broker { Report }
 import io
 import ../demo/pipeline
 
@@ -7,6 +8,7 @@ fn main() -> u8 {
   sample = pipeline.sample()
   (reports, split) =
     io.with_temp_folder(folder => (sample.run_shared(folder), sample.run_split(folder)))
+  staged = io.with_temp_folder(folder => sample.with_room_for(pipeline.stage).run_shared(folder))
   total = reports[reports.size - 1].total
   Console.print(
     "spilled {total.bytes_spilled} bytes with the broker, and {split} with equal shares"
@@ -16,10 +18,16 @@ fn main() -> u8 {
     ("stays within the budget", total.peak_pages <= sample.budget),
     (
       "keeps every minimum",
-      reports.all(report => report.jobs.all(job => job.pages >= job.minimum)),
+      (reports + staged).all(report => report.jobs.all(job => job.pages >= job.minimum)),
     ),
     ("recalls pages", total.recalls > 0),
     ("spills less than equal shares", total.bytes_spilled < split),
+    (
+      "lends only half the budget during the stage",
+      staged.any(runs_stage)
+        and staged.all(report => not runs_stage(report) or report.granted <= sample.budget / 2),
+    ),
+    ("restores the budget", staged[staged.size - 1].budget == sample.budget),
   ]
 
   for (rule, holds) in checks {
@@ -28,3 +36,5 @@ fn main() -> u8 {
 
   0
 }
+
+fn runs_stage(report: Report) -> Bool { report.jobs.any(job => job.name == pipeline.stage) }

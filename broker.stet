@@ -68,13 +68,20 @@ pub fn with_lease<R: Owned, E>(
 // Asks for a new budget, which becomes the goal. It never waits. A rise counts at once, and a cut
 // as jobs return pages at their safe points. Running jobs keep their minimums, and a job that's
 // waiting for one that's above the goal fails with `OverBudget`.
-pub fn set_budget(budget: Size) uses Memory, tasks { Memory.set_goal(budget) }
+pub fn set_budget(budget: Size) uses Memory, tasks {
+  claim Memory.set_goal(budget) returned _
+
+  Memory.set_goal(budget)
+}
 
 // Waits until the pages that jobs hold are within the latest goal. By then the others have been
 // freed. If the wait is canceled or times out, it fails and the goal stands.
 //
 // It isn't a safe point, so a job that calls it may wait forever for its own pages.
 pub fn wait_for_cut() fails tasks.CancelReason uses Memory, tasks {
+  claim if succeeds { last Memory.is_over_goal returned false }
+  claim Memory.set_goal never called
+
   wait_until(Memory.cut_signal(), () => not Memory.is_over_goal())
 }
 

@@ -49,6 +49,14 @@ pub port type Broker {
   // No change leaves a job asleep with news to answer.
   claim every method { identical(@ledger, old @ledger) or @has_woken_waiters() }
 
+  // Nor does one leave anyone asleep whose cut is done.
+  claim every method { @cut_done == old @cut_done }
+  claim every method {
+    if old @ledger.granted > old @ledger.goal and @ledger.granted <= @ledger.goal {
+      wake(@cut_done) called
+    }
+  }
+
 spec fn Broker.has_woken_waiters(self) -> Bool {
   every job, account in @ledger.accounts {
     account.request is :idle or @ledger.news(job) is :nothing or JobId.wake(@jobs[job].id) called
@@ -77,12 +85,14 @@ internal fn Broker.set_goal(edit self, goal: Size) uses tasks {
 
 internal fn Broker.is_over_goal(self) -> Bool {
   claim never panics
+  claim result == (@ledger.accounts.sum(account => account.held) > @ledger.goal)
 
   @ledger.is_over_goal()
 }
 
 internal fn Broker.cut_signal(self) -> tasks.Notify {
   claim never panics
+  claim result == @cut_done
 
   @cut_done
 }
@@ -225,6 +235,8 @@ internal fn Broker.job_report(self, id: JobId) -> JobReport fails Misuse {
 
 internal fn Broker.report(self) -> Report {
   claim never panics
+  claim result.goal == @ledger.goal and result.granted == @ledger.granted
+  claim result.budget == max(result.goal, result.granted)
   claim result.jobs.size == @jobs.size
   claim every job, account in @ledger.accounts { shows(result.jobs[job], account) }
 
@@ -268,8 +280,11 @@ fn Broker.wake_waiters(self) {
 
 // Wakes those who wait for a cut, if a change has just brought the pages within the goal.
 fn Broker.announce_cut(self, was_over_goal: Bool) {
-  if was_over_goal and not @ledger.is_over_goal() { @cut_done.wake_all() }
+  if was_over_goal and not @ledger.is_over_goal() { wake(@cut_done) }
 }
+
+// Claims can't name a call of `wake_all` itself.
+fn wake(signal: tasks.Notify) { signal.wake_all() }
 
 fn Broker.find(self, id: JobId) -> Size? {
   claim every job, each in @jobs { (each.id == id) == (result == job) }

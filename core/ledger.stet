@@ -51,6 +51,7 @@ pub type Ledger {
 
   // No grant takes the pages that are held above the goal.
   claim every method { @granted <= max(old @granted, @goal) }
+  claim every method except [set_goal] { @goal == old @goal }
 
   // No job holds less than its minimum, or is on its way to less.
   claim every account in @accounts {
@@ -78,10 +79,11 @@ spec fn aims_for_the_goal(accounts: [Account], goal: Int) -> Bool {
   }
 }
 
-// Minimums are only promised while they all fit.
+// Minimums are only promised while they all fit. Those that jobs hold did fit in an earlier goal.
 spec fn can_keep_promises(accounts: [Account], goal: Int) -> Bool {
   accounts.sum(account => account.floor()) <= goal
-    or every account in accounts { account.request is not :promised(_) }
+    or (accounts.sum(account => account.floor()) <= Size.largest()
+      and every account in accounts { account.request is not :promised(_) })
 }
 
 // The plan takes no page that a job's table has a use for, unless the minimums don't fit otherwise,
@@ -139,10 +141,11 @@ spec fn Account.is_sound(self, goal: Int) -> Bool {
 
 // The job has the same pages, the same table and the same standing.
 spec fn Account.is_left_alone(self, before: Account) -> Bool {
-  @held == before.held
-    and @costs == before.costs
-    and @has_started == before.has_started
-    and @is_in_line == before.is_in_line
+  @has_same_holding(before) and @is_in_line == before.is_in_line
+}
+
+spec fn Account.has_same_holding(self, before: Account) -> Bool {
+  @held == before.held and @costs == before.costs and @has_started == before.has_started
 }
 
 pub spec fn Account.is_waiting_for(self, costs: CostTable) -> Bool {
@@ -159,9 +162,44 @@ pub fn Ledger.is_over_goal(self) -> Bool { @granted > @goal }
 // Asks for a new budget. Running jobs keep their minimums, and waiting ones may lose their
 // promises.
 pub fn Ledger.set_goal(edit self, goal: Size) {
+  claim never panics
+  claim @goal == goal and @granted == old @granted and @accounts.size == old @accounts.size
+  claim every job, before in old @accounts { @accounts[job].has_same_holding(before) }
+
+  // A wait fails as over the budget just if it's for more than the goal, and no later goal undoes
+  // that.
+  claim every job, before in old @accounts {
+    account = @accounts[job]
+    match before.request {
+      :queued(costs) | :promised(costs) => if costs.minimum() > goal {
+        account.request is :over_budget(error)
+          and error.minimum == costs.minimum()
+          and error.budget == goal
+      } else {
+        account.is_waiting_for(costs) or account.request is :refused
+      }
+      :idle | :refused | :over_budget(_) => account.request == before.request
+    }
+  }
+
+  claim every job, account in @accounts {
+    if account.request is :refused and (old @accounts)[job].request is not :refused {
+      every other in 0..@accounts.size { other == job or @accounts[other].is_queued() }
+    }
+  }
+
+  prove @accounts.sum(account => account.target) <= Size.largest()
   @goal = goal
-  for edit account in @accounts { account.end_wait_above(goal) }
-  if @accounts.sum(account => account.floor()) > goal { queue_every_promise(edit @accounts) }
+  end_waits_above(edit @accounts, goal)
+  prove every job, account in @accounts { account.floor() <= (old @accounts)[job].target }
+  prove @accounts.sum(account => account.floor()) <= Size.largest()
+  prove every account in @accounts { account.is_sound(goal) }
+  if @accounts.sum(account => account.floor()) > goal {
+    queue_every_promise(edit @accounts)
+    prove every account in @accounts { account.floor() <= account.held }
+    prove @accounts.sum(account => account.held) == @granted
+  }
+
   rebalance(edit @accounts, goal)
 }
 
@@ -295,6 +333,12 @@ pub fn Ledger.settle(edit self, job: Size, keep: Size) {
     @goal - @granted >= @accounts.sum(account => account.shortfall())
   }
 
+  // Nobody starts, or gets a larger minimum, unless the running jobs' all fit in the goal.
+  claim if @accounts[job].has_started != before.has_started
+      or @accounts[job].costs != before.costs {
+    @accounts.sum(account => account.costs.minimum()) <= @goal
+  }
+
   // Those in line start in order, and never while a running job is queued.
   claim if before.is_in_line and not @accounts[job].is_in_line {
     every other, account in old @accounts {
@@ -413,12 +457,13 @@ fn rebalance(edit accounts: [Account], goal: Size) {
 
   admit(edit accounts, goal)
   break_deadlock(edit accounts)
+  prove every account in accounts { account.is_sound(goal) }
   set_targets(edit accounts, goal)
+  prove every account in accounts { account.is_sound(goal) }
 }
 
 fn set_targets(edit accounts: [Account], goal: Size) {
   proved require can_keep_promises(accounts, goal)
-  proved require accounts.sum(account => account.floor()) <= Size.largest()
   claim every job, account in accounts {
     account == Account { ..(old accounts)[job], target: account.target }
       and account.floor() <= account.target
@@ -451,6 +496,7 @@ fn set_targets(edit accounts: [Account], goal: Size) {
 fn keep_odd_pages(edit accounts: [Account], goal: Size) {
   proved require every account in accounts { account.floor() <= account.target }
   proved require aims_for_the_goal(accounts, goal)
+  proved require accounts.sum(account => account.target) <= Size.largest()
   proved require is_worth_its_recalls(accounts, goal)
   claim aims_for_the_goal(accounts, goal)
   claim is_worth_its_recalls(accounts, goal) and recalls_only_wanted_pages(accounts, goal)
@@ -552,6 +598,15 @@ fn queue_the_line_again(edit accounts: [Account]) {
 
 // After a cut, `admit` renews the promises that there's still room for.
 fn queue_every_promise(edit accounts: [Account]) {
+  claim every job, before in old accounts {
+    account = accounts[job]
+    if before.request is :promised(costs) {
+      account == Account { ..before, request: :queued(costs), is_in_line: not before.has_started }
+    } else {
+      account == before
+    }
+  }
+
   for edit account in accounts {
     if account.request is :promised(costs) {
       account.request = :queued(copy costs)
@@ -560,11 +615,23 @@ fn queue_every_promise(edit accounts: [Account]) {
   }
 }
 
-// Fails a wait for a minimum that's above the goal. Those behind it in line go on at once.
-fn Account.end_wait_above(edit self, goal: Size) {
-  if @request is :queued(costs) | :promised(costs) and costs.minimum() > goal {
-    @request = :over_budget(OverBudget { minimum: costs.minimum(), budget: goal })
-    @is_in_line = false
+// Fails each wait for a minimum that's above the goal. Those behind it in line go on at once.
+fn end_waits_above(edit accounts: [Account], goal: Size) {
+  claim every job, before in old accounts {
+    account = accounts[job]
+    if before.request is :queued(costs) | :promised(costs) and costs.minimum() > goal {
+      error = OverBudget { minimum: costs.minimum(), budget: goal }
+      account == Account { ..before, request: :over_budget(error), is_in_line: false }
+    } else {
+      account == before
+    }
+  }
+
+  for edit account in accounts {
+    if account.request is :queued(costs) | :promised(costs) and costs.minimum() > goal {
+      account.request = :over_budget(OverBudget { minimum: costs.minimum(), budget: goal })
+      account.is_in_line = false
+    }
   }
 }
 
@@ -601,4 +668,12 @@ pub proof fn some_job_can_go_on(ledger: Ledger) {
   claim any job in 0..ledger.accounts.size {
     ledger.accounts[job].request is :idle or ledger.news(job) is not :nothing
   }
+}
+
+// A cut is never left undone: some job has a recall to answer, unless all are down to their
+// minimums.
+pub proof fn a_cut_goes_on(ledger: Ledger) {
+  require ledger.granted > ledger.goal
+  claim (any job in 0..ledger.accounts.size { ledger.news(job) is :recall(_) })
+    or every account in ledger.accounts { account.held == account.costs.minimum() }
 }

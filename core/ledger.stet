@@ -246,7 +246,9 @@ pub fn Ledger.declare(edit self, job: Size, take costs: CostTable) fails OverBud
   if costs.minimum() > account.costs.minimum() {
     if costs.minimum() > @goal { fail OverBudget { minimum: costs.minimum(), budget: @goal } }
     account.request = :queued(costs)
+    prove every other in @accounts { other.is_sound(@goal) }
     queue_the_line_again(edit @accounts)
+    prove every other in @accounts { other.is_sound(@goal) }
   } else {
     account.costs = costs
     account.request = :idle
@@ -359,6 +361,9 @@ pub fn Ledger.settle(edit self, job: Size, keep: Size) {
     account.request = :idle
     account.has_started = true
     account.is_in_line = false
+    prove every other in @accounts { other.costs.minimum() <= other.target }
+    prove @accounts.sum(other => other.target) <= @goal
+    prove @accounts.sum(other => other.costs.minimum()) <= @goal
   }
 
   // Jobs carry out a plan one at a time, and what's left of it may no longer be worth a recall.
@@ -589,6 +594,14 @@ fn admit(edit accounts: [Account], goal: Size) {
 
 // A running job goes ahead of those in line. `admit` renews their promises if there's still room.
 fn queue_the_line_again(edit accounts: [Account]) {
+  claim every job, before in old accounts {
+    if before.is_in_line and before.request is :promised(costs) {
+      accounts[job] == Account { ..before, request: :queued(costs) }
+    } else {
+      accounts[job] == before
+    }
+  }
+
   for edit account in accounts {
     if account.is_in_line and account.request is :promised(costs) {
       account.request = :queued(copy costs)

@@ -294,7 +294,12 @@ pub fn Ledger.news(self, job: Size) -> News {
   account = @accounts[job]
   if account.held > account.target { return :recall(account.target) }
   match account.request {
-    :idle => if @offer(job) > account.held { :offer } else { :nothing }
+    // Most safe points find the job at its target, and the first test saves those a call.
+    :idle => if account.held < account.target and @offer(job) > account.held {
+      :offer
+    } else {
+      :nothing
+    }
     :promised(costs) => if @reach(job) >= costs.minimum() and @has_turn(job) {
       :offer
     } else {

@@ -188,6 +188,15 @@ pub fn Ledger.set_goal(edit self, goal: Size) {
     }
   }
 
+  // A newcomer that's still waiting keeps its place in line, and gets one if it loses its promise.
+  claim every job, before in old @accounts {
+    account = @accounts[job]
+    if before.is_in_line
+        or (not before.has_started and not before.is_queued() and account.is_queued()) {
+      account.is_in_line or account.request is :over_budget(_)
+    }
+  }
+
   prove @accounts.sum(account => account.target) <= Size.largest()
   @goal = goal
   end_waits_above(edit @accounts, goal)

@@ -236,6 +236,7 @@ pub fn Ledger.declare(edit self, job: Size, take costs: CostTable) fails OverBud
   require job < @accounts.size, @accounts[job].has_started
   claim fails == (old costs.minimum() > max(@goal, (old @accounts)[job].costs.minimum()))
   claim @accounts.size == old @accounts.size
+  claim @accounts[job].costs.minimum() <= (old @accounts)[job].costs.minimum()
   claim @accounts[job].costs == old costs or @accounts[job].costs == old @accounts[job].costs
   claim if succeeds {
     match @accounts[job].request {

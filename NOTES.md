@@ -67,6 +67,8 @@ None.
   `WouldDeadlock`. A running job answers any recall before it hears either.
 - If the other promised minimums then don't all fit, they're all queued again. From then on, each of
   those newcomers counts as one that had to queue.
+- A job whose wait has failed shows as waiting until it hears. It doesn't count as queued, so nobody
+  is refused with `WouldDeadlock` before then.
 - A wait for a cut goes by the latest goal. If the pages come within one goal, and I ask for a lower
   one before the waiter has run, it goes on waiting.
 - Between equally good uses, pages stay with their holder, and otherwise go to the earlier job.

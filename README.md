@@ -2,7 +2,8 @@
 A memory broker for threads that each go faster with more memory, such as the sorts and counts of a
 sequencing pipeline. A job declares its minimum, and how many bytes it expects to spill to disk at
 larger sizes. The broker lends spare pages to whoever saves the most per page, and recalls them when
-a newcomer needs room or another job would save more. Jobs answer at their own safe points.
+a newcomer needs room or another job would save more. Jobs answer at their own safe points. The
+budget can change while they run.
 
 ## Using it
 Add this folder to your program with `stet add DIR lab/broker`, put `may use tasks` under its entry
@@ -55,7 +56,9 @@ fn main() {
 | `lease.safe_point(save)` | Answers a recall by calling `save(pages, keep)`, or adds zeroed pages that are on offer. It never waits for another job. |
 | `lease.is_recalled()` | Only asks, for a loop that has work to do to reach a safe point. |
 | `lease.declare(costs, save)` | Replaces the table. For a larger minimum it waits, and answers recalls meanwhile. It fails with `WouldDeadlock` if the wait could never end. |
-| `broker.report()`, `lease.report()` | Pages held, grants, recalls and bytes spilled. |
+| `broker.set_budget(pages)` | Asks for a new budget, which may be 0. It needs no lease, and never waits or fails. |
+| `broker.wait_for_cut()` | Waits until the pages held are within the latest goal. If it's canceled or times out, it fails and the goal stands. |
+| `broker.report()`, `lease.report()` | Pages held, grants, recalls and bytes spilled. The broker's also has the `budget` in force and the `goal`. |
 
 - A table gives the spill *from now on*, so include the cost of writing out what's in the pages that
   a smaller size would lose, and declare it again as the job goes on.
@@ -70,10 +73,42 @@ fn main() {
 - A running job that asks to grow may go ahead of a queued newcomer. This can keep the newcomer
   waiting for as long as that job runs.
 
+## Making room for a stage
+The budget that you last asked for is the *goal*, and all plans go by it. The *budget in force* is the
+larger of the goal and the pages held. So a rise counts at once, and a cut as jobs return pages at
+their safe points. This is from examples/stage.stet:
+
+```stet
+// Restores the budget when it's dropped, however the stage ends.
+unique type Room { budget: Size } cleanup broker.set_budget(budget)
+
+// Runs a stage that needs memory of its own, up to the whole budget.
+fn with_room<E>(pages: Size, stage: fn() fails E) {
+  room = Room { budget: broker.report().goal }
+  broker.set_budget(room.budget - pages)
+  broker.wait_for_cut()
+  stage()
+  _ = take room
+}
+```
+
+- **`wait_for_cut` isn't a safe point. A job that calls it can wait forever for its own pages.** Call
+  it outside `with_lease`, or from another thread or task while the job goes on.
+- Running jobs keep their minimums. If those add up to more than the goal, the cut isn't done, and
+  nobody starts or gets a larger minimum, until jobs end or declare smaller ones.
+- A minimum above the goal fails with `OverBudget`, from `with_lease` or `declare`, even if the job
+  was already waiting for it, and even if the cut is soon undone. A running job may always keep or
+  lower the minimum that it has.
+- There's one goal, and the latest request wins. Stages that overlap have to agree on it themselves.
+- Once the wait ends, the returned pages are freed, and your Stet code can use that memory. With a job
+  in 512 MiB, cutting it to 128 and loading a 384 MiB index peaks at 523 MiB. The runtime takes about
+  a second more to hand unused memory back to the operating system, which matters if the index is
+  loaded by C code or another process.
+
 ## What to allow for beyond the budget
-The budget bounds the real memory that pages take, whether a job is called directly, on a thread, in
-a pool or in isolation. Each job allocates its own pages, in blocks of about 512 KiB, and frees them
-before they're lent again. On top of the budget, and of your program's own memory, allow:
+The budget in force bounds the real memory that pages take, whether a job is called directly, on a
+thread, in a pool or in isolation. Each job allocates its own pages, in blocks of about 512 KiB, and
+frees them before they're lent again. On top of the budget, and of your program's own memory, allow:
 
 | For | Allow |
 |-|-|
@@ -110,36 +145,61 @@ Spilled with the broker:   133.7 MiB
 Spilled with equal shares: 210.2 MiB
 ```
 
+It then runs them again, and halves the budget while "count 10-mers" runs:
+
+```text
+job             pages held over time                              peak  grants  recalls    spilled
+count 11-mers   ▅▅▅▄▃▃▃▃▃▃▃▃▁▁▁▁▁▁▁▁▁▁▁▁▁▁▁▁▁▁▁▁▁▁▁▁▁▁▁▁▁▁▁▁▁      257       4        4  122.2 MiB
+count barcodes  ▁▁▁▁▁▁▁▁▁▁▁▁                                         5       1        0        0 B
+sort lane 1     ▂▁▁                                                246       2        2   12.8 MiB
+sort genome     ▃▃▄▄▁▁▁▁▁▁                                         204       3        4   45.7 MiB
+count 10-mers       ▂▂▂▂▂▂▂▂▂▂▂▂▂▂▂▂▂▂▂▂▂                           65       3        0  381.7 KiB
+sort plasmids             ▁▁                                        24       2        0    6.6 MiB
+count variants              ▃▃▃▃▃▃▃▃▃▃▃▃▃▃▃▃▃▃                     182       5        1   50.7 MiB
+sort exome                  ▁▁▁▁                                    22       1        1   22.9 MiB
+sort lane 2                              ▄▄▄                       246       1        0        0 B
+sort repeats                                                  ▄▄   246       1        0        0 B
+all             ███▇▄▄▄▄▄▄▄▄▄▄▄▄▄▄▄▄▄▄▄▄▄▇▇▇▃▃▁▁▁▁▁▁▁▁▁▁▁▁▁▁▁ ▄▄   512      24       16  261.9 MiB
+goal            ███▄▄▄▄▄▄▄▄▄▄▄▄▄▄▄▄▄▄▄▄▄▄███████████████████████
+
+Spilled with the cut:      261.9 MiB
+```
+
 ## Speed
 On four cores, bench/main.stet measures about 5 ns for a safe point with nothing to do, or 25 ns with
-four threads calling nonstop. Each join, `declare` and end of a job makes a new plan under the broker's
-lock, and so does a safe point that leaves a recall with nothing to gain. With tables of 70 rows, a
-plan takes about 10 µs for 4 jobs and 1 ms for 256. Jobs that are waiting count too, so thousands at
-once can take seconds in all.
+four threads calling nonstop. Each join, `declare`, `set_budget` and end of a job makes a new plan under
+the broker's lock, and so does a safe point that leaves a recall with nothing to gain. With tables of
+70 rows, a plan takes about 10 µs for 4 jobs and 1 ms for 256. Jobs that are waiting count too, so
+thousands at once can take seconds in all.
 
 ## What's proved
-These are proved of the broker's books (core/ledger.stet), for any tables and any order of calls:
-- The pages that jobs hold never add up to more than the budget.
+These are proved of the broker's books (core/ledger.stet), for any tables, goals and order of calls:
+- No grant takes the pages that jobs hold above the goal, so they never rise while they're over it.
+- While they're over it, some job has a recall to answer, unless every job is down to its minimum.
+- Nobody starts or gets a larger minimum unless the running jobs' minimums then fit in the goal.
+- A new goal changes no job's pages or table. It fails a wait as over the budget just if that's for a
+  minimum above the goal, and no later goal undoes that.
+- A running job's table is over the budget just if it raises the job's minimum, to above the goal.
 - A job loses pages only by giving them up at its own safe point, or by ending. It only gains pages
   that nobody holds.
 - A job that has started always holds its minimum, and no recall asks it to go lower.
 - A job that holds more than it should has a recall to answer, whether or not it's waiting.
 - While there are jobs, at least one is running, or has a recall, its pages or a refusal to act on.
-  Acting on it ends that recall or wait. A request to grow is only refused when every other job is
-  queued too.
-- A job is only asked for pages that its table has a use for if the promised minimums don't fit
-  beside the pages that are in use, or if the plan spills less than leaving them would.
+  Acting on it ends that recall or wait. A request to grow is only refused as a deadlock when every
+  other job is queued too.
+- A job is only asked for pages that its table has a use for if the promised minimums and the pages
+  that are in use don't fit in the goal, or if the plan spills less than leaving them would.
 - Unless a job holds more than its table's largest size, it's never asked for pages when it could keep
-  them all beside what's planned for the others.
+  them all within the goal, beside what's planned for the others.
 - A job's target is a size that its table lists, or else just what it holds, if that's below the largest.
 - A loan leaves enough pages free for every promised minimum, and none is planned for a queued job.
-- Newcomers that were queued when they came start in that order, and never while a running job is
-  queued.
+- Newcomers that were queued when they came, or left queued by a cut, start in the order that they
+  came, and never while a running job is queued.
 
 These are proved of each plan (core/planner.stet, and `keep_odd_pages` in core/ledger.stet). That the
 books follow it is only tested:
-- If one job could make all the room that the minimums need, the plan spills no more than asking
-  that job would.
+- If one job could make all the room that the minimums or a cut need, the plan spills no more than
+  asking that job would.
 - Letting jobs keep their odd pages takes nothing from the listed size that's planned for any job.
 
 These carry the books' rules to a job (pool.stet, broker.stet and proved.stet):
@@ -155,9 +215,12 @@ These carry the books' rules to a job (pool.stet, broker.stet and proved.stet):
 - A job cuts its pages down to those that it keeps before it tells the broker, and to none before it
   leaves, whether its work returns or fails. The broker that it leaves knows it, which is checked on
   every call.
-- Each change to the books wakes every waiting job that then has something to act on.
+- Each change to the books wakes every waiting job that then has something to act on. One that brings
+  the pages within the goal wakes those who wait for a cut.
+- `wait_for_cut` only succeeds once the broker says that the pages are within the goal.
 - A report lists every job, with the minimum, pages and target that the books have for it, and shows
-  it as waiting just when it is.
+  it as waiting just when it is. It gives the goal, and as its budget the larger of that and the pages
+  held.
 - Nothing panics inside the broker's lock, short of running out of memory or of 2^63 jobs joining.
 
 And these are proved of the pages themselves (core/blocks.stet):
@@ -176,15 +239,17 @@ And these are proved of the pages themselves (core/blocks.stet):
 ## What's only tested
 - The real memory that pages take, and that cutting them frees it. test/memory.sh measures it on
   Linux, for jobs that are run in each of the ways above and that return, fail or panic, with pages
-  of many sizes. The figures depend on Stet's allocator.
+  of many sizes, and for a stage that uses what a cut has freed. The figures depend on Stet's allocator.
 - That threads really go on: a sleeper hears its wake, answers recalls while it waits, and runs
-  `work` only once it has its minimum, and a job's pages go back after a panic. Tests simulate many
-  interleavings, and test/contention.stet uses real threads.
+  `work` only once it has its minimum, and a job's pages go back after a panic. Also that a job
+  whose wait a cut has failed gets the error, and that a wait for a cut hears its wake. Tests simulate
+  many interleavings, and test/contention.stet uses real threads, with fixed and changing budgets.
 - That a plan is a good one, and that making it ends. It's compared with a plain version of marginal
   benefit, for dozens of jobs. In long drawn runs of the books with up to 24 jobs, it has to get at
   least half of the best possible saving, and leave no page free that a job could use. Making room
   for a newcomer may add at most twice the spill that the best choice of recalls would.
   test/large_tables.stet times plans for tables of 100,000 rows.
+- That a cut recalls just what a newcomer of that size would, and which promises it takes back.
 - That the listed sizes are planned as they would be if nobody held odd pages, and that jobs keep
   those in the order that they joined.
 - That no job stays queued without cause, which of several queued running jobs gets room first, and

@@ -1,7 +1,10 @@
 # Notes
 
 ## Open questions about the spec
-None.
+- Should a job's own wait for a cut fail when no job could ever end it? The ticket says that it waits.
+  But if the running jobs' minimums are over the goal and every job is waiting, they'd all sleep until
+  some other thread raised the goal, and there may be none. Rule 4 forbids that, so one wait fails with
+  `WouldDeadlock`, even a lone job's. "Other rules" says which.
 
 ## Rules that must always hold
 1. No grant takes the pages held above the goal, which is the budget that I last asked for. So they
@@ -10,8 +13,9 @@ None.
    change of budget takes it.
 3. Once my job is running, it never has less than its minimum, and is never asked to, whatever the
    budget becomes.
-4. Growing jobs can't deadlock each other, and no change of budget deadlocks them. While I wait for
-   more memory I still get recalls, and there's always some job that can go on.
+4. Growing jobs can't deadlock each other, and no change of budget deadlocks my jobs. While I wait for
+   more memory, or on my lease for a cut, I still get recalls, and there's always some job that can
+   go on.
 5. Spare pages go where they save the most disk work. I'm only asked to give up pages that my table
    has a use for to make room for someone's minimum or for a cut, or to lower the total that's
    expected to spill. A plan is close enough if it gets half of the best saving, and if making room
@@ -30,6 +34,9 @@ None.
 11. Odd pages, which a job holds above one of its sizes and below the next, never cost another job its
     minimum or a loan. At most it waits for their holder's next safe point.
 12. Nobody is left asleep whose wait is over, whether it's for a minimum or for a cut.
+13. A wait for a cut succeeds only once the pages held are within the latest goal. It never changes
+    the goal, however it ends.
+14. While I wait on my lease for a cut, I lose only pages that I've been asked to save, and have saved.
 
 ## Other rules
 - A page is real memory: a block of bytes that the broker lends and takes back. A job's other memory
@@ -63,14 +70,22 @@ None.
 - A promised minimum that takes no more pages, because it's 0 or the job holds them already, doesn't
   wait for a cut to finish.
 - At a cut, a job that's waiting for a minimum above the goal fails with `OverBudget`. That gives the
-  goal of this cut, and stands whatever the goal becomes before the job hears. So does a refusal with
-  `WouldDeadlock`. A running job answers any recall before it hears either.
+  goal of this cut, and stands whatever the goal becomes before the job hears. So does a refusal of
+  a minimum with `WouldDeadlock`. A running job answers any recall before it hears either.
 - If the other promised minimums then don't all fit, they're all queued again. From then on, each of
   those newcomers counts as one that had to queue.
 - A job whose wait has failed shows as waiting until it hears. It doesn't count as queued, so nobody
   is refused with `WouldDeadlock` before then.
 - A wait for a cut goes by the latest goal. If the pages come within one goal, and I ask for a lower
   one before the waiter has run, it goes on waiting.
+- A job that waits on its lease for a cut keeps its table, and starting or ending the wait makes no new
+  plan. It shows as waiting for the whole call, including its first safe point.
+- That first safe point may collect pages. After it, the wait only answers recalls, so pages that a
+  rise puts on offer arrive at the job's next safe point.
+- If the running jobs' minimums are over the goal, and every job is queued or waiting on its lease for
+  a cut, one is refused with `WouldDeadlock`. It's the last to join of the running jobs that are
+  queued, or if there's none, of those that wait for the cut.
+- A wait for a cut is only refused if that deadlock is still there once the job has answered its recall.
 - Between equally good uses, pages stay with their holder, and otherwise go to the earlier job.
 - A recall that's no longer needed is dropped. If the job was already saving, the pages that it
   emptied come back as zeros.

@@ -132,11 +132,12 @@ pub fn Lease.safe_point<E>(edit self, save: fn(edit Pages, Size) fails E) fails 
   // It always asks, and answers a recall or an offer.
   claim if succeeds {
     last Memory.news(job) returned news
-      and (news is :nothing | :refusal | :over_budget(_) or Memory.settle(job) returned _)
+      and (news is :nothing | :refusal | :over_budget(_) | :cut_done
+        or Memory.settle(job) returned _)
   } except [save]
 
   match @news() {
-    :nothing | :refusal | :over_budget(_) => {}
+    :nothing | :refusal | :over_budget(_) | :cut_done => {}
     :offer => @pages.settle(@pages.count())
     :recall(keep) => {
       @pages.save_from(keep, save)
@@ -203,7 +204,7 @@ fn Lease.wait_for_minimum<E>(edit self, save: fn(edit Pages, Size) fails E)
     match @wait_for_news() {
       :refusal => fail WouldDeadlock {}
       :over_budget(error) => fail error
-      :nothing | :recall(_) | :offer => {}
+      :nothing | :recall(_) | :offer | :cut_done => {}
     }
   }
 }

@@ -192,13 +192,15 @@ internal fn Broker.settle(edit self, id: JobId, kept: Size) -> Size fails Misuse
 
   claim every other: JobId { other == id or @held_by(other) == (old self).held_by(other) }
 
-  // A job that answers its recall is cut to `keep`, and one that collects an offer stops waiting.
+  // A job that answers its recall is cut to `keep`, and one that collects an offer stops waiting
+  // for its minimum.
   claim every job, each in old @jobs {
     if succeeds and each.id == id {
       match (old @ledger).news(job) {
         :recall(keep) => kept > keep or result == keep
         :offer => @ledger.accounts[job].request is :idle
-        :nothing | :refusal | :over_budget(_) => true
+          or (old @ledger).accounts[job].request is :awaiting_cut
+        :nothing | :refusal | :over_budget(_) | :cut_done => true
       }
     }
   }
@@ -250,9 +252,11 @@ internal fn Broker.report(self) -> Report {
   }
 }
 
-// A job is waiting until it has the minimum that it asked for, or has given up on it.
+// A job is waiting until it has the minimum or the cut that it's waiting for, or has given up on
+// it.
 spec fn shows(report: JobReport, account: ledger.Account) -> Bool {
-  report.is_waiting == (account.request is :queued(_) | :promised(_) | :refused | :over_budget(_))
+  report.is_waiting
+      == (account.request is :queued(_) | :promised(_) | :refused | :over_budget(_) | :awaiting_cut)
     and report.minimum == account.costs.minimum()
     and report.pages == account.held
     and report.target == account.target

@@ -5,17 +5,19 @@
 import ./costs { Cost, CostTable }
 import ./planner { Bid }
 
-// A job's request for a minimum that it doesn't hold yet.
+// What a job is waiting for. All but the last are about a minimum that it doesn't hold yet.
 // - `queued`: it has to wait for other jobs to end.
 // - `promised`: the plan has room for it, and it only has to wait for recalled pages.
 // - `refused`: waiting would have been a deadlock.
 // - `over_budget`: the goal was cut to less than that minimum.
+// - `awaiting_cut`: it's waiting for the pages that all jobs hold to be within the goal.
 pub type Request =
   | idle
   | queued(CostTable)
   | promised(CostTable)
   | refused
   | over_budget(OverBudget)
+  | awaiting_cut
 
 // Jobs are in the order that they joined. One that hasn't started has a minimum of 0. A newcomer
 // that has had to queue is in line until it starts, or a cut ends its wait.
@@ -29,7 +31,7 @@ pub data Account {
 }
 
 // What a job should do at a safe point: nothing, shrink to a size, collect pages or stop waiting.
-pub type News = nothing | recall(Size) | offer | refusal | over_budget(OverBudget)
+pub type News = nothing | recall(Size) | offer | refusal | over_budget(OverBudget) | cut_done
 
 // A minimum is more than the whole budget, so no amount of waiting would help.
 pub data OverBudget { minimum: Size, budget: Size }
@@ -133,7 +135,7 @@ spec fn Account.is_sound(self, goal: Int) -> Bool {
     and (@has_started or @costs.minimum() == 0)
     and match @request {
       :queued(wanted) | :promised(wanted) => @costs.minimum() <= wanted.minimum() <= goal
-      :idle | :refused => @has_started
+      :idle | :refused | :awaiting_cut => @has_started
       :over_budget(_) => not @is_in_line
     }
     and not (@is_in_line and @has_started)
@@ -178,7 +180,7 @@ pub fn Ledger.set_goal(edit self, goal: Size) {
       } else {
         account.is_waiting_for(costs) or account.request is :refused
       }
-      :idle | :refused | :over_budget(_) => account.request == before.request
+      :idle | :refused | :over_budget(_) | :awaiting_cut => account.request == before.request
     }
   }
 
@@ -243,7 +245,7 @@ pub fn Ledger.declare(edit self, job: Size, take costs: CostTable) fails OverBud
       :idle => @accounts[job].costs == old costs
       :queued(_) | :promised(_) => @accounts[job].is_waiting_for(old costs)
       :refused => every other in 0..@accounts.size { other == job or @accounts[other].is_queued() }
-      :over_budget(_) => false
+      :over_budget(_) | :awaiting_cut => false
     }
   }
 
@@ -267,6 +269,13 @@ pub fn Ledger.declare(edit self, job: Size, take costs: CostTable) fails OverBud
   rebalance(edit @accounts, @goal)
 }
 
+// Has a running job wait for a cut, until it withdraws. Plans treat it as any other running job.
+pub fn Ledger.await_cut(edit self, job: Size) {
+  require job < @accounts.size, @accounts[job].request is :idle
+
+  @accounts[job].request = :awaiting_cut
+}
+
 // Ends a running job's request, which has failed or which it has stopped waiting for.
 pub fn Ledger.withdraw(edit self, job: Size) {
   require job < @accounts.size, @accounts[job].has_started
@@ -274,8 +283,10 @@ pub fn Ledger.withdraw(edit self, job: Size) {
   claim every other, before in old @accounts { @accounts[other].is_left_alone(before) }
   claim @accounts[job].request is :idle
 
+  // A wait for a cut has no part in the plan, so its end leaves the recalls as they are.
+  was_awaiting_cut = @accounts[job].request is :awaiting_cut
   @accounts[job].request = :idle
-  rebalance(edit @accounts, @goal)
+  if not was_awaiting_cut { rebalance(edit @accounts, @goal) }
 }
 
 // Removes a job, which has given up all of its pages. Later jobs move down by one.
@@ -295,7 +306,10 @@ pub fn Ledger.leave(edit self, job: Size) {
 pub fn Ledger.news(self, job: Size) -> News {
   require job < @accounts.size
   claim (result is :recall(_)) == (@accounts[job].held > @accounts[job].target)
-  claim if result is :offer { @accounts[job].request is :idle | :promised(_) }
+  claim if result is :offer {
+    @accounts[job].request is :idle | :promised(_) | :awaiting_cut
+  }
+
   claim if result is :refusal { @accounts[job].request is :refused }
   claim if result is :recall(keep) {
     keep == @accounts[job].target >= @accounts[job].costs.minimum()
@@ -318,7 +332,16 @@ pub fn Ledger.news(self, job: Size) -> News {
     :queued(_) => :nothing
     :refused => :refusal
     :over_budget(error) => :over_budget(error)
+    :awaiting_cut => @news_of_cut(job)
   }
+}
+
+// The wait begins with an ordinary safe point, which may find pages on offer.
+fn Ledger.news_of_cut(self, job: Size) -> News {
+  require job < @accounts.size
+
+  if @is_over_goal() { return :nothing }
+  if @offer(job) > @accounts[job].held { :offer } else { :cut_done }
 }
 
 // A job's safe point, at which it can do without all but `keep` of its pages. Takes back those of

@@ -9,7 +9,7 @@ fn Ledger.answer(edit self, job: Size) {
     :nothing => {}
     :recall(keep) => @settle(job, keep)
     :offer => @settle(job, @accounts[job].held)
-    :refusal | :over_budget(_) => if @accounts[job].has_started {
+    :refusal | :over_budget(_) | :cut_done => if @accounts[job].has_started {
       @withdraw(job)
     } else {
       @leave(job)
@@ -369,6 +369,22 @@ test "the largest budget can be cut to nothing, and restored" {
   expect ledger.sizes() == [most]
 }
 
+test "a job that awaits a cut hears its recall first, and then the cut's end" {
+  var ledger = ledger_of(100, [elastic(10, 50), elastic(10, 50)])
+  ledger.set_goal(20)
+  ledger.await_cut(0)
+  expect ledger.news(0) == :recall(10)
+  ledger.answer(0)
+  expect ledger.news(0) == :nothing
+  ledger.answer(1)
+  expect ledger.news(0) == :cut_done
+
+  ledger.set_goal(100)
+  expect ledger.news(0) == :offer
+  ledger.answer(0)
+  expect ledger.sizes() == [50, 10] and ledger.news(0) == :cut_done
+}
+
 type Budget = Int where 7 <= it <= 20
 
 type Goal = Int where 0 <= it <= 7 + most_jobs * 10
@@ -537,7 +553,7 @@ fn Account.choices(self) -> List<Cost> {
   match @request {
     :promised(costs) => costs.rows
     :queued(_) => @costs.rows.filter(row => row.pages <= @held)
-    :idle | :refused | :over_budget(_) => @costs.rows
+    :idle | :refused | :over_budget(_) | :awaiting_cut => @costs.rows
   }
 }
 
@@ -766,5 +782,18 @@ test "a cut recalls just what a newcomer of that size would" (seed: u64) {
     cut.set_goal(reached.goal - pages)
     joined.join(CostTable.fixed(pages))
     expect cut.accounts.map(job => job.target) + [pages] == joined.accounts.map(job => job.target)
+  })
+}
+
+test "starting and ending a wait for a cut changes no job's pages, table or target" (seed: u64) {
+  each_step(seed, (_, _, reached) => {
+    job = reached.accounts.find_where(account => account.request is :idle) else return
+    var ledger = copy reached
+    ledger.await_cut(job)
+    expect reached.news(job) is :nothing or ledger.news(job) == reached.news(job)
+    expect ledger.news(job) is not :cut_done or ledger.sizes().sum() <= ledger.goal
+    ledger.withdraw(job)
+    expect ledger.accounts.map(account => (account.held, account.costs, account.target))
+      == reached.accounts.map(account => (account.held, account.costs, account.target))
   })
 }

@@ -77,7 +77,8 @@ pub fn set_budget(budget: Size) uses Memory, tasks {
 // Waits until the pages that jobs hold are within the latest goal. By then the others have been
 // freed. If the wait is canceled or times out, it fails and the goal stands.
 //
-// It isn't a safe point, so a job that calls it may wait forever for its own pages.
+// It isn't a safe point, so a job that calls it may wait forever for its own pages. A job should
+// call `Lease.wait_for_cut` instead.
 pub fn wait_for_cut() fails tasks.CancelReason uses Memory, tasks {
   claim if succeeds { last Memory.is_over_goal returned false }
   claim Memory.set_goal never called
@@ -176,9 +177,25 @@ pub fn Lease.declare<E>(edit self, take table: CostTable, save: fn(edit Pages, S
 
   Memory.declare(@id(), table) catch Misuse(misuse) { misuse.stop() }
   @wait_for_minimum(save) catch e {
-    Memory.withdraw(@id()) catch Misuse(misuse) { misuse.stop() }
+    @withdraw()
     fail e
   }
+}
+
+// Waits until the pages that jobs hold are within the latest goal. By then the others have been
+// freed. It begins with a safe point, and then calls `save` for each recall that comes.
+//
+// It fails if `save` does, or if the wait is canceled or times out. The goal and the job's table
+// stand however it ends, and pages that were returned stay returned.
+pub fn Lease.wait_for_cut<E>(edit self, save: fn(edit Pages, Size) fails E)
+    fails E | tasks.CancelReason uses Memory, tasks {
+  Memory.await_cut(@id()) catch Misuse(misuse) { misuse.stop() }
+  @yield_to_cut(save) catch e {
+    @withdraw()
+    fail e
+  }
+
+  @withdraw()
 }
 
 // Every running job wanted a larger minimum, and none of those fitted beside the others' minimums.
@@ -209,6 +226,14 @@ fn Lease.wait_for_minimum<E>(edit self, save: fn(edit Pages, Size) fails E)
   }
 }
 
+fn Lease.yield_to_cut<E>(edit self, save: fn(edit Pages, Size) fails E)
+    fails E | tasks.CancelReason {
+  @safe_point(save)
+  while Memory.is_over_goal() {
+    if @wait_for_news() is :recall(_) { @safe_point(save) }
+  }
+}
+
 // A job that hasn't started holds nothing, so it's never recalled, or refused for a deadlock.
 fn Lease.wait_to_start(edit self) fails OverBudget | tasks.CancelReason {
   claim if succeeds { last Memory.is_waiting(@id()) returned false }
@@ -236,6 +261,10 @@ fn Lease.news(self) -> News {
 
 fn Lease.is_waiting(self) -> Bool {
   Memory.is_waiting(@id()) catch Misuse(misuse) { misuse.stop() }
+}
+
+fn Lease.withdraw(self) {
+  Memory.withdraw(@id()) catch Misuse(misuse) { misuse.stop() }
 }
 
 fn Lease.id(self) -> JobId { @pages.membership.id }

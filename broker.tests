@@ -145,6 +145,7 @@ Eager is Memory {
     cut_signal,
     join,
     declare,
+    await_cut,
     withdraw,
     news,
     is_waiting,
@@ -208,6 +209,8 @@ test "the broker turns down a call that its books can't accept, and changes noth
   expect pool.settle(running, 3) fails :kept_too_many
   expect pool.declare(waiting, table) fails :not_started
   expect pool.withdraw(waiting) fails :not_started
+  expect pool.await_cut(waiting) fails :already_waiting
+  expect pool.await_cut(stranger) fails :wrong_broker
   expect pool.settle(stranger, 0) fails :wrong_broker
   expect pool.declare(stranger, table) fails :wrong_broker
   expect pool.withdraw(stranger) fails :wrong_broker
@@ -910,6 +913,199 @@ test "a wait for a cut ends when a job panics" with Memory = new(100, 4) {
       expect budget_and_goal() == (0, 0)
     },
   )
+}
+
+fn waiters() -> List<Bool> { report().jobs.map(job => job.is_waiting) }
+
+// Waits for the cut, and returns each `keep` that `save` was given.
+fn Lease.recalls_until_cut(edit self) -> List<Size> {
+  var asked = List<Size>()
+  @wait_for_cut((_, keep) => asked.push(keep))
+  asked
+}
+
+fn Lease.number_pages(edit self) {
+  for number in 0..@pages.count() { @pages.at(number).fill(u8(number + 1)) }
+}
+
+// Whether the job has just this many pages, which hold what `number_pages` wrote.
+fn Lease.has_numbered_pages(self, count: Size) -> Bool {
+  List.filled_by(@pages.count(), n => copy @pages.at(n))
+    == List.filled_by(count, n => List.filled(4, u8(n + 1)))
+}
+
+test "a job waits for its own cut, and grows back afterward" with Memory = new(100, 4) {
+  with_lease(table_of([(10, 1000), (40, 500), (100, 0)]), a => {
+    a.number_pages()
+    set_budget(60)
+    expect a.recalls_until_cut() == [40]
+    expect a.has_numbered_pages(40) and budget_and_goal() == (60, 60)
+    set_budget(100)
+    a.safe_point(never_save)
+    expect a.pages.count() == 100
+  })
+}
+
+test "a job that can't save for its cut keeps its pages, and can wait again"
+    with Memory = new(100, 4) {
+  with_lease(table_of([(10, 1000), (40, 500), (100, 0)]), a => {
+    a.number_pages()
+    set_budget(60)
+    expect a.wait_for_cut((_, _) => fail Broken {}) fails Broken {}
+    expect a.has_numbered_pages(100) and a.is_recalled() and waiters() == [false]
+    expect budget_and_goal() == (100, 60)
+    expect a.recalls_until_cut() == [40] and a.has_numbered_pages(40)
+  })
+}
+
+// Like `with_two_loans`, but each job has a task. The second acts a second after the first begins,
+// and neither ends until long after that.
+fn with_two_tasks<E>(
+  first_spill: Size,
+  first: fn(edit Lease) fails E,
+  second: concurrent fn(edit Lease) fails E,
+) {
+  sim.set_max_delay(0ms)
+  _ = tasks.all(
+    () => with_lease(table_of([(10, first_spill), (50, 0)]), a => {
+      pause(2s)
+      expect holdings() == [(50, 50), (50, 50)]
+      first(edit a)
+      pause(1m)
+    }),
+    () => {
+      pause(1s)
+      with_lease(table_of([(10, 1000), (50, 0)]), b => {
+        pause(2s)
+        second(edit b)
+        pause(1m)
+      })
+    },
+  )
+}
+
+test "the job that waits for a cut may not be the one that shrinks" with Memory = new(100, 4) {
+  with_two_tasks(
+    9000,
+    a => {
+      set_budget(60)
+      a.wait_for_cut(never_save)
+      expect holdings() == [(50, 50), (10, 10)] and waiters() == [false, false]
+    },
+    b => {
+      expect waiters() == [true, false] and "{report()}".count("(waiting)") == 1
+      b.yield_pages()
+    },
+  )
+}
+
+test "a job answers a recall that comes later in its wait for a cut" with Memory = new(100, 4) {
+  with_two_tasks(
+    9000,
+    a => {
+      set_budget(60)
+      expect a.recalls_until_cut() == [10] and holdings() == [(10, 10), (50, 50)]
+    },
+    b => b.declare(table_of([(10, 20_000), (50, 0)]), never_save),
+  )
+}
+
+test "a job that can't save later in its wait for a cut stops waiting, and is still recalled"
+    with Memory = new(100, 4) {
+  with_two_tasks(
+    9000,
+    a => {
+      a.number_pages()
+      set_budget(60)
+      expect a.wait_for_cut((_, _) => fail Broken {}) fails Broken {}
+      expect a.has_numbered_pages(50) and a.is_recalled() and waiters() == [false, false]
+    },
+    b => b.declare(table_of([(10, 20_000), (50, 0)]), never_save),
+  )
+}
+
+test "two jobs wait for one cut, and both go on once both have saved" with Memory = new(100, 4) {
+  with_two_tasks(
+    1000,
+    a => {
+      set_budget(40)
+      expect a.recalls_until_cut() == [10] and holdings() == [(10, 10), (10, 10)]
+    },
+    b => {
+      expect holdings() == [(10, 10), (50, 10)] and waiters() == [true, false]
+      expect b.recalls_until_cut() == [10]
+      pause(1s)
+      expect waiters() == [false, false]
+    },
+  )
+}
+
+test "a job's wait for a cut can time out or be canceled, and a rise ends the next one"
+    with Memory = new(100, 4) {
+  sim.set_max_delay(0ms)
+  (is_canceled, raised) = (each(false, true), each(60, 100))
+  with_two_loans(1000, (a, _) => {
+    set_budget(40)
+    if is_canceled {
+      tasks.cancel_when(() => expect a.recalls_until_cut() fails :by_sibling, () => pause(1s))
+    } else {
+      expect tasks.limit_waits(1s, () => a.recalls_until_cut()) fails :timed_out
+    }
+
+    expect a.pages.count() == 10 and waiters() == [false, false] and report().goal == 40
+    _ = tasks.all(
+      () => a.wait_for_cut(never_save),
+      () => {
+        pause(1h)
+        expect waiters() == [true, false]
+        set_budget(raised)
+      },
+    )
+
+    expect a.pages.count() == 10 and budget_and_goal() == (raised, raised)
+  })
+}
+
+test "with no cut, a job's wait is an ordinary safe point" with Memory = new(100, 4) {
+  sim.set_max_delay(0ms)
+  _ = tasks.all(
+    () => with_lease(table_of([(10, 1000), (100, 0)]), a => {
+      pause(2s)
+      expect tasks.limit_waits(0s, () => a.recalls_until_cut()) == [10]
+      pause(1s)
+      expect holdings() == [(10, 10), (30, 30)]
+      pause(2m)
+      tasks.limit_waits(0s, () => a.wait_for_cut(never_save))
+      expect a.pages.count() == 100
+    }),
+    () => visit(1s, 30),
+  )
+}
+
+test "a job shows as waiting while it saves for a cut, and goes by the latest goal"
+    with Memory = new(100, 4) {
+  with_lease(elastic(10, 100), lease => {
+    var asked = List<Size>()
+    set_budget(60)
+    lease.wait_for_cut((_, keep) => {
+      expect waiters() == [true]
+      asked.push(keep)
+      set_budget(40)
+    })
+
+    expect asked == [60, 40] and budget_and_goal() == (40, 40)
+  })
+}
+
+test "a job that panics while it saves for a cut stops waiting, and its pages go back"
+    with Memory = new(100, 4) {
+  sim.allow_panics(1)
+  expect tasks.isolated(() => with_lease(elastic(10, 100), lease => {
+    set_budget(60)
+    lease.wait_for_cut((_, _) => panic("a bug"))
+  })) fails tasks.StopReport { .. }
+
+  expect report().jobs.is_empty() and budget_and_goal() == (60, 60)
 }
 
 // Counts the pages that threads say they have, apart from the broker's own books.

@@ -6,7 +6,7 @@ part of broker
 
 // Callers have no use for these. They're public only because they're in operations' signatures.
 pub type News = ledger.News
-pub type Misuse = wrong_broker | not_started | kept_too_many
+pub type Misuse = wrong_broker | not_started | already_waiting | kept_too_many
 
 // A panic under the lock could end every job in the process. So the broker fails with a Misuse, and
 // the job that made the call panics here, once the lock is free.
@@ -14,6 +14,7 @@ fn Misuse.stop(self) -> never {
   match self {
     :wrong_broker => panic("a lease was used under another broker than the one that gave it")
     :not_started => panic("a job changed its table before it had started")
+    :already_waiting => panic("a job began to wait for a cut during another wait")
     :kept_too_many => panic("a job kept more pages than it holds")
   }
 }
@@ -129,6 +130,15 @@ internal fn Broker.declare(edit self, id: JobId, take costs: CostTable) fails Ov
   }
 
   @ledger.declare(@running_position(id), costs)
+  @wake_waiters()
+}
+
+internal fn Broker.await_cut(edit self, id: JobId) fails Misuse uses tasks {
+  claim never panics
+
+  job = @position(id)
+  if @ledger.accounts[job].request is not :idle { fail Misuse.already_waiting }
+  @ledger.await_cut(job)
   @wake_waiters()
 }
 

@@ -185,10 +185,12 @@ pub fn Lease.declare<E>(edit self, take table: CostTable, save: fn(edit Pages, S
 // Waits until the pages that jobs hold are within the latest goal. By then the others have been
 // freed. It begins with a safe point, and then calls `save` for each recall that comes.
 //
-// It fails if `save` does, or if the wait is canceled or times out. The goal and the job's table
-// stand however it ends, and pages that were returned stay returned.
+// It fails if `save` does, or if the wait is canceled or times out. It may fail with
+// `WouldDeadlock` if the running jobs' minimums are over the goal and every other job is waiting
+// too. The goal and the job's table stand however it ends, and pages that were returned stay
+// returned.
 pub fn Lease.wait_for_cut<E>(edit self, save: fn(edit Pages, Size) fails E)
-    fails E | tasks.CancelReason uses Memory, tasks {
+    fails E | WouldDeadlock | tasks.CancelReason uses Memory, tasks {
   Memory.await_cut(@id()) catch Misuse(misuse) { misuse.stop() }
   @yield_to_cut(save) catch e {
     @withdraw()
@@ -198,8 +200,8 @@ pub fn Lease.wait_for_cut<E>(edit self, save: fn(edit Pages, Size) fails E)
   @withdraw()
 }
 
-// Every running job wanted a larger minimum, and none of those fitted beside the others' minimums.
-// The job that gets this should carry on with what it has, or end.
+// Every running job was waiting, for a larger minimum or for a cut, and the minimums that they had
+// left no room for any of that. The job that gets this should carry on with what it has, or end.
 pub data WouldDeadlock {}
 
 WouldDeadlock is Shown {
@@ -227,10 +229,14 @@ fn Lease.wait_for_minimum<E>(edit self, save: fn(edit Pages, Size) fails E)
 }
 
 fn Lease.yield_to_cut<E>(edit self, save: fn(edit Pages, Size) fails E)
-    fails E | tasks.CancelReason {
+    fails E | WouldDeadlock | tasks.CancelReason {
   @safe_point(save)
   while Memory.is_over_goal() {
-    if @wait_for_news() is :recall(_) { @safe_point(save) }
+    match @wait_for_news() {
+      :recall(_) => @safe_point(save)
+      :refusal => fail WouldDeadlock {}
+      :nothing | :offer | :over_budget(_) | :cut_done => {}
+    }
   }
 }
 

@@ -1108,6 +1108,55 @@ test "a job that panics while it saves for a cut stops waiting, and its pages go
   expect report().jobs.is_empty() and budget_and_goal() == (60, 60)
 }
 
+test "a lone job's wait for a cut below its minimum is refused, once it has answered its recall"
+    with Memory = new(100, 4) {
+  with_lease(elastic(50, 100), lease => {
+    lease.number_pages()
+    set_budget(49)
+    expect lease.recalls_until_cut() fails WouldDeadlock {}
+    expect lease.has_numbered_pages(50) and waiters() == [false] and budget_and_goal() == (50, 49)
+    lease.declare(CostTable.fixed(49), (_, _) => {})
+    lease.wait_for_cut(never_save)
+  })
+}
+
+test "a wait for a cut isn't refused if the goal rises while the job saves"
+    with Memory = new(100, 4) {
+  with_lease(elastic(50, 100), lease => {
+    set_budget(49)
+    lease.wait_for_cut((_, _) => set_budget(50))
+  })
+}
+
+test "a job waits for a cut below the minimums until another ends, even one that has to be refused"
+    with Memory = new(100, 4) {
+  sim.set_max_delay(0ms)
+  (delay, other_wait) = (each(0s, 2s), each("none", "to grow", "for the cut"))
+  _ = tasks.all(
+    () => with_lease(CostTable.fixed(30), a => {
+      pause(2s)
+      set_budget(50)
+      pause(delay)
+      a.wait_for_cut(never_save)
+      expect holdings() == [(30, 30)] and budget_and_goal() == (50, 50)
+    }),
+    () => {
+      pause(1s)
+      with_lease(CostTable.fixed(30), b => {
+        pause(2s)
+        match other_wait {
+          "to grow" => expect b.declare(CostTable.fixed(40), never_save) fails WouldDeadlock {}
+          "for the cut" => expect b.wait_for_cut(never_save) fails WouldDeadlock {}
+          else => {}
+        }
+
+        pause(1h)
+        expect waiters() == [true, false]
+      })
+    },
+  )
+}
+
 // Counts the pages that threads say they have, apart from the broker's own books.
 locked port Census = Headcount { change, set_limit }
 

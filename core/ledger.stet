@@ -274,6 +274,7 @@ pub fn Ledger.await_cut(edit self, job: Size) {
   require job < @accounts.size, @accounts[job].request is :idle
 
   @accounts[job].request = :awaiting_cut
+  break_deadlock(edit @accounts, @goal)
 }
 
 // Ends a running job's request, which has failed or which it has stopped waiting for.
@@ -336,12 +337,18 @@ pub fn Ledger.news(self, job: Size) -> News {
   }
 }
 
-// The wait begins with an ordinary safe point, which may find pages on offer.
+// A job's wait for a cut begins with an ordinary safe point, which may find pages on offer. A
+// deadlock that `break_deadlock` leaves is the youngest running job's to end, for as long as it
+// lasts.
 fn Ledger.news_of_cut(self, job: Size) -> News {
   require job < @accounts.size
 
-  if @is_over_goal() { return :nothing }
-  if @offer(job) > @accounts[job].held { :offer } else { :cut_done }
+  if not @is_over_goal() {
+    return if @offer(job) > @accounts[job].held { :offer } else { :cut_done }
+  }
+
+  is_youngest = not @accounts[job + 1..].any(other => other.has_started)
+  if is_youngest and is_deadlocked(@accounts, @goal) { :refusal } else { :nothing }
 }
 
 // A job's safe point, at which it can do without all but `keep` of its pages. Takes back those of
@@ -499,7 +506,7 @@ fn rebalance(edit accounts: [Account], goal: Size) {
   }
 
   admit(edit accounts, goal)
-  break_deadlock(edit accounts)
+  break_deadlock(edit accounts, goal)
   prove every account in accounts { account.is_sound(goal) }
   set_targets(edit accounts, goal)
   prove every account in accounts { account.is_sound(goal) }
@@ -695,9 +702,17 @@ fn Account.promise_within(edit self, room: Int) -> Int {
   rise
 }
 
-// If every job is queued then none will end, so the youngest running one has to give up its
-// request.
-fn break_deadlock(edit accounts: [Account]) {
+// Whether every job is waiting for another to end. One that awaits a cut is, if the minimums are
+// over the goal, since recalls alone can't then finish the cut.
+fn is_deadlocked(accounts: [Account], goal: Size) -> Bool {
+  accounts.all(account => account.is_queued())
+    or (accounts.all(account => account.request is :queued(_) | :awaiting_cut)
+      and accounts.sum(account => i128(account.floor())) > goal)
+}
+
+// In a deadlock no job will end, so the youngest running one that's queued has to give up its
+// request. It can then end, which may let a cut finish.
+fn break_deadlock(edit accounts: [Account], goal: Size) {
   claim every job, account in accounts {
     before = (old accounts)[job]
     account == before or (before.is_queued() and account == Account { ..before, request: :refused })
@@ -707,8 +722,9 @@ fn break_deadlock(edit accounts: [Account]) {
     accounts.any(account => not account.is_queued())
   }
 
-  if not accounts.all(account => account.is_queued()) { return }
-  youngest = accounts.find_last_where(account => account.has_started) else return
+  if not is_deadlocked(accounts, goal) { return }
+  youngest =
+    accounts.find_last_where(account => account.has_started and account.is_queued()) else return
   accounts[youngest].request = :refused
 }
 

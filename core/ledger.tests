@@ -385,6 +385,42 @@ test "a job that awaits a cut hears its recall first, and then the cut's end" {
   expect ledger.sizes() == [50, 10] and ledger.news(0) == :cut_done
 }
 
+fn Ledger.all_news(self) -> List<News> { List.filled_by(@accounts.size, job => @news(job)) }
+
+test "a queued job is refused if the only other awaits a cut that needs it to end" {
+  var ledger = fixed_jobs(100, [30, 30])
+  (grower, waits_first) = (each(0, 1), each(false, true))
+  ledger.set_goal(59)
+  if waits_first { ledger.await_cut(1 - grower) }
+  ledger.declare(grower, CostTable.fixed(40))
+  if not waits_first { ledger.await_cut(1 - grower) }
+  expect ledger.news(grower) == :refusal and ledger.news(1 - grower) == :nothing
+  ledger.leave(grower)
+  expect ledger.all_news() == [:cut_done]
+}
+
+test "nobody is refused while recalls can finish the cut, until a lower goal means that they can't" {
+  var ledger = ledger_of(100, [elastic(30, 50), elastic(30, 50)])
+  ledger.set_goal(60)
+  ledger.declare(1, CostTable.fixed(40))
+  ledger.await_cut(0)
+  expect ledger.accounts[1].is_queued()
+  ledger.set_goal(59)
+  expect ledger.accounts[1].request is :refused
+}
+
+test "if no running job is queued, the youngest's wait for a cut is refused while all are waiting" {
+  var ledger = fixed_jobs(100, [30, 30, 1])
+  ledger.set_goal(59)
+  ledger.join(CostTable.fixed(1))
+  for job in [1, 0] { ledger.await_cut(job) }
+  expect ledger.all_news().all(news => news is :nothing)
+  ledger.leave(2)
+  expect ledger.all_news() == [:nothing, :refusal, :nothing]
+  ledger.withdraw(0)
+  expect ledger.all_news().all(news => news is :nothing)
+}
+
 type Budget = Int where 7 <= it <= 20
 
 type Goal = Int where 0 <= it <= 7 + most_jobs * 10

@@ -1251,3 +1251,74 @@ test "threads all finish while the budget changes, and stay within each cut once
 
   expect budget_and_goal() == (goals[2], goals[2]) and report().jobs.is_empty()
 }
+
+// Runs a job that asks for each goal and waits for it, and may then ask to grow. It checks that it
+// has lost only the pages that it was told to save.
+fn cut_and_wait(script: Script, mark: u8, goals: [Goal], grows: Bool) {
+  with_lease(elastic(script.first, 8), lease => {
+    for turn, goal in goals {
+      var kept = lease.pages.count()
+      for number in 0..kept { lease.pages.at(number).fill(mark) }
+      minimum = lease.report().minimum
+      set_budget(goal)
+      lease.wait_for_cut((_, keep) => { kept = min(kept, keep) }) catch WouldDeadlock(_) {}
+
+      expect lease.pages.count() >= kept >= minimum == lease.report().minimum
+      expect not lease.report().is_waiting
+      for number in 0..lease.pages.count() {
+        expect lease.pages.at(number)[0] == if number < kept { mark } else { 0 }
+      }
+
+      if grows {
+        lease.declare(elastic(script.later[turn], 8), (_, _) => {}) catch WouldDeadlock(_)
+          | OverBudget(_) {}
+      }
+    }
+  }) catch OverBudget(_) {}
+}
+
+test "threads that grow and wait for their own cuts all finish, with the pages that they kept" (
+  scripts: [Script; 3],
+  goals: [[Goal; 2]; 3],
+  grows: [Bool; 3],
+) with Memory = new(8, 1) {
+  simulate(
+    only: [],
+    () => cores.each(
+      3,
+      thread => cut_and_wait(scripts[thread], u8(thread + 1), goals[thread], grows[thread]),
+    ),
+  )
+
+  expect report().jobs.is_empty() and goals.any(pair => pair[1] == report().goal)
+}
+
+// Only the first thread sets the budget, so each goal stands until its wait is over.
+test "once a job's own wait succeeds, the threads stay within that cut" (
+  scripts: [Script; 2],
+  goals: [Goal; 3],
+) with Memory = new(8, 1), Census = Headcount { budget: 8 } {
+  simulate(only: [], () => cores.each(3, thread => {
+    if thread > 0 { return follow(scripts[thread - 1], u8(thread), goals) }
+    with_lease(elastic(0, 8), lease => {
+      var limit = 8, counted = 0
+      for goal in goals {
+        Census.change(lease.pages.count() - counted)
+        counted = lease.pages.count()
+        limit = max(limit, goal)
+        Census.set_limit(limit)
+        set_budget(goal)
+        lease.wait_for_cut((_, keep) => {
+          Census.change(min(keep - counted, 0))
+          counted = min(keep, counted)
+        })
+
+        expect report().granted <= goal == report().goal
+        limit = goal
+        Census.set_limit(limit)
+      }
+
+      Census.change(-counted)
+    })
+  }))
+}

@@ -436,6 +436,7 @@ type Action =
   | settle(Pick, keep: Few)
   | declare(Pick, Sketch)
   | grow(Pick, Budget)
+  | await_cut(Pick)
   | withdraw(Pick)
   | set_goal(Goal)
 
@@ -461,6 +462,7 @@ fn Ledger.perform(edit self, action: Action) -> Size? {
         | :settle(pick, _)
         | :declare(pick, _)
         | :grow(pick, _)
+        | :await_cut(pick)
         | :withdraw(pick) => {
       if @accounts.is_empty() { return none }
       pick % @accounts.size
@@ -482,6 +484,7 @@ fn Ledger.perform(edit self, action: Action) -> Size? {
     :grow(_, pages) => if @accounts[job].has_started {
       @declare(job, CostTable.fixed(min(pages, @goal)))
     }
+    :await_cut(_) => if @accounts[job].request is :idle { @await_cut(job) }
     :withdraw(_) => if @accounts[job].has_started { @withdraw(job) }
   }
 
@@ -555,7 +558,7 @@ fn Ledger.any_action(self, edit rng: Rng, crowd: Size) -> Action {
 
 // Calls `check(before, action, after)` at each step of some long runs, which have up to `most_jobs`
 // jobs at once, and budgets from tight to ample. Each run has a fixed budget at first, and then
-// goes on for as long again with one that changes.
+// goes on for as long again with one that changes, and with jobs that wait for its cuts.
 fn each_step(seed: u64, check: fn(Ledger, Action, Ledger)) {
   var rng = random.new(seed)
   for crowd in [3, 4, 6, 10, most_jobs] {
@@ -564,6 +567,8 @@ fn each_step(seed: u64, check: fn(Ledger, Action, Ledger)) {
     for step in 0..2 * steps {
       action: Action = if step >= steps and rng.below(8) == 0 {
         :set_goal(ledger.any_goal(edit rng, crowd))
+      } else if step >= steps and ledger.is_over_goal() and rng.below(4) == 0 {
+        :await_cut(rng.below(ledger.accounts.size))
       } else {
         ledger.any_action(edit rng, crowd)
       }
@@ -713,6 +718,29 @@ test "newcomers whose minimums don't fit start in order, and never while a runni
   })
 }
 
+// Whether a wait needs another job to end, or to lower its minimum.
+fn Ledger.is_stuck(self, request: Request, goal: Size) -> Bool {
+  request is :queued(_) or (request is :awaiting_cut and @running_minimums() > goal)
+}
+
+test "at every step some job can go on, and a wait for a cut is only refused if no other could" (
+  seed: u64,
+) {
+  each_step(seed, (_, _, ledger) => {
+    news = ledger.all_news()
+    var can_go_on = ledger.accounts.is_empty()
+    for job, account in ledger.accounts {
+      if account.request is :idle or news[job] is not :nothing { can_go_on = true }
+      if account.request is :awaiting_cut and news[job] is :refusal {
+        expect ledger.accounts.all(other => ledger.is_stuck(other.request, ledger.goal))
+        expect news.count(each => each is :refusal) == 1 and not ledger.has_queued_runner()
+      }
+    }
+
+    expect can_go_on
+  })
+}
+
 test "no job is queued without cause, and only the youngest is refused" (seed: u64) {
   each_step(seed, (before, action, ledger) => {
     room = ledger.goal - ledger.accounts.sum(account => account.choices()[0].pages)
@@ -726,8 +754,10 @@ test "no job is queued without cause, and only the youngest is refused" (seed: u
 
       if account.request is :refused
           and not before.accounts.any(other => other.request is :refused) {
-        expect ledger.accounts[job + 1..].all(other => not other.has_started)
-        expect ledger.accounts.count(other => other.request is not :queued(_)) == 1
+        expect ledger.accounts[job + 1..].all(
+          other => not other.has_started or other.request is :awaiting_cut
+        )
+        expect ledger.accounts.count(other => not ledger.is_stuck(other.request, ledger.goal)) == 1
       }
     }
 
@@ -778,9 +808,13 @@ fn Ledger.requests_at(self, goal: Size) -> List<Request> {
     }
   }
 
-  if requests.all(request => request is :queued(_))
-      and @accounts.find_last_where(account => account.has_started) is some(job) {
-    requests[job] = :refused
+  if requests.all(request => @is_stuck(request, goal)) {
+    for job, account in reverse @accounts {
+      if account.has_started and requests[job] is :queued(_) {
+        requests[job] = :refused
+        break
+      }
+    }
   }
 
   requests

@@ -1,6 +1,7 @@
 // Has many real threads join, grow, shrink and leave as fast as they can. Each one marks its pages,
 // so a page that two jobs held at once would show. A deadlock would keep this from ending.
-// It runs once with a fixed budget, and once with one that keeps changing.
+// It runs once with a fixed budget, and once with one that keeps changing, whose cuts the jobs wait
+// for too.
 import broker { CostTable, Lease, Memory, Pages }
 import cores
 import random
@@ -88,6 +89,10 @@ fn work(edit lease: Lease, edit rng: random.Rng, mark: u8, is_changing: Bool) {
           tasks.CancelReason(reason) => fail reason
         }
       }
+    } else if is_changing and rng.below(4) == 0 {
+      lease.wait_for_cut((_, keep) => {
+        marked = min(marked, keep)
+      }) catch broker.WouldDeadlock(_) {}
     } else {
       lease.safe_point((_, keep) => { marked = min(marked, keep) })
     }

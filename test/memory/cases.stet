@@ -1,5 +1,5 @@
-// Runs one of nine workloads, chosen by its number, under a budget of 512 MiB, and checks how much
-// real memory it took.
+// Runs one of eleven workloads, chosen by its number, under a budget of 512 MiB, and checks how
+// much real memory it took.
 import broker { Cost, CostTable, Memory }
 import cores
 import queue
@@ -32,6 +32,8 @@ fn main() {
       } else {
         run_a_stage()
       }))
+      10 => run_own_stage()
+      11 => tasks.isolated(run_own_stage)
       else => panic("there's no such case")
     }
 
@@ -97,14 +99,16 @@ fn borrow() {
   broker.with_lease(CostTable.fixed(budget - 8), lease => fill(edit lease.pages, 2))
 }
 
-// Fills the whole budget, shrinks for `run_a_stage`, and grows back.
-fn lend_to_a_stage() {
-  costs = CostTable.new(Cost { pages: 8, spill: 2000 }, [
+fn stage_costs() -> CostTable {
+  CostTable.new(Cost { pages: 8, spill: 2000 }, [
     Cost { pages: 2048, spill: 1000 },
     Cost { pages: budget, spill: 0 },
   ])
+}
 
-  broker.with_lease(costs, lease => {
+// Fills the whole budget, shrinks for `run_a_stage`, and grows back.
+fn lend_to_a_stage() {
+  broker.with_lease(stage_costs(), lease => {
     fill(edit lease.pages, 1)
     lease.pages.record_spill(1)  // This tells the stage that the pages are full.
     var asked = List<Size>()
@@ -126,6 +130,18 @@ fn run_a_stage() {
   broker.wait_for_cut()
   use_an_index(384 << 20)
   broker.set_budget(budget)
+}
+
+// Fills the whole budget, and then makes room for an index with no other thread or task.
+fn run_own_stage() {
+  broker.with_lease(stage_costs(), lease => {
+    fill(edit lease.pages, 1)
+    broker.set_budget(2048)
+    lease.wait_for_cut((_, _) => {})
+    use_an_index(384 << 20)
+    check(lease.pages.count() == 2048, "it's recalled to 2,048 pages")
+    check_contents(lease.pages, 2048, 1)
+  })
 }
 
 fn use_an_index(size: Size) {

@@ -58,6 +58,7 @@ fn main() {
 | `lease.declare(costs, save)` | Replaces the table. For a larger minimum it waits, and answers recalls meanwhile. It fails with `WouldDeadlock` if the wait could never end. |
 | `broker.set_budget(pages)` | Asks for a new budget, which may be 0. It needs no lease, and never waits or fails. |
 | `broker.wait_for_cut()` | Waits until the pages held are within the latest goal. If it's canceled or times out, it fails and the goal stands. |
+| `lease.wait_for_cut(save)` | The same wait, for a job. It begins with a safe point, and answers recalls meanwhile. It also fails if `save` does, or with `WouldDeadlock` if no job could end the wait. |
 | `broker.report()`, `lease.report()` | Pages held, grants, recalls and bytes spilled. The broker's also has the `budget` in force and the `goal`. |
 
 - A table gives the spill *from now on*, so include the cost of writing out what's in the pages that
@@ -92,10 +93,33 @@ fn with_room<E>(pages: Size, stage: fn() fails E) {
 }
 ```
 
-- **`wait_for_cut` isn't a safe point. A job that calls it can wait forever for its own pages.** Call
-  it outside `with_lease`, or from another thread or task while the job goes on.
+**`broker.wait_for_cut` isn't a safe point. A job that calls it can wait forever for its own pages.**
+Inside `with_lease`, call `lease.wait_for_cut` instead, with the `save` that you'd give a safe point:
+
+```stet
+// Runs such a stage in the middle of a job, which may have to give up some of its own pages.
+fn with_own_room<E>(
+  edit lease: Lease,
+  pages: Size,
+  save: fn(edit Pages, Size) fails E,
+  stage: fn() fails E,
+) {
+  room = Room { budget: broker.report().goal }
+  broker.set_budget(room.budget - pages)
+  lease.wait_for_cut(save)
+  stage()
+  _ = take room
+}
+```
+
+- Any job may wait this way, whoever asked for the cut, and several may at once. Recalls are chosen as
+  usual, so the job that waits may not be the one that shrinks. Reports show it as waiting.
+- If the wait fails, the goal and any unanswered recall stand, and returned pages stay returned.
+- It only answers recalls for that lease, and not for another that the same thread holds.
 - Running jobs keep their minimums. If those add up to more than the goal, the cut isn't done, and
-  nobody starts or gets a larger minimum, until jobs end or declare smaller ones.
+  nobody starts or gets a larger minimum, until jobs end or declare smaller ones. If every job is then
+  waiting, one fails with `WouldDeadlock`: a `declare` if there is one, and otherwise a
+  `lease.wait_for_cut`. So a job that's alone gets that error for a cut below its own minimum.
 - A minimum above the goal fails with `OverBudget`, from `with_lease` or `declare`, even if the job
   was already waiting for it, and even if the cut is soon undone. A running job may always keep or
   lower the minimum that it has.

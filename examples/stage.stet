@@ -1,4 +1,4 @@
-import broker { CostTable, Memory }
+import broker { CostTable, Lease, Memory, Pages }
 import cores
 import tasks
 
@@ -12,6 +12,20 @@ fn with_room<E>(pages: Size, stage: fn() fails E) {
   room = Room { budget: broker.report().goal }
   broker.set_budget(room.budget - pages)
   broker.wait_for_cut()
+  stage()
+  _ = take room
+}
+
+// Runs such a stage in the middle of a job, which may have to give up some of its own pages.
+fn with_own_room<E>(
+  edit lease: Lease,
+  pages: Size,
+  save: fn(edit Pages, Size) fails E,
+  stage: fn() fails E,
+) {
+  room = Room { budget: broker.report().goal }
+  broker.set_budget(room.budget - pages)
+  lease.wait_for_cut(save)
   stage()
   _ = take room
 }
@@ -30,9 +44,21 @@ fn sort() {
   })
 }
 
+fn sort_and_align() {
+  broker.with_lease(CostTable.sampled(2, 100, pages => (100 - pages) * page_size), lease => {
+    with_own_room(
+      edit lease,
+      60,
+      (pages, keep) => pages.record_spill((pages.count() - keep) * page_size),
+      align,
+    )
+  })
+}
+
 fn main() {
   with Memory = broker.new(budget: 100, page_size) {
     cores.each(2, thread => if thread == 0 { sort() } else { with_room(60, align) })
+    sort_and_align()
     Console.print("{broker.report()}")
   }
 }

@@ -191,6 +191,28 @@ pub fn Lease.declare<E>(edit self, take table: CostTable, save: fn(edit Pages, S
 // returned.
 pub fn Lease.wait_for_cut<E>(edit self, save: fn(edit Pages, Size) fails E)
     fails E | WouldDeadlock | tasks.CancelReason uses Memory, tasks {
+  spec job = (old self).id()
+
+  // It only succeeds after a safe point, once the broker says that the pages are within the goal.
+  claim if succeeds { last Memory.is_over_goal returned false } except [save]
+  claim before Memory.is_over_goal { Lease.safe_point returned _ } except [save]
+
+  // It loses pages only at safe points, and goes no further once one of those has failed.
+  claim never uses Pages.settle except [Lease.safe_point, save]
+  claim never uses Pages.save_from except [Lease.safe_point, save]
+  claim before Lease.safe_point { Lease.safe_point never failed } except [save]
+  claim if succeeds { Lease.safe_point never failed } except [save]
+
+  // It changes neither the goal nor the job's table.
+  claim Memory.set_goal never called and Memory.declare never called except [save]
+
+  // The job is waiting on the books for the whole call, and no longer.
+  claim before Lease.safe_point {
+    Memory.await_cut(job) returned _ and Memory.withdraw never called
+  } except [save]
+
+  claim Memory.withdraw(job) returned _ except [save]
+
   Memory.await_cut(@id()) catch Misuse(misuse) { misuse.stop() }
   @yield_to_cut(save) catch e {
     @withdraw()

@@ -47,6 +47,9 @@ pub port type Broker {
     every job: JobId { @held_by(job) == (old self).held_by(job) }
   }
 
+  // Nothing else changes the goal.
+  claim every method except [set_goal] { @ledger.goal == old @ledger.goal }
+
   // No change leaves a job asleep with news to answer.
   claim every method { identical(@ledger, old @ledger) or @has_woken_waiters() }
 
@@ -135,6 +138,12 @@ internal fn Broker.declare(edit self, id: JobId, take costs: CostTable) fails Ov
 
 internal fn Broker.await_cut(edit self, id: JobId) fails Misuse uses tasks {
   claim never panics
+  claim every job, each in @jobs {
+    if each.id == id {
+      succeeds == ((old @ledger).accounts[job].request is :idle)
+        and (fails or @ledger.accounts[job].request is :awaiting_cut)
+    }
+  }
 
   job = @position(id)
   if @ledger.accounts[job].request is not :idle { fail Misuse.already_waiting }

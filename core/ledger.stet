@@ -141,6 +141,16 @@ spec fn Account.is_sound(self, goal: Int) -> Bool {
     and not (@is_in_line and @has_started)
 }
 
+// Every job but this one is queued, or awaits a cut that's below the running jobs' minimums.
+spec fn others_are_stuck(accounts: [Account], job: Int, goal: Int) -> Bool {
+  every other in 0..accounts.size {
+    other == job
+      or accounts[other].is_queued()
+      or (accounts[other].request is :awaiting_cut
+        and accounts.sum(account => account.costs.minimum()) > goal)
+  }
+}
+
 // The job has the same pages, the same table and the same standing.
 spec fn Account.is_left_alone(self, before: Account) -> Bool {
   @has_same_holding(before) and @is_in_line == before.is_in_line
@@ -186,7 +196,7 @@ pub fn Ledger.set_goal(edit self, goal: Size) {
 
   claim every job, account in @accounts {
     if account.request is :refused and (old @accounts)[job].request is not :refused {
-      every other in 0..@accounts.size { other == job or @accounts[other].is_queued() }
+      others_are_stuck(@accounts, job, goal)
     }
   }
 
@@ -244,7 +254,7 @@ pub fn Ledger.declare(edit self, job: Size, take costs: CostTable) fails OverBud
     match @accounts[job].request {
       :idle => @accounts[job].costs == old costs
       :queued(_) | :promised(_) => @accounts[job].is_waiting_for(old costs)
-      :refused => every other in 0..@accounts.size { other == job or @accounts[other].is_queued() }
+      :refused => others_are_stuck(@accounts, job, @goal)
       :over_budget(_) | :awaiting_cut => false
     }
   }
@@ -272,6 +282,18 @@ pub fn Ledger.declare(edit self, job: Size, take costs: CostTable) fails OverBud
 // Has a running job wait for a cut, until it withdraws. Plans treat it as any other running job.
 pub fn Ledger.await_cut(edit self, job: Size) {
   require job < @accounts.size, @accounts[job].request is :idle
+  claim @accounts.size == old @accounts.size and @accounts[job].request is :awaiting_cut
+
+  // No job's pages, table or target changes, and another's wait only fails in a deadlock.
+  claim every other, before in old @accounts {
+    account = @accounts[other]
+    account == Account { ..before, request: account.request }
+      and (other == job
+        or account.request == before.request
+        or (before.is_queued()
+          and account.request is :refused
+          and others_are_stuck(@accounts, other, @goal)))
+  }
 
   @accounts[job].request = :awaiting_cut
   break_deadlock(edit @accounts, @goal)
@@ -285,6 +307,10 @@ pub fn Ledger.withdraw(edit self, job: Size) {
   claim @accounts[job].request is :idle
 
   // A wait for a cut has no part in the plan, so its end leaves the recalls as they are.
+  claim if (old @accounts)[job].request is :awaiting_cut {
+    every other, before in old @accounts { @accounts[other].target == before.target }
+  }
+
   was_awaiting_cut = @accounts[job].request is :awaiting_cut
   @accounts[job].request = :idle
   if not was_awaiting_cut { rebalance(edit @accounts, @goal) }
@@ -311,7 +337,19 @@ pub fn Ledger.news(self, job: Size) -> News {
     @accounts[job].request is :idle | :promised(_) | :awaiting_cut
   }
 
-  claim if result is :refusal { @accounts[job].request is :refused }
+  claim if result is :refusal {
+    @accounts[job].request is :refused
+      or (@accounts[job].request is :awaiting_cut
+        and others_are_stuck(@accounts, job, @goal)
+        and @accounts.sum(account => account.costs.minimum()) > @goal)
+  }
+
+  // A job that awaits a cut always has news once the pages are within the goal.
+  claim if result is :cut_done { @granted <= @goal }
+  claim if @accounts[job].request is :awaiting_cut and @granted <= @goal {
+    result is :recall(_) | :offer | :cut_done
+  }
+
   claim if result is :recall(keep) {
     keep == @accounts[job].target >= @accounts[job].costs.minimum()
   }
@@ -338,7 +376,7 @@ pub fn Ledger.news(self, job: Size) -> News {
 }
 
 // A job's wait for a cut begins with an ordinary safe point, which may find pages on offer. A
-// deadlock that `break_deadlock` leaves is the youngest running job's to end, for as long as it
+// deadlock that `break_deadlock` leaves is the youngest such job's to end, for as long as it
 // lasts.
 fn Ledger.news_of_cut(self, job: Size) -> News {
   require job < @accounts.size
@@ -347,7 +385,7 @@ fn Ledger.news_of_cut(self, job: Size) -> News {
     return if @offer(job) > @accounts[job].held { :offer } else { :cut_done }
   }
 
-  is_youngest = not @accounts[job + 1..].any(other => other.has_started)
+  is_youngest = not @accounts[job + 1..].any(other => other.request is :awaiting_cut)
   if is_youngest and is_deadlocked(@accounts, @goal) { :refusal } else { :nothing }
 }
 
@@ -491,7 +529,7 @@ fn rebalance(edit accounts: [Account], goal: Size) {
   claim aims_for_the_goal(accounts, goal)
   claim accounts.is_empty() or accounts.any(account => not account.is_queued())
 
-  // Only a queued request changes, and it's only refused if every other job is queued too.
+  // Only a queued request changes, and it's only refused if every other job is stuck too.
   claim every job, before in old accounts {
     accounts[job].request == before.request
       or (before.request is :queued(costs)
@@ -501,7 +539,7 @@ fn rebalance(edit accounts: [Account], goal: Size) {
 
   claim every job, account in accounts {
     if account.request is :refused and (old accounts)[job].request is not :refused {
-      every other in 0..accounts.size { other == job or accounts[other].is_queued() }
+      others_are_stuck(accounts, job, goal)
     }
   }
 
@@ -718,6 +756,10 @@ fn break_deadlock(edit accounts: [Account], goal: Size) {
     account == before or (before.is_queued() and account == Account { ..before, request: :refused })
   }
 
+  claim every job, account in accounts {
+    account == (old accounts)[job] or others_are_stuck(accounts, job, goal)
+  }
+
   claim if (old accounts).any(account => account.has_started or not account.is_queued()) {
     accounts.any(account => not account.is_queued())
   }
@@ -728,12 +770,36 @@ fn break_deadlock(edit accounts: [Account], goal: Size) {
   accounts[youngest].request = :refused
 }
 
-// There's no deadlock: some job is running, or has news to answer. A job with a promise can only be
-// held up by pages that are recalled, and whoever holds those has news, even if it's waiting too.
+// There's no deadlock: some job is running, has the cut that it awaits, or has news to answer. A
+// job with a promise can only be held up by pages that are recalled, and whoever holds those has
+// news, even if it's waiting too. A cut that no recall can finish is below the minimums, and then
+// the youngest job that awaits it is refused.
 pub proof fn some_job_can_go_on(ledger: Ledger) {
   require not ledger.accounts.is_empty()
   claim any job in 0..ledger.accounts.size {
-    ledger.accounts[job].request is :idle or ledger.news(job) is not :nothing
+    ledger.accounts[job].request is :idle
+      or (ledger.accounts[job].request is :awaiting_cut and ledger.granted <= ledger.goal)
+      or ledger.news(job) is not :nothing
+  }
+
+  if ledger.accounts.find_where(account => account.held > account.target) is some(job) {
+    prove ledger.news(job) is :recall(_)
+  } else if ledger.accounts.find_where(
+    account => account.request is :idle | :refused | :over_budget(_)
+  ) is some(job) {
+    prove ledger.accounts[job].request is :idle or ledger.news(job) is not :nothing
+  } else if ledger.accounts.find_last_where(account => account.request is :awaiting_cut)
+      is some(job) {
+    if ledger.granted > ledger.goal {
+      prove ledger.accounts.sum(account => account.target) > ledger.goal
+      prove every account in ledger.accounts {
+        account.target == account.floor() and account.request is not :promised(_)
+      }
+
+      prove ledger.accounts.sum(account => i128(account.floor())) > ledger.goal
+      prove is_deadlocked(ledger.accounts, ledger.goal)
+      prove ledger.news(job) is :refusal
+    }
   }
 }
 

@@ -208,9 +208,11 @@ These are proved of the broker's books (core/ledger.stet), for any tables, goals
   that nobody holds.
 - A job that has started always holds its minimum, and no recall asks it to go lower.
 - A job that holds more than it should has a recall to answer, whether or not it's waiting.
-- While there are jobs, at least one is running, or has a recall, its pages or a refusal to act on.
-  Acting on it ends that recall or wait. A request to grow is only refused as a deadlock when every
-  other job is queued too.
+- While there are jobs, at least one is running, or has a recall, its pages, a finished cut or a
+  refusal to act on. Acting on it ends that recall or wait. A wait is only refused as a deadlock when
+  every other job is queued, or is waiting for a cut that's below the running jobs' minimums. A wait
+  for a cut is only refused when it's below them too.
+- Starting or ending a job's wait for a cut changes no job's pages, table or target.
 - A job is only asked for pages that its table has a use for if the promised minimums and the pages
   that are in use don't fit in the goal, or if the plan spills less than leaving them would.
 - Unless a job holds more than its table's largest size, it's never asked for pages when it could keep
@@ -241,7 +243,11 @@ These carry the books' rules to a job (pool.stet, broker.stet and proved.stet):
   every call.
 - Each change to the books wakes every waiting job that then has something to act on. One that brings
   the pages within the goal wakes those who wait for a cut.
-- `wait_for_cut` only succeeds once the broker says that the pages are within the goal.
+- Either `wait_for_cut` only succeeds once the broker says that the pages are within the goal, and
+  neither changes the goal.
+- `lease.wait_for_cut` reaches a safe point before it asks that, and loses pages only at safe points.
+  It fails if one of those does. It declares no table, and has the job waiting on the books from before
+  its first safe point until it ends.
 - A report lists every job, with the minimum, pages and target that the books have for it, and shows
   it as waiting just when it is. It gives the goal, and as its budget the larger of that and the pages
   held.
@@ -263,11 +269,13 @@ And these are proved of the pages themselves (core/blocks.stet):
 ## What's only tested
 - The real memory that pages take, and that cutting them frees it. test/memory.sh measures it on
   Linux, for jobs that are run in each of the ways above and that return, fail or panic, with pages
-  of many sizes, and for a stage that uses what a cut has freed. The figures depend on Stet's allocator.
+  of many sizes, and for a stage that uses what a cut has freed, inside a job or beside it. The figures
+  depend on Stet's allocator.
 - That threads really go on: a sleeper hears its wake, answers recalls while it waits, and runs
   `work` only once it has its minimum, and a job's pages go back after a panic. Also that a job
-  whose wait a cut has failed gets the error, and that a wait for a cut hears its wake. Tests simulate
-  many interleavings, and test/contention.stet uses real threads, with fixed and changing budgets.
+  whose wait a cut has failed gets the error, and that a wait for a cut hears its wake, or fails when
+  it's canceled or refused. Tests simulate many interleavings, and test/contention.stet uses real
+  threads, with fixed and changing budgets.
 - That a plan is a good one, and that making it ends. It's compared with a plain version of marginal
   benefit, for dozens of jobs. In long drawn runs of the books with up to 24 jobs, it has to get at
   least half of the best possible saving, and leave no page free that a job could use. Making room
@@ -277,7 +285,7 @@ And these are proved of the pages themselves (core/blocks.stet):
 - That the listed sizes are planned as they would be if nobody held odd pages, and that jobs keep
   those in the order that they joined.
 - That no job stays queued without cause, which of several queued running jobs gets room first, and
-  that it's the youngest that's refused.
+  which wait is refused in a deadlock.
 - The reports' names, totals and text, and the demo's sorts and counts.
 
 ## What's checked at run time
@@ -286,3 +294,4 @@ Each of these is a panic in the job that made the call, outside the broker's loc
 - A lease that's used under another broker, or `work` that ends with another broker's pages.
 - A `save` that exchanges its pages for another lease's, even if it then fails.
 - A job that would keep more pages than the books have it hold, which only a bug here could cause.
+- A wait for a cut by a job that's already waiting.

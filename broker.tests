@@ -1010,6 +1010,23 @@ test "a job answers a recall that comes later in its wait for a cut" with Memory
   )
 }
 
+test "a job goes on waiting after a later recall, if that doesn't finish the cut"
+    with Memory = new(100, 4) {
+  with_two_tasks(
+    9000,
+    a => {
+      set_budget(60)
+      expect a.recalls_until_cut() == [10] and holdings() == [(10, 10), (10, 10)]
+    },
+    b => {
+      set_budget(20)
+      pause(1s)
+      expect holdings() == [(10, 10), (50, 10)] and waiters() == [true, false]
+      b.yield_pages()
+    },
+  )
+}
+
 test "a job that can't save later in its wait for a cut stops waiting, and is still recalled"
     with Memory = new(100, 4) {
   with_two_tasks(

@@ -197,21 +197,26 @@ the broker's lock, and so does a safe point that leaves a recall with nothing to
 thousands at once can take seconds in all.
 
 ## What's proved
-These are proved of the broker's books (core/ledger.stet), for any tables, goals and order of calls:
+The broker keeps *books* of what each job holds, and of its *target*, the size that's planned for it.
+A job that waits for a minimum is *queued* until the plan has room for it. That minimum is then
+*promised*, and the job only waits for the pages. A *loan* is any pages above a job's minimum.
+
+These are proved of the books (core/ledger.stet), for any tables, goals and order of calls:
 - No grant takes the pages that jobs hold above the goal, so they never rise while they're over it.
 - While they're over it, some job has a recall to answer, unless every job is down to its minimum.
 - Nobody starts or gets a larger minimum unless the running jobs' minimums then fit in the goal.
-- A new goal changes no job's pages or table. It fails a wait as over the budget just if that's for a
-  minimum above the goal, and no later goal undoes that.
-- A running job's table is over the budget just if it raises the job's minimum, to above the goal.
+- A new goal changes no job's pages or table. The jobs that it fails with `OverBudget` are exactly
+  those that are waiting for a minimum above it, and no later goal undoes that.
+- A running job's new table fails at once with `OverBudget` exactly when its minimum is above both
+  the job's old one and the goal.
 - A job loses pages only by giving them up at its own safe point, or by ending. It only gains pages
   that nobody holds.
 - A job that has started always holds its minimum, and no recall asks it to go lower.
-- A job that holds more than it should has a recall to answer, whether or not it's waiting.
-- While there are jobs, at least one is running, or has a recall, its pages, a finished cut or a
-  refusal to act on. Acting on it ends that recall or wait. A wait is only refused as a deadlock when
-  every other job is queued, or is waiting for a cut that's below the running jobs' minimums. A wait
-  for a cut is only refused when it's below them too.
+- A job that holds more than its target has a recall to answer, whether or not it's waiting.
+- Some job can always go on. Either it isn't waiting on its lease, or it has a recall to answer, or
+  its wait is ready to end, in success or failure.
+- A wait only gets `WouldDeadlock` when every other job is stuck: it's queued, or it's waiting for a
+  cut below the running jobs' minimums. A wait for a cut only gets it if that cut is below them.
 - Starting or ending a job's wait for a cut changes no job's pages, table or target.
 - A job is only asked for pages that its table has a use for if the promised minimums and the pages
   that are in use don't fit in the goal, or if the plan spills less than leaving them would.
@@ -229,28 +234,26 @@ books follow it is only tested:
 - Letting jobs keep their odd pages takes nothing from the listed size that's planned for any job.
 
 These carry the books' rules to a job (pool.stet, broker.stet and proved.stet):
-- The broker answers a job from that job's account. What it holds there changes only at its own safe
-  point, or when it leaves.
+- The broker answers each job from its own entry in the books. The pages that it holds there change
+  only at its own safe point, or when it ends.
 - `is_recalled` is true just when the broker's answer is a recall.
-- A safe point that succeeds has asked the broker, and answered any recall or offer.
+- A safe point that succeeds has asked the broker, and answered any recall or offer of pages.
 - After it has answered a recall or an offer, a job has exactly as many pages as the broker said that
   it holds. Only that and its end change its count.
-- `save` is given the `keep` of the broker's recall, and pages are only returned once it has succeeded.
-- `declare` only succeeds once the broker says that the job isn't waiting. If it fails, it withdraws
-  any request that it made. A lease is the same job's after any `save`, which is checked on every call.
-- A job cuts its pages down to those that it keeps before it tells the broker, and to none before it
-  leaves, whether its work returns or fails. The broker that it leaves knows it, which is checked on
-  every call.
-- Each change to the books wakes every waiting job that then has something to act on. One that brings
-  the pages within the goal wakes those who wait for a cut.
+- A recall calls `save` with the broker's `keep`, and only the pages from there on are returned. If
+  `save` fails, the call fails and the job keeps its pages, but that part is only tested.
+- `declare` never leaves the job waiting, whether it succeeds or fails. When it succeeds, the job has
+  its new table and minimum, but that part is only tested.
+- A job drops pages before it tells the broker that they're returned. It drops them all before it
+  ends, whether its work returns or fails.
+- Each change to the books wakes every waiting job that then has a recall, or whose wait is ready to
+  end. One that brings the pages within the goal wakes those who wait for a cut.
 - Either `wait_for_cut` only succeeds once the broker says that the pages are within the goal, and
   neither changes the goal.
-- `lease.wait_for_cut` reaches a safe point before it asks that, and loses pages only at safe points.
-  It fails if one of those does. It declares no table, and has the job waiting on the books from before
-  its first safe point until it ends.
-- A report lists every job, with the minimum, pages and target that the books have for it, and shows
-  it as waiting just when it is. It gives the goal, and as its budget the larger of that and the pages
-  held.
+- `lease.wait_for_cut` begins with a safe point, loses pages only at safe points, and fails if one of
+  those does. The job keeps its table, and counts as waiting until the call is over.
+- A report lists every job as the books have it: its minimum, pages and target, and whether it's
+  waiting. It gives the goal and the budget in force.
 - Nothing panics inside the broker's lock, short of running out of memory or of 2^63 jobs joining.
 
 And these are proved of the pages themselves (core/blocks.stet):
@@ -261,12 +264,14 @@ And these are proved of the pages themselves (core/blocks.stet):
 ### Where the proofs stop
 - Each claim is about one call. The broker's side and the job's side are proved separately, and rely
   on `Memory` passing each call to the same broker, one change at a time.
-- They say nothing about what `work` and `save` do, or that a job ever reaches a safe point.
+- They say nothing about what `work` and `save` do, or that a job ever reaches a safe point. A job
+  that's stuck in `broker.wait_for_cut`, or on a second lease, still counts as able to go on.
 - They don't cover a job that panics. The runtime then frees its pages and has it leave.
 - The claims share a few one-line helpers with the code, such as `Account.floor`, `is_queued` and
   `Bid.in_use`.
 
 ## What's only tested
+Besides the parts that are marked above:
 - The real memory that pages take, and that cutting them frees it. test/memory.sh measures it on
   Linux, for jobs that are run in each of the ways above and that return, fail or panic, with pages
   of many sizes, and for a stage that uses what a cut has freed, inside a job or beside it. The figures

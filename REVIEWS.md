@@ -81,3 +81,100 @@ README.md or NOTES.md names each of these gaps. I tried them, and each could hur
   520 to 593 MiB, or 618 for pieces of 1 KiB in isolation.
 - The demo, examples/stage.stet, and 400 drawn pipelines of the demo's sorts and counts, with cuts,
   empty inputs, pages from 8 bytes and budgets from 6 pages.
+
+## 2027-01-09, of 8f16306
+A second look at the same code, so the bugs above still stand. Three more, all about real memory, and
+all seen on four cores in programs that add the package as `lab/broker`. Pages are 64 KiB unless given.
+
+### Bug 1: a pool's job is killed in a process that has all the memory that README.md asks for
+**Input.** Run this with `STET_MEMORY=560M`:
+```stet
+with Memory = broker.new(8192) {
+  queue.Queue<Int>.new(1).feed_workers(start => { _ = start(1) }, _ => {
+    broker.with_lease(CostTable.sampled(8, 8192, pages => 8192 - pages), lease => {
+      for number in 0..lease.pages.count() { lease.pages.at(number).fill(1) }
+    }) catch _ { panic("failed") }
+  })
+}
+```
+**Right answer.** The job runs. README.md says to allow 526 MiB for this budget, whether the job is
+called directly, in a pool or in isolation. It really peaks at 519, and it could run in 8 pages.
+
+**What it did.** In 10 of 10 runs it was **stopped before `work` began**, while it took its first pages:
+`task stopped: Memory (the process's limit is 560 MB, with 489 MB in use, …)`.
+
+| Budget | README.md allows | Called directly, it runs in | In a pool or in isolation |
+|-|-|-|-|
+| 512 MiB | 526 MiB | 530M | Stopped at 590M, and runs at 600M |
+| 4,096 MiB | 4,146 MiB | 4200M | Stopped at 4700M. In a pool it runs at 4750M |
+
+So the limit has to be about 15% over the budget, and README.md's 1% is all that a user has to size it
+by. `stet doc TASKS.limits` says that a cgroup sets the same limit, as a cluster's would. I didn't try one.
+
+### Bug 2: a job that grows back after a stage can take nearly twice the budget
+**Input.** In a pool item or `tasks.isolated`, with a budget of 8,192 and README.md's `with_own_room`.
+The table is case 8's, 8:2000, 2048:1000, 8192:0.
+```stet
+broker.with_lease(costs, lease => {
+  for number in 0..8192 { lease.pages.at(number).fill(1) }
+  with_own_room(edit lease, 6144, (_, _) => {}, () => {
+    var places = Map<Int, List<Int>>()
+    for at in 0..30_000_000 { places.get_or_insert(at % 937_500, []).push(at) }
+    if places.size != 937_500 { panic("the index is wrong") }
+  })
+  lease.safe_point((_, _) => {})
+  for number in 0..8192 { lease.pages.at(number).fill(1) }
+})
+```
+**Right answer.** A peak under 600 MiB, as when the job is called directly (551). The index has been
+dropped before the budget is restored, so only 512 MiB of pages are in use. README.md says that the
+budget bounds real memory in a pool too, and that the runtime keeps freed memory "to use again".
+
+**What it did.** It peaked (`VmHWM`) at 670 MiB in the stage, and at **1,000 MiB** once the job had grown
+back, in every run and with no warning. The first review only measured the cut. With an index of
+300,000 lists of 1,000 bytes, the stage itself peaks at 522, and the growth alone does the harm:
+
+| Variation | Peak |
+|-|-|
+| Called directly | 551 MiB, in 10 of 10 runs |
+| In a pool, or in isolation | 820 to 844 MiB, in 20 of 20 |
+| The job computes for 10 s before it grows | 860 MiB |
+| It sleeps for 100 ms first, or runs with `STET_MEMORY=600M` | 550 MiB |
+| `with_room` in an isolated call that goes on computing, while a job on another thread grows | 868 MiB, in 5 of 5 |
+| The same bytes in lists of 1,500 to 16,000 | 552 MiB or less |
+
+### Bug 3: many small jobs leave a later large one over its allowance
+This one is slight. **Input.** In a budget of 8,192, run 1,024 tasks on one thread. Each fills a fixed 7
+pages, sleeps for 100 ms and ends. Then one job fills a fixed 8,192.
+
+**Right answer.** At most 526 MiB while that job runs, by rule 7 and README.md's table. Alone it takes 519.
+
+**What it did.** The peak was 457 MiB after the small jobs, and then **543**. After 2,048 jobs of 4 pages it
+was 544. After 128 of them it was 520.
+
+### For the owner to decide
+1. **README.md's way to give up on a wait also cancels the job's work.** With `tasks.limit_waits(1s, …)`
+   around `with_lease`, a job started at once and worked for 2 s. Every `io.save` of its output then failed
+   with "it was stopped". `tasks.uncanceled` inside `work` avoids that, but hides real cancels too, and
+   README.md doesn't mention either point. Should the wait to start have a limit of its own?
+2. **A loan can kill a job that has a `memory` limit.** With a limit of 64 MiB and sizes from 8 to 8,192
+   pages, it was stopped before `work` began, because the broker had 512 MiB to spare. README.md says that
+   pages count toward the limit, but not that the table has to stop short of it.
+3. **The 1 MiB for each job can be most of the budget again.** 908 jobs of 9 pages took 925 MiB in a
+   budget of 512. Jobs of 8 pages took 526. Both are within README.md's table.
+4. **Starting thousands of queued newcomers is slow, as in the first review's bug 2.** With n jobs running
+   and n queued, each of a fixed 2 pages of 64 bytes, I doubled the budget. The last one started after
+   0.5 s for 1,000, 4 s for 2,000 and 27 s for 4,000. README.md says "seconds".
+
+### Also tried, with nothing found
+- 254,000 drawn jobs in isolation, on 1 to 16 real threads, checked against a model of their pages. They
+  declared, cut, waited, swapped, timed out, failed to save and panicked. None hung or lost a byte.
+- Thousands of jobs stopped by `cpu`, `memory` or `stop_after_cancel` as they joined and left. None stayed
+  on the books. Nor did real memory pass the allowance when a large job was stopped in those ways,
+  or by a panic in a subtask, a sibling, `cores.compute` or an outer isolated call.
+- A newcomer's wait ended by `cancel_on_wake`, by a failure on another thread, and inside `cores.map`,
+  `cores.without_blocking` and a cleanup.
+- Real memory with budgets up to 4 GiB, pages from 1 byte to 64 MiB, 64 threads, and 2,000 isolated calls
+  that outlive their jobs. 20 million jobs in a row leak nothing.
+- Cuts while 64 threads call `safe_point` nonstop, the demo on one core and with a spill file that can't
+  grow, the benchmark, and examples/basic.stet from another package.

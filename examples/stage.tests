@@ -1,3 +1,6 @@
+import sim
+import ../core/helpers { table_of }
+
 data Broken {}
 
 test "the budget comes back whether the stage ends, fails or never gets its room"
@@ -32,4 +35,64 @@ test "a job makes room for its own stage, and the budget comes back however that
   })
 
   expect broker.report().goal == 100
+}
+
+fn pause(time: Duration) { _ = tasks.sleep(time) }
+
+fn goal() -> Size { broker.report().goal }
+
+test "two jobs' stages add up, and each gives back its own room" with Memory = broker.new(100) {
+  sim.set_max_delay(0ms)
+  _ = tasks.all(
+    () => broker.with_lease(table_of([(10, 1000), (50, 0)]), a => {
+      pause(2s)
+      var asked = List<(Size, Size)>()
+      with_own_room(edit a, 30, (_, keep) => asked.push((goal(), keep)), () => pause(2s))
+      expect asked == [(70, 10)] and goal() == 70
+      pause(2s)
+      a.safe_point((_, _) => panic("it was recalled"))
+      expect a.pages.count() == 50
+    }),
+    () => broker.with_lease(table_of([(10, 9000), (50, 0)]), b => {
+      pause(3s)
+      expect b.pages.count() == 50
+      var asked = List<(Size, Size)>()
+      expect with_own_room(
+        edit b,
+        30,
+        (_, keep) => asked.push((goal(), keep)),
+        () => {
+          expect goal() == 40
+          pause(2s)
+          fail Broken {}
+        },
+      ) fails Broken {}
+
+      expect asked == [(40, 10)] and goal() == 100
+      b.safe_point((_, _) => panic("it was recalled"))
+      expect b.pages.count() == 50
+    }),
+  )
+}
+
+test "a stage that there's no room for fails, and the budget may change under one that runs"
+    with Memory = broker.new(100) {
+  with_room(60, () => {
+    expect goal() == 40
+    expect with_room(60, () => panic("it ran")) fails _
+    expect goal() == 40
+    broker.set_budget(50)
+    expect goal() == 0
+    broker.set_budget(200)
+    expect goal() == 140
+  })
+
+  expect goal() == 200
+}
+
+test "a stage whose wait runs out leaves no recall behind" with Memory = broker.new(100) {
+  broker.with_lease(table_of([(10, 1000), (100, 0)]), lease => {
+    expect tasks.limit_waits(1s, () => with_room(60, () => panic("it ran"))) fails :timed_out
+    expect goal() == 100 and lease.pages.count() == 100 and not lease.is_recalled()
+  })
 }

@@ -96,3 +96,73 @@ test "a stage whose wait runs out leaves no recall behind" with Memory = broker.
     expect goal() == 100 and lease.pages.count() == 100 and not lease.is_recalled()
   })
 }
+
+// What the goal should be, worked out apart from the broker.
+shared port Model = Sums { ask, change_rooms, left }
+
+type Sums { budget: Size, rooms: Int = 0 }
+
+fn Sums.ask(edit self, budget: Size) { @budget = budget }
+
+fn Sums.change_rooms(edit self, by: Int) { @rooms += by }
+
+fn Sums.left(self) -> Int { @budget - @rooms }
+
+fn expect_the_goal() { expect goal() == max(Model.left(), 0) }
+
+type Few = Int where 0 <= it <= 12
+type Seconds = Int where 0 <= it <= 3
+type Ending = returns | breaks | times_out
+data Plan { delay: Seconds, room: Few, length: Seconds, ending: Ending, minimum: Few? }
+
+// Runs a stage, in a job of its own if the plan has a minimum.
+fn follow(plan: Plan) {
+  pause(1s * plan.delay)
+  minimum = plan.minimum else return account_for(plan, () => with_room(plan.room, () => act(plan)))
+  broker.with_lease(table_of([(minimum / 4, 1000), (6, 0)]), lease => {
+    account_for(plan, () => with_own_room(edit lease, plan.room, (_, _) => {}, () => act(plan)))
+    pause(1s)
+  }) catch broker.OverBudget(_) {}
+}
+
+fn account_for<E>(plan: Plan, run: fn() fails E) {
+  fits = plan.room <= Model.left()
+  if fits { Model.change_rooms(plan.room) }
+  has_run = {
+    tasks.limit_waits(if plan.ending is :times_out { 1s } else { forever }, run)
+    true
+  } catch _ {
+    false
+  }
+
+  expect fits or not has_run
+  if fits { Model.change_rooms(-plan.room) }
+  expect_the_goal()
+}
+
+fn act(plan: Plan) {
+  expect broker.report().granted <= goal()
+  expect_the_goal()
+  pause(1s * plan.length)
+  expect_the_goal()
+  if plan.ending is :breaks { fail Broken {} }
+}
+
+test "the goal is always the budget less the room of every stage that's waiting or running" (
+  plans: [Plan; 4],
+  budgets: [Few; 3],
+) with Memory = broker.new(12, 1), Model = Sums { budget: 12 } {
+  sim.set_max_delay(0ms)
+  _ = tasks.all(
+    () => tasks.each_index(4, stage => follow(plans[stage])),
+    () => for budget in budgets {
+      pause(1500ms)
+      expect_the_goal()
+      broker.set_budget(budget)
+      Model.ask(budget)
+      expect_the_goal()
+    },
+  )
+
+  expect goal() == budgets[2] and broker.report().jobs.is_empty()
+}

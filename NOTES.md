@@ -7,8 +7,8 @@
   `WouldDeadlock`, even a lone job's. "Other rules" says which.
 
 ## Rules that must always hold
-1. No grant takes the pages held above the goal, which is the budget that I last asked for. So they
-   only fall while they're over it. The budget in force is the larger of the goal and the pages held.
+1. No grant takes the pages held above the goal. So they only fall while they're over it. The budget
+   in force is the larger of the goal and the pages held.
 2. A page that's recalled stays mine until I return it. Nobody else gets it before then, and no
    change of budget takes it.
 3. Once my job is running, it never has less than its minimum, and is never asked to, whatever the
@@ -37,6 +37,10 @@
 13. A wait for a cut succeeds only once the pages held are within the latest goal. It never changes
     the goal, however it ends.
 14. While I wait on my lease for a cut, I lose only pages that I've been asked to save, and have saved.
+15. The goal is the budget that I last asked for, less the room of every stage that's waiting or
+    running, and never below 0. However a stage ends, its room comes back. So when no stage is left,
+    the goal is that budget.
+16. A stage starts only once the pages held are within the goal.
 
 ## Other rules
 - A page is real memory: a block of bytes that the broker lends and takes back. A job's other memory
@@ -86,6 +90,9 @@
   a cut, one is refused with `WouldDeadlock`. It's the last to join of the running jobs that are
   queued, or if there's none, of those that wait for the cut.
 - A wait for a cut is only refused if that deadlock is still there once the job has answered its recall.
+- A stage's room is a cut like any other, so it can fail a waiting job with `OverBudget`.
+- If I lower the budget below the stages' room, those that are waiting start once no page is held. A
+  new one fails with `NoRoom`, even if its room is 0.
 - Between equally good uses, pages stay with their holder, and otherwise go to the earlier job.
 - A recall that's no longer needed is dropped. If the job was already saving, the pages that it
   emptied come back as zeros.

@@ -57,6 +57,8 @@ fn main() {
 | `lease.is_recalled()` | Only asks, for a loop that has work to do to reach a safe point. |
 | `lease.declare(costs, save)` | Replaces the table. For a larger minimum it waits, and answers recalls meanwhile. It fails with `WouldDeadlock` if the wait could never end. |
 | `broker.set_budget(pages)` | Asks for a new budget, which may be 0. It needs no lease, and never waits or fails. |
+| `broker.with_room(pages, stage)` | Takes `pages` off the goal, waits until the pages held are within that, and runs `stage`. The room comes back however it ends. |
+| `lease.with_room(pages, save, stage)` | The same, in the middle of a job. It waits as `lease.wait_for_cut` does. |
 | `broker.wait_for_cut()` | Waits until the pages held are within the latest goal. If it's canceled or times out, it fails and the goal stands. |
 | `lease.wait_for_cut(save)` | The same wait, for a job. It begins with a safe point, and answers recalls meanwhile. It also fails if `save` does, or with `WouldDeadlock` if no job could end the wait. |
 | `broker.report()`, `lease.report()` | Pages held, grants, recalls and bytes spilled. The broker's also has the `budget` in force and the `goal`. |
@@ -75,55 +77,47 @@ fn main() {
   waiting for as long as that job runs.
 
 ## Making room for a stage
-The budget that you last asked for is the *goal*, and all plans go by it. The *budget in force* is the
-larger of the goal and the pages held. So a rise counts at once, and a cut as jobs return pages at
-their safe points. This is from examples/stage.stet:
+A *stage* is work that needs memory of its own, such as loading an index. The *goal* is the budget that
+you last asked for, less the room of every stage that's waiting or running, and never below 0. All
+plans go by it. The *budget in force* is the larger of the goal and the pages held. So a rise counts
+at once, and a cut as jobs return pages at their safe points. This is from examples/stage.stet:
 
 ```stet
-// Restores the budget when it's dropped, however the stage ends.
-unique type Room { budget: Size } cleanup broker.set_budget(budget)
-
-// Runs a stage that needs memory of its own, up to the whole budget.
-fn with_room<E>(pages: Size, stage: fn() fails E) {
-  room = Room { budget: broker.report().goal }
-  broker.set_budget(room.budget - pages)
-  broker.wait_for_cut()
-  stage()
-  _ = take room
-}
+broker.with_room(60, align)
 ```
 
-**`broker.wait_for_cut` isn't a safe point. A job that calls it can wait forever for its own pages.**
-Inside `with_lease`, call `lease.wait_for_cut` instead, with the `save` that you'd give a safe point:
+It takes 60 pages off the goal, waits until the jobs are within that, and runs `align`.
+
+**`broker.with_room` and `broker.wait_for_cut` aren't safe points. A job that calls one can wait
+forever for its own pages.** Inside `with_lease`, call the lease's own, with the `save` that you'd
+give a safe point:
 
 ```stet
-// Runs such a stage in the middle of a job, which may have to give up some of its own pages.
-fn with_own_room<E>(
-  edit lease: Lease,
-  pages: Size,
-  save: fn(edit Pages, Size) fails E,
-  stage: fn() fails E,
-) {
-  room = Room { budget: broker.report().goal }
-  broker.set_budget(room.budget - pages)
-  lease.wait_for_cut(save)
-  stage()
-  _ = take room
-}
+lease.with_room(
+  60,
+  (pages, keep) => pages.record_spill((pages.count() - keep) * page_size),
+  _ => align(),
+)
 ```
 
+- Stages may overlap, and you may change the budget meanwhile. A stage's room comes back however it
+  ends, even if its wait failed.
+- If its room and the other stages' add up to more than the budget, it fails at once with `NoRoom`,
+  which gives the room `left`, and changes nothing.
+- A job's stage is given the lease. Other jobs and stages that need its pages wait until it reaches a
+  safe point, so a long one should.
 - Any job may wait this way, whoever asked for the cut, and several may at once. Recalls are chosen as
   usual, so the job that waits may not be the one that shrinks. Reports show it as waiting.
-- If the wait fails, the goal and any unanswered recall stand, and returned pages stay returned.
+- If a wait fails, returned pages stay returned. After `wait_for_cut`, the goal and any unanswered
+  recall stand too.
 - It only answers recalls for that lease, and not for another that the same thread holds.
 - Running jobs keep their minimums. If those add up to more than the goal, the cut isn't done, and
   nobody starts or gets a larger minimum, until jobs end or declare smaller ones. If every job is then
   waiting, one fails with `WouldDeadlock`: a `declare` if there is one, and otherwise a
-  `lease.wait_for_cut`. So a job that's alone gets that error for a cut below its own minimum.
+  wait for a cut. So a job that's alone gets that error for a cut below its own minimum.
 - A minimum above the goal fails with `OverBudget`, from `with_lease` or `declare`, even if the job
   was already waiting for it, and even if the cut is soon undone. A running job may always keep or
   lower the minimum that it has.
-- There's one goal, and the latest request wins. Stages that overlap have to agree on it themselves.
 - Once the wait ends, the returned pages are freed, and your Stet code can use that memory. With a job
   in 512 MiB, cutting it to 128 and loading a 384 MiB index peaks at 523 MiB. The runtime takes about
   a second more to hand unused memory back to the operating system, which matters if the index is

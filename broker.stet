@@ -5,19 +5,21 @@
 
 pub module
 
-part pool
+part pool, stages
 
 import tasks
 import ./core/blocks { Blocks }
 import ./core/costs
 import ./core/ledger { Ledger }
 import ./core/reports
+import ./core/rooms { Rooms }
 
 pub type PageSize = blocks.PageSize
 pub type Cost = costs.Cost
 pub type CostTable = costs.CostTable
 pub type NotLarger = costs.NotLarger
 pub type OverBudget = ledger.OverBudget
+pub type NoRoom = rooms.NoRoom
 pub type Usage = reports.Usage
 pub type JobReport = reports.JobReport
 pub type Report = reports.Report
@@ -27,7 +29,12 @@ pub locked port Memory = Broker
 // Returns a broker that lends at most `budget` pages of `page_size` bytes, until `set_budget`
 // changes that. Pages are allocated when they're lent, and freed when they're returned.
 pub fn new(budget: Size, page_size: PageSize = 64 << 10) -> Broker uses tasks {
-  Broker { page_size, ledger: Ledger.new(budget), cut_done: tasks.Notify.new() }
+  Broker {
+    page_size,
+    rooms: Rooms.new(budget),
+    ledger: Ledger.new(budget),
+    cut_done: tasks.Notify.new(),
+  }
 }
 
 // Waits until the job has its minimum, and then runs `work`. Its pages go back however that ends.
@@ -65,13 +72,13 @@ pub fn with_lease<R: Owned, E>(
   result
 }
 
-// Asks for a new budget, which becomes the goal. It never waits. A rise counts at once, and a cut
-// as jobs return pages at their safe points. Running jobs keep their minimums, and a job that's
-// waiting for one that's above the goal fails with `OverBudget`.
+// Asks for a new budget. The goal is that, less the room of any stages. It never waits. A rise
+// counts at once, and a cut as jobs return pages at their safe points. Running jobs keep their
+// minimums, and a job that's waiting for one that's above the goal fails with `OverBudget`.
 pub fn set_budget(budget: Size) uses Memory, tasks {
-  claim Memory.set_goal(budget) returned _
+  claim Memory.set_budget(budget) returned _
 
-  Memory.set_goal(budget)
+  Memory.set_budget(budget)
 }
 
 // Waits until the pages that jobs hold are within the latest goal. By then the others have been
@@ -81,9 +88,15 @@ pub fn set_budget(budget: Size) uses Memory, tasks {
 // call `Lease.wait_for_cut` instead.
 pub fn wait_for_cut() fails tasks.CancelReason uses Memory, tasks {
   claim if succeeds { last Memory.is_over_goal returned false }
-  claim Memory.set_goal never called
+  claim leaves_the_goal_alone()
 
   wait_until(Memory.cut_signal(), () => not Memory.is_over_goal())
+}
+
+spec fn leaves_the_goal_alone() -> Bool {
+  Memory.set_budget never called
+    and Memory.add_room never called
+    and Memory.remove_room never called
 }
 
 // Returns what each job holds at this moment, and the totals so far.
@@ -204,7 +217,7 @@ pub fn Lease.wait_for_cut<E>(edit self, save: fn(edit Pages, Size) fails E)
   claim if succeeds { Lease.safe_point never failed } except [save]
 
   // It changes neither the goal nor the job's table.
-  claim Memory.set_goal never called and Memory.declare never called except [save]
+  claim leaves_the_goal_alone() and Memory.declare never called except [save]
 
   // The job is waiting on the books for the whole call, and no longer.
   claim before Lease.safe_point {

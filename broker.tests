@@ -140,7 +140,9 @@ type Eager { bytes: Size }
 
 Eager is Memory {
   forward bytes_per_page,
-    set_goal,
+    set_budget,
+    add_room,
+    remove_room,
     is_over_goal,
     cut_signal,
     join,

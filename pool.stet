@@ -30,6 +30,7 @@ data Job { id: JobId, name: Text, usage: Usage = Usage {} }
 // `jobs` is in the same order as the ledger's accounts. `cut_done` wakes those who wait for a cut.
 pub port type Broker {
   page_size: PageSize,
+  rooms: Rooms,
   ledger: Ledger,
   cut_done: tasks.Notify,
   jobs: List<Job> = [],
@@ -47,8 +48,10 @@ pub port type Broker {
     every job: JobId { @held_by(job) == (old self).held_by(job) }
   }
 
-  // Nothing else changes the goal.
-  claim every method except [set_goal] { @ledger.goal == old @ledger.goal }
+  // The goal is the budget that was last asked for, less every stage's room.
+  claim @ledger.goal == max(@rooms.budget - @rooms.total(), 0)
+  claim every stage: Int { stage < @next_serial or @rooms.room_of(stage) == 0 }
+  claim every method except [set_budget, add_room, remove_room] { identical(@rooms, old @rooms) }
 
   // No change leaves a job asleep with news to answer.
   claim every method { identical(@ledger, old @ledger) or @has_woken_waiters() }
@@ -77,12 +80,51 @@ spec fn Broker.has(self, id: JobId) -> Bool { @jobs.any(job => job.id == id) }
 
 internal fn Broker.bytes_per_page(self) -> PageSize { @page_size }
 
-internal fn Broker.set_goal(edit self, goal: Size) uses tasks {
+internal fn Broker.set_budget(edit self, budget: Size) uses tasks {
   claim never panics
-  claim @ledger.goal == goal
+  claim @rooms.budget == budget and @rooms.total() == (old @rooms).total()
+  claim every stage: Int { @rooms.room_of(stage) == (old @rooms).room_of(stage) }
 
   was_over_goal = @ledger.is_over_goal()
-  @ledger.set_goal(goal)
+  @rooms.set_budget(budget)
+  @ledger.set_goal(@rooms.goal())
+  @wake_waiters()
+  @announce_cut(was_over_goal)
+}
+
+// Sets aside room for a new stage, and returns its number.
+internal fn Broker.add_room(edit self, pages: Size) -> Int fails NoRoom uses tasks {
+  claim never panics except [out_of_serials]
+  claim fails == ((old @rooms).total() + pages > @rooms.budget)
+  claim if fails { identical(self, old self) }
+  claim if succeeds {
+    @rooms.budget == old @rooms.budget
+      and @rooms.total() == (old @rooms).total() + pages
+      and every stage: Int {
+        @rooms.room_of(stage) == if stage == result { pages } else { (old @rooms).room_of(stage) }
+      }
+  }
+
+  stage = @next_serial
+  @rooms.add(stage, pages)
+  @next_serial = serial_after(stage)
+  @ledger.set_goal(@rooms.goal())
+  @wake_waiters()
+  stage
+}
+
+// This is a cleanup, which may run twice.
+internal fn Broker.remove_room(edit self, stage: Int) uses tasks {
+  claim never panics
+  claim @rooms.budget == old @rooms.budget
+  claim @rooms.total() == (old @rooms).total() - (old @rooms).room_of(stage)
+  claim every other: Int {
+    @rooms.room_of(other) == if other == stage { 0 } else { (old @rooms).room_of(other) }
+  }
+
+  was_over_goal = @ledger.is_over_goal()
+  @rooms.remove(stage)
+  @ledger.set_goal(@rooms.goal())
   @wake_waiters()
   @announce_cut(was_over_goal)
 }
@@ -114,13 +156,15 @@ internal fn Broker.join(edit self, take costs: CostTable, name: Str) -> JobId fa
 
   @ledger.join(costs)
   id = JobId { serial: @next_serial, signal: tasks.Notify.new() }
-  @next_serial = @next_serial.checked_add(1) else out_of_serials()
+  @next_serial = serial_after(@next_serial)
   @jobs.push(Job { id, name })
   @wake_waiters()
   id
 }
 
-fn out_of_serials() -> never { panic("2^63 jobs have joined one broker") }
+fn serial_after(serial: Int) -> Int { serial.checked_add(1) else out_of_serials() }
+
+fn out_of_serials() -> never { panic("one broker has had 2^63 jobs and stages") }
 
 internal fn Broker.declare(edit self, id: JobId, take costs: CostTable) fails OverBudget | Misuse
     uses tasks {

@@ -42,7 +42,7 @@ OverBudget is Shown {
   }
 }
 
-// `goal` is the budget that was last asked for. After a cut, more than that may be `granted`.
+// `goal` is the most that jobs should hold. After a cut, more than that may be `granted`.
 pub type Ledger {
   pub readonly goal: Size,
   pub readonly granted: Size = 0,
@@ -171,7 +171,7 @@ pub fn Ledger.budget(self) -> Size { max(@goal, @granted) }
 
 pub fn Ledger.is_over_goal(self) -> Bool { @granted > @goal }
 
-// Asks for a new budget. Running jobs keep their minimums, and waiting ones may lose their
+// Asks for a new goal. Running jobs keep their minimums, and waiting ones may lose their
 // promises.
 pub fn Ledger.set_goal(edit self, goal: Size) {
   claim never panics

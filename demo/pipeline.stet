@@ -68,20 +68,22 @@ fn Pipeline.run_lane(self, lane: Size, folder: Path) {
   path: Path = "{folder}/lane{lane}"
   for job in @lanes[lane] {
     if job.needs_room {
-      broker.set_budget(@budget / 2)
-      broker.wait_for_cut()
+      broker.with_room(@budget - @budget / 2, () => @run_job(job, path))
+    } else {
+      @run_job(job, path)
     }
-
-    file = SpillFile.create(path)
-    is_right = match job.work {
-      :sort(reads) => sorts_right(job.name, @page_size, file, reads)
-      :count(k, kmers) => counts_right(job.name, @page_size, file, k, kmers)
-    }
-
-    if job.needs_room { broker.set_budget(@budget) }
-    io.remove(path, durable: false)
-    if not is_right { fail WrongAnswer { job: job.name } }
   }
+}
+
+fn Pipeline.run_job(self, job: Job, path: Path) {
+  file = SpillFile.create(path)
+  is_right = match job.work {
+    :sort(reads) => sorts_right(job.name, @page_size, file, reads)
+    :count(k, kmers) => counts_right(job.name, @page_size, file, k, kmers)
+  }
+
+  io.remove(path, durable: false)
+  if not is_right { fail WrongAnswer { job: job.name } }
 }
 
 // The output has to be in order, and its checksum has to cancel the input's.

@@ -1,7 +1,7 @@
 // Has many real threads join, grow, shrink and leave as fast as they can. Each one marks its pages,
 // so a page that two jobs held at once would show. A deadlock would keep this from ending.
 // It runs once with a fixed budget, and once with one that keeps changing, whose cuts the jobs wait
-// for too.
+// for too. In that run they also make room for stages.
 import broker { CostTable, Lease, Memory, Pages }
 import cores
 import random
@@ -46,7 +46,9 @@ fn run(is_changing: Bool) {
       Progress.finish()
     })
 
+    broker.set_budget(budget)
     report = broker.report()
+    if report.goal != budget { panic("a stage's room didn't come back") }
     Console.print("{report}")
     if report.granted != 0 or report.total.peak_pages > budget { panic("the books are wrong") }
   }
@@ -93,6 +95,15 @@ fn work(edit lease: Lease, edit rng: random.Rng, mark: u8, is_changing: Bool) {
       lease.wait_for_cut((_, keep) => {
         marked = min(marked, keep)
       }) catch broker.WouldDeadlock(_) {}
+    } else if is_changing and rng.below(8) == 0 {
+      room = rng.below(budget / 2)
+      lease.with_room(
+        room,
+        (_, keep) => { marked = min(marked, keep) },
+        _ => {
+          if broker.report().granted + room > budget { panic("jobs hold a stage's room") }
+        },
+      ) catch broker.WouldDeadlock(_) | broker.NoRoom(_) {}
     } else {
       lease.safe_point((_, keep) => { marked = min(marked, keep) })
     }

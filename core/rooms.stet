@@ -1,0 +1,68 @@
+// The budget that was last asked for, and the part of it that's set aside for stages.
+
+data Room { stage: Int, pages: Size }
+
+// A stage's room and the other stages' add up to more than the budget. They leave `left` pages.
+pub data NoRoom { pages: Size, left: Size }
+
+NoRoom is Shown {
+  fn text(self) -> Text {
+    "a stage needs room for {@pages} pages, and the budget has {@left} left"
+  }
+}
+
+// There's a room for each stage that's waiting or running. After a cut they may be over the budget.
+pub type Rooms { pub readonly budget: Size, rooms: List<Room> = [] }
+  claim @rooms.sum(room => room.pages) <= Size.largest()
+  claim every method except [set_budget] { @budget == old @budget }
+
+// The pages that are set aside for all stages, and for one.
+pub spec fn Rooms.total(self) -> Int { @rooms.sum(room => room.pages) }
+
+pub spec fn Rooms.room_of(self, stage: Int) -> Int {
+  @rooms.sum(room => if room.stage == stage { room.pages } else { 0 })
+}
+
+pub fn Rooms.new(budget: Size) -> Rooms {
+  claim result.budget == budget and result.total() == 0
+
+  Rooms { budget }
+}
+
+// Returns what's left for jobs.
+pub fn Rooms.goal(self) -> Size {
+  claim result == max(@budget - @total(), 0)
+
+  max(@left(), 0)
+}
+
+pub fn Rooms.set_budget(edit self, budget: Size) {
+  claim @budget == budget and @total() == (old self).total()
+  claim every stage: Int { @room_of(stage) == (old self).room_of(stage) }
+
+  @budget = budget
+}
+
+pub fn Rooms.add(edit self, stage: Int, pages: Size) fails NoRoom {
+  claim fails == ((old self).total() + pages > @budget)
+  claim if succeeds { @total() == (old self).total() + pages } else { identical(self, old self) }
+  claim every other: Int {
+    @room_of(other)
+      == (old self).room_of(other) + if succeeds and other == stage { pages } else { 0 }
+  }
+
+  if pages > @left() { fail NoRoom { pages, left: @goal() } }
+  @rooms.push(Room { stage, pages })
+}
+
+// It's safe to repeat.
+pub fn Rooms.remove(edit self, stage: Int) {
+  claim @total() == (old self).total() - (old self).room_of(stage)
+  claim every other: Int {
+    @room_of(other) == if other == stage { 0 } else { (old self).room_of(other) }
+  }
+
+  @rooms.retain(room => room.stage != stage)
+}
+
+fn Rooms.left(self) -> Int { @budget - @rooms.sum(room => room.pages) }

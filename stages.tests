@@ -1,0 +1,248 @@
+import cores
+import sim
+import ./core/helpers { table_of }
+
+data Broken {}
+
+test "the budget comes back whether the stage ends, fails or never gets its room"
+    with Memory = new(100, 1) {
+  with_room(60, () => expect report().budget == 40)
+  expect with_room(60, () => fail Broken {}) fails Broken {}
+  with_lease(CostTable.fixed(50), _ => {
+    expect tasks.limit_waits(1s, () => with_room(60, () => panic("it ran"))) fails :timed_out
+  })
+
+  expect report().goal == 100
+}
+
+test "a job makes room for its own stage, and the budget comes back however that ends"
+    with Memory = new(100, 1) {
+  costs = CostTable.new(Cost { pages: 10, spill: 1000 }, [Cost { pages: 100, spill: 0 }])
+  with_lease(costs, lease => {
+    expect lease.with_room(60, (_, _) => fail Broken {}, _ => panic("it ran")) fails Broken {}
+    lease.with_room(60, (_, _) => {}, _ => expect report().budget == 40)
+    expect lease.with_room(91, (_, _) => {}, _ => panic("it ran")) fails WouldDeadlock {}
+  })
+
+  expect report().goal == 100
+}
+
+fn pause(time: Duration) { _ = tasks.sleep(time) }
+
+fn goal() -> Size { report().goal }
+
+test "two jobs' stages add up, and each gives back its own room" with Memory = new(100) {
+  sim.set_max_delay(0ms)
+  _ = tasks.all(
+    () => with_lease(table_of([(10, 1000), (50, 0)]), a => {
+      pause(2s)
+      var asked = List<(Size, Size)>()
+      a.with_room(30, (_, keep) => asked.push((goal(), keep)), _ => pause(2s))
+      expect asked == [(70, 10)] and goal() == 70
+      pause(2s)
+      a.safe_point((_, _) => panic("it was recalled"))
+      expect a.pages.count() == 50
+    }),
+    () => with_lease(table_of([(10, 9000), (50, 0)]), b => {
+      pause(3s)
+      expect b.pages.count() == 50
+      var asked = List<(Size, Size)>()
+      expect b.with_room(
+        30,
+        (_, keep) => asked.push((goal(), keep)),
+        _ => {
+          expect goal() == 40
+          pause(2s)
+          fail Broken {}
+        },
+      ) fails Broken {}
+
+      expect asked == [(40, 10)] and goal() == 100
+      b.safe_point((_, _) => panic("it was recalled"))
+      expect b.pages.count() == 50
+    }),
+  )
+}
+
+test "a stage that there's no room for fails, and the budget may change under one that runs"
+    with Memory = new(100) {
+  with_room(60, () => {
+    expect goal() == 40
+    expect with_room(60, () => panic("it ran")) fails NoRoom { pages: 60, left: 40 }
+    expect goal() == 40
+    set_budget(50)
+    expect goal() == 0
+    expect with_room(0, () => panic("it ran")) fails NoRoom { pages: 0, left: 0 }
+    set_budget(200)
+    expect goal() == 140
+  })
+
+  expect goal() == 200
+}
+
+expect "{NoRoom { pages: 60, left: 40 }}"
+  == "a stage needs room for 60 pages, and the budget has 40 left"
+
+test "a job's stage that there's no room for changes nothing" with Memory = new(100) {
+  with_lease(table_of([(10, 1000), (100, 0)]), lease => {
+    before = report()
+    expect lease.with_room(101, (_, _) => panic("it saved"), _ => panic("it ran")) fails NoRoom {
+      pages: 101,
+      left: 100,
+    }
+
+    expect report() == before
+  })
+}
+
+test "a job's stage can use its pages, make more room and return a value" with Memory = new(100) {
+  sizes = with_lease(table_of([(10, 1000), (70, 500), (100, 0)]), lease => {
+    lease.with_room(
+      30,
+      (_, _) => {},
+      outer => {
+        size = outer.pages.count()
+        outer.with_room(30, (_, _) => {}, inner => (size, inner.pages.count(), goal()))
+      },
+    )
+  })
+
+  expect sizes == (70, 10, 40) and goal() == 100
+}
+
+test "a stage's room comes back if it panics, or if its `save` does" with Memory = new(100) {
+  is_in_save = each(false, true)
+  sim.allow_panics(1)
+  with_room(10, () => {
+    expect tasks.isolated(() => with_lease(table_of([(10, 1000), (90, 0)]), lease => {
+      lease.with_room(30, (_, _) => if is_in_save { panic("a bug") }, _ => panic("a bug"))
+    })) fails tasks.StopReport { .. }
+
+    expect goal() == 90
+  })
+}
+
+test "giving back a room twice gives back no other" {
+  var pool = new(100)
+  first = pool.add_room(30)
+  _ = pool.add_room(30)
+  for _ in 0..2 { pool.remove_room(first) }
+  expect pool.report().goal == 70
+}
+
+test "a stage whose wait runs out leaves no recall behind" with Memory = new(100) {
+  with_lease(table_of([(10, 1000), (100, 0)]), lease => {
+    expect tasks.limit_waits(1s, () => with_room(60, () => panic("it ran"))) fails :timed_out
+    expect goal() == 100 and lease.pages.count() == 100 and not lease.is_recalled()
+  })
+}
+
+// What the goal should be, worked out apart from the
+shared port Model = Sums { ask, change_rooms, left }
+
+type Sums { budget: Size, rooms: Int = 0 }
+
+fn Sums.ask(edit self, budget: Size) { @budget = budget }
+
+fn Sums.change_rooms(edit self, by: Int) { @rooms += by }
+
+fn Sums.left(self) -> Int { @budget - @rooms }
+
+fn expect_the_goal() { expect goal() == max(Model.left(), 0) }
+
+type Few = Int where 0 <= it <= 12
+type Seconds = Int where 0 <= it <= 3
+type Ending = returns | breaks | times_out
+data Plan { delay: Seconds, room: Few, length: Seconds, ending: Ending, minimum: Few? }
+
+// Runs a stage, in a job of its own if the plan has a minimum.
+fn follow(plan: Plan) {
+  pause(1s * plan.delay)
+  minimum = plan.minimum else return account_for(plan, () => with_room(plan.room, () => act(plan)))
+  with_lease(table_of([(minimum / 4, 1000), (6, 0)]), lease => {
+    account_for(plan, () => lease.with_room(plan.room, (_, _) => {}, _ => act(plan)))
+    pause(1s)
+  }) catch OverBudget(_) {}
+}
+
+fn account_for(plan: Plan, run: fn() fails Broken | NoRoom | WouldDeadlock | tasks.CancelReason) {
+  left = Model.left()
+  if plan.room > left {
+    expect run() fails NoRoom { pages: plan.room, left: max(left, 0) }
+  } else {
+    Model.change_rooms(plan.room)
+    tasks.limit_waits(if plan.ending is :times_out { 1s } else { forever }, run) catch e {
+      match e {
+        Broken(_) => expect plan.ending is :breaks
+        WouldDeadlock(_) => expect plan.minimum is not none
+        tasks.CancelReason(reason) => expect reason is :timed_out and plan.ending is :times_out
+        NoRoom(_) => panic("a stage that fits was turned down")
+      }
+    }
+
+    Model.change_rooms(-plan.room)
+  }
+
+  expect_the_goal()
+}
+
+fn act(plan: Plan) {
+  expect report().granted <= goal()
+  expect_the_goal()
+  pause(1s * plan.length)
+  expect_the_goal()
+  if plan.ending is :breaks { fail Broken {} }
+}
+
+test "the goal is always the budget less the room of every stage that's waiting or running" (
+  plans: [Plan; 4],
+  budgets: [Few; 3],
+) with Memory = new(12, 1), Model = Sums { budget: 12 } {
+  sim.set_max_delay(0ms)
+  _ = tasks.all(
+    () => tasks.each_index(4, stage => follow(plans[stage])),
+    () => for budget in budgets {
+      pause(1500ms)
+      expect_the_goal()
+      set_budget(budget)
+      Model.ask(budget)
+      expect_the_goal()
+    },
+  )
+
+  expect goal() == budgets[2] and report().jobs.is_empty()
+}
+
+// Counts the room that running stages use, apart from the broker's own books.
+locked port Used = Tally { change }
+
+type Tally { pages: Int = 0 }
+
+fn Tally.change(edit self, by: Int) -> Int {
+  @pages += by
+  @pages
+}
+
+fn use_room(pages: Size) {
+  expect Used.change(pages) <= 12
+  expect report().granted + pages <= 12
+  _ = Used.change(-pages)
+}
+
+test "stages on several threads all end, within the budget, and leave it whole" (
+  rooms: [Few; 3],
+  minimums: [Few; 2],
+) with Memory = new(12, 1), Used = Tally {} {
+  simulate(only: [], () => cores.each(3, thread => {
+    room = rooms[thread]
+    if thread == 2 {
+      return with_room(room, () => use_room(room)) catch NoRoom(_) {}
+    }
+
+    with_lease(table_of([(minimums[thread] / 2, 1000), (12, 0)]), lease => {
+      lease.with_room(room, (_, _) => {}, _ => use_room(room))
+    }) catch NoRoom(_) | WouldDeadlock(_) | OverBudget(_) {}
+  }))
+
+  expect goal() == 12 and report().jobs.is_empty()
+}

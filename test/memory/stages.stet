@@ -1,0 +1,92 @@
+// Runs one of the named workloads, in which stages take 384 MiB of a budget of 512, and checks how
+// much real memory it took.
+import broker { Cost, CostTable, Lease, Memory }
+import cores
+import tasks
+import ./checks { check, check_contents, fill, peak_resident }
+
+const budget = 8192
+const room = 6144
+
+fn main() {
+  [name] = Env.args() else panic("give a workload's name")
+  with Memory = broker.new(budget) {
+    match "{name}" {
+      "four_threads" => run_own_stage(load_on_four_threads)
+      "two_jobs" => cores.each(2, share_a_cut)
+      "no_lease" => cores.each(5, thread => if thread == 0 { lend() } else { load_after_the_cut() })
+      else => panic("there's no such workload")
+    }
+  }
+
+  peak = peak_resident()
+  Console.print("{name}: {peak >> 20} MiB")
+  check(peak < 600 << 20, "resident memory stays under 600 MiB")
+}
+
+// The table of each of `jobs` that share the budget, and that keep a quarter of it in a stage.
+fn costs(jobs: Size) -> CostTable {
+  CostTable.new(Cost { pages: 8, spill: 2000 }, [
+    Cost { pages: (budget - room) / jobs, spill: 1000 },
+    Cost { pages: budget / jobs, spill: 0 },
+  ])
+}
+
+// Fills the whole budget, runs the stage, and grows back.
+fn run_own_stage<E>(stage: fn() fails E) {
+  broker.with_lease(costs(jobs: 1), lease => {
+    fill(edit lease.pages, 1)
+    lease.with_room(room, (_, _) => {}, _ => stage())
+    lease.safe_point((_, _) => {})
+    check(lease.pages.count() == budget, "it grows back at its next safe point")
+    check_contents(lease.pages, budget - room, 1)
+    fill(edit lease.pages, 1)
+  })
+}
+
+fn load_on_four_threads() { cores.each(4, _ => load(96 << 20)) }
+
+fn share_a_cut(job: Int) {
+  broker.with_lease(costs(jobs: 2), lease => {
+    fill_and_tell(edit lease)
+    wait_until(() => broker.report().total.bytes_spilled == 2)
+    if job == 0 { broker.set_budget(budget - room) }
+    wait_until(() => broker.report().goal < budget)
+    lease.wait_for_cut((_, _) => {})
+    load(192 << 20)
+  })
+}
+
+// Fills the whole budget, and gives up the room once the loaders are waiting for it.
+fn lend() {
+  broker.with_lease(costs(jobs: 1), lease => {
+    fill(edit lease.pages, 1)
+    broker.set_budget(budget - room)
+    _ = tasks.sleep(100ms)
+    lease.safe_point((_, _) => {})
+    _ = tasks.sleep(3s)
+  })
+}
+
+fn load_after_the_cut() {
+  wait_until(() => broker.report().goal < budget)
+  broker.wait_for_cut()
+  load(96 << 20)
+}
+
+// Other threads can see from the bytes spilled how many jobs have filled their pages.
+fn fill_and_tell(edit lease: Lease) {
+  fill(edit lease.pages, 1)
+  lease.pages.record_spill(1)
+}
+
+fn wait_until(test: fn() -> Bool) {
+  while not test() and tasks.sleep(1ms) is :woke {}
+}
+
+fn load(size: Size) {
+  var index = List.filled(size, u8(0))
+  for at in 0..size { index[at] = u8.wrap(at) }
+  _ = tasks.sleep(300ms)
+  check(index.count(byte => byte == 7) == size / 256, "the index holds what was written")
+}

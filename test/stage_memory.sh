@@ -21,4 +21,5 @@ run() {
 
 # Threads race for a cut's memory, so one run may be lucky.
 run stages $(for _ in $(seq 10); do echo four_threads two_jobs; done) no_lease no_lease no_lease
+run stage_starts $(seq 18)
 exit $status

@@ -26,6 +26,9 @@ pub fn allowance(budget_bytes: Int, threads: Int, jobs: Int) -> Int {
   budget_bytes / 100 + ((8 * threads + jobs) << 20)
 }
 
+// What README.md adds to that for a program that runs stages.
+pub const stage_allowance = 32 << 20
+
 pub fn fill(edit pages: Pages, mark: u8) {
   for number in 0..pages.count() { pages.at(number).fill(mark) }
 }
@@ -39,4 +42,16 @@ pub fn check_contents(pages: Pages, marked: Size, mark: u8) {
       "kept pages hold what was written, and new ones are zeros",
     )
   }
+}
+
+pub fn wait_until(test: fn() -> Bool) {
+  while not test() and tasks.sleep(1ms) is :woke {}
+}
+
+// Fills an index of this many bytes in one list, holds it for a while, and reads it.
+pub fn load(size: Size) {
+  var index = List.filled(size, u8(0))
+  for at in 0..size { index[at] = u8.wrap(at) }
+  _ = tasks.sleep(300ms)
+  check(index.count(byte => byte == 7) == size / 256, "the index holds what was written")
 }

@@ -3,7 +3,7 @@
 import broker { Cost, CostTable, Lease, Memory }
 import cores
 import tasks
-import ./checks { check, check_contents, fill, peak_resident }
+import ./checks { check, check_contents, fill, load, peak_resident, wait_until }
 
 const budget = 8192
 const room = 6144
@@ -78,15 +78,4 @@ fn load_after_the_cut() {
 fn fill_and_tell(edit lease: Lease) {
   fill(edit lease.pages, 1)
   lease.pages.record_spill(1)
-}
-
-fn wait_until(test: fn() -> Bool) {
-  while not test() and tasks.sleep(1ms) is :woke {}
-}
-
-fn load(size: Size) {
-  var index = List.filled(size, u8(0))
-  for at in 0..size { index[at] = u8.wrap(at) }
-  _ = tasks.sleep(300ms)
-  check(index.count(byte => byte == 7) == size / 256, "the index holds what was written")
 }

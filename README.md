@@ -118,10 +118,16 @@ lease.with_room(
 - A minimum above the goal fails with `OverBudget`, from `with_lease` or `declare`, even if the job
   was already waiting for it, and even if the cut is soon undone. A running job may always keep or
   lower the minimum that it has.
-- Once the wait ends, the returned pages are freed, and your Stet code can use that memory. With a job
-  in 512 MiB, cutting it to 128 and loading a 384 MiB index peaks at 523 MiB. The runtime takes about
-  a second more to hand unused memory back to the operating system, which matters if the index is
-  loaded by C code or another process.
+
+### A large stage pauses
+Stet's runtime keeps freed memory for a second or more before it hands it back to the system, and
+until then new allocations may land beside it. So the broker pauses for 1.8 s:
+- Before a wait for a cut ends, and so before a stage starts, if the jobs have held at least 32 MiB
+  more than the goal since the last pause. A job still answers recalls meanwhile.
+
+A time limit neither shortens a pause nor makes it fail. After any other cancel, a wait fails once
+its pause is over. With a job in 512 MiB, cutting it to 128 and loading 384 MiB on four threads
+peaks at 519 MiB.
 
 ## What to allow for beyond the budget
 The budget in force bounds the real memory that pages take, whether a job is called directly, on a
@@ -132,6 +138,7 @@ frees them before they're lent again. On top of the budget, and of your program'
 |-|-|
 | Each running job | 1 MiB, mostly the unused end of its last block |
 | Each thread that runs jobs | 8 MiB, of freed blocks that the runtime keeps for it |
+| A program that runs stages or cuts | 32 MiB, of freed memory that the runtime leaves idle |
 | The allocator's rounding | 1% of the budget, or about 2% if the page size isn't a power of two |
 
 So one job with 512 MiB brings a process to 519 MiB, and four threads that compete for it to about 535.

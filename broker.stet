@@ -10,6 +10,7 @@ part pool, stages
 import tasks
 import ./core/blocks { Blocks }
 import ./core/costs
+import ./core/footprint { Footprint }
 import ./core/ledger { Ledger }
 import ./core/reports
 import ./core/rooms { Rooms }
@@ -82,7 +83,8 @@ pub fn set_budget(budget: Size) uses Memory, tasks {
 }
 
 // Waits until the pages that jobs hold are within the latest goal. By then the others have been
-// freed. If the wait is canceled or times out, it fails and the goal stands.
+// freed. If the wait is canceled or times out, it fails and the goal stands. After a large cut it
+// also pauses for under two seconds, so that several threads can use the memory at once.
 //
 // It isn't a safe point, so a job that calls it may wait forever for its own pages. A job should
 // call `Lease.wait_for_cut` instead.
@@ -90,6 +92,14 @@ pub fn wait_for_cut() fails tasks.CancelReason uses Memory, tasks {
   claim if succeeds { last Memory.is_over_goal returned false }
   claim leaves_the_goal_alone()
 
+  wait_until_within_goal()
+  pause = Memory.begin_pause() else return
+  _ = as_cleanup(() => tasks.sleep(pause_length))
+  end_pause(pause)
+  wait_until_within_goal()
+}
+
+fn wait_until_within_goal() fails tasks.CancelReason {
   wait_until(Memory.cut_signal(), () => not Memory.is_over_goal())
 }
 
@@ -196,7 +206,8 @@ pub fn Lease.declare<E>(edit self, take table: CostTable, save: fn(edit Pages, S
 }
 
 // Waits until the pages that jobs hold are within the latest goal. By then the others have been
-// freed. It begins with a safe point, and then calls `save` for each recall that comes.
+// freed. It begins with a safe point, and then calls `save` for each recall that comes. After a
+// large cut it also pauses, as `broker.wait_for_cut` does.
 //
 // It fails if `save` does, or if the wait is canceled or times out. It may fail with
 // `WouldDeadlock` if the running jobs' minimums are over the goal and every other job is waiting
@@ -266,12 +277,34 @@ fn Lease.wait_for_minimum<E>(edit self, save: fn(edit Pages, Size) fails E)
 fn Lease.yield_to_cut<E>(edit self, save: fn(edit Pages, Size) fails E)
     fails E | WouldDeadlock | tasks.CancelReason {
   @safe_point(save)
+  @yield_until_within_goal(save)
+  pause = Memory.begin_pause() else return
+  @yield_for(pause_length, save)
+  end_pause(pause)
+  @yield_until_within_goal(save)
+}
+
+fn Lease.yield_until_within_goal<E>(edit self, save: fn(edit Pages, Size) fails E)
+    fails E | WouldDeadlock | tasks.CancelReason {
   while Memory.is_over_goal() {
     match @wait_for_news() {
       :recall(_) => @safe_point(save)
       :refusal => fail WouldDeadlock {}
       :nothing | :offer | :over_budget(_) | :cut_done => {}
     }
+  }
+}
+
+// Sleeps for `time` in all, even past a deadline, and answers recalls meanwhile.
+fn Lease.yield_for<E>(edit self, time: Duration, save: fn(edit Pages, Size) fails E) fails E {
+  var left = time
+  while left > 0s {
+    // The deadline stands in for a clock, which callers would have to grant to this package.
+    left = as_cleanup(() => tasks.limit_waits(left, () => {
+      if @id().signal.wait_until(() => @is_recalled()) { tasks.deadline_left() } else { 0s }
+    }))
+
+    if @is_recalled() { @safe_point(save) }
   }
 }
 

@@ -145,6 +145,8 @@ Eager is Memory {
     remove_room,
     is_over_goal,
     cut_signal,
+    begin_pause,
+    end_pause,
     join,
     declare,
     await_cut,

@@ -33,6 +33,7 @@ pub port type Broker {
   rooms: Rooms,
   ledger: Ledger,
   cut_done: tasks.Notify,
+  footprint: Footprint = Footprint.new(),
   jobs: List<Job> = [],
   total: Usage = Usage {},
   next_serial: Int = 0,
@@ -143,6 +144,26 @@ internal fn Broker.cut_signal(self) -> tasks.Notify {
   @cut_done
 }
 
+// Begins a pause and returns its number, if the process may still have the memory of many more
+// pages than the goal.
+internal fn Broker.begin_pause(edit self) -> Int? {
+  claim never panics except [out_of_serials]
+
+  if not @is_large(@footprint.pages - @ledger.goal) { return none }
+  pause = @next_serial
+  @next_serial = serial_after(pause)
+  @footprint.begin_pause(pause, @ledger.granted)
+  pause
+}
+
+internal fn Broker.end_pause(edit self, pause: Int) {
+  claim never panics
+
+  @footprint.end_pause(pause)
+}
+
+fn Broker.is_large(self, pages: Int) -> Bool { pages >= large_bytes.ceil_div(@page_size) }
+
 internal fn Broker.join(edit self, take costs: CostTable, name: Str) -> JobId fails OverBudget
     uses tasks {
   claim never panics except [out_of_serials]
@@ -164,7 +185,7 @@ internal fn Broker.join(edit self, take costs: CostTable, name: Str) -> JobId fa
 
 fn serial_after(serial: Int) -> Int { serial.checked_add(1) else out_of_serials() }
 
-fn out_of_serials() -> never { panic("one broker has had 2^63 jobs and stages") }
+fn out_of_serials() -> never { panic("one broker has had 2^63 jobs, stages and pauses") }
 
 internal fn Broker.declare(edit self, id: JobId, take costs: CostTable) fails OverBudget | Misuse
     uses tasks {
@@ -273,6 +294,7 @@ internal fn Broker.settle(edit self, id: JobId, kept: Size) -> Size fails Misuse
   if kept > held { fail Misuse.kept_too_many }
   was_over_goal = @ledger.is_over_goal()
   @ledger.settle(job, kept)
+  @footprint.note(@ledger.granted)
   size = @ledger.accounts[job].held
   reports.count_resize(edit @jobs[job].usage, held, size)
   reports.count_resize(edit @total, granted, @ledger.granted)

@@ -1,6 +1,14 @@
 // Stages: work that needs memory of its own, for which the jobs' goal is lowered while it runs.
 part of broker
 
+// The runtime keeps freed memory for a second or more before it hands it back to the system. Until
+// then, threads that allocate at the same moment take new memory beside it. So whoever is about to
+// use much of that memory first pauses.
+const pause_length = 1800ms
+
+// Less than this isn't worth a pause, since the runtime may leave as much idle anyway.
+const large_bytes = 32 << 20
+
 // Runs `stage` with room for `pages` of its own, which come off the goal until it ends, however it
 // ends. It first waits as `wait_for_cut` does, and fails without running `stage` if that fails. It
 // fails at once if `pages` and the other stages' room add up to more than the budget.
@@ -31,3 +39,10 @@ pub fn Lease.with_room<R: Owned, E>(
 }
 
 unique type Room { stage: Int } cleanup Memory.remove_room(stage)
+
+// A time limit neither shortens a pause nor fails it, or no wait with a short one could ever
+// succeed.
+fn end_pause(pause: Int) fails tasks.CancelReason {
+  Memory.end_pause(pause)
+  if tasks.cancel_reason() is some(reason) and reason is not :timed_out { fail reason }
+}

@@ -246,3 +246,118 @@ test "stages on several threads all end, within the budget, and leave it whole" 
 
   expect goal() == 12 and report().jobs.is_empty()
 }
+
+// With pages of this size, 32 of them are large.
+const mebibyte = 1 << 20
+
+fn millis<E>(run: fn() fails E) -> Int {
+  start = Clock.monotonic()
+  run()
+  (Clock.monotonic() - start).ms()
+}
+
+// Runs a job that has all 40 pages, and gives up just those that it has to.
+fn with_every_page<E>(work: fn(edit Lease) fails E) {
+  sim.set_max_delay(0ms)
+  with_lease(table_of(List.filled_by(41, pages => (pages, 40 - pages))), work)
+}
+
+// Waits for the cut in either way, and answers any recall that's already there.
+fn Lease.wait_either_way(edit self, is_on_lease: Bool) {
+  if is_on_lease {
+    return @wait_for_cut((_, _) => {})
+  }
+
+  @safe_point((_, _) => {})
+  wait_for_cut()
+}
+
+test "a wait pauses once after a large cut, whatever its time limit, and not after a small one"
+    with Memory = new(40, mebibyte) {
+  (is_on_lease, limit) = (each(false, true), each(0s, 1s, forever))
+  with_every_page(lease => {
+    pauses = [9, 8, 8, 0, 40, 0, 40, 0, 40, 0].map(budget => {
+      set_budget(budget)
+      millis(() => tasks.limit_waits(limit, () => lease.wait_either_way(is_on_lease)))
+    })
+
+    expect pauses == [0, 1800, 0, 0, 0, 1800, 0, 1800, 0, 1800]
+  })
+}
+
+test "a stage pauses for the pages of a job that has ended, and not if none were ever lent"
+    with Memory = new(40, mebibyte) {
+  sim.set_max_delay(0ms)
+  for pause_ms in [0, 1800] {
+    start = Clock.monotonic()
+    with_room(32, () => expect (Clock.monotonic() - start).ms() == pause_ms)
+    with_every_page(_ => {})
+  }
+}
+
+test "a job answers recalls during its pause, which takes no longer"
+    with Memory = new(40, mebibyte) {
+  with_every_page(lease => {
+    set_budget(8)
+    _ = tasks.all(
+      () => expect millis(() => lease.wait_for_cut((_, _) => {})) == 1800,
+      () => {
+        pause(1s)
+        expect report().jobs[0].is_waiting
+        expect millis(() => with_lease(CostTable.fixed(5), _ => {})) == 0
+      },
+    )
+
+    expect lease.pages.count() == 3
+  })
+}
+
+test "a stage goes on waiting if the goal falls below the pages held during its pause"
+    with Memory = new(40, mebibyte) {
+  sim.set_max_delay(0ms)
+  is_in_job = each(false, true)
+  start = Clock.monotonic()
+  _ = tasks.all(
+    () => with_every_page(lease => {
+      pause(2s)
+      lease.safe_point((_, _) => {})
+      pause(1s)
+      set_budget(36)
+      pause(1m)
+      lease.safe_point((_, _) => {})
+      pause(1m)
+    }),
+    () => {
+      pause(1s)
+      started = if is_in_job {
+        with_lease(CostTable.fixed(0), lease => {
+          lease.with_room(32, (_, _) => {}, _ => Clock.monotonic())
+        })
+      } else {
+        with_room(32, () => Clock.monotonic())
+      }
+
+      expect started - start == 63s
+    },
+  )
+}
+
+test "a stage that's canceled during its pause doesn't run" with Memory = new(40, mebibyte) {
+  is_on_lease = each(false, true)
+  with_every_page(lease => {
+    if not is_on_lease {
+      lease.declare(CostTable.fixed(0), (_, _) => {})
+    }
+
+    tasks.cancel_when(
+      () => if is_on_lease {
+        expect lease.with_room(32, (_, _) => {}, _ => panic("it ran")) fails :by_sibling
+      } else {
+        expect with_room(32, () => panic("it ran")) fails :by_sibling
+      },
+      () => pause(1s),
+    )
+
+    expect goal() == 40 and not lease.report().is_waiting
+  })
+}

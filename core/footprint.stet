@@ -1,0 +1,28 @@
+// How many pages' memory the process may still have. The runtime keeps what's freed, and only hands
+// it back to the system during a pause. So it's the most that were held since a pause began that
+// has now ended.
+
+// `peak` is the most pages that have been held since this pause began.
+data Pause { serial: Int, peak: Size }
+
+// Pauses may overlap, and are in the order that they began.
+pub type Footprint { pub readonly pages: Size = 0, pauses: List<Pause> = [] }
+
+pub fn Footprint.new() -> Footprint { Footprint {} }
+
+// Call this whenever the pages that are held have changed.
+pub fn Footprint.note(edit self, held: Size) {
+  @pages = max(@pages, held)
+  for edit pause in @pauses { pause.peak = max(pause.peak, held) }
+}
+
+pub fn Footprint.begin_pause(edit self, serial: Int, held: Size) {
+  @pauses.push(Pause { serial, peak: held })
+}
+
+// It also forgets any earlier pause, which has nothing to add and may never end.
+pub fn Footprint.end_pause(edit self, serial: Int) {
+  at = @pauses.find_where(pause => pause.serial == serial) else return
+  @pages = @pauses[at].peak
+  @pauses.remove_range(0, at + 1)
+}

@@ -19,6 +19,8 @@ run() {
   printf '%s\n' "$@" | xargs -n 1 -P 4 "$built/$program" || status=1
 }
 
+run stages direct isolated in_a_pool
+
 # Threads race for a cut's memory, so one run may be lucky.
 run stages $(for _ in $(seq 10); do echo four_threads two_jobs; done) no_lease no_lease no_lease
 run stage_starts $(seq 18)

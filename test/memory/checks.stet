@@ -1,6 +1,7 @@
 // What the programs in this folder check with.
 import broker { Pages }
 import io
+import queue
 import tasks
 
 // Ends the process unless the rule holds. A panic would end only the pool item that it's in.
@@ -54,4 +55,20 @@ pub fn load(size: Size) {
   for at in 0..size { index[at] = u8.wrap(at) }
   _ = tasks.sleep(300ms)
   check(index.count(byte => byte == 7) == size / 256, "the index holds what was written")
+}
+
+// Fills an index of many lists, and reads it. It never waits.
+pub fn load_lists(lists: Size, size: Size) {
+  index = List.filled_by(lists, number => List.filled(size, u8.wrap(number)))
+  for number, list in index {
+    check(list.count(byte => byte == u8.wrap(number)) == size, "the index holds what was written")
+  }
+}
+
+// Runs `work` as a pool's only item, which has to succeed.
+pub fn in_a_pool<E>(work: concurrent fn() fails E) {
+  queue.Queue<Int>.new(1).feed_workers(
+    start => check(start(0), "the pool takes the item"),
+    _ => work() catch _ { check(false, "the pool's item succeeds") },
+  )
 }

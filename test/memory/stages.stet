@@ -3,7 +3,9 @@
 import broker { Cost, CostTable, Lease, Memory }
 import cores
 import tasks
-import ./checks { check, check_contents, fill, load, peak_resident, wait_until }
+import ./checks {
+  check, check_contents, fill, in_a_pool, load, load_lists, peak_resident, wait_until,
+}
 
 const budget = 8192
 const room = 6144
@@ -12,6 +14,9 @@ fn main() {
   [name] = Env.args() else panic("give a workload's name")
   with Memory = broker.new(budget) {
     match "{name}" {
+      "direct" => index_and_grow_back()
+      "isolated" => tasks.isolated(index_and_grow_back)
+      "in_a_pool" => in_a_pool(index_and_grow_back)
       "four_threads" => run_own_stage(load_on_four_threads)
       "two_jobs" => cores.each(2, share_a_cut)
       "no_lease" => cores.each(5, thread => if thread == 0 { lend() } else { load_after_the_cut() })
@@ -43,6 +48,8 @@ fn run_own_stage<E>(stage: fn() fails E) {
     fill(edit lease.pages, 1)
   })
 }
+
+fn index_and_grow_back() { run_own_stage(() => load_lists(300_000, 1000)) }
 
 fn load_on_four_threads() { cores.each(4, _ => load(96 << 20)) }
 

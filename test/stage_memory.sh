@@ -24,4 +24,5 @@ run stages direct isolated in_a_pool
 # Threads race for a cut's memory, so one run may be lucky.
 run stages $(for _ in $(seq 10); do echo four_threads two_jobs; done) no_lease no_lease no_lease
 run stage_starts $(seq 18)
+run stage_ends $(seq 24)
 exit $status

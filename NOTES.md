@@ -26,7 +26,7 @@
    README.md lists, whether a job is called directly, on a thread, in a pool or in isolation. That
    includes the moments when pages are granted, recalled, or returned at a job's end. The allocator's
    rounding is allowed, as is the 1 MiB for each job. So once a wait for a cut ends, I can use the
-   memory that was returned, on any number of threads.
+   memory that was returned, on any number of threads, and once a stage ends, jobs can use its room.
 8. The pages that I keep hold what I wrote, new ones are all zeros, and no two jobs share one.
 9. Nothing that another job passes to the broker can make it panic under its lock, which would end mine.
 10. Unless I hold more than my table's largest size, I'm never asked for pages when I could keep them
@@ -92,6 +92,8 @@
 - A wait for a cut is only refused if that deadlock is still there once the job has answered its recall.
 - A wait for a cut pauses at most once. If the pages are over the goal again by then, it goes on
   waiting, and the memory that this further cut frees is for whoever waits for that.
+- A stage pauses at its end if its room, with that of every stage that's no larger, is 32 MiB or more.
+  It counts as running until then, so its job answers no recall. One that never started doesn't pause.
 - A stage's room is a cut like any other, so it can fail a waiting job with `OverBudget`.
 - If I lower the budget below the stages' room, those that are waiting start once no page is held. A
   new one fails with `NoRoom`, even if its room is 0.

@@ -57,7 +57,7 @@ fn main() {
 | `lease.is_recalled()` | Only asks, for a loop that has work to do to reach a safe point. |
 | `lease.declare(costs, save)` | Replaces the table. For a larger minimum it waits, and answers recalls meanwhile. It fails with `WouldDeadlock` if the wait could never end. |
 | `broker.set_budget(pages)` | Asks for a new budget, which may be 0. It needs no lease, and never waits or fails. |
-| `broker.with_room(pages, stage)` | Takes `pages` off the goal, waits until the pages held are within that, and runs `stage`. The room comes back however it ends. |
+| `broker.with_room(pages, stage)` | Takes `pages` off the goal, waits until the pages held are within that, and runs `stage`. The room comes back however it ends. A large stage may start and end 1.8 s later. |
 | `lease.with_room(pages, save, stage)` | The same, in the middle of a job. It waits as `lease.wait_for_cut` does. |
 | `broker.wait_for_cut()` | Waits until the pages held are within the latest goal. If it's canceled or times out, it fails and the goal stands. |
 | `lease.wait_for_cut(save)` | The same wait, for a job. It begins with a safe point, and answers recalls meanwhile. It also fails if `save` does, or with `WouldDeadlock` if no job could end the wait. |
@@ -124,10 +124,12 @@ Stet's runtime keeps freed memory for a second or more before it hands it back t
 until then new allocations may land beside it. So the broker pauses for 1.8 s:
 - Before a wait for a cut ends, and so before a stage starts, if the jobs have held at least 32 MiB
   more than the goal since the last pause. A job still answers recalls meanwhile.
+- After a stage with 32 MiB of room or more, before that comes back. Smaller stages that overlap
+  count together. `set_budget` never waits, so use `with_room` for memory that jobs will want again.
 
 A time limit neither shortens a pause nor makes it fail. After any other cancel, a wait fails once
-its pause is over. With a job in 512 MiB, cutting it to 128 and loading 384 MiB on four threads
-peaks at 519 MiB.
+its pause is over. With a job in 512 MiB, cutting it to 128, loading 384 MiB on four threads and
+growing back peaks at about 520 MiB.
 
 ## What to allow for beyond the budget
 The budget in force bounds the real memory that pages take, whether a job is called directly, on a

@@ -147,6 +147,7 @@ Eager is Memory {
     cut_signal,
     begin_pause,
     end_pause,
+    is_large_stage,
     join,
     declare,
     await_cut,

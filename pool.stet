@@ -162,6 +162,13 @@ internal fn Broker.end_pause(edit self, pause: Int) {
   @footprint.end_pause(pause)
 }
 
+// Small stages count as large when they add up, but not just for running beside a large one.
+internal fn Broker.is_large_stage(self, stage: Int) -> Bool {
+  claim never panics
+
+  @is_large(@rooms.total_up_to(stage))
+}
+
 fn Broker.is_large(self, pages: Int) -> Bool { pages >= large_bytes.ceil_div(@page_size) }
 
 internal fn Broker.join(edit self, take costs: CostTable, name: Str) -> JobId fails OverBudget

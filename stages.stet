@@ -2,8 +2,9 @@
 part of broker
 
 // The runtime keeps freed memory for a second or more before it hands it back to the system. Until
-// then, threads that allocate at the same moment take new memory beside it. So whoever is about to
-// use much of that memory first pauses.
+// then, threads that allocate at the same moment take new memory beside it. And in a pool item or
+// an isolated call, small allocations aren't even freed until the thread is idle. So there's a
+// pause whenever much memory passes between the jobs and a stage.
 const pause_length = 1800ms
 
 // Less than this isn't worth a pause, since the runtime may leave as much idle anyway.
@@ -11,16 +12,15 @@ const large_bytes = 32 << 20
 
 // Runs `stage` with room for `pages` of its own, which come off the goal until it ends, however it
 // ends. It first waits as `wait_for_cut` does, and fails without running `stage` if that fails. It
-// fails at once if `pages` and the other stages' room add up to more than the budget.
+// fails at once if `pages` and the other stages' room add up to more than the budget. A large stage
+// pauses for under two seconds at its end, so that the jobs can use its memory.
 //
 // It isn't a safe point, so a job should call `Lease.with_room` instead.
 pub fn with_room<R: Owned, E>(pages: Size, stage: fn() -> R fails E) -> R
     fails E | NoRoom | tasks.CancelReason uses Memory, tasks {
   room = Room { stage: Memory.add_room(pages) }
   wait_for_cut()
-  result = stage()
-  _ = take room
-  result
+  room.run(stage)
 }
 
 // The same, in the middle of a job, which may have to give up some of its own pages. It waits as
@@ -33,12 +33,24 @@ pub fn Lease.with_room<R: Owned, E>(
 ) -> R fails E | NoRoom | WouldDeadlock | tasks.CancelReason uses Memory, tasks {
   room = Room { stage: Memory.add_room(pages) }
   @wait_for_cut(save)
-  result = stage(edit self)
-  _ = take room
-  result
+  room.run(() => stage(edit self))
 }
 
 unique type Room { stage: Int } cleanup Memory.remove_room(stage)
+
+// A stage that has started. Its cleanup comes before its room's, after a failure or a panic too.
+unique type Running { stage: Int } cleanup pause_after(stage)
+
+fn Room.run<R: Owned, E>(take self, stage: fn() -> R fails E) -> R fails E {
+  running = Running { stage: @stage }
+  result = stage()
+  _ = take running
+  result
+}
+
+fn pause_after(stage: Int) {
+  if Memory.is_large_stage(stage) { _ = tasks.sleep(pause_length) }
+}
 
 // A time limit neither shortens a pause nor fails it, or no wait with a short one could ever
 // succeed.

@@ -361,3 +361,52 @@ test "a stage that's canceled during its pause doesn't run" with Memory = new(40
     expect goal() == 40 and not lease.report().is_waiting
   })
 }
+
+type StageEnd = returns | breaks | times_out | is_canceled | panics
+
+test "a large stage keeps its room through a pause, however it ends"
+    with Memory = new(40, mebibyte) {
+  sim.set_max_delay(0ms)
+  sim.allow_panics(1)
+  (ending, room) = (each(StageEnd.all), each(31, 32))
+  (took, goal_meanwhile) = tasks.all(
+    () => millis(() => match ending {
+      :returns => with_room(room, () => pause(1s))
+      :breaks => expect with_room(room, () => {
+        pause(1s)
+        fail Broken {}
+      }) fails Broken {}
+      :times_out => tasks.limit_waits(1s, () => with_room(room, () => pause(1h)))
+      :is_canceled => tasks.cancel_when(() => with_room(room, () => pause(1h)), () => pause(1s))
+      :panics => expect tasks.isolated(() => with_room(room, () => {
+        pause(1s)
+        panic("a bug")
+      })) fails tasks.StopReport { .. }
+    }),
+    () => {
+      pause(2700ms)
+      goal()
+    },
+  )
+
+  expect (took, goal_meanwhile) == if room == 32 { (2800, 8) } else { (1000, 40) }
+  expect goal() == 40
+}
+
+test "a large stage whose wait fails gives its room back at once" with Memory = new(40, mebibyte) {
+  with_every_page(_ => {
+    took = millis(() => {
+      expect tasks.limit_waits(1s, () => with_room(32, () => panic("it ran"))) fails :timed_out
+    })
+
+    expect took == 1000 and goal() == 40
+  })
+}
+
+test "small stages pause when they add up, but not for running beside a large one"
+    with Memory = new(100, mebibyte) {
+  sim.set_max_delay(0ms)
+  with_room(32, () => with_room(16, () => {
+    expect [15, 16].map(room => millis(() => with_room(room, () => {}))) == [0, 1800]
+  }))
+}

@@ -65,4 +65,10 @@ pub fn Rooms.remove(edit self, stage: Int) {
   @rooms.retain(room => room.stage != stage)
 }
 
+// Adds up this stage's room and every other that's no larger.
+pub fn Rooms.total_up_to(self, stage: Int) -> Int {
+  own = @rooms.first_where(room => room.stage == stage) else return 0
+  @rooms.sum(room => if room.pages <= own.pages { room.pages } else { 0 })
+}
+
 fn Rooms.left(self) -> Int { @budget - @rooms.sum(room => room.pages) }

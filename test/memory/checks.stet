@@ -30,6 +30,11 @@ pub fn allowance(budget_bytes: Int, threads: Int, jobs: Int) -> Int {
 // What README.md adds to that for a program that runs stages.
 pub const stage_allowance = 32 << 20
 
+// Returns the process limit that README.md gives.
+pub fn process_limit(budget: Size, page_size: Size, threads: Int, jobs: Int) -> Int {
+  budget * page_size + allowance(budget * page_size, threads, jobs)
+}
+
 pub fn fill(edit pages: Pages, mark: u8) {
   for number in 0..pages.count() { pages.at(number).fill(mark) }
 }

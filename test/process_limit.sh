@@ -1,0 +1,6 @@
+#!/bin/sh
+# Checks that jobs run under the process limit that README.md gives.
+. test/memory/common.sh
+
+run limited direct:8192 isolated:8192 in_a_pool:8192 direct:16384 isolated:16384 in_a_pool:16384
+exit $status

@@ -3,4 +3,8 @@
 . test/memory/common.sh
 
 run limited direct:8192 isolated:8192 in_a_pool:8192 direct:16384 isolated:16384 in_a_pool:16384
+
+# These spend most of their time asleep.
+at_once=4
+run drawn_limits $(seq 24)
 exit $status

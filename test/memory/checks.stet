@@ -2,6 +2,7 @@
 import broker { Pages }
 import io
 import queue
+import random { Rng }
 import tasks
 
 // Ends the process unless the rule holds. A panic would end only the pool item that it's in.
@@ -33,6 +34,12 @@ pub const stage_allowance = 32 << 20
 // Returns the process limit that README.md gives.
 pub fn process_limit(budget: Size, page_size: Size, threads: Int, jobs: Int) -> Int {
   budget * page_size + allowance(budget * page_size, threads, jobs)
+}
+
+// From 32 bytes to 4 MiB. Half of them are powers of two.
+pub fn any_page_size(edit rng: Rng) -> Size {
+  power = 32 << rng.below(17)
+  if rng.below(2) == 0 { power } else { power + rng.below(power) }
 }
 
 pub fn fill(edit pages: Pages, mark: u8) {

@@ -6,7 +6,7 @@ import cores
 import queue
 import random { Rng }
 import tasks
-import ./checks { allowance, check, check_contents, fill, peak_resident }
+import ./checks { allowance, any_page_size, check, check_contents, fill, peak_resident }
 
 const budget_bytes = 256 << 20
 const jobs_per_thread = 6
@@ -35,12 +35,6 @@ fn main() {
       "real memory stays within the allowance",
     )
   }
-}
-
-// From 32 bytes to 4 MiB. Half of them are powers of two.
-fn any_page_size(edit rng: Rng) -> Size {
-  power = 32 << rng.below(17)
-  if rng.below(2) == 0 { power } else { power + rng.below(power) }
 }
 
 // Runs two jobs at a time, or two in a row, each pair in a way of its own.

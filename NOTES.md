@@ -27,6 +27,7 @@
    includes the moments when pages are granted, recalled, or returned at a job's end. The allocator's
    rounding is allowed, as is the 1 MiB for each job. So once a wait for a cut ends, I can use the
    memory that was returned, on any number of threads, and once a stage ends, jobs can use its room.
+   Where README.md says that no pause can help, it stays within the process limit that README.md gives.
 8. The pages that I keep hold what I wrote, new ones are all zeros, and no two jobs share one.
 9. Nothing that another job passes to the broker can make it panic under its lock, which would end mine.
 10. Unless I hold more than my table's largest size, I'm never asked for pages when I could keep them
@@ -41,6 +42,7 @@
     running, and never below 0. However a stage ends, its room comes back. So when no stage is left,
     the goal is that budget.
 16. A stage starts only once the pages held are within the goal.
+17. Under the process limit that README.md gives for my budget, no job is stopped for its pages.
 
 ## Other rules
 - A page is real memory: a block of bytes that the broker lends and takes back. A job's other memory

@@ -104,6 +104,7 @@ lease.with_room(
   ends, even if its wait failed.
 - If its room and the other stages' add up to more than the budget, it fails at once with `NoRoom`,
   which gives the room `left`, and changes nothing.
+- Ask for all the room that the stage really takes. 300,000 lists of 1,000 bytes take about 345 MiB.
 - A job's stage is given the lease. Other jobs and stages that need its pages wait until it reaches a
   safe point, so a long one should.
 - Any job may wait this way, whoever asked for the cut, and several may at once. Recalls are chosen as
@@ -131,6 +132,18 @@ A time limit neither shortens a pause nor makes it fail. After any other cancel,
 its pause is over. With a job in 512 MiB, cutting it to 128, loading 384 MiB on four threads and
 growing back peaks at about 520 MiB.
 
+**Set the process's limit, as below, if you run large stages.** The runtime then gives back freed
+memory as it nears the limit. Without one, the process can take a stage's room twice over, such as
+870 MiB on a budget of 512, in these cases:
+- Another thread or task computes during a pause. The runtime only hands memory back while the whole
+  process is idle, so this is usual if other jobs run beside the stage.
+- The stage is in a pool item or an isolated call, and frees small allocations without waiting, as
+  lists do when they grow.
+- A pause is cut short, which happens from 5 s after its task's cancel or deadline.
+
+In those cases allow all of the limit, in place of the allowance below. Under `STET_MEMORY=605M`, the
+first two peak at about 560 MiB.
+
 ## What to allow for beyond the budget
 The budget in force bounds the real memory that pages take, whether a job is called directly, on a
 thread, in a pool or in isolation. Each job allocates its own pages, in blocks of about 512 KiB, and
@@ -140,13 +153,25 @@ frees them before they're lent again. On top of the budget, and of your program'
 |-|-|
 | Each running job | 1 MiB, mostly the unused end of its last block |
 | Each thread that runs jobs | 8 MiB, of freed blocks that the runtime keeps for it |
-| A program that runs stages or cuts | 32 MiB, of freed memory that the runtime leaves idle |
 | The allocator's rounding | 1% of the budget, or about 2% if the page size isn't a power of two |
+| Stages and cuts, if you use any | 32 MiB, of freed memory that the runtime leaves idle |
 
 So one job with 512 MiB brings a process to 519 MiB, and four threads that compete for it to about 535.
 - Keep pages to 768 KiB or less. The allocator may round a larger one up by as much as a quarter.
 - The process may not get smaller when jobs end, since the runtime keeps freed memory to use again.
 - A job's pages count toward the `memory` limit of the pool item or isolated call that it's in.
+
+### The process's limit
+Stet stops a pool item or an isolated call once seven eighths of the process's limit is in use, so the
+limit has to be higher than that. It comes from `STET_MEMORY`, or else from the cgroup or the machine.
+Add up your largest budget, your program's own memory and the first three rows above. Then:
+
+| Page size | Set the limit to | For one job in 512 MiB | In 1 GiB |
+|-|-|-|-|
+| A power of two up to 512 KiB, as the default is | 1.15 times that | `STET_MEMORY=605M` | `1200M` |
+| Any other | 1.45 times that | `771M` | `1528M` |
+
+The least that Stet takes is `16M`. A server stops work at three quarters, so there add a fifth more.
 
 ## The demo
     stet build demo/main.stet -o tmp/demo && tmp/demo

@@ -33,7 +33,9 @@ pub const stage_allowance = 32 << 20
 
 // Returns the process limit that README.md gives.
 pub fn process_limit(budget: Size, page_size: Size, threads: Int, jobs: Int) -> Int {
-  budget * page_size + allowance(budget * page_size, threads, jobs)
+  is_round = page_size <= 512 << 10 and (page_size & (page_size - 1)) == 0
+  total = budget * page_size + allowance(budget * page_size, threads, jobs)
+  total * (if is_round { 115 } else { 145 }) / 100
 }
 
 // From 32 bytes to 4 MiB. Half of them are powers of two.

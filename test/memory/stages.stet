@@ -4,7 +4,8 @@ import broker { Cost, CostTable, Lease, Memory }
 import cores
 import tasks
 import ./checks {
-  check, check_contents, fill, in_a_pool, load, load_lists, peak_resident, wait_until,
+  check, check_contents, fill, in_a_pool, load, load_lists, peak_resident, process_limit,
+  wait_until,
 }
 
 const budget = 8192
@@ -20,6 +21,9 @@ fn main() {
       "four_threads" => run_own_stage(load_on_four_threads)
       "two_jobs" => cores.each(2, share_a_cut)
       "no_lease" => cores.each(5, thread => if thread == 0 { lend() } else { load_after_the_cut() })
+      "busy_isolated" => with_limit(() => keep_busy(() => tasks.isolated(index_and_grow_back)))
+      "busy_threads" => with_limit(() => keep_busy(() => run_own_stage(load_on_four_threads)))
+      "growing_lists" => with_limit(() => tasks.isolated(() => run_own_stage(grow_lists)))
       else => panic("there's no such workload")
     }
   }
@@ -52,6 +56,24 @@ fn run_own_stage<E>(stage: fn() fails E) {
 fn index_and_grow_back() { run_own_stage(() => load_lists(300_000, 1000)) }
 
 fn load_on_four_threads() { cores.each(4, _ => load(96 << 20)) }
+
+// README.md's cure for what no pause can prevent.
+fn with_limit<E>(work: fn() fails E) {
+  tasks.set_process_memory_limit(process_limit(budget, 64 << 10, threads: 1, jobs: 1))
+  work()
+}
+
+// Runs `work` beside a task that never lets the thread be idle.
+fn keep_busy<E>(work: fn() fails E) {
+  tasks.cancel_when(work, () => while tasks.yield_now() {})
+}
+
+// In isolation, what each list outgrows isn't freed at once.
+fn grow_lists() {
+  var places = Map<Int, List<Int>>()
+  for at in 0..30_000_000 { places.get_or_insert(at % 937_500, []).push(at) }
+  check(places.size == 937_500, "the index has every key")
+}
 
 fn share_a_cut(job: Int) {
   broker.with_lease(costs(jobs: 2), lease => {

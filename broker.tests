@@ -1,5 +1,7 @@
 import cores
+import io
 import sim
+import system { FakeDisk }
 import ./core/helpers { table_of }
 
 // The more pages the better, up to `most`.
@@ -628,6 +630,36 @@ test "newcomers in line start in order, even if a later one's pages are free fir
 
   // The first job ends at 11 s, and the second answers its recall at 21 s.
   expect waits == [0, 1, 21, 21]
+}
+
+// README.md's way to give up on a wait.
+fn start_within<E>(max_wait: Duration, pages: Size, work: fn(edit Lease) fails E) {
+  tasks.limit_waits(max_wait, () => with_lease(CostTable.fixed(pages), work))
+}
+
+test "a limit on the wait to start ends that wait, and leaves a job that has started alone"
+    with Memory = new(100), Fs, Disk, FileInfo, FileControl = FakeDisk.new() {
+  sim.set_max_delay(0ms)
+  start = Clock.monotonic()
+  _ = tasks.all(
+    () => start_within(1s, 80, _ => {
+      expect tasks.sleep(2s) is :woke
+      io.save("output", "sorted")
+    }),
+    () => {
+      pause(100ms)
+      expect start_within(1s, 50, never_work) fails :timed_out
+      expect Clock.monotonic() - start == 1100ms and report().jobs.size == 2
+    },
+    () => {
+      pause(200ms)
+      with_lease(CostTable.fixed(20), _ => {
+        expect Clock.monotonic() - start == 1100ms and holdings() == [(80, 80), (20, 20)]
+      })
+    },
+  )
+
+  expect io.read_text("output") == "sorted"
 }
 
 fn budget_and_goal() -> (Size, Size) { (report().budget, report().goal) }

@@ -662,6 +662,31 @@ test "a limit on the wait to start ends that wait, and leaves a job that has sta
   expect io.read_text("output") == "sorted"
 }
 
+type Seconds = Int where 0 <= it <= 3
+data Errand { delay: Seconds, max_wait: Seconds, pages: Amount, length: Seconds }
+
+test "a job either starts within its limit and runs undisturbed, or leaves just when that runs out" (
+  errands: [Errand; 4],
+) with Memory = new(8, 1) {
+  sim.set_max_delay(0ms)
+  tasks.each_index(4, job => {
+    Errand { delay, max_wait, pages, length } = errands[job]
+    pause(1s * delay)
+    deadline = Clock.monotonic() + 1s * max_wait
+    must_wait = report().granted + pages > 8 or waiters().has(true)
+    var has_run = false
+    start_within(1s * max_wait, pages, _ => {
+      has_run = true
+      expect Clock.monotonic() <= deadline
+      expect tasks.sleep(1s * length) is :woke and not tasks.is_canceled()
+    }) catch :timed_out {
+      expect must_wait and not has_run and Clock.monotonic() == deadline
+    }
+  })
+
+  expect report().jobs.is_empty()
+}
+
 fn budget_and_goal() -> (Size, Size) { (report().budget, report().goal) }
 
 // Runs a job of a fixed size that joins after `delay`, and stays for a minute once it has started.

@@ -43,6 +43,7 @@
     the goal is that budget.
 16. A stage starts only once the pages held are within the goal.
 17. Under the process limit that README.md gives for my budget, no job is stopped for its pages.
+18. A limit on the wait to start never affects a job or a stage that has started.
 
 ## Other rules
 - A page is real memory: a block of bytes that the broker lends and takes back. A job's other memory

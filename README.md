@@ -51,16 +51,16 @@ fn main() {
 |-|-|
 | `broker.new(budget, page_size)` | Makes a broker, to provide as `Memory` around your threads or tasks. Pages are 64 KiB by default. |
 | `CostTable.new(minimum, larger)` | Makes a table from `Cost { pages, spill }` rows. `sampled` makes one from a formula, and `fixed` is for a job with one size. |
-| `broker.with_lease(costs, name, work)` | Waits for the job's minimum, and runs `work`. The pages go back when it returns, fails or panics. |
+| `broker.with_lease(costs, name, max_wait, work)` | Waits for the job's minimum, and runs `work`. `name` and `max_wait` are optional. The pages go back when it returns, fails or panics. |
 | `lease.pages` | The memory: `count()`, `at(n)` for a page's bytes, `swap(a, b)` and `record_spill(bytes)`. |
 | `lease.safe_point(save)` | Answers a recall by calling `save(pages, keep)`, or adds zeroed pages that are on offer. It never waits for another job. |
 | `lease.is_recalled()` | Only asks, for a loop that has work to do to reach a safe point. |
 | `lease.declare(costs, save)` | Replaces the table. For a larger minimum it waits, and answers recalls meanwhile. It fails with `WouldDeadlock` if the wait could never end. |
 | `broker.set_budget(pages)` | Asks for a new budget, which may be 0. It needs no lease, and never waits or fails. |
-| `broker.with_room(pages, stage)` | Takes `pages` off the goal, waits until the pages held are within that, and runs `stage`. The room comes back however it ends. A large stage may start and end 1.8 s later. |
-| `lease.with_room(pages, save, stage)` | The same, in the middle of a job. It waits as `lease.wait_for_cut` does. |
+| `broker.with_room(pages, max_wait, stage)` | Takes `pages` off the goal, waits until the pages held are within that, and runs `stage`. The room comes back however it ends. A large stage may start and end 1.8 s later. |
+| `lease.with_room(pages, max_wait, save, stage)` | The same, in the middle of a job. It waits as `lease.wait_for_cut` does. |
 | `broker.wait_for_cut()` | Waits until the pages held are within the latest goal. If it's canceled or times out, it fails and the goal stands. |
-| `lease.wait_for_cut(save)` | The same wait, for a job. It begins with a safe point, and answers recalls meanwhile. It also fails if `save` does, or with `WouldDeadlock` if no job could end the wait. |
+| `lease.wait_for_cut(max_wait, save)` | The same wait, for a job. It begins with a safe point, and answers recalls meanwhile. It also fails if `save` does, or with `WouldDeadlock` if no job could end the wait. |
 | `broker.report()`, `lease.report()` | Pages held, grants, recalls and bytes spilled. The broker's also has the `budget` in force and the `goal`. |
 
 - A table gives the spill *from now on*, so include the cost of writing out what's in the pages that
@@ -72,7 +72,12 @@ fn main() {
 - Pages above the largest size that saves anything always go back.
 - Recalls are requests. A job that never reaches a safe point keeps newcomers waiting, and so does one
   that holds a lease while it waits for a second lease, or for anything else that needs those pages.
-  To give up on a wait, put `tasks.limit_waits` around it.
+- To give up on a wait to start, pass `max_wait`, as in `broker.with_lease(costs, max_wait: 1s, work)`
+  or `broker.with_room(60, max_wait: 1s, stage)`. If that runs out, the call fails with `:timed_out`
+  without running anything, and a job leaves the queue. With `0s`, it starts only if it needn't wait
+  for another job. The limit never affects work that has started, or `save`. A real cancel does.
+- Put `tasks.limit_waits` around `declare` or `broker.wait_for_cut` to give up on those. It covers
+  everything inside it, including `save`, so around `with_lease` or `with_room` it stops the work too.
 - A running job that asks to grow may go ahead of a queued newcomer. This can keep the newcomer
   waiting for as long as that job runs.
 

@@ -40,10 +40,12 @@ pub fn new(budget: Size, page_size: PageSize = 64 << 10) -> Broker uses tasks {
 
 // Waits until the job has its minimum, and then runs `work`. Its pages go back however that ends.
 // It fails without running `work` if the minimum is over the budget, even by a cut while it waits,
-// or if the wait is canceled. `name` is for reports.
+// or if the wait is canceled. After `max_wait` it fails with `:timed_out`, and that limit has no
+// effect on `work`. `name` is for reports.
 pub fn with_lease<R: Owned, E>(
   take table: CostTable,
   name: Str = "",
+  max_wait: Duration = forever,
   work: fn(edit Lease) -> R fails E,
 ) -> R fails E | OverBudget | tasks.CancelReason uses Memory, tasks {
   // Whether it returns or fails, a job that has joined frees all its pages, and then leaves.
@@ -62,7 +64,7 @@ pub fn with_lease<R: Owned, E>(
   var lease = Lease { pages: Pages { page_size, blocks: Blocks.new(page_size), membership } }
 
   result = {
-    lease.wait_to_start()
+    tasks.limit_waits(max_wait, () => lease.wait_to_start())
     work(edit lease)
   } catch e {
     lease.pages.free()
@@ -212,9 +214,12 @@ pub fn Lease.declare<E>(edit self, take table: CostTable, save: fn(edit Pages, S
 // It fails if `save` does, or if the wait is canceled or times out. It may fail with
 // `WouldDeadlock` if the running jobs' minimums are over the goal and every other job is waiting
 // too. The goal and the job's table stand however it ends, and pages that were returned stay
-// returned.
-pub fn Lease.wait_for_cut<E>(edit self, save: fn(edit Pages, Size) fails E)
-    fails E | WouldDeadlock | tasks.CancelReason uses Memory, tasks {
+// returned. `max_wait` limits only the time spent waiting for other jobs, and never stops `save`.
+pub fn Lease.wait_for_cut<E>(
+  edit self,
+  max_wait: Duration = forever,
+  save: fn(edit Pages, Size) fails E,
+) fails E | WouldDeadlock | tasks.CancelReason uses Memory, tasks {
   spec job = (old self).id()
 
   // It only succeeds after a safe point, once the broker says that the pages are within the goal.
@@ -238,7 +243,7 @@ pub fn Lease.wait_for_cut<E>(edit self, save: fn(edit Pages, Size) fails E)
   claim Memory.withdraw(job) returned _ except [save]
 
   Memory.await_cut(@id()) catch Misuse(misuse) { misuse.stop() }
-  @yield_to_cut(save) catch e {
+  @yield_to_cut(max_wait, save) catch e {
     @withdraw()
     fail e
   }
@@ -274,20 +279,24 @@ fn Lease.wait_for_minimum<E>(edit self, save: fn(edit Pages, Size) fails E)
   }
 }
 
-fn Lease.yield_to_cut<E>(edit self, save: fn(edit Pages, Size) fails E)
+fn Lease.yield_to_cut<E>(edit self, max_wait: Duration, save: fn(edit Pages, Size) fails E)
     fails E | WouldDeadlock | tasks.CancelReason {
+  var left = max_wait
   @safe_point(save)
-  @yield_until_within_goal(save)
+  @yield_until_within_goal(edit left, save)
   pause = Memory.begin_pause() else return
   @yield_for(pause_length, save)
   end_pause(pause)
-  @yield_until_within_goal(save)
+  @yield_until_within_goal(edit left, save)
 }
 
-fn Lease.yield_until_within_goal<E>(edit self, save: fn(edit Pages, Size) fails E)
-    fails E | WouldDeadlock | tasks.CancelReason {
+fn Lease.yield_until_within_goal<E>(
+  edit self,
+  edit left: Duration,
+  save: fn(edit Pages, Size) fails E,
+) fails E | WouldDeadlock | tasks.CancelReason {
   while Memory.is_over_goal() {
-    match @wait_for_news() {
+    match spend(edit left, () => @wait_for_news()) {
       :recall(_) => @safe_point(save)
       :refusal => fail WouldDeadlock {}
       :nothing | :offer | :over_budget(_) | :cut_done => {}
@@ -298,14 +307,23 @@ fn Lease.yield_until_within_goal<E>(edit self, save: fn(edit Pages, Size) fails 
 // Sleeps for `time` in all, even past a deadline, and answers recalls meanwhile.
 fn Lease.yield_for<E>(edit self, time: Duration, save: fn(edit Pages, Size) fails E) fails E {
   var left = time
-  while left > 0s {
-    // The deadline stands in for a clock, which callers would have to grant to this package.
-    left = as_cleanup(() => tasks.limit_waits(left, () => {
-      if @id().signal.wait_until(() => @is_recalled()) { tasks.deadline_left() } else { 0s }
-    }))
-
-    if @is_recalled() { @safe_point(save) }
+  loop {
+    is_recalled =
+      as_cleanup(() => spend(edit left, () => @id().signal.wait_until(() => @is_recalled())))
+    if not is_recalled { return }
+    @safe_point(save)
   }
+}
+
+// Runs a wait with a limit of `left`, and takes off the time that it took. The deadline stands in
+// for a clock, which callers would have to grant to this package.
+fn spend<R: Owned, E>(edit left: Duration, wait: fn() -> R fails E) -> R fails E {
+  limit = left
+  tasks.limit_waits(limit, () => {
+    result = wait()
+    left = tasks.deadline_left()
+    result
+  })
 }
 
 // A job that hasn't started holds nothing, so it's never recalled, or refused for a deadlock.

@@ -632,9 +632,8 @@ test "newcomers in line start in order, even if a later one's pages are free fir
   expect waits == [0, 1, 21, 21]
 }
 
-// README.md's way to give up on a wait.
 fn start_within<E>(max_wait: Duration, pages: Size, work: fn(edit Lease) fails E) {
-  tasks.limit_waits(max_wait, () => with_lease(CostTable.fixed(pages), work))
+  with_lease(CostTable.fixed(pages), max_wait: max_wait, work)
 }
 
 test "a limit on the wait to start ends that wait, and leaves a job that has started alone"
@@ -660,6 +659,26 @@ test "a limit on the wait to start ends that wait, and leaves a job that has sta
   )
 
   expect io.read_text("output") == "sorted"
+}
+
+test "a limit of 0 starts a job only if it needn't wait, even for a recall"
+    with Memory = new(100, 4) {
+  with_lease(table_of([(10, 1000), (90, 0)]), lease => {
+    start_within(0s, 10, _ => expect tasks.sleep(1h) is :woke)
+    expect start_within(0s, 11, never_work) fails :timed_out
+    expect holdings() == [(90, 90)] and not lease.is_recalled()
+  })
+}
+
+test "a real cancel reaches a job with a limit, whether it's running or waiting"
+    with Memory = new(100, 4) {
+  tasks.cancel_when(
+    () => start_within(1s, 80, _ => {
+      expect start_within(1h, 50, never_work) fails :by_sibling
+      expect tasks.sleep(1h) is :canceled
+    }),
+    () => pause(1m),
+  )
 }
 
 type Seconds = Int where 0 <= it <= 3

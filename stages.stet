@@ -15,11 +15,16 @@ const large_bytes = 32 << 20
 // fails at once if `pages` and the other stages' room add up to more than the budget. A large stage
 // pauses for under two seconds at its end, so that the jobs can use its memory.
 //
+// `max_wait` limits only the wait, and has no effect on `stage`.
+//
 // It isn't a safe point, so a job should call `Lease.with_room` instead.
-pub fn with_room<R: Owned, E>(pages: Size, stage: fn() -> R fails E) -> R
-    fails E | NoRoom | tasks.CancelReason uses Memory, tasks {
+pub fn with_room<R: Owned, E>(
+  pages: Size,
+  max_wait: Duration = forever,
+  stage: fn() -> R fails E,
+) -> R fails E | NoRoom | tasks.CancelReason uses Memory, tasks {
   room = Room { stage: Memory.add_room(pages) }
-  wait_for_cut()
+  tasks.limit_waits(max_wait, wait_for_cut)
   room.run(stage)
 }
 
@@ -28,11 +33,12 @@ pub fn with_room<R: Owned, E>(pages: Size, stage: fn() -> R fails E) -> R
 pub fn Lease.with_room<R: Owned, E>(
   edit self,
   pages: Size,
+  max_wait: Duration = forever,
   save: fn(edit Pages, Size) fails E,
   stage: fn(edit Lease) -> R fails E,
 ) -> R fails E | NoRoom | WouldDeadlock | tasks.CancelReason uses Memory, tasks {
   room = Room { stage: Memory.add_room(pages) }
-  @wait_for_cut(save)
+  @wait_for_cut(max_wait, save)
   room.run(() => stage(edit self))
 }
 

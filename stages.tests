@@ -410,3 +410,59 @@ test "small stages pause when they add up, but not for running beside a large on
     expect [15, 16].map(room => millis(() => with_room(room, () => {}))) == [0, 1800]
   }))
 }
+
+test "a limit on a stage's wait ends that wait, and affects neither `save` nor the stage"
+    with Memory = new(40, mebibyte) {
+  (is_on_lease, room) = (each(false, true), each(8, 32))
+  with_every_page(lease => {
+    took = millis(() => if is_on_lease {
+      with_lease(CostTable.fixed(0), other => {
+        expect other.with_room(
+          room,
+          max_wait: 1s,
+          (_, _) => {},
+          _ => panic("it ran"),
+        ) fails :timed_out
+      })
+    } else {
+      expect with_room(room, max_wait: 1s, () => panic("it ran")) fails :timed_out
+    })
+
+    expect took == 1000 and goal() == 40 and not lease.is_recalled()
+    if is_on_lease {
+      lease.with_room(room, max_wait: 0s, (_, _) => sleep_well(), _ => sleep_well())
+    } else {
+      lease.declare(CostTable.fixed(0), (_, _) => {})
+      with_room(room, max_wait: 0s, sleep_well)
+    }
+  })
+}
+
+fn sleep_well() { expect tasks.sleep(1m) is :woke }
+
+test "a recall doesn't renew the limit on a job's wait" with Memory = new(40, mebibyte) {
+  sim.set_max_delay(0ms)
+  with_lease(table_of([(0, 9000), (20, 0)]), _ => {
+    with_lease(table_of([(0, 1000), (10, 900), (20, 0)]), lease => {
+      var asked = List<Size>()
+      _ = tasks.all(
+        () => {
+          took = millis(() => {
+            expect lease.with_room(
+              21,
+              max_wait: 2s,
+              (_, keep) => asked.push(keep),
+              _ => {},
+            ) fails :timed_out
+          })
+
+          expect took == 2000 and asked == [10, 0]
+        },
+        () => {
+          pause(1s)
+          set_budget(21)
+        },
+      )
+    })
+  })
+}

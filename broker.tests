@@ -1218,6 +1218,23 @@ test "a lone job's wait for a cut below its minimum is refused, once it has answ
   })
 }
 
+test "a refused wait for a cut says that the minimums are over the goal" with Memory = new(100) {
+  with_lease(table_of([(40, 1000), (100, 0)]), lease => {
+    var asked = List<Size>()
+    set_budget(35)
+    message = {
+      tasks.limit_waits(0s, () => lease.wait_for_cut((_, keep) => asked.push(keep)))
+      "it succeeded"
+    } catch WouldDeadlock(error) {
+      "{error}"
+    }
+
+    expect asked == [40]
+    expect message
+      == "waiting for the cut would deadlock, as the running jobs' minimums add up to 40 pages, over the goal of 35"
+  })
+}
+
 test "a wait for a cut isn't refused if the goal rises while the job saves"
     with Memory = new(100, 4) {
   with_lease(elastic(50, 100), lease => {

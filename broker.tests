@@ -1235,6 +1235,32 @@ test "a refused wait for a cut says that the minimums are over the goal" with Me
   })
 }
 
+test "whichever wait is refused, its error gives that wait's cause" (
+  minimums: [Amount; 3],
+  grows: [Bool; 3],
+  goal: Goal,
+) with Memory = new(24, 1) {
+  tasks.each_index(3, job => with_lease(elastic(minimums[job], 8), lease => {
+    pause(1s)
+    set_budget(goal)
+    {
+      if grows[job] {
+        lease.declare(CostTable.fixed(minimums[job] + 1), (_, _) => {}) catch OverBudget(_) {}
+      } else {
+        lease.wait_for_cut((_, _) => {})
+      }
+    } catch WouldDeadlock(error) {
+      total = report().jobs.sum(each => each.minimum)
+      if grows[job] {
+        expect "{error}".starts_with("waiting for more memory")
+      } else {
+        expect total > goal and not "{error}".contains("more memory")
+        expect "{error}".ends_with("minimums add up to {total} pages, over the goal of {goal}")
+      }
+    }
+  }))
+}
+
 test "a wait for a cut isn't refused if the goal rises while the job saves"
     with Memory = new(100, 4) {
   with_lease(elastic(50, 100), lease => {

@@ -1,10 +1,7 @@
 # Notes
 
 ## Open questions about the spec
-- Should a job's own wait for a cut fail when no job could ever end it? The ticket says that it waits.
-  But if the running jobs' minimums are over the goal and every job is waiting, they'd all sleep until
-  some other thread raised the goal, and there may be none. Rule 4 forbids that, so one wait fails with
-  `WouldDeadlock`, even a lone job's. "Other rules" says which.
+None.
 
 ## Rules that must always hold
 1. No grant takes the pages held above the goal. So they only fall while they're over it. The budget
@@ -93,6 +90,7 @@
   a cut, one is refused with `WouldDeadlock`. It's the last to join of the running jobs that are
   queued, or if there's none, of those that wait for the cut.
 - A wait for a cut is only refused if that deadlock is still there once the job has answered its recall.
+  It's refused even if the job is alone, or a rise is coming, such as at the end of another stage.
 - A wait for a cut pauses at most once. If the pages are over the goal again by then, it goes on
   waiting, and the memory that this further cut frees is for whoever waits for that.
 - A stage pauses at its end if its room, with that of every stage that's no larger, is 32 MiB or more.

@@ -120,7 +120,8 @@ lease.with_room(
 - Running jobs keep their minimums. If those add up to more than the goal, the cut isn't done, and
   nobody starts or gets a larger minimum, until jobs end or declare smaller ones. If every job is then
   waiting, one fails with `WouldDeadlock`: a `declare` if there is one, and otherwise a
-  wait for a cut. So a job that's alone gets that error for a cut below its own minimum.
+  wait for a cut. So a job that's alone gets that error for a cut below its own minimum, even if
+  a rise is coming. The error's `cut` gives the total of the `minimums`, and the `goal`.
 - A minimum above the goal fails with `OverBudget`, from `with_lease` or `declare`, even if the job
   was already waiting for it, and even if the cut is soon undone. A running job may always keep or
   lower the minimum that it has.

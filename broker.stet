@@ -20,6 +20,8 @@ pub type Cost = costs.Cost
 pub type CostTable = costs.CostTable
 pub type NotLarger = costs.NotLarger
 pub type OverBudget = ledger.OverBudget
+pub type WouldDeadlock = ledger.WouldDeadlock
+pub type UnmetCut = ledger.UnmetCut
 pub type NoRoom = rooms.NoRoom
 pub type Usage = reports.Usage
 pub type JobReport = reports.JobReport
@@ -158,12 +160,12 @@ pub fn Lease.safe_point<E>(edit self, save: fn(edit Pages, Size) fails E) fails 
   // It always asks, and answers a recall or an offer.
   claim if succeeds {
     last Memory.news(job) returned news
-      and (news is :nothing | :refusal | :over_budget(_) | :cut_done
+      and (news is :nothing | :refusal(_) | :over_budget(_) | :cut_done
         or Memory.settle(job) returned _)
   } except [save]
 
   match @news() {
-    :nothing | :refusal | :over_budget(_) | :cut_done => {}
+    :nothing | :refusal(_) | :over_budget(_) | :cut_done => {}
     :offer => @pages.settle(@pages.count())
     :recall(keep) => {
       @pages.save_from(keep, save)
@@ -251,16 +253,6 @@ pub fn Lease.wait_for_cut<E>(
   @withdraw()
 }
 
-// Every running job was waiting, for a larger minimum or for a cut, and the minimums that they had
-// left no room for any of that. The job that gets this should carry on with what it has, or end.
-pub data WouldDeadlock {}
-
-WouldDeadlock is Shown {
-  fn text(self) -> Text {
-    "waiting for more memory would deadlock, as every other job is waiting"
-  }
-}
-
 // A waiting job is woken for a recall too, since the job that it's waiting for may need those
 // pages.
 fn Lease.wait_for_minimum<E>(edit self, save: fn(edit Pages, Size) fails E)
@@ -272,7 +264,7 @@ fn Lease.wait_for_minimum<E>(edit self, save: fn(edit Pages, Size) fails E)
     @safe_point(save)
     if not @is_waiting() { return }
     match @wait_for_news() {
-      :refusal => fail WouldDeadlock {}
+      :refusal(error) => fail error
       :over_budget(error) => fail error
       :nothing | :recall(_) | :offer | :cut_done => {}
     }
@@ -298,7 +290,7 @@ fn Lease.yield_until_within_goal<E>(
   while Memory.is_over_goal() {
     match spend(edit left, () => @wait_for_news()) {
       :recall(_) => @safe_point(save)
-      :refusal => fail WouldDeadlock {}
+      :refusal(error) => fail error
       :nothing | :offer | :over_budget(_) | :cut_done => {}
     }
   }

@@ -844,7 +844,7 @@ test "a job whose promise a cut took back is refused if the other then waits for
     () => {
       pause(1s)
       with_lease(CostTable.fixed(10), b => {
-        expect b.declare(CostTable.fixed(50), never_save) fails WouldDeadlock {}
+        expect b.declare(CostTable.fixed(50), never_save) fails WouldDeadlock { cut: none }
         expect b.pages.count() == 10
       })
     },
@@ -1211,7 +1211,10 @@ test "a lone job's wait for a cut below its minimum is refused, once it has answ
   with_lease(elastic(50, 100), lease => {
     lease.number_pages()
     set_budget(49)
-    expect lease.recalls_until_cut() fails WouldDeadlock {}
+    expect lease.recalls_until_cut() fails WouldDeadlock {
+      cut: UnmetCut { minimums: 50, goal: 49 },
+    }
+
     expect lease.has_numbered_pages(50) and waiters() == [false] and budget_and_goal() == (50, 49)
     lease.declare(CostTable.fixed(49), (_, _) => {})
     lease.wait_for_cut(never_save)
@@ -1286,8 +1289,12 @@ test "a job waits for a cut below the minimums until another ends, even one that
       with_lease(CostTable.fixed(30), b => {
         pause(2s)
         match other_wait {
-          "to grow" => expect b.declare(CostTable.fixed(40), never_save) fails WouldDeadlock {}
-          "for the cut" => expect b.wait_for_cut(never_save) fails WouldDeadlock {}
+          "to grow" => expect b.declare(CostTable.fixed(40), never_save) fails WouldDeadlock {
+            cut: none,
+          }
+          "for the cut" => expect b.wait_for_cut(never_save) fails WouldDeadlock {
+            cut: UnmetCut { minimums: 60, goal: 50 },
+          }
           else => {}
         }
 

@@ -291,7 +291,7 @@ internal fn Broker.settle(edit self, id: JobId, kept: Size) -> Size fails Misuse
         :recall(keep) => kept > keep or result == keep
         :offer => @ledger.accounts[job].request is :idle
           or (old @ledger).accounts[job].request is :awaiting_cut
-        :nothing | :refusal | :over_budget(_) | :cut_done => true
+        :nothing | :refusal(_) | :over_budget(_) | :cut_done => true
       }
     }
   }

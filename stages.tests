@@ -21,7 +21,9 @@ test "a job makes room for its own stage, and the budget comes back however that
   with_lease(costs, lease => {
     expect lease.with_room(60, (_, _) => fail Broken {}, _ => panic("it ran")) fails Broken {}
     lease.with_room(60, (_, _) => {}, _ => expect report().budget == 40)
-    expect lease.with_room(91, (_, _) => {}, _ => panic("it ran")) fails WouldDeadlock {}
+    expect lease.with_room(91, (_, _) => {}, _ => panic("it ran")) fails WouldDeadlock {
+      cut: UnmetCut { minimums: 10, goal: 9 },
+    }
   })
 
   expect report().goal == 100

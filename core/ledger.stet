@@ -31,7 +31,13 @@ pub data Account {
 }
 
 // What a job should do at a safe point: nothing, shrink to a size, collect pages or stop waiting.
-pub type News = nothing | recall(Size) | offer | refusal | over_budget(OverBudget) | cut_done
+pub type News =
+  | nothing
+  | recall(Size)
+  | offer
+  | refusal(WouldDeadlock)
+  | over_budget(OverBudget)
+  | cut_done
 
 // A minimum is more than the whole budget, so no amount of waiting would help.
 pub data OverBudget { minimum: Size, budget: Size }
@@ -39,6 +45,22 @@ pub data OverBudget { minimum: Size, budget: Size }
 OverBudget is Shown {
   fn text(self) -> Text {
     "a minimum of {@minimum} pages is over the budget of {@budget}"
+  }
+}
+
+// Every running job was waiting, for a larger minimum or for a cut, and the minimums that they had
+// left no room for any of that. The job that gets this should carry on with what it has, or end.
+// `cut` is none if it was waiting for a larger minimum.
+pub data WouldDeadlock { cut: UnmetCut? = none }
+
+// The running jobs' minimums added up to more than the goal.
+pub data UnmetCut { minimums: Size, goal: Size }
+
+WouldDeadlock is Shown {
+  fn text(self) -> Text {
+    cut = @cut else return "waiting for more memory would deadlock, as every other job is waiting"
+    "waiting for the cut would deadlock, as the running jobs' minimums add up to {cut.minimums} "
+      + "pages, over the goal of {cut.goal}"
   }
 }
 
@@ -337,11 +359,15 @@ pub fn Ledger.news(self, job: Size) -> News {
     @accounts[job].request is :idle | :promised(_) | :awaiting_cut
   }
 
-  claim if result is :refusal {
-    @accounts[job].request is :refused
-      or (@accounts[job].request is :awaiting_cut
+  claim if result is :refusal(error) {
+    if error.cut is some(cut) {
+      @accounts[job].request is :awaiting_cut
         and others_are_stuck(@accounts, job, @goal)
-        and @accounts.sum(account => account.costs.minimum()) > @goal)
+        and cut.minimums == @accounts.sum(account => account.costs.minimum())
+        and cut.minimums > cut.goal == @goal
+    } else {
+      @accounts[job].request is :refused
+    }
   }
 
   // A job that awaits a cut always has news once the pages are within the goal.
@@ -369,7 +395,7 @@ pub fn Ledger.news(self, job: Size) -> News {
       :nothing
     }
     :queued(_) => :nothing
-    :refused => :refusal
+    :refused => :refusal(WouldDeadlock {})
     :over_budget(error) => :over_budget(error)
     :awaiting_cut => @news_of_cut(job)
   }
@@ -386,7 +412,9 @@ fn Ledger.news_of_cut(self, job: Size) -> News {
   }
 
   is_youngest = not @accounts[job + 1..].any(other => other.request is :awaiting_cut)
-  if is_youngest and is_deadlocked(@accounts, @goal) { :refusal } else { :nothing }
+  if not (is_youngest and is_deadlocked(@accounts, @goal)) { return :nothing }
+  minimums = @accounts.sum(account => account.costs.minimum())
+  :refusal(WouldDeadlock { cut: UnmetCut { minimums, goal: @goal } })
 }
 
 // A job's safe point, at which it can do without all but `keep` of its pages. Takes back those of
@@ -798,7 +826,7 @@ pub proof fn some_job_can_go_on(ledger: Ledger) {
 
       prove ledger.accounts.sum(account => i128(account.floor())) > ledger.goal
       prove is_deadlocked(ledger.accounts, ledger.goal)
-      prove ledger.news(job) is :refusal
+      prove ledger.news(job) is :refusal(_)
     }
   }
 }

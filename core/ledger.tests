@@ -9,7 +9,7 @@ fn Ledger.answer(edit self, job: Size) {
     :nothing => {}
     :recall(keep) => @settle(job, keep)
     :offer => @settle(job, @accounts[job].held)
-    :refusal | :over_budget(_) | :cut_done => if @accounts[job].has_started {
+    :refusal(_) | :over_budget(_) | :cut_done => if @accounts[job].has_started {
       @withdraw(job)
     } else {
       @leave(job)
@@ -178,7 +178,7 @@ test "a job can wait for another to end, unless that one is waiting for it" {
   ledger.declare(first, CostTable.fixed(8))
   expect ledger.news(0) == :nothing and ledger.news(1) == :nothing
   ledger.declare(1 - first, CostTable.fixed(8))
-  expect ledger.news(0) == :nothing and ledger.news(1) == :refusal
+  expect ledger.news(0) == :nothing and ledger.news(1) == :refusal(WouldDeadlock {})
 
   ledger.answer_all()
   expect ledger.sizes() == [4, 4]
@@ -192,7 +192,7 @@ test "a deadlock that appears when a third job ends is broken too" {
   for job in 0..2 { ledger.declare(job, CostTable.fixed(8)) }
   expect ledger.news(1) == :nothing
   ledger.leave(2)
-  expect ledger.news(1) == :refusal
+  expect ledger.news(1) == :refusal(WouldDeadlock {})
 }
 
 test "when room appears, queued running jobs get it in the order that they joined, if they fit" {
@@ -354,7 +354,7 @@ test "if a cut leaves every job queued, the running one that joined last is refu
   for job in 0..2 { ledger.declare(job, CostTable.fixed(40)) }
   ledger.join(CostTable.fixed(1))
   ledger.set_goal(50)
-  expect [0, 1, 2].map(job => ledger.news(job)) == [:nothing, :refusal, :nothing]
+  expect [0, 1, 2].map(job => ledger.news(job)) == [:nothing, :refusal(WouldDeadlock {}), :nothing]
 }
 
 test "the largest budget can be cut to nothing, and restored" {
@@ -394,7 +394,7 @@ test "a queued job is refused if the only other awaits a cut that needs it to en
   if waits_first { ledger.await_cut(1 - grower) }
   ledger.declare(grower, CostTable.fixed(40))
   if not waits_first { ledger.await_cut(1 - grower) }
-  expect ledger.news(grower) == :refusal and ledger.news(1 - grower) == :nothing
+  expect ledger.news(grower) == :refusal(WouldDeadlock {}) and ledger.news(1 - grower) == :nothing
   ledger.leave(grower)
   expect ledger.all_news() == [:cut_done]
 }
@@ -416,7 +416,8 @@ test "if no running job is queued, the youngest's wait for a cut is refused whil
   for job in [1, 0] { ledger.await_cut(job) }
   expect ledger.all_news().all(news => news is :nothing)
   ledger.leave(2)
-  expect ledger.all_news() == [:nothing, :refusal, :nothing]
+  expect ledger.all_news()
+    == [:nothing, :refusal(WouldDeadlock { cut: UnmetCut { minimums: 60, goal: 59 } }), :nothing]
   ledger.withdraw(0)
   expect ledger.all_news().all(news => news is :nothing)
 }
@@ -731,9 +732,9 @@ test "at every step some job can go on, and a wait for a cut is only refused if 
     var can_go_on = ledger.accounts.is_empty()
     for job, account in ledger.accounts {
       if account.request is :idle or news[job] is not :nothing { can_go_on = true }
-      if account.request is :awaiting_cut and news[job] is :refusal {
+      if account.request is :awaiting_cut and news[job] is :refusal(_) {
         expect ledger.accounts.all(other => ledger.is_stuck(other.request, ledger.goal))
-        expect news.count(each => each is :refusal) == 1 and not ledger.has_queued_runner()
+        expect news.count(each => each is :refusal(_)) == 1 and not ledger.has_queued_runner()
       }
     }
 

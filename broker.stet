@@ -287,6 +287,8 @@ fn Lease.yield_until_within_goal<E>(
   edit left: Duration,
   save: fn(edit Pages, Size) fails E,
 ) fails E | WouldDeadlock | tasks.CancelReason {
+  claim @id() == (old self).id()
+
   while Memory.is_over_goal() {
     match spend(edit left, () => @wait_for_news()) {
       :recall(_) => @safe_point(save)
@@ -298,6 +300,8 @@ fn Lease.yield_until_within_goal<E>(
 
 // Sleeps for `time` in all, even past a deadline, and answers recalls meanwhile.
 fn Lease.yield_for<E>(edit self, time: Duration, save: fn(edit Pages, Size) fails E) fails E {
+  claim @id() == (old self).id()
+
   var left = time
   loop {
     is_recalled =

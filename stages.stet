@@ -23,6 +23,14 @@ pub fn with_room<R: Owned, E>(
   max_wait: Duration = forever,
   stage: fn() -> R fails E,
 ) -> R fails E | NoRoom | tasks.CancelReason uses Memory, tasks {
+  // It runs only once the pages are within a goal that has its room taken off, and gives that back.
+  claim before Memory.is_over_goal { Memory.add_room(pages) returned _ } except [stage]
+  claim before Room.run {
+    last Memory.is_over_goal returned false and Memory.remove_room never called
+  } except [stage]
+
+  claim after Memory.add_room returned number { Memory.remove_room(number) called } except [stage]
+
   room = Room { stage: Memory.add_room(pages) }
   tasks.limit_waits(max_wait, wait_for_cut)
   room.run(stage)
@@ -37,6 +45,16 @@ pub fn Lease.with_room<R: Owned, E>(
   save: fn(edit Pages, Size) fails E,
   stage: fn(edit Lease) -> R fails E,
 ) -> R fails E | NoRoom | WouldDeadlock | tasks.CancelReason uses Memory, tasks {
+  claim before Memory.is_over_goal { Memory.add_room(pages) returned _ } except [save, stage]
+  claim before Room.run {
+    last Memory.is_over_goal returned false and Memory.remove_room never called
+  } except [save, stage]
+
+  claim after Memory.add_room returned number { Memory.remove_room(number) called } except [
+    save,
+    stage,
+  ]
+
   room = Room { stage: Memory.add_room(pages) }
   @wait_for_cut(max_wait, save)
   room.run(() => stage(edit self))

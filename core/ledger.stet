@@ -413,8 +413,16 @@ fn Ledger.news_of_cut(self, job: Size) -> News {
 
   is_youngest = not @accounts[job + 1..].any(other => other.request is :awaiting_cut)
   if not (is_youngest and is_deadlocked(@accounts, @goal)) { return :nothing }
-  minimums = @accounts.sum(account => account.costs.minimum())
-  :refusal(WouldDeadlock { cut: UnmetCut { minimums, goal: @goal } })
+  :refusal(WouldDeadlock { cut: UnmetCut { minimums: @minimums(), goal: @goal } })
+}
+
+// Adds up the running jobs' minimums.
+fn Ledger.minimums(self) -> Size {
+  claim never panics
+  claim result == @accounts.sum(account => account.costs.minimum())
+
+  prove @accounts.sum(account => account.costs.minimum()) <= @accounts.sum(account => account.held)
+  @accounts.sum(account => account.costs.minimum())
 }
 
 // A job's safe point, at which it can do without all but `keep` of its pages. Takes back those of

@@ -56,10 +56,10 @@ fn main() {
 | `lease.safe_point(save)` | Answers a recall by calling `save(pages, keep)`, or adds zeroed pages that are on offer. It never waits for another job. |
 | `lease.is_recalled()` | Only asks, for a loop that has work to do to reach a safe point. |
 | `lease.declare(costs, save)` | Replaces the table. For a larger minimum it waits, and answers recalls meanwhile. It fails with `WouldDeadlock` if the wait could never end. |
-| `broker.set_budget(pages)` | Asks for a new budget, which may be 0. It needs no lease, and never waits or fails. |
+| `broker.set_budget(pages)` | Asks for a new budget, which may be 0. It needs no lease, and never waits or fails. Stages' room comes off it. |
 | `broker.with_room(pages, max_wait, stage)` | Takes `pages` off the goal, waits until the pages held are within that, and runs `stage`. The room comes back however it ends. A large stage may start and end 1.8 s later. |
 | `lease.with_room(pages, max_wait, save, stage)` | The same, in the middle of a job. It waits as `lease.wait_for_cut` does. |
-| `broker.wait_for_cut()` | Waits until the pages held are within the latest goal. If it's canceled or times out, it fails and the goal stands. |
+| `broker.wait_for_cut()` | Waits until the pages held are within the latest goal. If it's canceled or times out, it fails and the goal stands. After a large cut it takes 1.8 s more. |
 | `lease.wait_for_cut(max_wait, save)` | The same wait, for a job. It begins with a safe point, and answers recalls meanwhile. It also fails if `save` does, or with `WouldDeadlock` if no job could end the wait. |
 | `broker.report()`, `lease.report()` | Pages held, grants, recalls and bytes spilled. The broker's also has the `budget` in force and the `goal`. |
 
@@ -225,10 +225,10 @@ Spilled with the cut:      261.9 MiB
 
 ## Speed
 On four cores, bench/main.stet measures about 5 ns for a safe point with nothing to do, or 25 ns with
-four threads calling nonstop. Each join, `declare`, `set_budget` and end of a job makes a new plan under
-the broker's lock, and so does a safe point that leaves a recall with nothing to gain. With tables of
-70 rows, a plan takes about 10 µs for 4 jobs and 1 ms for 256. Jobs that are waiting count too, so
-thousands at once can take seconds in all.
+four threads calling nonstop. Each `declare`, `set_budget`, and start or end of a job or a stage makes
+a new plan under the broker's lock, and so does a safe point that leaves a recall with nothing to gain.
+With tables of 70 rows, a plan takes about 10 µs for 4 jobs and 1 ms for 256. Jobs that are waiting
+count too, so thousands at once can take seconds in all.
 
 ## What's proved
 The broker keeps *books* of what each job holds, and of its *target*, the size that's planned for it.
@@ -250,7 +250,8 @@ These are proved of the books (core/ledger.stet), for any tables, goals and orde
 - Some job can always go on. Either it isn't waiting on its lease, or it has a recall to answer, or
   its wait is ready to end, in success or failure.
 - A wait only gets `WouldDeadlock` when every other job is stuck: it's queued, or it's waiting for a
-  cut below the running jobs' minimums. A wait for a cut only gets it if that cut is below them.
+  cut below the running jobs' minimums. A wait for a cut only gets it if that cut is below them,
+  and its error then has their total and the goal.
 - Starting or ending a job's wait for a cut changes no job's pages, table or target.
 - A job is only asked for pages that its table has a use for if the promised minimums and the pages
   that are in use don't fit in the goal, or if the plan spills less than leaving them would.
@@ -288,7 +289,16 @@ These carry the books' rules to a job (pool.stet, broker.stet and proved.stet):
   those does. The job keeps its table, and counts as waiting until the call is over.
 - A report lists every job as the books have it: its minimum, pages and target, and whether it's
   waiting. It gives the goal and the budget in force.
-- Nothing panics inside the broker's lock, short of running out of memory or of 2^63 jobs joining.
+- Nothing panics inside the broker's lock, short of running out of memory or of 2^63 jobs and waits.
+
+These are proved of stages (core/rooms.stet, pool.stet and stages.stet):
+- The goal is always the budget that was last asked for, less the room of every stage, and never below 0.
+- A stage is turned down exactly when its room and the others' add up to more than the budget, and
+  then nothing changes. The room that its error gives is only tested.
+- Either `with_room` takes its room before it waits, and goes on to its stage only once the broker
+  has said that the pages are within the goal.
+- Whether it returns or fails, it gives back its own room and no other. That it does so after a
+  panic, and not until its stage is over, is only tested.
 
 And these are proved of the pages themselves (core/blocks.stet):
 - The pages that a job keeps hold what they held, and new ones are all zeros.
@@ -308,13 +318,16 @@ And these are proved of the pages themselves (core/blocks.stet):
 Besides the parts that are marked above:
 - The real memory that pages take, and that cutting them frees it. test/memory.sh measures it on
   Linux, for jobs that are run in each of the ways above and that return, fail or panic, with pages
-  of many sizes, and for a stage that uses what a cut has freed, inside a job or beside it. The figures
-  depend on Stet's allocator.
+  of many sizes. test/stage_memory.sh and test/drawn_stages.sh do so for stages, as they start and as
+  they end. The figures depend on Stet's allocator.
+- That jobs run under the process limit that's given above, and that it holds down a busy process's
+  peak (test/process_limit.sh). A server's was only tried by hand, and a cgroup's not at all.
+- When there's a pause, and that `max_wait` limits only the wait.
 - That threads really go on: a sleeper hears its wake, answers recalls while it waits, and runs
   `work` only once it has its minimum, and a job's pages go back after a panic. Also that a job
   whose wait a cut has failed gets the error, and that a wait for a cut hears its wake, or fails when
   it's canceled or refused. Tests simulate many interleavings, and test/contention.stet uses real
-  threads, with fixed and changing budgets.
+  threads, with fixed and changing budgets, and with stages.
 - That a plan is a good one, and that making it ends. It's compared with a plain version of marginal
   benefit, for dozens of jobs. In long drawn runs of the books with up to 24 jobs, it has to get at
   least half of the best possible saving, and leave no page free that a job could use. Making room

@@ -299,10 +299,12 @@ test "a stage pauses for the pages of a job that has ended, and not if none were
 
 test "a job answers recalls during its pause, which takes no longer"
     with Memory = new(40, mebibyte) {
+  limit = each(0s, forever)
   with_every_page(lease => {
     set_budget(8)
     _ = tasks.all(
-      () => expect millis(() => lease.wait_for_cut((_, _) => {})) == 1800,
+      () => expect millis(() => tasks.limit_waits(limit, () => lease.wait_either_way(true)))
+        == 1800,
       () => {
         pause(1s)
         expect report().jobs[0].is_waiting

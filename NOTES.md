@@ -31,7 +31,8 @@ None.
     all beside what's planned for the others.
 11. Odd pages, which a job holds above one of its sizes and below the next, never cost another job its
     minimum or a loan. At most it waits for their holder's next safe point.
-12. Nobody is left asleep whose wait is over, whether it's for a minimum or for a cut.
+12. Nobody is left asleep whose wait is over, whether it's for a minimum or for a cut, apart from the
+    pause after a large cut.
 13. A wait for a cut succeeds only once the pages held are within the latest goal. It never changes
     the goal, however it ends.
 14. While I wait on my lease for a cut, I lose only pages that I've been asked to save, and have saved.

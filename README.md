@@ -112,16 +112,16 @@ lease.with_room(
 - Ask for all the room that the stage really takes. 300,000 lists of 1,000 bytes take about 345 MiB.
 - A job's stage is given the lease. Other jobs and stages that need its pages wait until it reaches a
   safe point, so a long one should.
-- Any job may wait this way, whoever asked for the cut, and several may at once. Recalls are chosen as
+- Any job may wait on its lease, whoever asked for the cut, and several may at once. Recalls are chosen as
   usual, so the job that waits may not be the one that shrinks. Reports show it as waiting.
 - If a wait fails, returned pages stay returned. After `wait_for_cut`, the goal and any unanswered
   recall stand too.
-- It only answers recalls for that lease, and not for another that the same thread holds.
+- A wait only answers recalls for its own lease, and not for another that the same thread holds.
 - Running jobs keep their minimums. If those add up to more than the goal, the cut isn't done, and
   nobody starts or gets a larger minimum, until jobs end or declare smaller ones. If every job is then
-  waiting, one fails with `WouldDeadlock`: a `declare` if there is one, and otherwise a
-  wait for a cut. So a job that's alone gets that error for a cut below its own minimum, even if
-  a rise is coming. The error's `cut` gives the total of the `minimums`, and the `goal`.
+  waiting, one fails with `WouldDeadlock`: a `declare` if there is one, and otherwise a wait for a
+  cut. So a job that's alone gets that error for a cut below its own minimum, even if a rise is
+  coming. The error's `cut` gives the total of the `minimums`, and the `goal`.
 - A minimum above the goal fails with `OverBudget`, from `with_lease` or `declare`, even if the job
   was already waiting for it, and even if the cut is soon undone. A running job may always keep or
   lower the minimum that it has.
@@ -141,8 +141,8 @@ growing back peaks at about 520 MiB.
 **Set the process's limit, as below, if you run large stages.** The runtime then gives back freed
 memory as it nears the limit. Without one, the process can take a stage's room twice over, such as
 870 MiB on a budget of 512, in these cases:
-- Another thread or task computes during a pause. The runtime only hands memory back while the whole
-  process is idle, so this is usual if other jobs run beside the stage.
+- Another thread or task computes during a pause, or wakes 100 times a second or more. The runtime only
+  hands memory back while the whole process is idle, so this is usual if other jobs run beside the stage.
 - The stage is in a pool item or an isolated call, and frees small allocations without waiting, as
   lists do when they grow.
 - A pause is cut short, which happens from 5 s after its task's cancel or deadline.

@@ -13,14 +13,21 @@ pub fn check(holds: Bool, rule: Literal) {
 }
 
 // Returns the most bytes that this process has had resident.
-pub fn peak_resident() -> Int {
+pub fn peak_resident() -> Int { status_bytes("VmHWM:") }
+
+// Returns the bytes that it has resident now.
+pub fn resident() -> Int { status_bytes("VmRSS:") }
+
+fn status_bytes(field: Str) -> Int {
   for line in io.read_text("/proc/self/status").lines() {
-    if line.words().list() is ["VmHWM:", number, "kB"] and number.to_int() is some(kib) {
+    if line.words().list() is [name, number, "kB"]
+        and name == field
+        and number.to_int() is some(kib) {
       return kib << 10
     }
   }
 
-  panic("Linux reports each process's peak")
+  panic("Linux reports each process's memory")
 }
 
 // Returns the bytes to allow for beyond the pages themselves: the lower of what README.md gives.

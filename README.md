@@ -318,8 +318,8 @@ And these are proved of the pages themselves (core/blocks.stet):
 Besides the parts that are marked above:
 - The real memory that pages take, and that cutting them frees it. test/memory.sh measures it on
   Linux, for jobs that are run in each of the ways above and that return, fail or panic, with pages
-  of many sizes. test/stage_memory.sh and test/drawn_stages.sh do so for stages, as they start and as
-  they end. The figures depend on Stet's allocator.
+  of many sizes. test/stage_*.sh and test/back_to_back.sh do so for stages, as they start, as they end
+  and one after another. The figures depend on Stet's allocator.
 - That jobs run under the process limit that's given above, and that it holds down a busy process's
   peak (test/process_limit.sh). A server's was only tried by hand, and a cgroup's not at all.
 - When there's a pause, and that `max_wait` limits only the wait.

@@ -1,12 +1,13 @@
-// Draws how stages give their memory back from a seed: where they run, what they allocate, how they
-// end and what uses the memory next. Whatever is drawn, the process may take only a small allowance
-// beyond the budget.
+// Draws how stages give their memory back from a seed: where they run, what they allocate, how and
+// when they end, and what uses the memory next. Whatever is drawn, the process may take only a
+// small allowance beyond the budget.
 import broker { CostTable, Lease, Memory }
 import cores
 import random
 import tasks
 import ./checks {
-  allowance, check, fill, in_a_pool, load, load_lists, peak_resident, stage_allowance, wait_until,
+  allowance, check, fill, in_a_pool, load, load_lists, peak_resident, resident, stage_allowance,
+  wait_until,
 }
 
 const budget = 4096
@@ -16,7 +17,7 @@ type Way = direct | isolated | in_a_pool
 type Ending = returns | gives_up | times_out | panics
 type Next = same_job | new_jobs | new_stages
 
-data Plan { way: Way, ending: Ending, next: Next, threads: Size, list_size: Size }
+data Plan { way: Way, ending: Ending, next: Next, threads: Size, list_size: Size, delay: Duration }
 
 data GaveUp {}
 
@@ -32,9 +33,11 @@ fn main() {
     next: Next.all[max(rng.below(4) - 1, 0)],
     threads: [1, 1, 2, 8][rng.below(4)],
     list_size: [64, 500, 1000, 20_000, 12 << 20][rng.below(5)],
+    delay: 1ms * rng.below(1000),
   }
 
   at_start = peak_resident()
+  allowed = allowance(budget * page_size, plan.threads, jobs: plan.threads) + stage_allowance
   with Memory = broker.new(budget, page_size) {
     cores.each(plan.threads, _ => match plan.way {
       :direct => run_job(plan)
@@ -50,17 +53,16 @@ fn main() {
         fill(edit lease.pages, 2)
         _ = tasks.sleep(300ms)
       }))
-      :new_stages =>
-        broker.with_room(budget, () => cores.each(4, _ => load(budget / 4 * page_size)))
+      :new_stages => broker.with_room(budget, () => {
+        check(resident() - at_start <= allowed, "a stage's room is free when it starts")
+        cores.each(4, _ => load(budget / 4 * page_size))
+      })
     }
   }
 
   over = peak_resident() - at_start - budget * page_size
   Console.print("seed {seed}: {plan}: {over >> 20} MiB over")
-  check(
-    over <= allowance(budget * page_size, plan.threads, jobs: plan.threads) + stage_allowance,
-    "real memory stays within the allowance",
-  )
+  check(over <= allowed, "real memory stays within the allowance")
 }
 
 fn isolate(plan: Plan) {
@@ -77,7 +79,7 @@ fn run_job(plan: Plan) {
     lease.pages.record_spill(1)
     wait_until(() => broker.report().total.bytes_spilled == plan.threads)
     tasks.limit_waits(
-      if plan.ending is :times_out { 2500ms } else { forever },
+      if plan.ending is :times_out { 2500ms + plan.delay } else { forever },
       () => lease.with_room(share * 7 / 8, (_, _) => {}, _ => stage(plan, share * 3 / 4)),
     ) catch GaveUp(_) | tasks.CancelReason(_) {}
 
@@ -89,7 +91,7 @@ fn run_job(plan: Plan) {
 }
 
 fn stage(plan: Plan, pages: Size) {
-  if plan.ending is :times_out { _ = tasks.sleep(forever) }
+  _ = tasks.sleep(if plan.ending is :times_out { forever } else { plan.delay })
 
   // Each list also takes a header and its place in the index.
   load_lists(pages * page_size / (plan.list_size + 64), plan.list_size)

@@ -96,6 +96,8 @@ None.
   waiting, and the memory that this further cut frees is for whoever waits for that.
 - A stage pauses at its end if its room, with that of every stage that's no larger, is 32 MiB or more.
   It counts as running until then, so its job answers no recall. One that never started doesn't pause.
+- One large stage after another can pause twice in between: at the first one's end, and at the second
+  one's start. A stage that has ended counts there with the same total room as for its own pause.
 - A stage's room is a cut like any other, so it can fail a waiting job with `OverBudget`.
 - If I lower the budget below the stages' room, those that are waiting start once no page is held. A
   new one fails with `NoRoom`, even if its room is 0.

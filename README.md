@@ -57,9 +57,9 @@ fn main() {
 | `lease.is_recalled()` | Only asks, for a loop that has work to do to reach a safe point. |
 | `lease.declare(costs, save)` | Replaces the table. For a larger minimum it waits, and answers recalls meanwhile. It fails with `WouldDeadlock` if the wait could never end. |
 | `broker.set_budget(pages)` | Asks for a new budget, which may be 0. It needs no lease, and never waits or fails. Stages' room comes off it. |
-| `broker.with_room(pages, max_wait, stage)` | Takes `pages` off the goal, waits until the pages held are within that, and runs `stage`. The room comes back however it ends. A large stage may start and end 1.8 s later. |
+| `broker.with_room(pages, max_wait, stage)` | Takes `pages` off the goal, waits until the pages held are within that, and runs `stage`. The room comes back however it ends. A large stage may start and end 2 s later. |
 | `lease.with_room(pages, max_wait, save, stage)` | The same, in the middle of a job. It waits as `lease.wait_for_cut` does. |
-| `broker.wait_for_cut()` | Waits until the pages held are within the latest goal. If it's canceled or times out, it fails and the goal stands. After a large cut it takes 1.8 s more. |
+| `broker.wait_for_cut()` | Waits until the pages held are within the latest goal. If it's canceled or times out, it fails and the goal stands. After a large cut it takes 2 s more. |
 | `lease.wait_for_cut(max_wait, save)` | The same wait, for a job. It begins with a safe point, and answers recalls meanwhile. It also fails if `save` does, or with `WouldDeadlock` if no job could end the wait. |
 | `broker.report()`, `lease.report()` | Pages held, grants, recalls and bytes spilled. The broker's also has the `budget` in force and the `goal`. |
 
@@ -127,10 +127,11 @@ lease.with_room(
   lower the minimum that it has.
 
 ### A large stage pauses
-Stet's runtime keeps freed memory for a second or more before it hands it back to the system, and
-until then new allocations may land beside it. So the broker pauses for 1.8 s:
+Stet's runtime keeps freed memory for one to two seconds before it hands it back to the system, and
+until then new allocations may land beside it. So the broker pauses for 2 s:
 - Before a wait for a cut ends, and so before a stage starts, if the jobs have held at least 32 MiB
-  more than the goal since the last pause. A job still answers recalls meanwhile.
+  more than the goal since the last such pause. A large stage that has ended counts as having held
+  its room. A job still answers recalls meanwhile.
 - After a stage with 32 MiB of room or more, before that comes back. Smaller stages that overlap
   count together. `set_budget` never waits, so use `with_room` for memory that jobs will want again.
 
@@ -146,6 +147,8 @@ memory as it nears the limit. Without one, the process can take a stage's room t
 - The stage is in a pool item or an isolated call, and frees small allocations without waiting, as
   lists do when they grow.
 - A pause is cut short, which happens from 5 s after its task's cancel or deadline.
+- The runtime takes a moment longer than the pause, which is rare, and several threads then allocate
+  at once.
 
 In those cases allow all of the limit, in place of the allowance below. Under `STET_MEMORY=605M`, the
 first two peak at about 560 MiB.

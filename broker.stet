@@ -88,7 +88,7 @@ pub fn set_budget(budget: Size) uses Memory, tasks {
 
 // Waits until the pages that jobs hold are within the latest goal. By then the others have been
 // freed. If the wait is canceled or times out, it fails and the goal stands. After a large cut it
-// also pauses for under two seconds, so that several threads can use the memory at once.
+// also pauses for two seconds, so that several threads can use the memory at once.
 //
 // It isn't a safe point, so a job that calls it may wait forever for its own pages. A job should
 // call `Lease.wait_for_cut` instead.

@@ -149,7 +149,7 @@ Eager is Memory {
     cut_signal,
     begin_pause,
     end_pause,
-    is_large_stage,
+    end_stage,
     join,
     declare,
     await_cut,

@@ -162,11 +162,17 @@ internal fn Broker.end_pause(edit self, pause: Int) {
   @footprint.end_pause(pause)
 }
 
-// Small stages count as large when they add up, but not just for running beside a large one.
-internal fn Broker.is_large_stage(self, stage: Int) -> Bool {
+// Returns whether a stage whose work is over is large, and so has to pause. Small stages count as
+// large when they add up, but not just for running beside a large one.
+internal fn Broker.end_stage(edit self, stage: Int) -> Bool {
   claim never panics
 
-  @is_large(@rooms.total_up_to(stage))
+  room = @rooms.total_up_to(stage)
+  if not @is_large(room) { return false }
+
+  // Its memory may outlast that pause by a moment. Jobs reuse it, but a stage's threads may not.
+  @footprint.note(@ledger.granted.plus_capped(room))
+  true
 }
 
 fn Broker.is_large(self, pages: Int) -> Bool { pages >= large_bytes.ceil_div(@page_size) }

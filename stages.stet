@@ -1,11 +1,11 @@
 // Stages: work that needs memory of its own, for which the jobs' goal is lowered while it runs.
 part of broker
 
-// The runtime keeps freed memory for a second or more before it hands it back to the system. Until
-// then, threads that allocate at the same moment take new memory beside it. And in a pool item or
-// an isolated call, small allocations aren't even freed until the thread is idle. So there's a
-// pause whenever much memory passes between the jobs and a stage.
-const pause_length = 1800ms
+// The runtime keeps freed memory for one to two seconds before it hands it back to the system.
+// Until then, threads that allocate at the same moment take new memory beside it. And in a pool
+// item or an isolated call, small allocations aren't even freed until the thread is idle. So
+// there's a pause whenever much memory passes between the jobs and a stage.
+const pause_length = 2s
 
 // Less than this isn't worth a pause, since the runtime may leave as much idle anyway.
 const large_bytes = 32 << 20
@@ -13,7 +13,7 @@ const large_bytes = 32 << 20
 // Runs `stage` with room for `pages` of its own, which come off the goal until it ends, however it
 // ends. It first waits as `wait_for_cut` does, and fails without running `stage` if that fails. It
 // fails at once if `pages` and the other stages' room add up to more than the budget. A large stage
-// pauses for under two seconds at its end, so that the jobs can use its memory.
+// pauses for two seconds at its end, so that the jobs can use its memory.
 //
 // `max_wait` limits only the wait, and has no effect on `stage`.
 //
@@ -73,7 +73,7 @@ fn Room.run<R: Owned, E>(take self, stage: fn() -> R fails E) -> R fails E {
 }
 
 fn pause_after(stage: Int) {
-  if Memory.is_large_stage(stage) { _ = tasks.sleep(pause_length) }
+  if Memory.end_stage(stage) { _ = tasks.sleep(pause_length) }
 }
 
 // A time limit neither shortens a pause nor fails it, or no wait with a short one could ever

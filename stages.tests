@@ -283,18 +283,29 @@ test "a wait pauses once after a large cut, whatever its time limit, and not aft
       millis(() => tasks.limit_waits(limit, () => lease.wait_either_way(is_on_lease)))
     })
 
-    expect pauses == [0, 1800, 0, 0, 0, 1800, 0, 1800, 0, 1800]
+    expect pauses == [0, 2000, 0, 0, 0, 2000, 0, 2000, 0, 2000]
   })
 }
 
 test "a stage pauses for the pages of a job that has ended, and not if none were ever lent"
     with Memory = new(40, mebibyte) {
   sim.set_max_delay(0ms)
-  for pause_ms in [0, 1800] {
+  for pause_ms in [0, 2000] {
     start = Clock.monotonic()
     with_room(32, () => expect (Clock.monotonic() - start).ms() == pause_ms)
     with_every_page(_ => {})
   }
+}
+
+test "a stage pauses before it starts if it needs much of the room of a large one that has ended"
+    with Memory = new(100, mebibyte) {
+  sim.set_max_delay(0ms)
+  (held, room) = (each(0, 10), each(71, 72))
+  with_lease(CostTable.fixed(held), _ => {
+    with_room(60 - held, () => {})
+    start = Clock.monotonic()
+    with_room(room, () => expect Clock.monotonic() - start == if room == 72 { 2s } else { 0s })
+  })
 }
 
 test "a job answers recalls during its pause, which takes no longer"
@@ -304,7 +315,7 @@ test "a job answers recalls during its pause, which takes no longer"
     set_budget(8)
     _ = tasks.all(
       () => expect millis(() => tasks.limit_waits(limit, () => lease.wait_either_way(true)))
-        == 1800,
+        == 2000,
       () => {
         pause(1s)
         expect report().jobs[0].is_waiting
@@ -388,12 +399,12 @@ test "a large stage keeps its room through a pause, however it ends"
       })) fails tasks.StopReport { .. }
     }),
     () => {
-      pause(2700ms)
+      pause(2900ms)
       goal()
     },
   )
 
-  expect (took, goal_meanwhile) == if room == 32 { (2800, 8) } else { (1000, 40) }
+  expect (took, goal_meanwhile) == if room == 32 { (3000, 8) } else { (1000, 40) }
   expect goal() == 40
 }
 
@@ -411,7 +422,7 @@ test "small stages pause when they add up, but not for running beside a large on
     with Memory = new(100, mebibyte) {
   sim.set_max_delay(0ms)
   with_room(32, () => with_room(16, () => {
-    expect [15, 16].map(room => millis(() => with_room(room, () => {}))) == [0, 1800]
+    expect [15, 16].map(room => millis(() => with_room(room, () => {}))) == [0, 2000]
   }))
 }
 

@@ -10,7 +10,8 @@ pub type Footprint { pub readonly pages: Size = 0, pauses: List<Pause> = [] }
 
 pub fn Footprint.new() -> Footprint { Footprint {} }
 
-// Call this whenever the pages that are held have changed.
+// Call this whenever the pages that are held have changed. A stage that ends counts as holding its
+// room.
 pub fn Footprint.note(edit self, held: Size) {
   @pages = max(@pages, held)
   for edit pause in @pauses { pause.peak = max(pause.peak, held) }

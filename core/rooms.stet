@@ -66,7 +66,7 @@ pub fn Rooms.remove(edit self, stage: Int) {
 }
 
 // Adds up this stage's room and every other that's no larger.
-pub fn Rooms.total_up_to(self, stage: Int) -> Int {
+pub fn Rooms.total_up_to(self, stage: Int) -> Size {
   own = @rooms.first_where(room => room.stage == stage) else return 0
   @rooms.sum(room => if room.pages <= own.pages { room.pages } else { 0 })
 }

@@ -1470,3 +1470,36 @@ test "once a job's own wait succeeds, the threads stay within that cut" (
     })
   }))
 }
+
+test "a limit on a job's wait for a cut neither disturbs `save` nor counts its time"
+    with Memory = new(100, 4) {
+  sim.set_max_delay(0ms)
+  with_two_loans(1000, (a, _) => {
+    set_budget(40)
+    var asked = List<Size>()
+    start = Clock.monotonic()
+    expect a.wait_for_cut(max_wait: 1s, (_, keep) => {
+      asked.push(keep)
+      expect tasks.sleep(2s) is :woke
+    }) fails :timed_out
+
+    expect asked == [10] and Clock.monotonic() - start == 3s
+    expect holdings() == [(10, 10), (50, 10)] and waiters() == [false, false]
+    expect report().goal == 40
+  })
+}
+
+test "a wait for a cut doesn't answer the recall of another lease that its thread holds"
+    with Memory = new(100, 4) {
+  with_lease(table_of([(10, 1000), (90, 0)]), outer => with_lease(CostTable.fixed(10), inner => {
+    expect holdings() == [(90, 90), (10, 10)]
+    set_budget(50)
+    expect inner.wait_for_cut(max_wait: 1s, never_save) fails :timed_out
+    expect outer.pages.count() == 90 and outer.is_recalled()
+
+    var asked = List<Size>()
+    outer.safe_point((_, keep) => asked.push(keep))
+    expect asked == [10]
+    inner.wait_for_cut(max_wait: 0s, never_save)
+  }))
+}

@@ -481,3 +481,80 @@ test "a recall doesn't renew the limit on a job's wait" with Memory = new(40, me
     })
   })
 }
+
+test "a stage that gives up at once still fails a queued job whose minimum is over its goal"
+    with Memory = new(100) {
+  sim.set_max_delay(0ms)
+  with_lease(CostTable.fixed(60), a => {
+    _ = tasks.all(
+      () => expect with_lease(CostTable.fixed(50), _ => panic("it ran")) fails OverBudget {
+        minimum: 50,
+        budget: 40,
+      },
+      () => {
+        pause(1s)
+        expect report().jobs.map(job => job.is_waiting) == [false, true]
+        expect with_room(60, max_wait: 0s, () => panic("it ran")) fails :timed_out
+      },
+    )
+
+    expect goal() == 100 and a.pages.count() == 60
+  })
+}
+
+test "if the budget falls below a waiting stage's room, it starts once no page is held"
+    with Memory = new(100) {
+  sim.set_max_delay(0ms)
+  with_lease(table_of([(0, 1000), (100, 0)]), lease => {
+    expect lease.pages.count() == 100
+    start = Clock.monotonic()
+    var asked = List<Size>()
+    (_, started) = tasks.all(
+      () => {
+        pause(1s)
+        set_budget(30)
+        pause(1s)
+        expect goal() == 0
+        lease.safe_point((_, keep) => asked.push(keep))
+      },
+      () => with_room(60, () => Clock.monotonic()),
+    )
+
+    expect asked == [0] and started - start == 2s and goal() == 30
+  })
+}
+
+test "a lone job's stage is refused, even if another stage's end would make room"
+    with Memory = new(100) {
+  with_room(50, () => with_lease(table_of([(40, 1000), (50, 0)]), lease => {
+    expect lease.pages.count() == 50
+    var asked = List<Size>()
+    expect lease.with_room(
+      20,
+      (_, keep) => asked.push(keep),
+      _ => panic("it ran"),
+    ) fails WouldDeadlock { cut: UnmetCut { minimums: 40, goal: 30 } }
+
+    expect asked == [40] and goal() == 50
+  }))
+
+  expect goal() == 100
+}
+
+test "while a stage has the whole budget, only what needs no pages starts" with Memory = new(100) {
+  sim.set_max_delay(0ms)
+  with_room(100, () => {
+    expect goal() == 0
+    took = millis(() => {
+      expect with_room(0, () => "it ran") == "it ran"
+      expect with_lease(CostTable.fixed(1), max_wait: 1s, _ => panic("it ran")) fails OverBudget {
+        minimum: 1,
+        budget: 0,
+      }
+
+      expect with_lease(table_of([(0, 1000), (100, 0)]), lease => lease.pages.count()) == 0
+    })
+
+    expect took == 0
+  })
+}

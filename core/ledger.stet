@@ -2,33 +2,11 @@
 //
 // A plan only sets each job's target. What a job holds changes in its own calls of `settle` and
 // `leave`, and nowhere else, so a recall can't free a page that's still in use.
+
+part ledger/accounts, ledger/errors, ledger/progress
+
 import ./costs { Cost, CostTable }
 import ./planner { Bid }
-
-// What a job is waiting for. All but the last are about a minimum that it doesn't hold yet.
-// - `queued`: it has to wait for other jobs to end.
-// - `promised`: the plan has room for it, and it only has to wait for recalled pages.
-// - `refused`: waiting would have been a deadlock.
-// - `over_budget`: the goal was cut to less than that minimum.
-// - `awaiting_cut`: it's waiting for the pages that all jobs hold to be within the goal.
-pub type Request =
-  | idle
-  | queued(CostTable)
-  | promised(CostTable)
-  | refused
-  | over_budget(OverBudget)
-  | awaiting_cut
-
-// Jobs are in the order that they joined. One that hasn't started has a minimum of 0. A newcomer
-// that has had to queue is in line until it starts, or a cut ends its wait.
-pub data Account {
-  costs: CostTable,
-  request: Request,
-  has_started: Bool = false,
-  is_in_line: Bool = false,
-  held: Size = 0,
-  target: Size = 0,
-}
 
 // What a job should do at a safe point: nothing, shrink to a size, collect pages or stop waiting.
 pub type News =
@@ -38,31 +16,6 @@ pub type News =
   | refusal(WouldDeadlock)
   | over_budget(OverBudget)
   | cut_done
-
-// A minimum is more than the whole budget, so no amount of waiting would help.
-pub data OverBudget { minimum: Size, budget: Size }
-
-OverBudget is Shown {
-  fn text(self) -> Text {
-    "a minimum of {@minimum} pages is over the budget of {@budget}"
-  }
-}
-
-// Every running job was waiting, for a larger minimum or for a cut, and the minimums that they had
-// left no room for any of that. The job that gets this should carry on with what it has, or end.
-// `cut` is none if it was waiting for a larger minimum.
-pub data WouldDeadlock { cut: UnmetCut? = none }
-
-// The running jobs' minimums added up to more than the goal.
-pub data UnmetCut { minimums: Size, goal: Size }
-
-WouldDeadlock is Shown {
-  fn text(self) -> Text {
-    cut = @cut else return "waiting for more memory would deadlock, as every other job is waiting"
-    "waiting for the cut would deadlock, as the running jobs' minimums add up to {cut.minimums} "
-      + "pages, over the goal of {cut.goal}"
-  }
-}
 
 // `goal` is the most that jobs should hold. After a cut, more than that may be `granted`.
 pub type Ledger {
@@ -150,19 +103,6 @@ spec fn keeps_the_line(accounts: [Account]) -> Bool {
   }
 }
 
-// The job holds its minimum, and any that it's waiting for is no smaller and could be met. Only a
-// job that's waiting can have yet to start.
-spec fn Account.is_sound(self, goal: Int) -> Bool {
-  @costs.minimum() <= @held
-    and (@has_started or @costs.minimum() == 0)
-    and match @request {
-      :queued(wanted) | :promised(wanted) => @costs.minimum() <= wanted.minimum() <= goal
-      :idle | :refused | :awaiting_cut => @has_started
-      :over_budget(_) => not @is_in_line
-    }
-    and not (@is_in_line and @has_started)
-}
-
 // Every job but this one is queued, or awaits a cut that's below the running jobs' minimums.
 spec fn others_are_stuck(accounts: [Account], job: Int, goal: Int) -> Bool {
   every other in 0..accounts.size {
@@ -171,19 +111,6 @@ spec fn others_are_stuck(accounts: [Account], job: Int, goal: Int) -> Bool {
       or (accounts[other].request is :awaiting_cut
         and accounts.sum(account => account.costs.minimum()) > goal)
   }
-}
-
-// The job has the same pages, the same table and the same standing.
-spec fn Account.is_left_alone(self, before: Account) -> Bool {
-  @has_same_holding(before) and @is_in_line == before.is_in_line
-}
-
-spec fn Account.has_same_holding(self, before: Account) -> Bool {
-  @held == before.held and @costs == before.costs and @has_started == before.has_started
-}
-
-pub spec fn Account.is_waiting_for(self, costs: CostTable) -> Bool {
-  @request == :queued(costs) or @request == :promised(costs)
 }
 
 pub fn Ledger.new(goal: Size) -> Ledger { Ledger { goal } }
@@ -529,21 +456,6 @@ fn Ledger.reach(self, job: Size) -> Int {
   @accounts[job].held + @budget() - @granted
 }
 
-// Returns the table that plans go by.
-fn Account.planned_costs(self) -> read CostTable {
-  if @request is :promised(costs) { costs } else { @costs }
-}
-
-// Returns the row that a job goes by when it has this many pages.
-fn Account.row_at(self, pages: Size) -> Cost { @planned_costs().row_within(pages) }
-
-// Returns the fewest pages that a plan may give this job.
-fn Account.floor(self) -> Size { @planned_costs().minimum() }
-
-fn Account.is_queued(self) -> Bool { @request is :queued(_) }
-
-fn Account.shortfall(self) -> Size { max(@floor() - @held, 0) }
-
 fn rebalance(edit accounts: [Account], goal: Size) {
   proved require every account in accounts { account.is_sound(goal) }
   proved require can_keep_promises(accounts, goal)
@@ -804,45 +716,4 @@ fn break_deadlock(edit accounts: [Account], goal: Size) {
   youngest =
     accounts.find_last_where(account => account.has_started and account.is_queued()) else return
   accounts[youngest].request = :refused
-}
-
-// There's no deadlock: some job is running, has the cut that it awaits, or has news to answer. A
-// job with a promise can only be held up by pages that are recalled, and whoever holds those has
-// news, even if it's waiting too. A cut that no recall can finish is below the minimums, and then
-// the youngest job that awaits it is refused.
-pub proof fn some_job_can_go_on(ledger: Ledger) {
-  require not ledger.accounts.is_empty()
-  claim any job in 0..ledger.accounts.size {
-    ledger.accounts[job].request is :idle
-      or (ledger.accounts[job].request is :awaiting_cut and ledger.granted <= ledger.goal)
-      or ledger.news(job) is not :nothing
-  }
-
-  if ledger.accounts.find_where(account => account.held > account.target) is some(job) {
-    prove ledger.news(job) is :recall(_)
-  } else if ledger.accounts.find_where(
-    account => account.request is :idle | :refused | :over_budget(_)
-  ) is some(job) {
-    prove ledger.accounts[job].request is :idle or ledger.news(job) is not :nothing
-  } else if ledger.accounts.find_last_where(account => account.request is :awaiting_cut)
-      is some(job) {
-    if ledger.granted > ledger.goal {
-      prove ledger.accounts.sum(account => account.target) > ledger.goal
-      prove every account in ledger.accounts {
-        account.target == account.floor() and account.request is not :promised(_)
-      }
-
-      prove ledger.accounts.sum(account => i128(account.floor())) > ledger.goal
-      prove is_deadlocked(ledger.accounts, ledger.goal)
-      prove ledger.news(job) is :refusal(_)
-    }
-  }
-}
-
-// A cut is never left undone: some job has a recall to answer, unless all are down to their
-// minimums.
-pub proof fn a_cut_goes_on(ledger: Ledger) {
-  require ledger.granted > ledger.goal
-  claim (any job in 0..ledger.accounts.size { ledger.news(job) is :recall(_) })
-    or every account in ledger.accounts { account.held == account.costs.minimum() }
 }

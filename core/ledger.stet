@@ -3,7 +3,7 @@
 // A plan only sets each job's target. What a job holds changes in its own calls of `settle` and
 // `leave`, and nowhere else, so a recall can't free a page that's still in use.
 
-part ledger/accounts, ledger/errors, ledger/progress
+part ledger/accounts, ledger/admission, ledger/errors, ledger/progress, ledger/targets
 
 import ./costs { Cost, CostTable }
 import ./planner { Bid }
@@ -47,61 +47,6 @@ pub type Ledger {
   claim every account in @accounts {
     if account.is_queued() { account.target <= account.held }
   }
-
-// The pages that are planned are within the goal, or else every job is cut to the minimum that it
-// has.
-spec fn aims_for_the_goal(accounts: [Account], goal: Int) -> Bool {
-  accounts.sum(account => account.target) <= goal or every account in accounts {
-    account.target == account.costs.minimum() and account.request is not :promised(_)
-  }
-}
-
-// Minimums are only promised while they all fit. Those that jobs hold did fit in an earlier goal.
-spec fn can_keep_promises(accounts: [Account], goal: Int) -> Bool {
-  accounts.sum(account => account.floor()) <= goal
-    or (accounts.sum(account => account.floor()) <= Size.largest()
-      and every account in accounts { account.request is not :promised(_) })
-}
-
-// The plan takes no page that a job's table has a use for, unless the minimums don't fit otherwise,
-// or it lowers the total spill.
-spec fn is_worth_its_recalls(accounts: [Account], goal: Int) -> Bool {
-  (every account in accounts { account.row_at(account.held).pages <= account.target })
-    or accounts.sum(account => account.row_at(account.held).pages) > goal
-    or accounts.sum(account => account.row_at(account.target).spill)
-      < accounts.sum(account => account.row_at(account.held).spill)
-}
-
-// Unless a job holds more than its largest size, it's only asked for pages if it couldn't keep them
-// all beside what's planned for the others.
-spec fn recalls_only_wanted_pages(accounts: [Account], goal: Int) -> Bool {
-  every account in accounts {
-    if account.target < account.held and account.lists_at_least(account.held) {
-      accounts.sum(other => other.target) - account.target + account.held > goal
-    }
-  }
-}
-
-// A job is only grown or cut to a listed size, and isn't left above the largest.
-spec fn Account.aims_within_its_table(self) -> Bool {
-  @planned_costs().rows.any(row => row.pages == @target)
-    or (@target == @held and @lists_at_least(@held))
-}
-
-spec fn Account.lists_at_least(self, pages: Int) -> Bool {
-  @planned_costs().rows.any(row => row.pages >= pages)
-}
-
-// Nobody in line has a promise while a running job or an earlier one is queued.
-spec fn keeps_the_line(accounts: [Account]) -> Bool {
-  every job, account in accounts {
-    if account.is_in_line and not account.is_queued() {
-      every other in 0..accounts.size {
-        if other < job or accounts[other].has_started { not accounts[other].is_queued() }
-      }
-    }
-  }
-}
 
 // Every job but this one is queued, or awaits a cut that's below the running jobs' minimums.
 spec fn others_are_stuck(accounts: [Account], job: Int, goal: Int) -> Bool {
@@ -442,13 +387,6 @@ fn Ledger.offer(self, job: Size) -> Size {
   max(account.held, row.pages)
 }
 
-// Whether no other job has to start before this one.
-fn Ledger.has_turn(self, job: Size) -> Bool {
-  require job < @accounts.size
-
-  not (@accounts[job].is_in_line and @accounts[..job].any(other => other.is_in_line))
-}
-
 // Returns what a job would hold if it took every free page. None is free until a cut is done.
 fn Ledger.reach(self, job: Size) -> Int {
   require job < @accounts.size
@@ -496,196 +434,6 @@ fn rebalance(edit accounts: [Account], goal: Size) {
   prove every account in accounts { account.is_sound(goal) }
   set_targets(edit accounts, goal)
   prove every account in accounts { account.is_sound(goal) }
-}
-
-fn set_targets(edit accounts: [Account], goal: Size) {
-  proved require can_keep_promises(accounts, goal)
-  claim every job, account in accounts {
-    account == Account { ..(old accounts)[job], target: account.target }
-      and account.floor() <= account.target
-  }
-
-  claim aims_for_the_goal(accounts, goal)
-  claim is_worth_its_recalls(accounts, goal) and recalls_only_wanted_pages(accounts, goal)
-  claim every account in accounts { account.aims_within_its_table() }
-  claim every account in accounts {
-    if account.is_queued() { account.target <= max(account.held, account.floor()) }
-  }
-
-  // A queued job sleeps through offers, so pages that were planned for it would lie idle.
-  bids = accounts.map(account => Bid {
-    costs: account.planned_costs(),
-    held: account.held,
-    can_grow: not account.is_queued(),
-  })
-
-  // Running jobs keep their minimums, even if those add up to more than the goal.
-  rows = planner.plan(bids, max(goal, accounts.sum(account => account.floor())))
-  spec made = bids
-  for job, row in rows { accounts[job].target = row.pages }
-  proof plan_carries_over(accounts, made, rows, goal)
-  keep_odd_pages(edit accounts, goal)
-}
-
-// A job's odd pages are those that it holds above one of its sizes and below the next. They save
-// nothing, so they get only the room that the planned sizes leave, in the order that jobs joined.
-fn keep_odd_pages(edit accounts: [Account], goal: Size) {
-  proved require every account in accounts { account.floor() <= account.target }
-  proved require aims_for_the_goal(accounts, goal)
-  proved require accounts.sum(account => account.target) <= Size.largest()
-  proved require is_worth_its_recalls(accounts, goal)
-  claim aims_for_the_goal(accounts, goal)
-  claim is_worth_its_recalls(accounts, goal) and recalls_only_wanted_pages(accounts, goal)
-  claim every account in accounts { account.aims_within_its_table() }
-
-  // No job loses any of the size that's planned for it, or is given more than it holds.
-  claim every job, account in accounts {
-    before = (old accounts)[job]
-    planned = before.row_at(before.target).pages
-    account == Account { ..before, target: account.target }
-      and (account.target == planned or planned < account.target == account.held)
-  }
-
-  for edit account in accounts { account.target = account.row_at(account.target).pages }
-
-  var spare = goal - accounts.sum(account => account.target)
-  for edit account in accounts {
-    recalled = account.held - account.target
-    if 0 < recalled <= spare and account.held <= account.planned_costs().largest() {
-      account.target = account.held
-      spare -= recalled
-    }
-  }
-}
-
-proof fn plan_carries_over(accounts: [Account], bids: [Bid], rows: [Cost], goal: Int) {
-  require bids.size == accounts.size == rows.size, planner.shrinks_for_a_reason(bids, rows, goal)
-  require every job, account in accounts {
-    bids[job].costs == account.planned_costs()
-      and bids[job].held == account.held
-      and bids[job].allows(rows[job])
-      and account.target == rows[job].pages
-  }
-
-  claim is_worth_its_recalls(accounts, goal)
-
-  // A planned row is in the job's table, so its size alone picks it out again.
-  prove every job, account in accounts { account.row_at(account.target) == rows[job] }
-  prove every job, account in accounts { account.row_at(account.held) == bids[job].in_use() }
-  prove accounts.sum(account => account.row_at(account.target).spill) == rows.sum(row => row.spill)
-}
-
-// Whether the targets take only pages that have no use, or make room for a minimum, or lower the
-// total spill.
-fn recalls_have_reason(accounts: [Account], goal: Size) -> Bool {
-  proved require every account in accounts { account.floor() <= account.target }
-  claim result == is_worth_its_recalls(accounts, goal)
-
-  accounts.all(
-    account => account.held <= account.target
-      or account.row_at(account.held).pages <= account.target
-  )
-    or accounts.sum(account => i128(account.row_at(account.held).pages)) > goal
-    or accounts.sum(account => i128(account.row_at(account.target).spill))
-      < accounts.sum(account => i128(account.row_at(account.held).spill))
-}
-
-// Promises each queued minimum that fits beside the others. Running jobs go first, since they tie
-// up pages while they wait. Newcomers start in order, and only if no running job is queued, so that
-// a stream of small jobs can't keep a large one waiting.
-fn admit(edit accounts: [Account], goal: Size) {
-  proved require every account in accounts { account.is_sound(goal) }
-  proved require can_keep_promises(accounts, goal)
-  proved require keeps_the_line(accounts)
-  claim keeps_the_line(accounts)
-  claim every job, account in accounts {
-    account.is_left_alone((old accounts)[job]) and account.is_sound(goal)
-  }
-
-  claim every job, before in old accounts {
-    accounts[job].request == before.request
-      or (before.request is :queued(costs) and accounts[job].request == :promised(costs))
-  }
-
-  claim can_keep_promises(accounts, goal)
-  claim accounts.is_empty()
-    or accounts.any(account => account.has_started or not account.is_queued())
-
-  var room = goal - accounts.sum(account => account.floor())
-  for edit account in accounts {
-    if account.has_started { room -= account.promise_within(room) }
-  }
-
-  if accounts.any(account => account.has_started and account.is_queued()) { return }
-  for edit account in accounts {
-    room -= account.promise_within(room)
-    if account.is_queued() { return }
-  }
-}
-
-// A running job goes ahead of those in line. `admit` renews their promises if there's still room.
-fn queue_the_line_again(edit accounts: [Account]) {
-  claim every job, before in old accounts {
-    if before.is_in_line and before.request is :promised(costs) {
-      accounts[job] == Account { ..before, request: :queued(costs) }
-    } else {
-      accounts[job] == before
-    }
-  }
-
-  for edit account in accounts {
-    if account.is_in_line and account.request is :promised(costs) {
-      account.request = :queued(copy costs)
-    }
-  }
-}
-
-// After a cut, `admit` renews the promises that there's still room for.
-fn queue_every_promise(edit accounts: [Account]) {
-  claim every job, before in old accounts {
-    account = accounts[job]
-    if before.request is :promised(costs) {
-      account == Account { ..before, request: :queued(costs), is_in_line: not before.has_started }
-    } else {
-      account == before
-    }
-  }
-
-  for edit account in accounts {
-    if account.request is :promised(costs) {
-      account.request = :queued(copy costs)
-      account.is_in_line = not account.has_started
-    }
-  }
-}
-
-// Fails each wait for a minimum that's above the goal. Those behind it in line go on at once.
-fn end_waits_above(edit accounts: [Account], goal: Size) {
-  claim every job, before in old accounts {
-    account = accounts[job]
-    if before.request is :queued(costs) | :promised(costs) and costs.minimum() > goal {
-      error = OverBudget { minimum: costs.minimum(), budget: goal }
-      account == Account { ..before, request: :over_budget(error), is_in_line: false }
-    } else {
-      account == before
-    }
-  }
-
-  for edit account in accounts {
-    if account.request is :queued(costs) | :promised(costs) and costs.minimum() > goal {
-      account.request = :over_budget(OverBudget { minimum: costs.minimum(), budget: goal })
-      account.is_in_line = false
-    }
-  }
-}
-
-// Promises a queued minimum if that raises the job's floor by at most `room`, and returns the rise.
-fn Account.promise_within(edit self, room: Int) -> Int {
-  :queued(costs) = @request else return 0
-  rise = costs.minimum() - @costs.minimum()
-  if rise > room { return 0 }
-  @request = :promised(costs)
-  rise
 }
 
 // Whether every job is waiting for another to end. One that awaits a cut is, if the minimums are

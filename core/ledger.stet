@@ -110,7 +110,7 @@ pub fn Ledger.set_goal(edit self, goal: Size) {
   prove @accounts.sum(account => account.floor()) <= Size.largest()
   prove every account in @accounts { account.is_sound(goal) }
   if @accounts.sum(account => account.floor()) > goal {
-    queue_every_promise(edit @accounts)
+    queue_again(edit @accounts, only_in_line: false)
     prove every account in @accounts { account.floor() <= account.held }
     prove @accounts.sum(account => account.held) == @granted
   }
@@ -163,7 +163,9 @@ pub fn Ledger.declare(edit self, job: Size, take costs: CostTable) fails OverBud
     if costs.minimum() > @goal { fail OverBudget { minimum: costs.minimum(), budget: @goal } }
     account.request = :queued(costs)
     prove every other in @accounts { other.is_sound(@goal) }
-    queue_the_line_again(edit @accounts)
+
+    // A running job goes ahead of those in line.
+    queue_again(edit @accounts, only_in_line: true)
     prove every other in @accounts { other.is_sound(@goal) }
   } else {
     account.costs = costs

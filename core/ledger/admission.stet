@@ -68,28 +68,12 @@ fn Ledger.has_turn(self, job: Size) -> Bool {
   not (@accounts[job].is_in_line and @accounts[..job].any(other => other.is_in_line))
 }
 
-// A running job goes ahead of those in line. `admit` renews their promises if there's still room.
-fn queue_the_line_again(edit accounts: [Account]) {
-  claim every job, before in old accounts {
-    if before.is_in_line and before.request is :promised(costs) {
-      accounts[job] == Account { ..before, request: :queued(costs) }
-    } else {
-      accounts[job] == before
-    }
-  }
-
-  for edit account in accounts {
-    if account.is_in_line and account.request is :promised(costs) {
-      account.request = :queued(copy costs)
-    }
-  }
-}
-
-// After a cut, `admit` renews the promises that there's still room for.
-fn queue_every_promise(edit accounts: [Account]) {
+// Takes back every promise, or only those of the newcomers in line. `admit` then renews the ones
+// that there's still room for. A newcomer that loses its promise is in line from then on.
+fn queue_again(edit accounts: [Account], only_in_line: Bool) {
   claim every job, before in old accounts {
     account = accounts[job]
-    if before.request is :promised(costs) {
+    if (before.is_in_line or not only_in_line) and before.request is :promised(costs) {
       account == Account { ..before, request: :queued(costs), is_in_line: not before.has_started }
     } else {
       account == before
@@ -97,7 +81,7 @@ fn queue_every_promise(edit accounts: [Account]) {
   }
 
   for edit account in accounts {
-    if account.request is :promised(costs) {
+    if (account.is_in_line or not only_in_line) and account.request is :promised(costs) {
       account.request = :queued(copy costs)
       account.is_in_line = not account.has_started
     }

@@ -3,7 +3,8 @@
 // A plan only sets each job's target. What a job holds changes in its own calls of `settle` and
 // `leave`, and nowhere else, so a recall can't free a page that's still in use.
 
-part ledger/accounts, ledger/admission, ledger/errors, ledger/progress, ledger/targets
+part ledger/accounts, ledger/admission, ledger/deadlocks
+part ledger/errors, ledger/progress, ledger/targets
 
 import ./costs { Cost, CostTable }
 import ./planner { Bid }
@@ -47,16 +48,6 @@ pub type Ledger {
   claim every account in @accounts {
     if account.is_queued() { account.target <= account.held }
   }
-
-// Every job but this one is queued, or awaits a cut that's below the running jobs' minimums.
-spec fn others_are_stuck(accounts: [Account], job: Int, goal: Int) -> Bool {
-  every other in 0..accounts.size {
-    other == job
-      or accounts[other].is_queued()
-      or (accounts[other].request is :awaiting_cut
-        and accounts.sum(account => account.costs.minimum()) > goal)
-  }
-}
 
 pub fn Ledger.new(goal: Size) -> Ledger { Ledger { goal } }
 
@@ -192,7 +183,7 @@ pub fn Ledger.await_cut(edit self, job: Size) {
   }
 
   @accounts[job].request = :awaiting_cut
-  break_deadlock(edit @accounts, @goal)
+  refuse_a_minimum(edit @accounts, @goal)
 }
 
 // Ends a running job's request, which has failed or which it has stopped waiting for.
@@ -275,9 +266,7 @@ pub fn Ledger.news(self, job: Size) -> News {
   }
 }
 
-// A job's wait for a cut begins with an ordinary safe point, which may find pages on offer. A
-// deadlock that `break_deadlock` leaves is the youngest such job's to end, for as long as it
-// lasts.
+// A job's wait for a cut begins with an ordinary safe point, which may find pages on offer.
 fn Ledger.news_of_cut(self, job: Size) -> News {
   require job < @accounts.size
 
@@ -285,18 +274,7 @@ fn Ledger.news_of_cut(self, job: Size) -> News {
     return if @offer(job) > @accounts[job].held { :offer } else { :cut_done }
   }
 
-  is_youngest = not @accounts[job + 1..].any(other => other.request is :awaiting_cut)
-  if not (is_youngest and is_deadlocked(@accounts, @goal)) { return :nothing }
-  :refusal(WouldDeadlock { cut: UnmetCut { minimums: @minimums(), goal: @goal } })
-}
-
-// Adds up the running jobs' minimums.
-fn Ledger.minimums(self) -> Size {
-  claim never panics
-  claim result == @accounts.sum(account => account.costs.minimum())
-
-  prove @accounts.sum(account => account.costs.minimum()) <= @accounts.sum(account => account.held)
-  @accounts.sum(account => account.costs.minimum())
+  if @refusal_of_cut(job) is some(error) { :refusal(error) } else { :nothing }
 }
 
 // A job's safe point, at which it can do without all but `keep` of its pages. Takes back those of
@@ -396,6 +374,7 @@ fn Ledger.reach(self, job: Size) -> Int {
   @accounts[job].held + @budget() - @granted
 }
 
+// Follows a change to the jobs or the goal with new promises, any refusal, and new targets.
 fn rebalance(edit accounts: [Account], goal: Size) {
   proved require every account in accounts { account.is_sound(goal) }
   proved require can_keep_promises(accounts, goal)
@@ -432,38 +411,8 @@ fn rebalance(edit accounts: [Account], goal: Size) {
   }
 
   admit(edit accounts, goal)
-  break_deadlock(edit accounts, goal)
+  refuse_a_minimum(edit accounts, goal)
   prove every account in accounts { account.is_sound(goal) }
   set_targets(edit accounts, goal)
   prove every account in accounts { account.is_sound(goal) }
-}
-
-// Whether every job is waiting for another to end. One that awaits a cut is, if the minimums are
-// over the goal, since recalls alone can't then finish the cut.
-fn is_deadlocked(accounts: [Account], goal: Size) -> Bool {
-  accounts.all(account => account.is_queued())
-    or (accounts.all(account => account.request is :queued(_) | :awaiting_cut)
-      and accounts.sum(account => i128(account.floor())) > goal)
-}
-
-// In a deadlock no job will end, so the youngest running one that's queued has to give up its
-// request. It can then end, which may let a cut finish.
-fn break_deadlock(edit accounts: [Account], goal: Size) {
-  claim every job, account in accounts {
-    before = (old accounts)[job]
-    account == before or (before.is_queued() and account == Account { ..before, request: :refused })
-  }
-
-  claim every job, account in accounts {
-    account == (old accounts)[job] or others_are_stuck(accounts, job, goal)
-  }
-
-  claim if (old accounts).any(account => account.has_started or not account.is_queued()) {
-    accounts.any(account => not account.is_queued())
-  }
-
-  if not is_deadlocked(accounts, goal) { return }
-  youngest =
-    accounts.find_last_where(account => account.has_started and account.is_queued()) else return
-  accounts[youngest].request = :refused
 }

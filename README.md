@@ -271,7 +271,7 @@ books follow it is only tested:
   asking that job would.
 - Letting jobs keep their odd pages takes nothing from the listed size that's planned for any job.
 
-These carry the books' rules to a job (pool.stet, broker.stet and proved.stet):
+These carry the books' rules to a job (state.stet, broker.stet and proved.stet):
 - The broker answers each job from its own entry in the books. The pages that it holds there change
   only at its own safe point, or when it ends.
 - `is_recalled` is true just when the broker's answer is a recall.
@@ -294,7 +294,7 @@ These carry the books' rules to a job (pool.stet, broker.stet and proved.stet):
   waiting. It gives the goal and the budget in force.
 - Nothing panics inside the broker's lock, short of running out of memory or of 2^63 jobs and waits.
 
-These are proved of stages (core/rooms.stet, pool.stet and stages.stet):
+These are proved of stages (core/rooms.stet, state.stet and stages.stet):
 - The goal is always the budget that was last asked for, less the room of every stage, and never below 0.
 - A stage is turned down exactly when its room and the others' add up to more than the budget, and
   then nothing changes. The room that its error gives is only tested.

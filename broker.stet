@@ -5,7 +5,7 @@
 
 pub module
 
-part pool, stages
+part state, stages
 
 import tasks
 import ./core/blocks { Blocks }

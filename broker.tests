@@ -127,14 +127,14 @@ test "a job's pages go back if it fails, panics or stops waiting" with Memory = 
 }
 
 test "a job's pages are lent again only once it has left" {
-  var pool = new(3, 1)
+  var state = new(3, 1)
   table = CostTable.fixed(3)
-  first = pool.join(table, "")
-  second = pool.join(table, "")
-  expect pool.settle(first, 0) == 3
-  expect pool.settle(second, 0) == 0
-  pool.leave(first)
-  expect pool.settle(second, 0) == 3
+  first = state.join(table, "")
+  second = state.join(table, "")
+  expect state.settle(first, 0) == 3
+  expect state.settle(second, 0) == 0
+  state.leave(first)
+  expect state.settle(second, 0) == 3
 }
 
 // Stands for a job that allocates the whole budget the moment that the broker hears of an end.
@@ -206,22 +206,22 @@ test "using a lease under another broker ends only the caller" with Memory = new
 }
 
 test "the broker turns down a call that its books can't accept, and changes nothing" {
-  var pool = new(3, 1), other = new(3, 1)
+  var state = new(3, 1), other = new(3, 1)
   table = CostTable.fixed(2)
-  (running, waiting) = (pool.join(table, ""), pool.join(table, ""))
+  (running, waiting) = (state.join(table, ""), state.join(table, ""))
   stranger = other.join(table, "")
-  expect pool.settle(running, 0) == 2
-  before = pool.report()
+  expect state.settle(running, 0) == 2
+  before = state.report()
 
-  expect pool.settle(running, 3) fails :kept_too_many
-  expect pool.declare(waiting, table) fails :not_started
-  expect pool.withdraw(waiting) fails :not_started
-  expect pool.await_cut(waiting) fails :already_waiting
-  expect pool.await_cut(stranger) fails :wrong_broker
-  expect pool.settle(stranger, 0) fails :wrong_broker
-  expect pool.declare(stranger, table) fails :wrong_broker
-  expect pool.withdraw(stranger) fails :wrong_broker
-  expect pool.report() == before
+  expect state.settle(running, 3) fails :kept_too_many
+  expect state.declare(waiting, table) fails :not_started
+  expect state.withdraw(waiting) fails :not_started
+  expect state.await_cut(waiting) fails :already_waiting
+  expect state.await_cut(stranger) fails :wrong_broker
+  expect state.settle(stranger, 0) fails :wrong_broker
+  expect state.declare(stranger, table) fails :wrong_broker
+  expect state.withdraw(stranger) fails :wrong_broker
+  expect state.report() == before
 }
 
 test "a `save` that exchanges its pages for another lease's ends only that job"
@@ -585,14 +585,14 @@ test "spills that add up to more than an Int holds stay at the largest one"
 
 // A job can be granted more than it's able to allocate, and then only that job should end.
 test "grants that add up to more than an Int holds stay at the largest one" {
-  var pool = new(Size.largest(), 1)
+  var state = new(Size.largest(), 1)
   for _ in 0..200 {
-    id = pool.join(CostTable.fixed(Size.largest()), "")
-    expect pool.settle(id, 0) == Size.largest()
-    pool.leave(id)
+    id = state.join(CostTable.fixed(Size.largest()), "")
+    expect state.settle(id, 0) == Size.largest()
+    state.leave(id)
   }
 
-  expect pool.report().total.pages_granted == Int.max_value()
+  expect state.report().total.pages_granted == Int.max_value()
 }
 
 test "a newcomer starts as soon as the job ahead of it stops waiting" with Memory = new(10, 4) {

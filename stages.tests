@@ -125,11 +125,11 @@ test "a stage's room comes back if it panics, or if its `save` does" with Memory
 }
 
 test "giving back a room twice gives back no other" {
-  var pool = new(100)
-  first = pool.add_room(30)
-  _ = pool.add_room(30)
-  for _ in 0..2 { pool.remove_room(first) }
-  expect pool.report().goal == 70
+  var state = new(100)
+  first = state.add_room(30)
+  _ = state.add_room(30)
+  for _ in 0..2 { state.remove_room(first) }
+  expect state.report().goal == 70
 }
 
 test "a stage whose wait runs out leaves no recall behind" with Memory = new(100) {

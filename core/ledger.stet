@@ -51,8 +51,8 @@ pub type Ledger {
 
 pub fn Ledger.new(goal: Size) -> Ledger { Ledger { goal } }
 
-// Returns the budget in force. A rise counts at once, and a cut as pages come back.
-pub fn Ledger.budget(self) -> Size { max(@goal, @granted) }
+// A rise counts at once, and a cut as pages come back.
+pub fn Ledger.budget_in_force(self) -> Size { max(@goal, @granted) }
 
 pub fn Ledger.is_over_goal(self) -> Bool { @granted > @goal }
 
@@ -371,7 +371,7 @@ fn Ledger.offer(self, job: Size) -> Size {
 fn Ledger.reach(self, job: Size) -> Int {
   require job < @accounts.size
 
-  @accounts[job].held + @budget() - @granted
+  @accounts[job].held + @budget_in_force() - @granted
 }
 
 // Follows a change to the jobs or the goal with new promises, any refusal, and new targets.

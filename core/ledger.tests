@@ -28,8 +28,8 @@ fn Ledger.answer_all(edit self) {
   }
 }
 
-fn ledger_of(budget: Size, tables: [CostTable]) -> Ledger {
-  var ledger = Ledger.new(budget)
+fn ledger_of(goal: Size, tables: [CostTable]) -> Ledger {
+  var ledger = Ledger.new(goal)
   for costs in tables { ledger.join(costs) }
 
   ledger.answer_all()
@@ -246,18 +246,18 @@ test "a newcomer whose minimum fits when it comes doesn't wait for others to sta
   expect ledger.sizes() == [6, 0, 2]
 }
 
-fn fixed_jobs(budget: Size, sizes: [Size]) -> Ledger {
-  ledger_of(budget, sizes.map(pages => CostTable.fixed(pages)))
+fn fixed_jobs(goal: Size, sizes: [Size]) -> Ledger {
+  ledger_of(goal, sizes.map(pages => CostTable.fixed(pages)))
 }
 
 test "a rise counts at once, and a cut as pages come back" {
   var ledger = ledger_of(10, [elastic(2, 20)])
   ledger.set_goal(4)
-  expect ledger.budget() == 10 and ledger.news(0) == :recall(4)
+  expect ledger.budget_in_force() == 10 and ledger.news(0) == :recall(4)
   ledger.settle(0, 7)
-  expect ledger.budget() == 7
+  expect ledger.budget_in_force() == 7
   ledger.set_goal(15)
-  expect ledger.budget() == 15 and ledger.news(0) == :offer
+  expect ledger.budget_in_force() == 15 and ledger.news(0) == :offer
   ledger.answer_all()
   expect ledger.sizes() == [15]
 }
@@ -655,19 +655,19 @@ test "every job is planned the size that it would be if nobody held odd pages" (
 
 // Solves the knapsack problem exactly, with a table of the least spill for each number of pages.
 fn Ledger.least_possible_spill(self) -> Int {
-  budget = max(@goal, @running_minimums())
-  var least: List<Int?> = List.filled(budget + 1, 0)
+  capacity = max(@goal, @running_minimums())
+  var least: List<Int?> = List.filled(capacity + 1, 0)
   for account in @accounts {
     rows = account.choices()
     least = List.filled_by(
-      budget + 1,
+      capacity + 1,
       pages => rows
         .filter_map(row => (try least.get(pages - row.pages)).map(n => n + row.spill))
         .min(),
     )
   }
 
-  least[budget] else panic("the minimums fit")
+  least[capacity] else panic("the minimums fit")
 }
 
 test "once jobs have answered, they save at least half of what they could, and no page is wasted" (

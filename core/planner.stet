@@ -20,17 +20,17 @@ spec fn Bid.allows_from(self, row: Cost, start: Cost) -> Bool {
 }
 
 // Unless the minimums need room, the plan takes no pages that are in use, or else it spills less.
-pub spec fn shrinks_for_a_reason(bids: [Bid], rows: [Cost], budget: Int) -> Bool {
+pub spec fn shrinks_for_a_reason(bids: [Bid], rows: [Cost], capacity: Int) -> Bool {
   require rows.size == bids.size
 
-  bids.sum(bid => bid.in_use().pages) > budget
+  bids.sum(bid => bid.in_use().pages) > capacity
     or (every job, bid in bids { rows[job].pages >= bid.in_use().pages })
     or rows.sum(row => row.spill) < bids.sum(bid => bid.in_use().spill)
 }
 
 // If one job could make all the room that's needed, the plan spills no more than asking it would.
-pub spec fn beats_any_one_recall(bids: [Bid], rows: [Cost], budget: Int) -> Bool {
-  short = bids.sum(bid => bid.in_use().pages) - budget
+pub spec fn beats_any_one_recall(bids: [Bid], rows: [Cost], capacity: Int) -> Bool {
+  short = bids.sum(bid => bid.in_use().pages) - capacity
   extra = rows.sum(row => row.spill) - bids.sum(bid => bid.in_use().spill)
   every bid in bids {
     every row in bid.costs.rows {
@@ -39,29 +39,30 @@ pub spec fn beats_any_one_recall(bids: [Bid], rows: [Cost], budget: Int) -> Bool
   }
 }
 
-// Returns a row of each job's table.
+// Returns a row of each job's table. Together they take at most `capacity` pages.
 //
 // Finding the cheapest rows is a knapsack problem, so this lends by marginal benefit from several
 // starts, and takes the cheapest result. A tie goes to one that starts from the pages in use.
-pub fn plan(bids: [Bid], budget: Size) -> List<Cost> {
-  proved require bids.sum(bid => bid.costs.minimum()) <= budget
-  claim result.size == bids.size and result.sum(row => row.pages) <= budget
+pub fn plan(bids: [Bid], capacity: Size) -> List<Cost> {
+  proved require bids.sum(bid => bid.costs.minimum()) <= capacity
+  claim result.size == bids.size and result.sum(row => row.pages) <= capacity
   claim every job in 0..bids.size { result[job].pages >= bids[job].costs.minimum() }
   claim every job, bid in bids { bid.allows(result[job]) }
-  claim shrinks_for_a_reason(bids, result, budget)
-  claim beats_any_one_recall(bids, result, budget)
+  claim shrinks_for_a_reason(bids, result, capacity)
+  claim beats_any_one_recall(bids, result, capacity)
   claim never panics
 
   minimums = bids.map(bid => bid.costs.rows[0])
   var best = copy minimums
-  missed = lend_spare(bids, edit best, budget)
+  missed = lend_spare(bids, edit best, capacity)
 
   // A few small steps can crowd out a large one that saves far more, such as the one at which a
   // job stops spilling. Trying that step first gets at least half of the best possible saving.
   if missed is some((job, row)) {
     var large_first = copy minimums
     large_first[job] = row
-    if complete(bids, large_first, budget) is some(rows) and total_spill(rows) < total_spill(best) {
+    if complete(bids, large_first, capacity) is some(rows)
+        and total_spill(rows) < total_spill(best) {
       best = rows
     }
   }
@@ -69,45 +70,45 @@ pub fn plan(bids: [Bid], budget: Size) -> List<Cost> {
   // A plan from the minimums can drop a large loan to find one page, if it saves the least per
   // page. So also start from the pages in use, less those that are cheapest to recall.
   in_place = bids.map(bid => bid.in_use())
-  short = in_place.sum(row => i128(row.pages)) - budget
+  short = in_place.sum(row => i128(row.pages)) - capacity
   if short <= 0 {
-    try_start(bids, in_place, budget, edit best)
+    try_start(bids, in_place, capacity, edit best)
   } else {
     if cheapest_recall(bids, short) is some((job, row)) {
       var one_recall = copy in_place
       one_recall[job] = row
-      try_start(bids, one_recall, budget, edit best)
+      try_start(bids, one_recall, capacity, edit best)
     }
 
-    try_start(bids, recall_by_steps(bids, short), budget, edit best)
+    try_start(bids, recall_by_steps(bids, short), capacity, edit best)
   }
 
   best
 }
 
 // Replaces `best` with the plan that a start leads to, if that spills no more.
-inline fn try_start(bids: [Bid], take start: List<Cost>, budget: Size, edit best: List<Cost>) {
-  if complete(bids, start, budget) is some(rows) and total_spill(rows) <= total_spill(best) {
+inline fn try_start(bids: [Bid], take start: List<Cost>, capacity: Size, edit best: List<Cost>) {
+  if complete(bids, start, capacity) is some(rows) and total_spill(rows) <= total_spill(best) {
     best = rows
   }
 }
 
-// Returns the plan that a start leads to, or none if the start is already over the budget.
-fn complete(bids: [Bid], take start: List<Cost>, budget: Size) -> List<Cost>? {
+// Returns the plan that a start leads to, or none if the start is already over the capacity.
+fn complete(bids: [Bid], take start: List<Cost>, capacity: Size) -> List<Cost>? {
   proved require start.size == bids.size and every job, bid in bids { bid.allows(start[job]) }
   claim never panics
-  claim (result is none) == ((old start).sum(row => row.pages) > budget)
+  claim (result is none) == ((old start).sum(row => row.pages) > capacity)
   claim if result is some(rows) {
     rows.size == bids.size
-      and rows.sum(row => row.pages) <= budget
+      and rows.sum(row => row.pages) <= capacity
       and rows.sum(row => row.spill) <= (old start).sum(row => row.spill)
       and every job, bid in bids {
         bid.allows(rows[job]) and rows[job].pages >= (old start)[job].pages
       }
   }
 
-  if start.sum(row => i128(row.pages)) > budget { return none }
-  _ = lend_spare(bids, edit start, budget)
+  if start.sum(row => i128(row.pages)) > capacity { return none }
+  _ = lend_spare(bids, edit start, capacity)
   start
 }
 
@@ -120,10 +121,10 @@ data Candidate { step: Step, job: Size, is_held: Bool }
 
 // Grows `rows` until nothing more fits, always by the step that saves the most per page. Returns
 // the first job and row that would have been chosen if earlier steps had left room.
-fn lend_spare(bids: [Bid], edit rows: [Cost], budget: Size) -> (Size, Cost)? {
-  proved require rows.sum(row => row.pages) <= budget
+fn lend_spare(bids: [Bid], edit rows: [Cost], capacity: Size) -> (Size, Cost)? {
+  proved require rows.sum(row => row.pages) <= capacity
   proved require rows.size == bids.size and every job, bid in bids { bid.allows(rows[job]) }
-  claim rows.sum(row => row.pages) <= budget
+  claim rows.sum(row => row.pages) <= capacity
   claim every job, bid in bids { bid.allows_from(rows[job], (old rows)[job]) }
   claim if result is some((job, row)) {
     job < rows.size and bids[job].allows_from(row, (old rows)[job])
@@ -131,11 +132,11 @@ fn lend_spare(bids: [Bid], edit rows: [Cost], budget: Size) -> (Size, Cost)? {
 
   claim never panics
 
-  var spare = budget - total_pages(rows), missed: (Size, Cost)? = none
+  var spare = capacity - total_pages(rows), missed: (Size, Cost)? = none
   var routes = List.filled_by(bids.size, job => route_up(bids[job], rows[job], spare))
   var candidates = first_candidates(bids, routes)
   while spare > 0 and candidates.peek() is some(Candidate { step, job, .. }) {
-    invariant spare >= 0 and spare + rows.sum(each => each.pages) == budget
+    invariant spare >= 0 and spare + rows.sum(each => each.pages) == capacity
     invariant routes.size == bids.size
     invariant every other, bid in bids { bid.allows_from(rows[other], (old rows)[other]) }
     invariant every other, route in routes {

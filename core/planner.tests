@@ -1,9 +1,9 @@
 import random
 import ./helpers { Sketch, any_sketch, table_of }
 
-fn sizes(tables: [CostTable], held: [Size], budget: Size) -> List<Size> {
+fn sizes(tables: [CostTable], held: [Size], capacity: Size) -> List<Size> {
   bids = List.filled_by(tables.size, job => Bid { costs: tables[job], held: held[job] })
-  plan(bids, budget).map(row => row.pages)
+  plan(bids, capacity).map(row => row.pages)
 }
 
 test "spare pages go to the job that saves the most per page" {
@@ -107,8 +107,8 @@ test "lending agrees with the plain version" (jobs: Jobs, spare: Spare) {
   tables = jobs.map(((sketch, _)) => sketch.costs())
   bids = List.filled_by(jobs.size, job => Bid { costs: tables[job], held: jobs[job].1 })
   var rows = tables.map(costs => costs.rows[0])
-  budget = total_pages(rows) + spare
-  _ = lend_spare(bids, edit rows, budget)
+  capacity = total_pages(rows) + spare
+  _ = lend_spare(bids, edit rows, capacity)
   expect rows == plain_lending(bids, spare)
 }
 
@@ -124,8 +124,8 @@ test "lending agrees with the plain version for dozens of jobs" (seed: u64) {
 
   spare = rng.below(tables.size * 10)
   var rows = tables.map(costs => costs.rows[0])
-  budget = total_pages(rows) + spare
-  _ = lend_spare(bids, edit rows, budget)
+  capacity = total_pages(rows) + spare
+  _ = lend_spare(bids, edit rows, capacity)
   expect rows == plain_lending(bids, spare)
 }
 
@@ -149,9 +149,9 @@ test "a plan saves at least half of what any could, and only shrinks a job for a
 ) {
   tables = jobs.map(((sketch, _)) => sketch.costs())
   bids = List.filled_by(jobs.size, job => Bid { costs: tables[job], held: jobs[job].1 })
-  budget = tables.sum(costs => costs.minimum()) + spare
-  rows = plan(bids, budget)
-  expect rows.sum(row => row.pages) <= budget
+  capacity = tables.sum(costs => costs.minimum()) + spare
+  rows = plan(bids, capacity)
+  expect rows.sum(row => row.pages) <= capacity
   for job, row in rows { expect tables[job].rows.has(row) }
 
   spill = rows.sum(row => row.spill)
@@ -161,7 +161,7 @@ test "a plan saves at least half of what any could, and only shrinks a job for a
   before = bids.map(bid => bid.costs.row_within(bid.held))
   for job, row in rows {
     if row.pages < before[job].pages {
-      expect before.sum(kept => kept.pages) > budget or spill < before.sum(kept => kept.spill)
+      expect before.sum(kept => kept.pages) > capacity or spill < before.sum(kept => kept.spill)
     }
   }
 }
@@ -179,11 +179,11 @@ fn any_uneven_table(edit rng: random.Rng) -> CostTable {
 }
 
 // The least that could be spilled by only taking pages back, from any number of jobs.
-fn least_spill_by_recalls(bids: [Bid], budget: Int) -> Int? {
-  bid = bids.first() else return if budget >= 0 { 0 } else { none }
+fn least_spill_by_recalls(bids: [Bid], capacity: Int) -> Int? {
+  bid = bids.first() else return if capacity >= 0 { 0 } else { none }
   bid.costs.rows
     .filter(row => row.pages <= max(bid.held, bid.costs.minimum()))
-    .filter_map(row => row.spill + try least_spill_by_recalls(bids[1..], budget - row.pages))
+    .filter_map(row => row.spill + try least_spill_by_recalls(bids[1..], capacity - row.pages))
     .min()
 }
 
@@ -192,20 +192,20 @@ test "making room adds at most twice the spill that the best choice of recalls w
   for _ in 0..20 {
     var tables = List.filled_by(1 + rng.below(6), _ => any_uneven_table(edit rng))
     var used = tables.map(costs => costs.rows[1 + rng.below(costs.rows.size - 1)])
-    budget = used.sum(row => row.pages)
+    capacity = used.sum(row => row.pages)
     spill_before = used.sum(row => row.spill)
 
-    lent = budget - tables.sum(costs => costs.minimum())
+    lent = capacity - tables.sum(costs => costs.minimum())
     tables.push(CostTable.fixed(1 + rng.below(min(lent, 1 << rng.below(8)))))
     used.push(Cost { pages: 0, spill: 0 })
     bids = List.filled_by(tables.size, job => Bid { costs: tables[job], held: used[job].pages })
 
-    least = try least_spill_by_recalls(bids, budget)
-    expect plan(bids, budget).sum(row => row.spill) - spill_before <= 2 * (least - spill_before)
+    least = try least_spill_by_recalls(bids, capacity)
+    expect plan(bids, capacity).sum(row => row.spill) - spill_before <= 2 * (least - spill_before)
 
     // The plan's other starts could hide a slip in the one that's meant to ensure that.
     rows = recall_by_steps(bids, short: tables[tables.size - 1].minimum())
-    expect rows.sum(row => row.pages) <= budget
+    expect rows.sum(row => row.pages) <= capacity
     expect rows.sum(row => row.spill) - spill_before <= 2 * (least - spill_before)
   }
 }

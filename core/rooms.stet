@@ -12,9 +12,9 @@ NoRoom is Shown {
 }
 
 // There's a room for each stage that's waiting or running. After a cut they may be over the budget.
-pub type Rooms { pub readonly budget: Size, rooms: List<Room> = [] }
+pub type Rooms { pub readonly requested_budget: Size, rooms: List<Room> = [] }
   claim @rooms.sum(room => room.pages) <= Size.largest()
-  claim every method except [set_budget] { @budget == old @budget }
+  claim every method except [set_budget] { @requested_budget == old @requested_budget }
 
 // The pages that are set aside for all stages, and for one.
 pub spec fn Rooms.total(self) -> Int { @rooms.sum(room => room.pages) }
@@ -24,27 +24,27 @@ pub spec fn Rooms.room_of(self, stage: Int) -> Int {
 }
 
 pub fn Rooms.new(budget: Size) -> Rooms {
-  claim result.budget == budget and result.total() == 0
+  claim result.requested_budget == budget and result.total() == 0
 
-  Rooms { budget }
+  Rooms { requested_budget: budget }
 }
 
 // Returns what's left for jobs.
 pub fn Rooms.goal(self) -> Size {
-  claim result == max(@budget - @total(), 0)
+  claim result == max(@requested_budget - @total(), 0)
 
   max(@left(), 0)
 }
 
 pub fn Rooms.set_budget(edit self, budget: Size) {
-  claim @budget == budget and @total() == (old self).total()
+  claim @requested_budget == budget and @total() == (old self).total()
   claim every stage: Int { @room_of(stage) == (old self).room_of(stage) }
 
-  @budget = budget
+  @requested_budget = budget
 }
 
 pub fn Rooms.add(edit self, stage: Int, pages: Size) fails NoRoom {
-  claim fails == ((old self).total() + pages > @budget)
+  claim fails == ((old self).total() + pages > @requested_budget)
   claim if succeeds { @total() == (old self).total() + pages } else { identical(self, old self) }
   claim every other: Int {
     @room_of(other)
@@ -71,4 +71,4 @@ pub fn Rooms.total_up_to(self, stage: Int) -> Size {
   @rooms.sum(room => if room.pages <= own.pages { room.pages } else { 0 })
 }
 
-fn Rooms.left(self) -> Int { @budget - @rooms.sum(room => room.pages) }
+fn Rooms.left(self) -> Int { @requested_budget - @rooms.sum(room => room.pages) }

@@ -60,7 +60,8 @@ fn set_targets(edit accounts: [Account], goal: Size) {
   })
 
   // Running jobs keep their minimums, even if those add up to more than the goal.
-  rows = planner.plan(bids, max(goal, accounts.sum(account => account.floor())))
+  capacity = max(goal, accounts.sum(account => account.floor()))
+  rows = planner.plan(bids, capacity)
   spec made = bids
   for job, row in rows { accounts[job].target = row.pages }
   proof plan_carries_over(accounts, made, rows, goal)

@@ -50,7 +50,7 @@ pub port type Broker {
   }
 
   // The goal is the budget that was last asked for, less every stage's room.
-  claim @ledger.goal == max(@rooms.budget - @rooms.total(), 0)
+  claim @ledger.goal == max(@rooms.requested_budget - @rooms.total(), 0)
   claim every stage: Int { stage < @next_serial or @rooms.room_of(stage) == 0 }
   claim every method except [set_budget, add_room, remove_room] { identical(@rooms, old @rooms) }
 
@@ -83,7 +83,7 @@ internal fn Broker.bytes_per_page(self) -> PageSize { @page_size }
 
 internal fn Broker.set_budget(edit self, budget: Size) uses tasks {
   claim never panics
-  claim @rooms.budget == budget and @rooms.total() == (old @rooms).total()
+  claim @rooms.requested_budget == budget and @rooms.total() == (old @rooms).total()
   claim every stage: Int { @rooms.room_of(stage) == (old @rooms).room_of(stage) }
 
   was_over_goal = @ledger.is_over_goal()
@@ -96,10 +96,10 @@ internal fn Broker.set_budget(edit self, budget: Size) uses tasks {
 // Sets aside room for a new stage, and returns its number.
 internal fn Broker.add_room(edit self, pages: Size) -> Int fails NoRoom uses tasks {
   claim never panics except [out_of_serials]
-  claim fails == ((old @rooms).total() + pages > @rooms.budget)
+  claim fails == ((old @rooms).total() + pages > @rooms.requested_budget)
   claim if fails { identical(self, old self) }
   claim if succeeds {
-    @rooms.budget == old @rooms.budget
+    @rooms.requested_budget == old @rooms.requested_budget
       and @rooms.total() == (old @rooms).total() + pages
       and every stage: Int {
         @rooms.room_of(stage) == if stage == result { pages } else { (old @rooms).room_of(stage) }
@@ -117,7 +117,7 @@ internal fn Broker.add_room(edit self, pages: Size) -> Int fails NoRoom uses tas
 // This is a cleanup, which may run twice.
 internal fn Broker.remove_room(edit self, stage: Int) uses tasks {
   claim never panics
-  claim @rooms.budget == old @rooms.budget
+  claim @rooms.requested_budget == old @rooms.requested_budget
   claim @rooms.total() == (old @rooms).total() - (old @rooms).room_of(stage)
   claim every other: Int {
     @rooms.room_of(other) == if other == stage { 0 } else { (old @rooms).room_of(other) }
@@ -342,7 +342,7 @@ internal fn Broker.report(self) -> Report {
 
   jobs = List.filled_by(@jobs.size, job => @describe(job))
   Report {
-    budget: @ledger.budget(),
+    budget: @ledger.budget_in_force(),
     goal: @ledger.goal,
     granted: @ledger.granted,
     jobs,

@@ -14,6 +14,7 @@ import ./core/footprint { Footprint }
 import ./core/ledger { Ledger }
 import ./core/reports
 import ./core/rooms { Rooms }
+import ./core/serials { out_of_serials, serial_after }
 
 pub type PageSize = blocks.PageSize
 pub type Cost = costs.Cost

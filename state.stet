@@ -36,11 +36,11 @@ pub port type Broker {
   footprint: Footprint = Footprint.new(),
   jobs: List<Job> = [],
   total: Usage = Usage {},
-  next_serial: Int = 0,
+  next_job: Int = 0,
 }
   claim @jobs.size == @ledger.accounts.size
   claim every job, each in @jobs {
-    each.id.serial < @next_serial
+    each.id.serial < @next_job
       and every earlier in 0..job { @jobs[earlier].id.serial < each.id.serial }
   }
 
@@ -51,7 +51,6 @@ pub port type Broker {
 
   // The goal is the budget that was last asked for, less every stage's room.
   claim @ledger.goal == max(@rooms.requested_budget - @rooms.total(), 0)
-  claim every stage: Int { stage < @next_serial or @rooms.room_of(stage) == 0 }
   claim every method except [set_budget, add_room, remove_room] { identical(@rooms, old @rooms) }
 
   // No change leaves a job asleep with news to answer.
@@ -106,9 +105,7 @@ internal fn Broker.add_room(edit self, pages: Size) -> Int fails NoRoom uses tas
       }
   }
 
-  stage = @next_serial
-  @rooms.add(stage, pages)
-  @next_serial = serial_after(stage)
+  stage = @rooms.add(pages)
   @ledger.set_goal(@rooms.goal())
   @wake_waiters()
   stage
@@ -150,10 +147,7 @@ internal fn Broker.begin_pause(edit self) -> Int? {
   claim never panics except [out_of_serials]
 
   if not @is_large(@footprint.pages - @ledger.goal) { return none }
-  pause = @next_serial
-  @next_serial = serial_after(pause)
-  @footprint.begin_pause(pause, @ledger.granted)
-  pause
+  @footprint.begin_pause(@ledger.granted)
 }
 
 internal fn Broker.end_pause(edit self, pause: Int) {
@@ -189,16 +183,12 @@ internal fn Broker.join(edit self, take costs: CostTable, name: Str) -> JobId fa
   }
 
   @ledger.join(costs)
-  id = JobId { serial: @next_serial, signal: tasks.Notify.new() }
-  @next_serial = serial_after(@next_serial)
+  id = JobId { serial: @next_job, signal: tasks.Notify.new() }
+  @next_job = serial_after(@next_job)
   @jobs.push(Job { id, name })
   @wake_waiters()
   id
 }
-
-fn serial_after(serial: Int) -> Int { serial.checked_add(1) else out_of_serials() }
-
-fn out_of_serials() -> never { panic("one broker has had 2^63 jobs, stages and pauses") }
 
 internal fn Broker.declare(edit self, id: JobId, take costs: CostTable) fails OverBudget | Misuse
     uses tasks {

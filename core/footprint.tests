@@ -13,7 +13,7 @@ test "the footprint is the most that was held since the latest start of a pause 
         history.push(pages)
       }
       :begin_pause => {
-        footprint.begin_pause(starts.size, history[history.size - 1])
+        expect footprint.begin_pause(history[history.size - 1]) == starts.size
         starts.push(history.size - 1)
       }
       :end_pause(serial) => {

@@ -1,4 +1,5 @@
 // The budget that was last asked for, and the part of it that's set aside for stages.
+import ./serials { serial_after }
 
 data Room { stage: Int, pages: Size }
 
@@ -12,8 +13,9 @@ NoRoom is Shown {
 }
 
 // There's a room for each stage that's waiting or running. After a cut they may be over the budget.
-pub type Rooms { pub readonly requested_budget: Size, rooms: List<Room> = [] }
+pub type Rooms { pub readonly requested_budget: Size, rooms: List<Room> = [], next_stage: Int = 0 }
   claim @rooms.sum(room => room.pages) <= Size.largest()
+  claim every stage: Int { stage < @next_stage or @room_of(stage) == 0 }
   claim every method except [set_budget] { @requested_budget == old @requested_budget }
 
 // The pages that are set aside for all stages, and for one.
@@ -43,16 +45,21 @@ pub fn Rooms.set_budget(edit self, budget: Size) {
   @requested_budget = budget
 }
 
-pub fn Rooms.add(edit self, stage: Int, pages: Size) fails NoRoom {
+// Sets aside room for a new stage, and returns its number.
+pub fn Rooms.add(edit self, pages: Size) -> Int fails NoRoom {
   claim fails == ((old self).total() + pages > @requested_budget)
   claim if succeeds { @total() == (old self).total() + pages } else { identical(self, old self) }
-  claim every other: Int {
-    @room_of(other)
-      == (old self).room_of(other) + if succeeds and other == stage { pages } else { 0 }
+  claim if succeeds {
+    (old self).room_of(result) == 0 and every stage: Int {
+      @room_of(stage) == if stage == result { pages } else { (old self).room_of(stage) }
+    }
   }
 
   if pages > @left() { fail NoRoom { pages, left: @goal() } }
+  stage = @next_stage
+  @next_stage = serial_after(stage)
   @rooms.push(Room { stage, pages })
+  stage
 }
 
 // It's safe to repeat.

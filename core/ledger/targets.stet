@@ -60,8 +60,7 @@ fn set_targets(edit accounts: [Account], goal: Size) {
   })
 
   // Running jobs keep their minimums, even if those add up to more than the goal.
-  capacity = max(goal, accounts.sum(account => account.floor()))
-  rows = planner.plan(bids, capacity)
+  rows = planner.plan(bids, max(goal, accounts.sum(account => account.floor())))
   spec made = bids
   for job, row in rows { accounts[job].target = row.pages }
   proof plan_carries_over(accounts, made, rows, goal)

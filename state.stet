@@ -85,11 +85,7 @@ internal fn Broker.set_budget(edit self, budget: Size) uses tasks {
   claim @rooms.requested_budget == budget and @rooms.total() == (old @rooms).total()
   claim every stage: Int { @rooms.room_of(stage) == (old @rooms).room_of(stage) }
 
-  was_over_goal = @ledger.is_over_goal()
-  @rooms.set_budget(budget)
-  @ledger.set_goal(@rooms.goal())
-  @wake_waiters()
-  @announce_cut(was_over_goal)
+  change_rooms(edit self, rooms => rooms.set_budget(budget))
 }
 
 // Sets aside room for a new stage, and returns its number.
@@ -105,10 +101,7 @@ internal fn Broker.add_room(edit self, pages: Size) -> Int fails NoRoom uses tas
       }
   }
 
-  stage = @rooms.add(pages)
-  @ledger.set_goal(@rooms.goal())
-  @wake_waiters()
-  stage
+  change_rooms(edit self, rooms => rooms.add(pages))
 }
 
 // This is a cleanup, which may run twice.
@@ -120,11 +113,7 @@ internal fn Broker.remove_room(edit self, stage: Int) uses tasks {
     @rooms.room_of(other) == if other == stage { 0 } else { (old @rooms).room_of(other) }
   }
 
-  was_over_goal = @ledger.is_over_goal()
-  @rooms.remove(stage)
-  @ledger.set_goal(@rooms.goal())
-  @wake_waiters()
-  @announce_cut(was_over_goal)
+  change_rooms(edit self, rooms => rooms.remove(stage))
 }
 
 internal fn Broker.is_over_goal(self) -> Bool {
@@ -239,11 +228,10 @@ internal fn Broker.leave(edit self, id: JobId) uses tasks {
   }
 
   job = @find(id) else return
-  was_over_goal = @ledger.is_over_goal()
-  _ = @jobs.remove(job)
-  @ledger.leave(job)
-  @wake_waiters()
-  @announce_cut(was_over_goal)
+  change_and_wake(edit self, state => {
+    _ = state.jobs.remove(job)
+    state.ledger.leave(job)
+  })
 }
 
 internal fn Broker.news(self, id: JobId) -> News fails Misuse {
@@ -295,14 +283,11 @@ internal fn Broker.settle(edit self, id: JobId, kept: Size) -> Size fails Misuse
   job = @position(id)
   (held, granted) = (@ledger.accounts[job].held, @ledger.granted)
   if kept > held { fail Misuse.kept_too_many }
-  was_over_goal = @ledger.is_over_goal()
-  @ledger.settle(job, kept)
+  change_and_wake(edit self, state => state.ledger.settle(job, kept))
   @footprint.note(@ledger.granted)
   size = @ledger.accounts[job].held
   reports.count_resize(edit @jobs[job].usage, held, size)
   reports.count_resize(edit @total, granted, @ledger.granted)
-  @wake_waiters()
-  @announce_cut(was_over_goal)
   size
 }
 
@@ -362,17 +347,36 @@ fn Broker.describe(self, job: Size) -> JobReport {
   }
 }
 
+// Changes the budget or the stages' room, and has the books go by the goal that's left.
+inline fn change_rooms<R: Owned, E>(edit broker: Broker, change: fn(edit Rooms) -> R fails E) -> R
+    fails E {
+  change_and_wake(edit broker, state => {
+    result = change(edit state.rooms)
+    state.ledger.set_goal(state.rooms.goal())
+    result
+  })
+}
+
+// Changes the goal or the pages held. Then it wakes each job that has news, and if the pages have
+// just come within the goal, everyone who waits for a cut.
+inline fn change_and_wake<R: Owned, E>(
+  edit broker: Broker,
+  change: fn(edit Broker) -> R fails E,
+) -> R fails E {
+  was_over_goal = broker.ledger.is_over_goal()
+  result = change(edit broker)
+  broker.wake_waiters()
+  if was_over_goal and not broker.ledger.is_over_goal() { wake(broker.cut_done) }
+  result
+}
+
+// This is all that has to follow a change that touches neither the goal nor the pages held.
 fn Broker.wake_waiters(self) {
   claim @has_woken_waiters()
 
   for job, account in @ledger.accounts {
     if account.request is not :idle and @ledger.news(job) is not :nothing { @jobs[job].id.wake() }
   }
-}
-
-// Wakes those who wait for a cut, if a change has just brought the pages within the goal.
-fn Broker.announce_cut(self, was_over_goal: Bool) {
-  if was_over_goal and not @ledger.is_over_goal() { wake(@cut_done) }
 }
 
 // Claims can't name a call of `wake_all` itself.

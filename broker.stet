@@ -183,7 +183,7 @@ pub fn Lease.is_recalled(self) -> Bool uses Memory {
 }
 
 pub fn Lease.report(self) -> JobReport uses Memory {
-  Memory.job_report(@id()) catch Misuse(misuse) { misuse.stop() }
+  stop_on_misuse(() => Memory.job_report(@id()))
 }
 
 // Replaces the job's table, as its work shrinks or it learns more. This is a safe point, so `save`
@@ -203,6 +203,7 @@ pub fn Lease.declare<E>(edit self, take table: CostTable, save: fn(edit Pages, S
     Memory.declare never returned _ or Memory.withdraw(job) returned _
   } except [save]
 
+  // The closure for `stop_on_misuse` would have to copy the table.
   Memory.declare(@id(), table) catch Misuse(misuse) { misuse.stop() }
   @wait_for_minimum(save) catch e {
     @withdraw()
@@ -245,7 +246,7 @@ pub fn Lease.wait_for_cut<E>(
 
   claim Memory.withdraw(job) returned _ except [save]
 
-  Memory.await_cut(@id()) catch Misuse(misuse) { misuse.stop() }
+  stop_on_misuse(() => Memory.await_cut(@id()))
   @yield_to_cut(max_wait, save) catch e {
     @withdraw()
     fail e
@@ -344,17 +345,11 @@ fn wait_until(signal: tasks.Notify, test: nonblocking fn() -> Bool) fails tasks.
   }
 }
 
-fn Lease.news(self) -> News {
-  Memory.news(@id()) catch Misuse(misuse) { misuse.stop() }
-}
+fn Lease.news(self) -> News { stop_on_misuse(() => Memory.news(@id())) }
 
-fn Lease.is_waiting(self) -> Bool {
-  Memory.is_waiting(@id()) catch Misuse(misuse) { misuse.stop() }
-}
+fn Lease.is_waiting(self) -> Bool { stop_on_misuse(() => Memory.is_waiting(@id())) }
 
-fn Lease.withdraw(self) {
-  Memory.withdraw(@id()) catch Misuse(misuse) { misuse.stop() }
-}
+fn Lease.withdraw(self) { stop_on_misuse(() => Memory.withdraw(@id())) }
 
 fn Lease.id(self) -> JobId { @pages.membership.id }
 
@@ -384,7 +379,7 @@ pub fn Pages.swap(edit self, a: Size, b: Size) {
 
 // Adds to the bytes that reports show this job has written to disk for lack of memory.
 pub fn Pages.record_spill(self, bytes: Size) uses Memory {
-  Memory.record_spill(@membership.id, bytes) catch Misuse(misuse) { misuse.stop() }
+  stop_on_misuse(() => Memory.record_spill(@membership.id, bytes))
 }
 
 fn Pages.save_from<E>(edit self, keep: Size, save: fn(edit Pages, Size) fails E) fails E {
@@ -422,7 +417,7 @@ fn Pages.settle(edit self, keep: Size) {
   }
 
   @blocks.resize(keep)
-  held = Memory.settle(@membership.id, keep) catch Misuse(misuse) { misuse.stop() }
+  held = stop_on_misuse(() => Memory.settle(@membership.id, keep))
   @blocks.resize(held)
 }
 
@@ -430,6 +425,6 @@ fn Pages.settle(edit self, keep: Size) {
 // before it runs the cleanup.
 fn Pages.free(edit self) {
   // `work` may have exchanged its pages for another broker's, which `leave` would quietly ignore.
-  _ = Memory.is_waiting(@membership.id) catch Misuse(misuse) { misuse.stop() }
+  _ = stop_on_misuse(() => Memory.is_waiting(@membership.id))
   @blocks.resize(0)
 }

@@ -10,6 +10,10 @@ pub type Misuse = wrong_broker | not_started | already_waiting | kept_too_many
 
 // A panic under the lock could end every job in the process. So the broker fails with a Misuse, and
 // the job that made the call panics here, once the lock is free.
+inline fn stop_on_misuse<R: Owned, E>(call: fn() -> R fails Misuse | E) -> R fails E {
+  call() catch Misuse(misuse) { misuse.stop() }
+}
+
 fn Misuse.stop(self) -> never {
   match self {
     :wrong_broker => panic("a lease was used under another broker than the one that gave it")

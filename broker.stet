@@ -5,7 +5,7 @@
 
 pub module
 
-part state, stages
+part cuts, stages, state
 
 import tasks
 import ./core/blocks { Blocks }
@@ -85,33 +85,6 @@ pub fn set_budget(budget: Size) uses Memory, tasks {
   claim Memory.set_budget(budget) returned _
 
   Memory.set_budget(budget)
-}
-
-// Waits until the pages that jobs hold are within the latest goal. By then the others have been
-// freed. If the wait is canceled or times out, it fails and the goal stands. After a large cut it
-// also pauses for two seconds, so that several threads can use the memory at once.
-//
-// It isn't a safe point, so a job that calls it may wait forever for its own pages. A job should
-// call `Lease.wait_for_cut` instead.
-pub fn wait_for_cut() fails tasks.CancelReason uses Memory, tasks {
-  claim if succeeds { last Memory.is_over_goal returned false }
-  claim leaves_the_goal_alone()
-
-  wait_until_within_goal()
-  pause = Memory.begin_pause() else return
-  _ = as_cleanup(() => tasks.sleep(pause_length))
-  end_pause(pause)
-  wait_until_within_goal()
-}
-
-fn wait_until_within_goal() fails tasks.CancelReason {
-  wait_until(Memory.cut_signal(), () => not Memory.is_over_goal())
-}
-
-spec fn leaves_the_goal_alone() -> Bool {
-  Memory.set_budget never called
-    and Memory.add_room never called
-    and Memory.remove_room never called
 }
 
 // Returns what each job holds at this moment, and the totals so far.
@@ -211,50 +184,6 @@ pub fn Lease.declare<E>(edit self, take table: CostTable, save: fn(edit Pages, S
   }
 }
 
-// Waits until the pages that jobs hold are within the latest goal. By then the others have been
-// freed. It begins with a safe point, and then calls `save` for each recall that comes. After a
-// large cut it also pauses, as `broker.wait_for_cut` does.
-//
-// It fails if `save` does, or if the wait is canceled or times out. It may fail with
-// `WouldDeadlock` if the running jobs' minimums are over the goal and every other job is waiting
-// too. The goal and the job's table stand however it ends, and pages that were returned stay
-// returned. `max_wait` limits only the time spent waiting for other jobs, and never stops `save`.
-pub fn Lease.wait_for_cut<E>(
-  edit self,
-  max_wait: Duration = forever,
-  save: fn(edit Pages, Size) fails E,
-) fails E | WouldDeadlock | tasks.CancelReason uses Memory, tasks {
-  spec job = (old self).id()
-
-  // It only succeeds after a safe point, once the broker says that the pages are within the goal.
-  claim if succeeds { last Memory.is_over_goal returned false } except [save]
-  claim before Memory.is_over_goal { Lease.safe_point returned _ } except [save]
-
-  // It loses pages only at safe points, and goes no further once one of those has failed.
-  claim never uses Pages.settle except [Lease.safe_point, save]
-  claim never uses Pages.save_from except [Lease.safe_point, save]
-  claim before Lease.safe_point { Lease.safe_point never failed } except [save]
-  claim if succeeds { Lease.safe_point never failed } except [save]
-
-  // It changes neither the goal nor the job's table.
-  claim leaves_the_goal_alone() and Memory.declare never called except [save]
-
-  // The job is waiting on the books for the whole call, and no longer.
-  claim before Lease.safe_point {
-    Memory.await_cut(job) returned _ and Memory.withdraw never called
-  } except [save]
-
-  claim Memory.withdraw(job) returned _ except [save]
-
-  stop_on_misuse(() => Memory.await_cut(@id()))
-  @yield_to_cut(max_wait, save) catch e {
-    @withdraw()
-    fail e
-  }
-
-  @withdraw()
-}
-
 // A waiting job is woken for a recall too, since the job that it's waiting for may need those
 // pages.
 fn Lease.wait_for_minimum<E>(edit self, save: fn(edit Pages, Size) fails E)
@@ -271,57 +200,6 @@ fn Lease.wait_for_minimum<E>(edit self, save: fn(edit Pages, Size) fails E)
       :nothing | :recall(_) | :offer | :cut_done => {}
     }
   }
-}
-
-fn Lease.yield_to_cut<E>(edit self, max_wait: Duration, save: fn(edit Pages, Size) fails E)
-    fails E | WouldDeadlock | tasks.CancelReason {
-  var left = max_wait
-  @safe_point(save)
-  @yield_until_within_goal(edit left, save)
-  pause = Memory.begin_pause() else return
-  @yield_for(pause_length, save)
-  end_pause(pause)
-  @yield_until_within_goal(edit left, save)
-}
-
-fn Lease.yield_until_within_goal<E>(
-  edit self,
-  edit left: Duration,
-  save: fn(edit Pages, Size) fails E,
-) fails E | WouldDeadlock | tasks.CancelReason {
-  claim @id() == (old self).id()
-
-  while Memory.is_over_goal() {
-    match spend(edit left, () => @wait_for_news()) {
-      :recall(_) => @safe_point(save)
-      :refusal(error) => fail error
-      :nothing | :offer | :over_budget(_) | :cut_done => {}
-    }
-  }
-}
-
-// Sleeps for `time` in all, even past a deadline, and answers recalls meanwhile.
-fn Lease.yield_for<E>(edit self, time: Duration, save: fn(edit Pages, Size) fails E) fails E {
-  claim @id() == (old self).id()
-
-  var left = time
-  loop {
-    is_recalled =
-      as_cleanup(() => spend(edit left, () => @id().signal.wait_until(() => @is_recalled())))
-    if not is_recalled { return }
-    @safe_point(save)
-  }
-}
-
-// Runs a wait with a limit of `left`, and takes off the time that it took. The deadline stands in
-// for a clock, which callers would have to grant to this package.
-fn spend<R: Owned, E>(edit left: Duration, wait: fn() -> R fails E) -> R fails E {
-  limit = left
-  tasks.limit_waits(limit, () => {
-    result = wait()
-    left = tasks.deadline_left()
-    result
-  })
 }
 
 // A job that hasn't started holds nothing, so it's never recalled, or refused for a deadlock.

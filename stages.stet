@@ -1,15 +1,6 @@
 // Stages: work that needs memory of its own, for which the jobs' goal is lowered while it runs.
 part of broker
 
-// The runtime keeps freed memory for one to two seconds before it hands it back to the system.
-// Until then, threads that allocate at the same moment take new memory beside it. And in a pool
-// item or an isolated call, small allocations aren't even freed until the thread is idle. So
-// there's a pause whenever much memory passes between the jobs and a stage.
-const pause_length = 2s
-
-// Less than this isn't worth a pause, since the runtime may leave as much idle anyway.
-const large_bytes = 32 << 20
-
 // Runs `stage` with room for `pages` of its own, which come off the goal until it ends, however it
 // ends. It first waits as `wait_for_cut` does, and fails without running `stage` if that fails. It
 // fails at once if `pages` and the other stages' room add up to more than the budget. A large stage
@@ -25,15 +16,15 @@ pub fn with_room<R: Owned, E>(
 ) -> R fails E | NoRoom | tasks.CancelReason uses Memory, tasks {
   // It runs only once the pages are within a goal that has its room taken off, and gives that back.
   claim before Memory.is_over_goal { Memory.add_room(pages) returned _ } except [stage]
-  claim before Room.run {
+  claim before Reservation.run {
     last Memory.is_over_goal returned false and Memory.remove_room never called
   } except [stage]
 
   claim after Memory.add_room returned number { Memory.remove_room(number) called } except [stage]
 
-  room = Room { stage: Memory.add_room(pages) }
+  reservation = Reservation { stage: Memory.add_room(pages) }
   tasks.limit_waits(max_wait, wait_for_cut)
-  room.run(stage)
+  reservation.run(stage)
 }
 
 // The same, in the middle of a job, which may have to give up some of its own pages. It waits as
@@ -46,7 +37,7 @@ pub fn Lease.with_room<R: Owned, E>(
   stage: fn(edit Lease) -> R fails E,
 ) -> R fails E | NoRoom | WouldDeadlock | tasks.CancelReason uses Memory, tasks {
   claim before Memory.is_over_goal { Memory.add_room(pages) returned _ } except [save, stage]
-  claim before Room.run {
+  claim before Reservation.run {
     last Memory.is_over_goal returned false and Memory.remove_room never called
   } except [save, stage]
 
@@ -55,30 +46,26 @@ pub fn Lease.with_room<R: Owned, E>(
     stage,
   ]
 
-  room = Room { stage: Memory.add_room(pages) }
+  reservation = Reservation { stage: Memory.add_room(pages) }
   @wait_for_cut(max_wait, save)
-  room.run(() => stage(edit self))
+  reservation.run(() => stage(edit self))
 }
 
-unique type Room { stage: Int } cleanup Memory.remove_room(stage)
+// A stage's hold on its room, from before its wait until after its end.
+unique type Reservation { stage: Int } cleanup Memory.remove_room(stage)
 
-// A stage that has started. Its cleanup comes before its room's, after a failure or a panic too.
+// A stage that has started. Its cleanup comes before its reservation's, after a failure or a panic
+// too.
 unique type Running { stage: Int } cleanup pause_after(stage)
 
-fn Room.run<R: Owned, E>(take self, stage: fn() -> R fails E) -> R fails E {
+fn Reservation.run<R: Owned, E>(take self, stage: fn() -> R fails E) -> R fails E {
   running = Running { stage: @stage }
   result = stage()
   _ = take running
   result
 }
 
+// It's a cleanup, so the pause goes on past a deadline or a cancel.
 fn pause_after(stage: Int) {
   if Memory.end_stage(stage) { _ = tasks.sleep(pause_length) }
-}
-
-// A time limit neither shortens a pause nor fails it, or no wait with a short one could ever
-// succeed.
-fn end_pause(pause: Int) fails tasks.CancelReason {
-  Memory.end_pause(pause)
-  if tasks.cancel_reason() is some(reason) and reason is not :timed_out { fail reason }
 }

@@ -2,12 +2,7 @@ import cores
 import io
 import sim
 import system { FakeDisk }
-import ./core/helpers { table_of }
-
-// The more pages the better, up to `most`.
-fn elastic(minimum: Size, most: Size) -> CostTable {
-  table_of(List.filled_by(most - minimum + 1, i => (minimum + i, most - minimum - i)))
-}
+import ./core/helpers { elastic, table_of }
 
 fn Lease.yield_pages(edit self) {
   @safe_point((_, _) => {})
@@ -16,7 +11,7 @@ fn Lease.yield_pages(edit self) {
 // For a safe point at which nothing should be recalled.
 fn never_save(edit _pages: Pages, keep: Size) { panic("it was told to keep only {keep} pages") }
 
-fn pause(time: Duration) { _ = tasks.sleep(time) }
+pub fn sleep(time: Duration) { _ = tasks.sleep(time) }
 
 data Broken {}
 
@@ -25,8 +20,8 @@ test "a job shrinks for a newcomer at its safe point, and grows back afterward"
   sim.set_max_delay(0ms)
   (saved, _) = tasks.all(
     () => with_lease(elastic(2, 10), lease => {
-      for number in 0..10 { lease.pages.at(number).fill(u8(number + 1)) }
-      pause(5s)
+      lease.number_pages()
+      sleep(5s)
       expect lease.is_recalled() and lease.pages.count() == 10
 
       var rescued = List<u8>()
@@ -36,14 +31,14 @@ test "a job shrinks for a newcomer at its safe point, and grows back afterward"
       })
 
       expect not lease.is_recalled() and lease.pages.count() == 6
-      pause(5s)
+      sleep(5s)
       lease.yield_pages()
       expect List.filled_by(10, n => lease.pages.at(n)[3]) == [10, 2, 3, 4, 5, 6, 0, 0, 0, 0]
       rescued
     }),
     () => {
       start = Clock.monotonic()
-      pause(1s)
+      sleep(1s)
       with_lease(CostTable.fixed(4), lease => {
         expect Clock.monotonic() - start >= 5s
         expect List.filled_by(4, n => copy lease.pages.at(n)) == List.filled(4, [0, 0, 0, 0])
@@ -60,7 +55,7 @@ test "an offer isn't a recall" with Memory = new(10, 4) {
     expect lease.pages.count() == 10
     _ = tasks.all(
       () => {
-        pause(1s)
+        sleep(1s)
         lease.yield_pages()
       },
       () => with_lease(CostTable.fixed(4), _ => {}),
@@ -75,12 +70,12 @@ test "an offer isn't a recall" with Memory = new(10, 4) {
 test "a job that can't save keeps its pages, and is asked again" with Memory = new(10, 4) {
   _ = tasks.all(
     () => with_lease(elastic(2, 10), lease => {
-      pause(2s)
+      sleep(2s)
       expect lease.safe_point((_, _) => fail Broken {}) fails Broken {}
       expect lease.pages.count() == 10 and lease.is_recalled()
     }),
     () => {
-      pause(1s)
+      sleep(1s)
       with_lease(CostTable.fixed(4), _ => {})
     },
   )
@@ -91,12 +86,12 @@ test "if a recall is dropped while a job saves, the pages that it emptied come b
   _ = tasks.all(
     () => with_lease(elastic(2, 10), lease => {
       for number in 0..10 { lease.pages.at(number).fill(1) }
-      pause(2s)
-      lease.safe_point((_, _) => pause(5s))
+      sleep(2s)
+      lease.safe_point((_, _) => sleep(5s))
       expect List.filled_by(10, n => lease.pages.at(n)[3]) == [1, 1, 1, 1, 1, 1, 0, 0, 0, 0]
     }),
     () => {
-      pause(1s)
+      sleep(1s)
       expect tasks.limit_waits(2s, () => with_lease(CostTable.fixed(4), _ => {})) fails :timed_out
     },
   )
@@ -233,13 +228,13 @@ test "a `save` that exchanges its pages for another lease's ends only that job"
     () => {
       expect tasks.isolated(() => with_lease(CostTable.fixed(other_size), other => {
         with_lease(elastic(1, 8), lease => {
-          pause(2s)
+          sleep(2s)
           lease.safe_point((pages, _) => swap(edit pages, edit other.pages))
         })
       })) fails tasks.StopReport { .. }
     },
     () => {
-      pause(1s)
+      sleep(1s)
       with_lease(CostTable.fixed(4), _ => {})
     },
   )
@@ -330,7 +325,7 @@ test "a job that's waiting to grow answers the recall that lets another grow"
     with Memory = new(10, 4) {
   sim.set_max_delay(0ms)
   recalls = tasks.map([1s, 2s], delay => with_lease(elastic(1, 5), lease => {
-    pause(delay)
+    sleep(delay)
     var asked = List<Size>()
     lease.declare(CostTable.fixed(8), (_, keep) => asked.push(keep))
     expect lease.pages.count() == 8
@@ -343,9 +338,9 @@ test "a job that's waiting to grow answers the recall that lets another grow"
 test "when minimums can't fit together, the younger job is refused and the older goes on"
     with Memory = new(10, 4) {
   sizes = tasks.map([1s, 2s], delay => {
-    pause(delay)
+    sleep(delay)
     with_lease(CostTable.fixed(4), lease => {
-      pause(10s - delay * 3)
+      sleep(10s - delay * 3)
       lease.declare(CostTable.fixed(8), (_, _) => {}) catch WouldDeadlock(_) {}
       lease.pages.count()
     })
@@ -357,7 +352,7 @@ test "when minimums can't fit together, the younger job is refused and the older
 test "a job that can't save while it waits stops waiting, and keeps its pages"
     with Memory = new(10, 4) {
   tasks.each_index(2, job => with_lease(elastic(1, 5), lease => {
-    pause(1s * (job + 1))
+    sleep(1s * (job + 1))
     if job == 0 {
       return lease.declare(CostTable.fixed(8), (_, _) => {})
     }
@@ -380,10 +375,9 @@ fn holdings() -> List<(Size, Size)> { report().jobs.map(job => (job.pages, job.t
 test "a job that's alone keeps its pages when it says that it could use more"
     with Memory = new(100, 4) {
   with_lease(CostTable.fixed(100), lease => {
-    for number in 0..100 { lease.pages.at(number).fill(u8(number + 1)) }
+    lease.number_pages()
     lease.declare(CostTable.sampled(2, 200, pages => 200 - pages), never_save)
-    expect List.filled_by(lease.pages.count(), n => lease.pages.at(n)[3])
-      == List.filled_by(100, n => u8(n + 1))
+    expect lease.has_numbered_pages(100)
     expect lease.report().target == 100 and lease.report().usage.recalls == 0
   })
 }
@@ -402,30 +396,30 @@ test "odd pages are recalled only while a newcomer needs them, and aren't lent a
     () => with_lease(table_of([(2, 1000), (100, 0)]), lease => {
       lease.declare(table_of([(10, 1000), (60, 500), (200, 0)]), never_save)
       expect lease.pages.count() == 100
-      pause(2s)
+      sleep(2s)
       expect lease.is_recalled()
 
-      pause(2s)  // The first newcomer gives up.
+      sleep(2s)  // The first newcomer gives up.
       expect not lease.is_recalled()
       lease.safe_point(never_save)
       expect holdings() == [(100, 100)]
 
-      pause(2s)  // The second one comes.
+      sleep(2s)  // The second one comes.
       var asked = List<Size>()
       expect holdings() == [(100, 60), (0, 5)]
       lease.safe_point((_, keep) => asked.push(keep))
-      pause(1s)
+      sleep(1s)
       expect asked == [60] and holdings() == [(60, 60), (5, 5)]
 
-      pause(2s)  // It ends.
+      sleep(2s)  // It ends.
       lease.safe_point(never_save)
       expect holdings() == [(60, 60)]
     }),
     () => {
-      pause(1s)
+      sleep(1s)
       expect tasks.limit_waits(2s, () => with_lease(CostTable.fixed(5), _ => {})) fails :timed_out
-      pause(2s)
-      with_lease(CostTable.fixed(5), _ => pause(2s))
+      sleep(2s)
+      with_lease(CostTable.fixed(5), _ => sleep(2s))
     },
   )
 }
@@ -439,7 +433,7 @@ test "the job that joined first keeps its odd pages longest" with Memory = new(1
       expect holdings() == [(40, 40), (40, 40), (20, 20)]
       _ = tasks.all(
         () => {
-          pause(1s)
+          sleep(1s)
           expect holdings() == [(40, 40), (40, 30), (20, 20), (0, 10)]
           expect not first.is_recalled() and second.is_recalled()
           second.yield_pages()
@@ -479,11 +473,11 @@ test "a job that's already asleep is woken by a recall" with Memory = new(10, 4)
   var asked = List<Size>()
   _ = tasks.all(
     () => with_lease(elastic(2, 6), lease => {
-      pause(1s)
+      sleep(1s)
       lease.declare(CostTable.fixed(8), (_, keep) => asked.push(keep))
     }),
     () => with_lease(CostTable.fixed(4), lease => {
-      pause(2s)
+      sleep(2s)
       lease.declare(CostTable.fixed(7), (_, _) => {})
     }),
   )
@@ -502,7 +496,7 @@ test "a wait that's given up leaves the old table, and holds nobody up" with Mem
 
     _ = tasks.all(
       () => {
-        pause(1s)
+        sleep(1s)
         lease.yield_pages()
         expect lease.pages.count() == 2
       },
@@ -515,7 +509,7 @@ test "reports show grants, recalls and spills, and remember jobs that have ended
     with Memory = new(10, 4) {
   _ = tasks.all(
     () => with_lease(elastic(2, 10), name: "sort", lease => {
-      pause(2s)
+      sleep(2s)
       expect report().jobs.map(job => (job.minimum, job.pages, job.target))
         == [(2, 10, 6), (0, 0, 4)]
       lease.safe_point((pages, keep) => pages.record_spill((pages.count() - keep) * 1000))
@@ -526,13 +520,13 @@ test "reports show grants, recalls and spills, and remember jobs that have ended
         count (waiting)       0     0       0        0              0
         all, of 10 pages      6    10       1        1          4,000
         """
-      pause(1s)
+      sleep(1s)
     }),
     () => {
-      pause(1s)
+      sleep(1s)
       with_lease(CostTable.fixed(4), name: "count", lease => {
         lease.pages.record_spill(5)
-        pause(2s)
+        sleep(2s)
       })
     },
   )
@@ -554,21 +548,21 @@ test "a report shows every job that's waiting, even one that there's no room for
   sim.set_max_delay(0ms)
   _ = tasks.all(
     () => with_lease(CostTable.fixed(6), _ => {
-      pause(4s)
-      expect report().jobs.map(job => job.is_waiting) == [false, true, true]
+      sleep(4s)
+      expect waiters() == [false, true, true]
       expect "{report()}".count("(waiting)") == 2
     }),
     () => {
-      pause(1s)
+      sleep(1s)
       with_lease(CostTable.fixed(2), lease => {
         lease.declare(CostTable.fixed(5), never_save)
-        pause(1s)
+        sleep(1s)
         expect report().jobs.map(job => (job.pages, job.is_waiting)) == [(5, false), (5, false)]
       })
     },
     () => {
-      pause(2s)
-      with_lease(CostTable.fixed(5), _ => pause(2s))
+      sleep(2s)
+      with_lease(CostTable.fixed(5), _ => sleep(2s))
     },
   )
 }
@@ -605,7 +599,7 @@ test "a newcomer starts as soon as the job ahead of it stops waiting" with Memor
         ) fails :timed_out
       },
       () => {
-        pause(1s)
+        sleep(1s)
         with_lease(CostTable.fixed(1), _ => expect report().jobs.all(job => not job.is_waiting))
       },
     )
@@ -618,12 +612,12 @@ test "newcomers in line start in order, even if a later one's pages are free fir
   start = Clock.monotonic()
   tables = [CostTable.fixed(6), elastic(0, 4), CostTable.fixed(8), CostTable.fixed(2)]
   waits = tasks.map_index(4, job => {
-    pause(1s * job)
+    sleep(1s * job)
     with_lease(tables[job], lease => {
       started = Clock.monotonic() - start
-      pause(10s * (job + 1))
+      sleep(10s * (job + 1))
       lease.yield_pages()
-      pause(1s)
+      sleep(1s)
       started.seconds()
     })
   })
@@ -646,12 +640,12 @@ test "a limit on the wait to start ends that wait, and leaves a job that has sta
       io.save("output", "sorted")
     }),
     () => {
-      pause(100ms)
+      sleep(100ms)
       expect start_within(1s, 50, never_work) fails :timed_out
       expect Clock.monotonic() - start == 1100ms and report().jobs.size == 2
     },
     () => {
-      pause(200ms)
+      sleep(200ms)
       with_lease(CostTable.fixed(20), _ => {
         expect Clock.monotonic() - start == 1100ms and holdings() == [(80, 80), (20, 20)]
       })
@@ -677,12 +671,12 @@ test "a real cancel reaches a job with a limit, whether it's running or waiting"
       expect start_within(1h, 50, never_work) fails :by_sibling
       expect tasks.sleep(1h) is :canceled
     }),
-    () => pause(1m),
+    () => sleep(1m),
   )
 }
 
 type Seconds = Int where 0 <= it <= 3
-data Errand { delay: Seconds, max_wait: Seconds, pages: Amount, length: Seconds }
+data Errand { delay: Seconds, max_wait: Seconds, pages: Minimum, length: Seconds }
 
 test "a job either starts within its limit and runs undisturbed, or leaves just when that runs out" (
   errands: [Errand; 4],
@@ -690,7 +684,7 @@ test "a job either starts within its limit and runs undisturbed, or leaves just 
   sim.set_max_delay(0ms)
   tasks.each_index(4, job => {
     Errand { delay, max_wait, pages, length } = errands[job]
-    pause(1s * delay)
+    sleep(1s * delay)
     deadline = Clock.monotonic() + 1s * max_wait
     must_wait = report().granted + pages > 8 or waiters().has(true)
     var has_run = false
@@ -710,8 +704,8 @@ fn budget_and_goal() -> (Size, Size) { (report().budget, report().goal) }
 
 // Runs a job of a fixed size that joins after `delay`, and stays for a minute once it has started.
 fn visit(delay: Duration, pages: Size) {
-  pause(delay)
-  with_lease(CostTable.fixed(pages), _ => pause(1m))
+  sleep(delay)
+  with_lease(CostTable.fixed(pages), _ => sleep(1m))
 }
 
 fn never_work(edit _lease: Lease) { panic("its work was run") }
@@ -723,12 +717,12 @@ test "after a rise, waiting jobs start in order" with Memory = new(100, 4) {
     () => visit(1s, 50),
     () => visit(2s, 10),
     () => {
-      pause(3s)
+      sleep(3s)
       set_budget(130)
-      pause(1s)
+      sleep(1s)
       expect holdings() == [(80, 80), (50, 50), (0, 0)]
       set_budget(140)
-      pause(1s)
+      sleep(1s)
       expect holdings() == [(80, 80), (50, 50), (10, 10)] and budget_and_goal() == (140, 140)
     },
   )
@@ -736,7 +730,7 @@ test "after a rise, waiting jobs start in order" with Memory = new(100, 4) {
 
 test "odd pages go by the goal, and a rise drops their recall" with Memory = new(100, 4) {
   with_lease(CostTable.fixed(70), lease => {
-    for number in 0..70 { lease.pages.at(number).fill(u8(number + 1)) }
+    lease.number_pages()
     lease.declare(table_of([(2, 1000), (60, 500), (200, 0)]), never_save)
     set_budget(70)
     expect not lease.is_recalled()
@@ -747,8 +741,7 @@ test "odd pages go by the goal, and a rise drops their recall" with Memory = new
     expect not lease.is_recalled()
 
     lease.safe_point(never_save)
-    expect List.filled_by(lease.pages.count(), n => copy lease.pages.at(n))
-      == List.filled_by(200, n => List.filled(4, u8(if n < 70 { n + 1 } else { 0 })))
+    expect lease.has_numbered_pages(70, then_zeros: 130)
   })
 }
 
@@ -772,12 +765,12 @@ test "a newcomer waits until a cut has had its pages" with Memory = new(100, 4) 
     expect holdings() == [(50, 10), (50, 10)]
     _ = tasks.all(
       () => {
-        pause(1s)
+        sleep(1s)
         a.yield_pages()
-        pause(1s)
+        sleep(1s)
         expect holdings() == [(10, 10), (50, 10), (0, 20)] and budget_and_goal() == (60, 40)
         b.yield_pages()
-        pause(1s)
+        sleep(1s)
         expect holdings() == [(10, 10), (10, 10), (20, 20)] and budget_and_goal() == (40, 40)
       },
       () => visit(0s, 20),
@@ -792,7 +785,7 @@ test "a cut fails the waits for minimums above it, even if it's undone before th
   _ = tasks.all(
     () => visit(0s, 50),
     () => {
-      pause(1s)
+      sleep(1s)
       with_lease(CostTable.fixed(20), lease => {
         expect lease.declare(CostTable.fixed(80), never_save) fails OverBudget {
           minimum: 80,
@@ -800,11 +793,11 @@ test "a cut fails the waits for minimums above it, even if it's undone before th
         }
 
         expect lease.pages.count() == 20 and lease.report().minimum == 20
-        pause(1m)
+        sleep(1m)
       })
     },
     () => {
-      pause(2s)
+      sleep(2s)
       expect with_lease(CostTable.fixed(90), never_work) fails OverBudget {
         minimum: 90,
         budget: 75,
@@ -814,11 +807,11 @@ test "a cut fails the waits for minimums above it, even if it's undone before th
       _ = tasks.all(
         () => visit(3s, 5),
         () => {
-          pause(4s)
-          expect report().jobs.map(job => job.is_waiting) == [false, true, true, true]
+          sleep(4s)
+          expect waiters() == [false, true, true, true]
           set_budget(75)
           if is_undone { set_budget(100) }
-          pause(1s)
+          sleep(1s)
           expect holdings() == [(50, 50), (20, 20), (5, 5)]
           expect report().jobs.all(job => not job.is_waiting)
         },
@@ -832,17 +825,17 @@ test "a job whose promise a cut took back is refused if the other then waits for
   sim.set_max_delay(0ms)
   _ = tasks.all(
     () => with_lease(table_of([(10, 1000), (90, 0)]), a => {
-      pause(2s)
+      sleep(2s)
       expect holdings() == [(90, 10), (10, 50)]
       set_budget(55)
       a.yield_pages()
-      pause(1s)
+      sleep(1s)
       expect holdings() == [(10, 10), (10, 10)] and report().jobs[1].is_waiting
       a.declare(CostTable.fixed(50), never_save)
       expect holdings() == [(50, 50)]
     }),
     () => {
-      pause(1s)
+      sleep(1s)
       with_lease(CostTable.fixed(10), b => {
         expect b.declare(CostTable.fixed(50), never_save) fails WouldDeadlock { cut: none }
         expect b.pages.count() == 10
@@ -863,9 +856,9 @@ test "a job that's asleep answers a cut's recall, and keeps its old table if its
         }
       },
       () => {
-        pause(1s)
+        sleep(1s)
         set_budget(90)
-        pause(1s)
+        sleep(1s)
         set_budget(60)
       },
     )
@@ -907,10 +900,10 @@ test "waits for a cut end once the cheapest job has saved, and not before"
     expect b.is_recalled() and budget_and_goal() == (100, 60)
 
     (_, first, second) = tasks.all(() => {
-      pause(1s)
+      sleep(1s)
       expect b.safe_point((_, _) => fail Broken {}) fails Broken {}
-      pause(1s)
-      b.safe_point((_, _) => pause(1s))
+      sleep(1s)
+      b.safe_point((_, _) => sleep(1s))
     }, time_the_cut, time_the_cut)
 
     expect (first, second) == (3, 3)
@@ -923,26 +916,26 @@ test "a cut below the running jobs' minimums is only done when one of them ends"
   sim.set_max_delay(0ms)
   _ = tasks.all(
     () => with_lease(table_of([(40, 1000), (70, 0)]), a => {
-      pause(3s)
+      sleep(3s)
       expect holdings() == [(70, 40), (30, 30)]
       a.yield_pages()
       expect budget_and_goal() == (70, 35)
       a.declare(table_of([(40, 800), (70, 0)]), never_save)
       expect a.declare(CostTable.fixed(41), never_save) fails OverBudget { minimum: 41, budget: 35 }
       expect a.pages.count() == 40
-      pause(2s)
+      sleep(2s)
       expect holdings() == [(40, 40), (30, 30), (0, 0)]
     }),
     () => visit(1s, 30),
     () => {
-      pause(2s)
+      sleep(2s)
       set_budget(35)
       expect time_the_cut() == 3
-      pause(1s)
+      sleep(1s)
       expect holdings() == [(30, 30), (5, 5)] and budget_and_goal() == (35, 35)
     },
     () => {
-      pause(4s)
+      sleep(4s)
       expect tasks.limit_waits(
         0s,
         () => with_lease(CostTable.fixed(36), never_work),
@@ -957,12 +950,12 @@ test "a wait for a cut goes by the latest goal" with Memory = new(100, 4) {
   with_lease(elastic(10, 100), lease => {
     set_budget(60)
     (_, seconds) = tasks.all(() => {
-      pause(1s)
+      sleep(1s)
       lease.yield_pages()
       set_budget(40)  // The waiter has been woken, but hasn't run.
-      pause(1s)
+      sleep(1s)
       set_budget(59)
-      pause(1s)
+      sleep(1s)
       set_budget(60)
     }, time_the_cut)
 
@@ -973,7 +966,7 @@ test "a wait for a cut goes by the latest goal" with Memory = new(100, 4) {
 test "a wait for a cut fails if it's canceled, and isn't a safe point" with Memory = new(100, 4) {
   with_lease(elastic(10, 100), lease => {
     set_budget(60)
-    tasks.cancel_when(() => expect wait_for_cut() fails :by_sibling, () => pause(1h))
+    tasks.cancel_when(() => expect wait_for_cut() fails :by_sibling, () => sleep(1h))
     expect lease.pages.count() == 100 and budget_and_goal() == (100, 60)
   })
 }
@@ -984,12 +977,12 @@ test "a wait for a cut ends when a job panics" with Memory = new(100, 4) {
     () => {
       expect tasks.isolated(() => with_lease(CostTable.fixed(100), _ => {
         set_budget(0)
-        pause(1m)
+        sleep(1m)
         panic("a bug")
       })) fails tasks.StopReport { .. }
     },
     () => {
-      while report().goal > 0 { pause(1s) }
+      while report().goal > 0 { sleep(1s) }
       wait_for_cut()
       expect budget_and_goal() == (0, 0)
     },
@@ -1009,10 +1002,13 @@ fn Lease.number_pages(edit self) {
   for number in 0..@pages.count() { @pages.at(number).fill(u8(number + 1)) }
 }
 
-// Whether the job has just this many pages, which hold what `number_pages` wrote.
-fn Lease.has_numbered_pages(self, count: Size) -> Bool {
-  List.filled_by(@pages.count(), n => copy @pages.at(n))
-    == List.filled_by(count, n => List.filled(4, u8(n + 1)))
+// Whether the job has just `count` pages that hold what `number_pages` wrote, and then so many that
+// are all zeros.
+fn Lease.has_numbered_pages(self, count: Size, then_zeros: Size = 0) -> Bool {
+  List.filled_by(@pages.count(), n => copy @pages.at(n)) == List.filled_by(
+    count + then_zeros,
+    n => List.filled(4, u8(if n < count { n + 1 } else { 0 })),
+  )
 }
 
 test "a job waits for its own cut, and grows back afterward" with Memory = new(100, 4) {
@@ -1049,17 +1045,17 @@ fn with_two_tasks<E>(
   sim.set_max_delay(0ms)
   _ = tasks.all(
     () => with_lease(table_of([(10, first_spill), (50, 0)]), a => {
-      pause(2s)
+      sleep(2s)
       expect holdings() == [(50, 50), (50, 50)]
       first(edit a)
-      pause(1m)
+      sleep(1m)
     }),
     () => {
-      pause(1s)
+      sleep(1s)
       with_lease(table_of([(10, 1000), (50, 0)]), b => {
-        pause(2s)
+        sleep(2s)
         second(edit b)
-        pause(1m)
+        sleep(1m)
       })
     },
   )
@@ -1101,7 +1097,7 @@ test "a job goes on waiting after a later recall, if that doesn't finish the cut
     },
     b => {
       set_budget(20)
-      pause(1s)
+      sleep(1s)
       expect holdings() == [(10, 10), (50, 10)] and waiters() == [true, false]
       b.yield_pages()
     },
@@ -1132,7 +1128,7 @@ test "two jobs wait for one cut, and both go on once both have saved" with Memor
     b => {
       expect holdings() == [(10, 10), (50, 10)] and waiters() == [true, false]
       expect b.recalls_until_cut() == [10]
-      pause(1s)
+      sleep(1s)
       expect waiters() == [false, false]
     },
   )
@@ -1145,7 +1141,7 @@ test "a job's wait for a cut can time out or be canceled, and a rise ends the ne
   with_two_loans(1000, (a, _) => {
     set_budget(40)
     if is_canceled {
-      tasks.cancel_when(() => expect a.recalls_until_cut() fails :by_sibling, () => pause(1s))
+      tasks.cancel_when(() => expect a.recalls_until_cut() fails :by_sibling, () => sleep(1s))
     } else {
       expect tasks.limit_waits(1s, () => a.recalls_until_cut()) fails :timed_out
     }
@@ -1154,7 +1150,7 @@ test "a job's wait for a cut can time out or be canceled, and a rise ends the ne
     _ = tasks.all(
       () => a.wait_for_cut(never_save),
       () => {
-        pause(1h)
+        sleep(1h)
         expect waiters() == [true, false]
         set_budget(raised)
       },
@@ -1168,11 +1164,11 @@ test "with no cut, a job's wait is an ordinary safe point" with Memory = new(100
   sim.set_max_delay(0ms)
   _ = tasks.all(
     () => with_lease(table_of([(10, 1000), (100, 0)]), a => {
-      pause(2s)
+      sleep(2s)
       expect tasks.limit_waits(0s, () => a.recalls_until_cut()) == [10]
-      pause(1s)
+      sleep(1s)
       expect holdings() == [(10, 10), (30, 30)]
-      pause(2m)
+      sleep(2m)
       tasks.limit_waits(0s, () => a.wait_for_cut(never_save))
       expect a.pages.count() == 100
     }),
@@ -1239,12 +1235,12 @@ test "a refused wait for a cut says that the minimums are over the goal" with Me
 }
 
 test "whichever wait is refused, its error gives that wait's cause" (
-  minimums: [Amount; 3],
+  minimums: [Minimum; 3],
   grows: [Bool; 3],
-  goal: Goal,
+  goal: PageCount,
 ) with Memory = new(24, 1) {
   tasks.each_index(3, job => with_lease(elastic(minimums[job], 8), lease => {
-    pause(1s)
+    sleep(1s)
     set_budget(goal)
     {
       if grows[job] {
@@ -1278,16 +1274,16 @@ test "a job waits for a cut below the minimums until another ends, even one that
   (delay, other_wait) = (each(0s, 2s), each("none", "to grow", "for the cut"))
   _ = tasks.all(
     () => with_lease(CostTable.fixed(30), a => {
-      pause(2s)
+      sleep(2s)
       set_budget(50)
-      pause(delay)
+      sleep(delay)
       a.wait_for_cut(never_save)
       expect holdings() == [(30, 30)] and budget_and_goal() == (50, 50)
     }),
     () => {
-      pause(1s)
+      sleep(1s)
       with_lease(CostTable.fixed(30), b => {
-        pause(2s)
+        sleep(2s)
         match other_wait {
           "to grow" => expect b.declare(CostTable.fixed(40), never_save) fails WouldDeadlock {
             cut: none,
@@ -1298,7 +1294,7 @@ test "a job waits for a cut below the minimums until another ends, even one that
           else => {}
         }
 
-        pause(1h)
+        sleep(1h)
         expect waiters() == [true, false]
       })
     },
@@ -1320,13 +1316,13 @@ fn Headcount.set_limit(edit self, budget: Size) {
   expect @total <= @budget
 }
 
-type Goal = Int where 0 <= it <= 12
-type Amount = Int where 1 <= it <= 8
-data Script { first: Amount, later: [Amount; 2] }
+type PageCount = Int where 0 <= it <= 12
+type Minimum = Int where 1 <= it <= 8
+data Script { first: Minimum, later: [Minimum; 2] }
 
 // Runs a job that declares each of the script's minimums, and checks its pages at every turn.
 // Only one of `goals` may make a minimum fail as over the budget.
-fn follow(script: Script, mark: u8, goals: [Goal] = []) {
+fn run_script(script: Script, mark: u8, goals: [PageCount] = []) {
   with_lease(elastic(script.first, 8), lease => {
     var minimum = script.first, counted = 0
     for wanted in script.later {
@@ -1367,12 +1363,12 @@ fn follow(script: Script, mark: u8, goals: [Goal] = []) {
 
 test "threads that grow and shrink at once all finish, within the budget" (scripts: [Script; 3])
     with Memory = new(8, 1), Census = Headcount { budget: 8 } {
-  simulate(only: [], () => cores.each(3, thread => follow(scripts[thread], u8(thread + 1))))
+  simulate(only: [], () => cores.each(3, thread => run_script(scripts[thread], u8(thread + 1))))
   expect with_lease(CostTable.fixed(8), lease => lease.pages.count()) == 8
 }
 
 // Asks for each goal. If it waits for a cut, the threads have to stay within that from then on.
-fn change_budget(goals: [Goal], waits: Bool) {
+fn change_budget(goals: [PageCount], waits: Bool) {
   var limit = 8
   for goal in goals {
     limit = max(limit, goal)
@@ -1388,13 +1384,13 @@ fn change_budget(goals: [Goal], waits: Bool) {
 
 test "threads all finish while the budget changes, and stay within each cut once it's done" (
   scripts: [Script; 3],
-  goals: [Goal; 3],
+  goals: [PageCount; 3],
   waits: Bool,
 ) with Memory = new(8, 1), Census = Headcount { budget: 8 } {
   simulate(only: [], () => cores.each(5, thread => match thread {
     3 => change_budget(goals, waits)
     4 => for _ in goals { wait_for_cut() }
-    else => follow(scripts[thread], u8(thread + 1), goals)
+    else => run_script(scripts[thread], u8(thread + 1), goals)
   }))
 
   expect budget_and_goal() == (goals[2], goals[2]) and report().jobs.is_empty()
@@ -1402,7 +1398,7 @@ test "threads all finish while the budget changes, and stay within each cut once
 
 // Runs a job that asks for each goal and waits for it, and may then ask to grow. It checks that it
 // has lost only the pages that it was told to save.
-fn cut_and_wait(script: Script, mark: u8, goals: [Goal], grows: Bool) {
+fn cut_and_wait(script: Script, mark: u8, goals: [PageCount], grows: Bool) {
   with_lease(elastic(script.first, 8), lease => {
     for turn, goal in goals {
       var kept = lease.pages.count()
@@ -1427,7 +1423,7 @@ fn cut_and_wait(script: Script, mark: u8, goals: [Goal], grows: Bool) {
 
 test "threads that grow and wait for their own cuts all finish, with the pages that they kept" (
   scripts: [Script; 3],
-  goals: [[Goal; 2]; 3],
+  goals: [[PageCount; 2]; 3],
   grows: [Bool; 3],
 ) with Memory = new(8, 1) {
   simulate(
@@ -1444,10 +1440,10 @@ test "threads that grow and wait for their own cuts all finish, with the pages t
 // Only the first thread sets the budget, so each goal stands until its wait is over.
 test "once a job's own wait succeeds, the threads stay within that cut" (
   scripts: [Script; 2],
-  goals: [Goal; 3],
+  goals: [PageCount; 3],
 ) with Memory = new(8, 1), Census = Headcount { budget: 8 } {
   simulate(only: [], () => cores.each(3, thread => {
-    if thread > 0 { return follow(scripts[thread - 1], u8(thread), goals) }
+    if thread > 0 { return run_script(scripts[thread - 1], u8(thread), goals) }
     with_lease(elastic(0, 8), lease => {
       var limit = 8, counted = 0
       for goal in goals {

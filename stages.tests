@@ -2,9 +2,7 @@ import cores
 import sim
 import ./core/helpers { table_of }
 
-data Broken {}
-
-test "the budget comes back whether the stage ends, fails or never gets its room"
+test "the goal comes back whether the stage ends, fails or never gets its room"
     with Memory = new(100, 1) {
   with_room(60, () => expect report().budget == 40)
   expect with_room(60, () => fail Broken {}) fails Broken {}
@@ -15,7 +13,7 @@ test "the budget comes back whether the stage ends, fails or never gets its room
   expect report().goal == 100
 }
 
-test "a job makes room for its own stage, and the budget comes back however that ends"
+test "a job makes room for its own stage, and the goal comes back however that ends"
     with Memory = new(100, 1) {
   costs = CostTable.new(Cost { pages: 10, spill: 1000 }, [Cost { pages: 100, spill: 0 }])
   with_lease(costs, lease => {
@@ -29,24 +27,22 @@ test "a job makes room for its own stage, and the budget comes back however that
   expect report().goal == 100
 }
 
-fn pause(time: Duration) { _ = tasks.sleep(time) }
-
 fn goal() -> Size { report().goal }
 
 test "two jobs' stages add up, and each gives back its own room" with Memory = new(100) {
   sim.set_max_delay(0ms)
   _ = tasks.all(
     () => with_lease(table_of([(10, 1000), (50, 0)]), a => {
-      pause(2s)
+      sleep(2s)
       var asked = List<(Size, Size)>()
-      a.with_room(30, (_, keep) => asked.push((goal(), keep)), _ => pause(2s))
+      a.with_room(30, (_, keep) => asked.push((goal(), keep)), _ => sleep(2s))
       expect asked == [(70, 10)] and goal() == 70
-      pause(2s)
+      sleep(2s)
       a.safe_point((_, _) => panic("it was recalled"))
       expect a.pages.count() == 50
     }),
     () => with_lease(table_of([(10, 9000), (50, 0)]), b => {
-      pause(3s)
+      sleep(3s)
       expect b.pages.count() == 50
       var asked = List<(Size, Size)>()
       expect b.with_room(
@@ -54,7 +50,7 @@ test "two jobs' stages add up, and each gives back its own room" with Memory = n
         (_, keep) => asked.push((goal(), keep)),
         _ => {
           expect goal() == 40
-          pause(2s)
+          sleep(2s)
           fail Broken {}
         },
       ) fails Broken {}
@@ -139,7 +135,7 @@ test "a stage whose wait runs out leaves no recall behind" with Memory = new(100
   })
 }
 
-// What the goal should be, worked out apart from the
+// What the goal should be, worked out apart from the broker's own books.
 shared port Model = Sums { ask, change_rooms, left }
 
 type Sums { budget: Size, rooms: Int = 0 }
@@ -152,18 +148,16 @@ fn Sums.left(self) -> Int { @budget - @rooms }
 
 fn expect_the_goal() { expect goal() == max(Model.left(), 0) }
 
-type Few = Int where 0 <= it <= 12
-type Seconds = Int where 0 <= it <= 3
 type Ending = returns | breaks | times_out
-data Plan { delay: Seconds, room: Few, length: Seconds, ending: Ending, minimum: Few? }
+data Plan { delay: Seconds, room: PageCount, length: Seconds, ending: Ending, minimum: PageCount? }
 
 // Runs a stage, in a job of its own if the plan has a minimum.
-fn follow(plan: Plan) {
-  pause(1s * plan.delay)
+fn run_plan(plan: Plan) {
+  sleep(1s * plan.delay)
   minimum = plan.minimum else return account_for(plan, () => with_room(plan.room, () => act(plan)))
   with_lease(table_of([(minimum / 4, 1000), (6, 0)]), lease => {
     account_for(plan, () => lease.with_room(plan.room, (_, _) => {}, _ => act(plan)))
-    pause(1s)
+    sleep(1s)
   }) catch OverBudget(_) {}
 }
 
@@ -191,20 +185,20 @@ fn account_for(plan: Plan, run: fn() fails Broken | NoRoom | WouldDeadlock | tas
 fn act(plan: Plan) {
   expect report().granted <= goal()
   expect_the_goal()
-  pause(1s * plan.length)
+  sleep(1s * plan.length)
   expect_the_goal()
   if plan.ending is :breaks { fail Broken {} }
 }
 
 test "the goal is always the budget less the room of every stage that's waiting or running" (
   plans: [Plan; 4],
-  budgets: [Few; 3],
+  budgets: [PageCount; 3],
 ) with Memory = new(12, 1), Model = Sums { budget: 12 } {
   sim.set_max_delay(0ms)
   _ = tasks.all(
-    () => tasks.each_index(4, stage => follow(plans[stage])),
+    () => tasks.each_index(4, stage => run_plan(plans[stage])),
     () => for budget in budgets {
-      pause(1500ms)
+      sleep(1500ms)
       expect_the_goal()
       set_budget(budget)
       Model.ask(budget)
@@ -232,8 +226,8 @@ fn use_room(pages: Size) {
 }
 
 test "stages on several threads all end, within the budget, and leave it whole" (
-  rooms: [Few; 3],
-  minimums: [Few; 2],
+  rooms: [PageCount; 3],
+  minimums: [PageCount; 2],
 ) with Memory = new(12, 1), Used = Tally {} {
   simulate(only: [], () => cores.each(3, thread => {
     room = rooms[thread]
@@ -317,7 +311,7 @@ test "a job answers recalls during its pause, which takes no longer"
       () => expect millis(() => tasks.limit_waits(limit, () => lease.wait_either_way(true)))
         == 2000,
       () => {
-        pause(1s)
+        sleep(1s)
         expect report().jobs[0].is_waiting
         expect millis(() => with_lease(CostTable.fixed(5), _ => {})) == 0
       },
@@ -334,16 +328,16 @@ test "a stage goes on waiting if the goal falls below the pages held during its 
   start = Clock.monotonic()
   _ = tasks.all(
     () => with_every_page(lease => {
-      pause(2s)
+      sleep(2s)
       lease.safe_point((_, _) => {})
-      pause(1s)
+      sleep(1s)
       set_budget(36)
-      pause(1m)
+      sleep(1m)
       lease.safe_point((_, _) => {})
-      pause(1m)
+      sleep(1m)
     }),
     () => {
-      pause(1s)
+      sleep(1s)
       started = if is_in_job {
         with_lease(CostTable.fixed(0), lease => {
           lease.with_room(32, (_, _) => {}, _ => Clock.monotonic())
@@ -370,7 +364,7 @@ test "a stage that's canceled during its pause doesn't run" with Memory = new(40
       } else {
         expect with_room(32, () => panic("it ran")) fails :by_sibling
       },
-      () => pause(1s),
+      () => sleep(1s),
     )
 
     expect goal() == 40 and not lease.report().is_waiting
@@ -386,20 +380,20 @@ test "a large stage keeps its room through a pause, however it ends"
   (ending, room) = (each(StageEnd.all), each(31, 32))
   (took, goal_meanwhile) = tasks.all(
     () => millis(() => match ending {
-      :returns => with_room(room, () => pause(1s))
+      :returns => with_room(room, () => sleep(1s))
       :breaks => expect with_room(room, () => {
-        pause(1s)
+        sleep(1s)
         fail Broken {}
       }) fails Broken {}
-      :times_out => tasks.limit_waits(1s, () => with_room(room, () => pause(1h)))
-      :is_canceled => tasks.cancel_when(() => with_room(room, () => pause(1h)), () => pause(1s))
+      :times_out => tasks.limit_waits(1s, () => with_room(room, () => sleep(1h)))
+      :is_canceled => tasks.cancel_when(() => with_room(room, () => sleep(1h)), () => sleep(1s))
       :panics => expect tasks.isolated(() => with_room(room, () => {
-        pause(1s)
+        sleep(1s)
         panic("a bug")
       })) fails tasks.StopReport { .. }
     }),
     () => {
-      pause(2900ms)
+      sleep(2900ms)
       goal()
     },
   )
@@ -474,7 +468,7 @@ test "a recall doesn't renew the limit on a job's wait" with Memory = new(40, me
           expect took == 2000 and asked == [10, 0]
         },
         () => {
-          pause(1s)
+          sleep(1s)
           set_budget(21)
         },
       )
@@ -492,8 +486,8 @@ test "a stage that gives up at once still fails a queued job whose minimum is ov
         budget: 40,
       },
       () => {
-        pause(1s)
-        expect report().jobs.map(job => job.is_waiting) == [false, true]
+        sleep(1s)
+        expect waiters() == [false, true]
         expect with_room(60, max_wait: 0s, () => panic("it ran")) fails :timed_out
       },
     )
@@ -511,9 +505,9 @@ test "if the budget falls below a waiting stage's room, it starts once no page i
     var asked = List<Size>()
     (_, started) = tasks.all(
       () => {
-        pause(1s)
+        sleep(1s)
         set_budget(30)
-        pause(1s)
+        sleep(1s)
         expect goal() == 0
         lease.safe_point((_, keep) => asked.push(keep))
       },

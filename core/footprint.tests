@@ -1,4 +1,5 @@
-type Few = Int where 0 <= it <= 7
+import ./helpers { Few }
+
 type Step = hold(Few) | begin_pause | end_pause(Few)
 
 test "the footprint is the most that was held since the latest start of a pause that has ended" (

@@ -7,6 +7,11 @@ pub fn table_of(pairs: [(Size, Size)]) -> CostTable {
   CostTable.new(rows[0], rows[1..]) catch e { panic("{e}") }
 }
 
+// The more pages the better, up to `most`.
+pub fn elastic(minimum: Size, most: Size) -> CostTable {
+  table_of(List.filled_by(most - minimum + 1, i => (minimum + i, most - minimum - i)))
+}
+
 // Generated tables use small numbers, so that jobs often compete and steps often tie.
 pub type Few = Int where 0 <= it <= 7
 pub type Gains = List<(Few, Few)> where it.size <= 4

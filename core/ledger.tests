@@ -1,5 +1,5 @@
 import random { Rng }
-import ./helpers { Few, Sketch, any_sketch, table_of }
+import ./helpers { Few, Sketch, any_sketch, elastic, table_of }
 
 fn Ledger.sizes(self) -> List<Size> { @accounts.map(account => account.held) }
 
@@ -34,10 +34,6 @@ fn ledger_of(goal: Size, tables: [CostTable]) -> Ledger {
 
   ledger.answer_all()
   ledger
-}
-
-fn elastic(minimum: Size, most: Size) -> CostTable {
-  table_of(List.filled_by(most - minimum + 1, i => (minimum + i, most - minimum - i)))
 }
 
 test "a newcomer gets recalled pages only after they're returned" {

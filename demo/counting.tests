@@ -1,9 +1,9 @@
-import broker { Memory }
+import broker { Memory, sleep }
 import random
 import sim
 import system { FakeDisk }
 import tasks
-import ./helpers { Visits, make_visits, pause }
+import ./helpers { Visits, make_visits }
 
 with Fs, Disk, FileInfo, FileControl = FakeDisk.new()
 
@@ -20,12 +20,12 @@ fn check_count(name: Str, kinds: Size, total: u8, seed: u64) {
     kinds,
     total,
     () => {
-      pause(1ms)
+      sleep(1ms)
       kmers_read += 1
       input[kmers_read - 1]
     },
     (kmer, times) => {
-      pause(1ms)
+      sleep(1ms)
       output.push((kmer, times))
     },
   )
@@ -62,9 +62,9 @@ test "a count asks for no more than the goal, while a cut isn't done"
     _ = tasks.all(
       () => check_count("count", 128, 100, 1),
       () => {
-        pause(10ms)
+        sleep(10ms)
         broker.set_budget(4)
-        pause(1m)
+        sleep(1m)
         broker.set_budget(14)
         expect broker.report().jobs.map(job => job.is_waiting) == [false, true]
       },
@@ -78,7 +78,7 @@ test "a count goes on if a cut ends its wait for more memory"
     _ = tasks.all(
       () => check_count("count", 128, 100, 1),
       () => {
-        pause(1m)
+        sleep(1m)
         expect broker.report().jobs[1].is_waiting
         broker.set_budget(4)
       },

@@ -1,5 +1,4 @@
-import broker { CostTable }
-import tasks
+import broker { CostTable, sleep }
 
 // A newcomer that arrives after some milliseconds, and stays for some more.
 pub data Visit { after: Millis, pages: VisitorPages, stay: Millis }
@@ -7,11 +6,9 @@ pub type Visits = List<Visit> where it.size <= 6
 pub type Millis = Int where 0 <= it <= 40
 pub type VisitorPages = Int where 1 <= it <= 12
 
-pub fn pause(time: Duration) { _ = tasks.sleep(time) }
-
 pub fn make_visits(visits: [Visit]) {
   for visit in visits {
-    pause(1ms * visit.after)
-    broker.with_lease(CostTable.fixed(visit.pages), _ => pause(1ms * visit.stay))
+    sleep(1ms * visit.after)
+    broker.with_lease(CostTable.fixed(visit.pages), _ => sleep(1ms * visit.stay))
   }
 }

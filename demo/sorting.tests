@@ -1,8 +1,8 @@
-import broker { Memory }
+import broker { Memory, sleep }
 import random
 import system { FakeDisk }
 import tasks
-import ./helpers { Visit, Visits, make_visits, pause }
+import ./helpers { Visit, Visits, make_visits }
 
 with Fs, Disk, FileInfo, FileControl = FakeDisk.new()
 
@@ -18,12 +18,12 @@ fn check_sort(count: Size, seed: u64) {
     SpillFile.create("spill"),
     count,
     () => {
-      pause(1ms)
+      sleep(1ms)
       keys_read += 1
       input[keys_read - 1]
     },
     key => {
-      pause(1ms)
+      sleep(1ms)
       output.push(key)
     },
   )

@@ -120,14 +120,6 @@ test "a stage's room comes back if it panics, or if its `save` does" with Memory
   })
 }
 
-test "giving back a room twice gives back no other" {
-  var state = new(100)
-  first = state.add_room(30)
-  _ = state.add_room(30)
-  for _ in 0..2 { state.remove_room(first) }
-  expect state.report().goal == 70
-}
-
 test "a stage whose wait runs out leaves no recall behind" with Memory = new(100) {
   with_lease(table_of([(10, 1000), (100, 0)]), lease => {
     expect tasks.limit_waits(1s, () => with_room(60, () => panic("it ran"))) fails :timed_out

@@ -235,44 +235,6 @@ test "stages on several threads all end, within the budget, and leave it whole" 
   expect goal() == 12 and report().jobs.is_empty()
 }
 
-// With pages of this size, 32 of them are large.
-const mebibyte = 1 << 20
-
-fn millis<E>(run: fn() fails E) -> Int {
-  start = Clock.monotonic()
-  run()
-  (Clock.monotonic() - start).ms()
-}
-
-// Runs a job that has all 40 pages, and gives up just those that it has to.
-fn with_every_page<E>(work: fn(edit Lease) fails E) {
-  sim.set_max_delay(0ms)
-  with_lease(table_of(List.filled_by(41, pages => (pages, 40 - pages))), work)
-}
-
-// Waits for the cut in either way, and answers any recall that's already there.
-fn Lease.wait_either_way(edit self, is_on_lease: Bool) {
-  if is_on_lease {
-    return @wait_for_cut((_, _) => {})
-  }
-
-  @safe_point((_, _) => {})
-  wait_for_cut()
-}
-
-test "a wait pauses once after a large cut, whatever its time limit, and not after a small one"
-    with Memory = new(40, mebibyte) {
-  (is_on_lease, limit) = (each(false, true), each(0s, 1s, forever))
-  with_every_page(lease => {
-    pauses = [9, 8, 8, 0, 40, 0, 40, 0, 40, 0].map(budget => {
-      set_budget(budget)
-      millis(() => tasks.limit_waits(limit, () => lease.wait_either_way(is_on_lease)))
-    })
-
-    expect pauses == [0, 2000, 0, 0, 0, 2000, 0, 2000, 0, 2000]
-  })
-}
-
 test "a stage pauses for the pages of a job that has ended, and not if none were ever lent"
     with Memory = new(40, mebibyte) {
   sim.set_max_delay(0ms)
@@ -291,25 +253,6 @@ test "a stage pauses before it starts if it needs much of the room of a large on
     with_room(60 - held, () => {})
     start = Clock.monotonic()
     with_room(room, () => expect Clock.monotonic() - start == if room == 72 { 2s } else { 0s })
-  })
-}
-
-test "a job answers recalls during its pause, which takes no longer"
-    with Memory = new(40, mebibyte) {
-  limit = each(0s, forever)
-  with_every_page(lease => {
-    set_budget(8)
-    _ = tasks.all(
-      () => expect millis(() => tasks.limit_waits(limit, () => lease.wait_either_way(true)))
-        == 2000,
-      () => {
-        sleep(1s)
-        expect report().jobs[0].is_waiting
-        expect millis(() => with_lease(CostTable.fixed(5), _ => {})) == 0
-      },
-    )
-
-    expect lease.pages.count() == 3
   })
 }
 

@@ -4,7 +4,8 @@
 import broker { Memory }
 import cores
 import tasks
-import ./checks { allowance, check, load, load_lists, peak_resident, resident, stage_allowance }
+import ./checks { allowance, check, peak_resident, resident, stage_allowance }
+import ./workloads { load, load_lists }
 
 const budget = 3072
 const bytes = budget * (64 << 10)

@@ -2,19 +2,21 @@
 // much real memory it took.
 import broker { Cost, CostTable, Memory }
 import cores
-import queue
 import tasks
-import ./checks { check, check_contents, fill, peak_resident }
+import ./checkpoint
+import ./checks { check, check_contents, peak_resident, resident }
+import ./workloads { fill, in_a_pool, whole_job }
 
 const budget = 8192
+const whole = CostTable.fixed(budget)
 
 fn main() {
   [number] = Env.args() else panic("give a case's number")
   with Memory = broker.new(budget) {
     match number.to_int() else 0 {
-      1 => four_whole_jobs(() => for _ in 0..4 { whole_job() })
-      2 => four_whole_jobs(in_a_pool)
-      3 => four_whole_jobs(() => for _ in 0..4 { tasks.isolated(whole_job) })
+      1 => four_whole_jobs(() => for _ in 0..4 { whole_job(whole) })
+      2 => four_whole_jobs(() => in_a_pool(items: 4, max_tasks: 1, _ => whole_job(whole)))
+      3 => four_whole_jobs(() => for _ in 0..4 { tasks.isolated(() => whole_job(whole)) })
       4 => some_jobs_panic()
       5 => cores.each(2, thread => tasks.isolated(() => if thread == 0 {
         lend()
@@ -46,29 +48,17 @@ fn main() {
   }
 }
 
-fn whole_job() {
-  broker.with_lease(CostTable.fixed(budget), lease => fill(edit lease.pages, 1))
-}
-
 fn four_whole_jobs<E>(run: fn() fails E) {
   run()
   total = broker.report().total
   check((total.grants, total.pages_granted, total.recalls) == (4, 32_768, 0), "each had one grant")
 }
 
-fn in_a_pool() {
-  queue.Queue<Int>.new(4).feed_workers(
-    max_tasks: 1,
-    start => for job in 0..4 { check(start(job), "the pool takes every job") },
-    _ => whole_job() catch _ { check(false, "a whole job can run") },
-  )
-}
-
 fn some_jobs_panic() {
   for job in 1..=5 {
     tasks.isolated(() => {
-      if job % 2 == 1 { return whole_job() }
-      broker.with_lease(CostTable.fixed(budget), _ => panic("this job is meant to panic"))
+      if job % 2 == 1 { return whole_job(whole) }
+      broker.with_lease(whole, _ => panic("this job is meant to panic"))
     }) catch tasks.StopReport(_) {
       check(job % 2 == 0, "only the second and fourth jobs panic")
     }
@@ -110,7 +100,7 @@ fn stage_costs() -> CostTable {
 fn lend_to_a_stage() {
   broker.with_lease(stage_costs(), lease => {
     fill(edit lease.pages, 1)
-    lease.pages.record_spill(1)  // This tells the stage that the pages are full.
+    checkpoint.reach()
     var asked = List<Size>()
     while asked.is_empty() or lease.pages.count() < budget {
       _ = tasks.sleep(10ms)
@@ -125,7 +115,7 @@ fn lend_to_a_stage() {
 
 // Has no lease, and uses three quarters of the budget for an index of its own.
 fn run_a_stage() {
-  while broker.report().total.bytes_spilled == 0 and tasks.sleep(10ms) is :woke {}
+  checkpoint.wait_for(jobs: 1)
   broker.set_budget(2048)
   broker.wait_for_cut()
   use_an_index(384 << 20)
@@ -165,7 +155,7 @@ unique type SlowToClose {} cleanup tasks.sleep(500ms)
 // A job that's waiting on another thread gets these pages while this one's cleanups still run.
 fn panic_slowly() {
   slow = SlowToClose {}
-  broker.with_lease(CostTable.fixed(budget), lease => {
+  broker.with_lease(whole, lease => {
     fill(edit lease.pages, 1)
     if lease.pages.count() == budget { panic("this job is meant to panic") }
   })

@@ -1,8 +1,6 @@
 // What the programs in this folder check with.
 import broker { Pages }
 import io
-import queue
-import random { Rng }
 import tasks
 
 // Ends the process unless the rule holds. A panic would end only the pool item that it's in.
@@ -45,16 +43,6 @@ pub fn process_limit(budget: Size, page_size: Size, threads: Int, jobs: Int) -> 
   total * (if is_round { 115 } else { 145 }) / 100
 }
 
-// From 32 bytes to 4 MiB. Half of them are powers of two.
-pub fn any_page_size(edit rng: Rng) -> Size {
-  power = 32 << rng.below(17)
-  if rng.below(2) == 0 { power } else { power + rng.below(power) }
-}
-
-pub fn fill(edit pages: Pages, mark: u8) {
-  for number in 0..pages.count() { pages.at(number).fill(mark) }
-}
-
 // Checks that the first `marked` pages are full of `mark`, and that the rest are zeros.
 pub fn check_contents(pages: Pages, marked: Size, mark: u8) {
   for number in 0..pages.count() {
@@ -64,32 +52,4 @@ pub fn check_contents(pages: Pages, marked: Size, mark: u8) {
       "kept pages hold what was written, and new ones are zeros",
     )
   }
-}
-
-pub fn wait_until(test: fn() -> Bool) {
-  while not test() and tasks.sleep(1ms) is :woke {}
-}
-
-// Fills an index of this many bytes in one list, holds it for a while, and reads it.
-pub fn load(size: Size) {
-  var index = List.filled(size, u8(0))
-  for at in 0..size { index[at] = u8.wrap(at) }
-  _ = tasks.sleep(300ms)
-  check(index.count(byte => byte == 7) == size / 256, "the index holds what was written")
-}
-
-// Fills an index of many lists, and reads it. It never waits.
-pub fn load_lists(lists: Size, size: Size) {
-  index = List.filled_by(lists, number => List.filled(size, u8.wrap(number)))
-  for number, list in index {
-    check(list.count(byte => byte == u8.wrap(number)) == size, "the index holds what was written")
-  }
-}
-
-// Runs `work` as a pool's only item, which has to succeed.
-pub fn in_a_pool<E>(work: concurrent fn() fails E) {
-  queue.Queue<Int>.new(1).feed_workers(
-    start => check(start(0), "the pool takes the item"),
-    _ => work() catch _ { check(false, "the pool's item succeeds") },
-  )
 }

@@ -6,7 +6,9 @@ import cores
 import queue
 import random { Rng }
 import tasks
-import ./checks { allowance, any_page_size, check, check_contents, fill, peak_resident }
+import ./checkpoint
+import ./checks { allowance, check, check_contents, peak_resident }
+import ./workloads { any_page_size, fill, in_a_pool }
 
 const budget_bytes = 256 << 20
 const jobs_per_thread = 6
@@ -28,7 +30,7 @@ fn main() {
     report = broker.report()
     over = peak_resident() - at_start - report.total.peak_pages * page_size
     Console.print("seed {seed}: {threads} threads, pages of {page_size}: {over >> 20} MiB over")
-    check(report.total.bytes_spilled == threads * jobs_per_thread, "every job did its work")
+    check(checkpoint.count() == threads * jobs_per_thread, "every job did its work")
     check(report.granted == 0, "every page went back")
     check(
       over <= allowance(budget_bytes, threads, jobs: 2 * threads),
@@ -46,8 +48,11 @@ fn run_jobs(seed: u64) {
       :direct => for job in seeds { run_job(job, may_panic: false) }
       :in_tasks => tasks.each_index(2, job => run_job(seeds[job], may_panic: false))
       :isolated => tasks.each_index(2, job => isolate(seeds[job]))
-      :in_a_pool => in_a_pool(seeds, job => run_job(job, may_panic: true))
-      :isolated_in_a_pool => in_a_pool(seeds, isolate)
+      :in_a_pool => in_a_pool(
+        items: 2,
+        job => run_job(seeds[job], may_panic: true),
+      ) catch queue.Unfinished(_) {}
+      :isolated_in_a_pool => in_a_pool(items: 2, job => isolate(seeds[job]))
     }
   }
 }
@@ -56,19 +61,12 @@ fn isolate(seed: u64) {
   tasks.isolated(() => run_job(seed, may_panic: true)) catch tasks.StopReport(_) {}
 }
 
-fn in_a_pool(seeds: [u64], work: concurrent fn(u64)) {
-  queue.Queue<u64>.new(2).feed_workers(
-    start => for seed in seeds { check(start(seed), "the pool takes every job") },
-    seed => work(seed),
-  ) catch queue.Unfinished(_) {}
-}
-
 fn run_job(seed: u64, may_panic: Bool) {
   var rng = random.new(seed)
   ending = Ending.all[rng.below(Ending.all.size)]
   broker.with_lease(any_table(edit rng), lease => {
     work(edit lease, edit rng) catch _ { check(false, "a job's work doesn't fail") }
-    lease.pages.record_spill(1)  // This counts the jobs that got this far.
+    checkpoint.reach()
     if ending is :gives_up { fail GaveUp {} }
     if ending is :panics and may_panic { panic("this job is meant to panic") }
   }) catch e {

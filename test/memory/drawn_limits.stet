@@ -4,7 +4,9 @@ import broker { CostTable, Memory }
 import cores
 import random
 import tasks
-import ./checks { any_page_size, check, fill, load_lists, process_limit, wait_until }
+import ./checkpoint
+import ./checks { check, process_limit }
+import ./workloads { any_page_size, fill, load_lists }
 
 fn main() {
   [argument] = Env.args() else panic("give a seed")
@@ -28,8 +30,8 @@ fn main() {
 fn run_job(share: Size, jobs: Size) {
   broker.with_lease(CostTable.sampled(0, share, pages => share - pages), lease => {
     fill(edit lease.pages, 1)
-    lease.pages.record_spill(1)  // This counts the jobs that have filled their pages.
-    wait_until(() => broker.report().total.bytes_spilled >= jobs)
+    checkpoint.reach()
+    checkpoint.wait_for(jobs)
 
     // Each list also takes a header and its place in the index.
     lists = share / 2 * lease.pages.page_size / 1200

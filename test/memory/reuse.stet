@@ -2,7 +2,8 @@
 // own too, so its pages don't land where the last job's did.
 import broker { CostTable, Memory }
 import tasks
-import ./checks { allowance, check, fill, peak_resident }
+import ./checks { allowance, check, peak_resident }
+import ./workloads { fill }
 
 const budget_bytes = 1 << 30
 const largest_buffer = 2 << 20

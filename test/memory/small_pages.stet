@@ -3,7 +3,8 @@
 import broker { Cost, CostTable, Memory }
 import cores
 import tasks
-import ./checks { check, check_contents, fill, peak_resident }
+import ./checks { check, check_contents, peak_resident, resident }
+import ./workloads { fill }
 
 fn main() {
   [argument] = Env.args() else panic("give a page size")

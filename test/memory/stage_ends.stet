@@ -1,14 +1,13 @@
 // Draws how stages give their memory back from a seed: where they run, what they allocate, how and
 // when they end, and what uses the memory next. Whatever is drawn, the process may take only a
 // small allowance beyond the budget.
-import broker { CostTable, Lease, Memory }
+import broker { CostTable, Memory }
 import cores
 import random
 import tasks
-import ./checks {
-  allowance, check, fill, in_a_pool, load, load_lists, peak_resident, resident, stage_allowance,
-  wait_until,
-}
+import ./checkpoint
+import ./checks { allowance, check, peak_resident, resident, stage_allowance }
+import ./workloads { fill, in_a_pool, load, load_lists }
 
 const budget = 4096
 const page_size = 64 << 10
@@ -43,7 +42,7 @@ fn main() {
       :direct => run_job(plan)
       :isolated => isolate(plan)
       :in_a_pool =>
-        in_a_pool(() => if plan.ending is :panics { isolate(plan) } else { run_job(plan) })
+        in_a_pool(_ => if plan.ending is :panics { isolate(plan) } else { run_job(plan) })
     })
 
     check(broker.report().goal == budget, "every room came back")
@@ -76,8 +75,8 @@ fn run_job(plan: Plan) {
   share = budget / plan.threads
   broker.with_lease(CostTable.sampled(0, share, pages => share - pages), lease => {
     fill(edit lease.pages, 1)
-    lease.pages.record_spill(1)
-    wait_until(() => broker.report().total.bytes_spilled == plan.threads)
+    checkpoint.reach()
+    checkpoint.wait_for(jobs: plan.threads)
     tasks.limit_waits(
       if plan.ending is :times_out { 2500ms + plan.delay } else { forever },
       () => lease.with_room(share * 7 / 8, (_, _) => {}, _ => stage(plan, share * 3 / 4)),

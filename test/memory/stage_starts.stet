@@ -5,7 +5,9 @@ import broker { CostTable, Memory }
 import cores
 import random
 import tasks
-import ./checks { allowance, check, fill, load, peak_resident, stage_allowance, wait_until }
+import ./checkpoint
+import ./checks { allowance, check, peak_resident, stage_allowance }
+import ./workloads { fill, load, wait_until }
 
 const budget_bytes = 256 << 20
 
@@ -27,11 +29,8 @@ fn main() {
   with Memory = broker.new(budget, page_size) {
     cores.each(1 + loaders, thread => {
       if thread == loaders { return lend(budget, source) }
-      wait_until(() => {
-        report = broker.report()
-        report.total.bytes_spilled > 0 and (source is not :ended or report.granted == 0)
-      })
-
+      checkpoint.wait_for(jobs: 1)
+      if source is :ended { wait_until(() => broker.report().granted == 0) }
       match wait {
         :one_cut => {
           broker.set_budget(budget - room * loaders)
@@ -54,11 +53,11 @@ fn main() {
   )
 }
 
-// Fills the whole budget, and shows that it has by a byte spilled.
+// Fills the whole budget, and then gives its pages back in the way that was drawn.
 fn lend(budget: Size, source: Source) {
   broker.with_lease(CostTable.sampled(0, budget, pages => budget - pages), lease => {
     fill(edit lease.pages, 1)
-    lease.pages.record_spill(1)
+    checkpoint.reach()
     if source is :ended { return }
     wait_until(() => lease.is_recalled())
     _ = tasks.sleep(100ms)

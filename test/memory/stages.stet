@@ -1,12 +1,11 @@
 // Runs one of the named workloads, in which stages take 384 MiB of a budget of 512, and checks how
 // much real memory it took.
-import broker { Cost, CostTable, Lease, Memory }
+import broker { Cost, CostTable, Memory }
 import cores
 import tasks
-import ./checks {
-  check, check_contents, fill, in_a_pool, load, load_lists, peak_resident, process_limit,
-  wait_until,
-}
+import ./checkpoint
+import ./checks { check, check_contents, peak_resident, process_limit, resident }
+import ./workloads { fill, in_a_pool, load, load_lists, wait_until }
 
 const budget = 8192
 const room = 6144
@@ -17,7 +16,7 @@ fn main() {
     match "{name}" {
       "direct" => index_and_grow_back()
       "isolated" => tasks.isolated(index_and_grow_back)
-      "in_a_pool" => in_a_pool(index_and_grow_back)
+      "in_a_pool" => in_a_pool(_ => index_and_grow_back())
       "four_threads" => run_own_stage(load_on_four_threads)
       "two_jobs" => cores.each(2, share_a_cut)
       "no_lease" => cores.each(5, thread => if thread == 0 { lend() } else { load_after_the_cut() })
@@ -77,8 +76,9 @@ fn grow_lists() {
 
 fn share_a_cut(job: Int) {
   broker.with_lease(costs(jobs: 2), lease => {
-    fill_and_tell(edit lease)
-    wait_until(() => broker.report().total.bytes_spilled == 2)
+    fill(edit lease.pages, 1)
+    checkpoint.reach()
+    checkpoint.wait_for(jobs: 2)
     if job == 0 { broker.set_budget(budget - room) }
     wait_until(() => broker.report().goal < budget)
     lease.wait_for_cut((_, _) => {})
@@ -101,10 +101,4 @@ fn load_after_the_cut() {
   wait_until(() => broker.report().goal < budget)
   broker.wait_for_cut()
   load(96 << 20)
-}
-
-// Other threads can see from the bytes spilled how many jobs have filled their pages.
-fn fill_and_tell(edit lease: Lease) {
-  fill(edit lease.pages, 1)
-  lease.pages.record_spill(1)
 }

@@ -2,7 +2,7 @@
 # Checks the real memory that jobs take.
 . test/memory/common.sh
 
-run cases 1 2 3 4 5 6 7 8 9 10 11
+run jobs direct in_a_pool isolated some_panic recalled competing slow_cleanup
 run small_pages 256 16384
 run reuse 700 65536
 run drawn $(seq 16) 63 104

@@ -28,7 +28,7 @@ fn main() {
   at_start = peak_resident()
   with Memory = broker.new(budget, page_size) {
     cores.each(1 + loaders, thread => {
-      if thread == loaders { return lend(budget, source) }
+      if thread == loaders { return fill_and_give_back(budget, source) }
       checkpoint.wait_for(jobs: 1)
       if source is :ended { wait_until(() => broker.report().granted == 0) }
       match wait {
@@ -54,7 +54,7 @@ fn main() {
 }
 
 // Fills the whole budget, and then gives its pages back in the way that was drawn.
-fn lend(budget: Size, source: Source) {
+fn fill_and_give_back(budget: Size, source: Source) {
   broker.with_lease(CostTable.sampled(0, budget, pages => budget - pages), lease => {
     fill(edit lease.pages, 1)
     checkpoint.reach()

@@ -1,11 +1,11 @@
-// Runs one of the named workloads, in which stages take 384 MiB of a budget of 512, and checks how
-// much real memory it took.
+// Runs one of the named workloads, in which stages or plain cuts take 384 MiB of a budget of 512,
+// and checks how much real memory it took.
 import broker { Cost, CostTable, Memory }
 import cores
 import tasks
 import ./checkpoint
 import ./checks { check, check_contents, peak_resident, process_limit, resident }
-import ./workloads { fill, in_a_pool, load, load_lists, wait_until }
+import ./workloads { fill, in_a_pool, lend, load, load_lists, side_by_side, wait_until }
 
 const budget = 8192
 const room = 6144
@@ -19,12 +19,22 @@ fn main() {
       "in_a_pool" => in_a_pool(_ => index_and_grow_back())
       "four_threads" => run_own_stage(load_on_four_threads)
       "two_jobs" => cores.each(2, share_a_cut)
-      "no_lease" => cores.each(5, thread => if thread == 0 { lend() } else { load_after_the_cut() })
+      "no_lease" =>
+        cores.each(5, thread => if thread == 0 { cut_for_loaders() } else { load_after_the_cut() })
+      "outside_cut" =>
+        cores.each(2, thread => if thread == 0 { lend_the_room() } else { cut_from_outside() })
+      "outside_cut_isolated" => side_by_side(lend_the_room, cut_from_outside)
+      "own_cut" => wait_for_own_cut()
+      "own_cut_isolated" => tasks.isolated(wait_for_own_cut)
       "busy_isolated" => with_limit(() => keep_busy(() => tasks.isolated(index_and_grow_back)))
       "busy_threads" => with_limit(() => keep_busy(() => run_own_stage(load_on_four_threads)))
       "growing_lists" => with_limit(() => tasks.isolated(() => run_own_stage(grow_lists)))
       else => panic("there's no such workload")
     }
+
+    report = broker.report()
+    check(report.granted == 0, "every page went back")
+    check(report.total.peak_pages == budget, "the whole budget was lent, and no more")
   }
 
   peak = peak_resident()
@@ -87,7 +97,7 @@ fn share_a_cut(job: Int) {
 }
 
 // Fills the whole budget, and gives up the room once the loaders are waiting for it.
-fn lend() {
+fn cut_for_loaders() {
   broker.with_lease(costs(jobs: 1), lease => {
     fill(edit lease.pages, 1)
     broker.set_budget(budget - room)
@@ -101,4 +111,27 @@ fn load_after_the_cut() {
   wait_until(() => broker.report().goal < budget)
   broker.wait_for_cut()
   load(96 << 20)
+}
+
+fn lend_the_room() { lend(costs(jobs: 1), keep: budget - room) }
+
+// Has no lease, and makes room for an index with a plain cut, which it then undoes.
+fn cut_from_outside() {
+  checkpoint.wait_for(jobs: 1)
+  broker.set_budget(budget - room)
+  broker.wait_for_cut()
+  load(384 << 20)
+  broker.set_budget(budget)
+}
+
+// Fills the whole budget, and then makes room for an index with no other thread or task.
+fn wait_for_own_cut() {
+  broker.with_lease(costs(jobs: 1), lease => {
+    fill(edit lease.pages, 1)
+    broker.set_budget(budget - room)
+    lease.wait_for_cut((_, _) => {})
+    load(384 << 20)
+    check(lease.pages.count() == budget - room, "it's recalled to what the room leaves")
+    check_contents(lease.pages, budget - room, 1)
+  })
 }

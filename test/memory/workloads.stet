@@ -1,10 +1,11 @@
 // The pieces that the programs in this folder build their workloads from.
 import broker { CostTable, Pages }
+import cores
 import queue
 import random { Rng }
 import tasks
 import ./checkpoint
-import ./checks { check }
+import ./checks { check, check_contents }
 
 // From 32 bytes to 4 MiB. Half of them are powers of two.
 pub fn any_page_size(edit rng: Rng) -> Size {
@@ -57,4 +58,40 @@ pub fn whole_job(costs: CostTable) {
     fill(edit lease.pages, 1)
     checkpoint.reach()
   })
+}
+
+// Fills the whole budget, is recalled once, to `keep` pages, and grows back. The pages that it
+// keeps are `stride` apart.
+pub fn lend(costs: CostTable, keep: Size, stride: Size = 1) {
+  budget = broker.report().budget
+  broker.with_lease(costs, lease => {
+    check(lease.pages.count() == budget, "a job that's alone gets the whole budget")
+    fill(edit lease.pages, 9)
+    for number in 0..keep { lease.pages.at(number * stride).fill(1) }
+    checkpoint.reach()
+
+    var asked = List<Size>()
+    while asked.is_empty() or lease.pages.count() < budget {
+      _ = tasks.sleep(10ms)
+      lease.safe_point((pages, told) => {
+        asked.push(told)
+        for number in 0..keep { pages.swap(number, number * stride) }
+      })
+    }
+
+    check(asked == [keep] and lease.report().usage.recalls == 1, "it's recalled once, to its size")
+    check_contents(lease.pages, keep, 1)
+    fill(edit lease.pages, 1)
+  })
+}
+
+// Waits until another job has the whole budget, and then takes this many pages from it.
+pub fn borrow(pages: Size) {
+  while broker.report().granted < broker.report().budget and tasks.sleep(10ms) is :woke {}
+  broker.with_lease(CostTable.fixed(pages), lease => fill(edit lease.pages, 2))
+}
+
+// Runs two pieces of work at once, each isolated on a thread of its own.
+pub fn side_by_side<E: Copy>(first: concurrent fn() fails E, second: concurrent fn() fails E) {
+  cores.each(2, thread => tasks.isolated(() => if thread == 0 { first() } else { second() }))
 }

@@ -34,11 +34,12 @@ None.
 12. **Misuse.** Nothing that another job passes to the broker can make it panic under its lock, which
     would end mine.
 13. **Real memory.** What pages really take stays within the budget in force, apart from the overhead
-    that README.md lists, whether a job is called directly, on a thread, in a pool or in isolation.
-    That includes the moments when pages are granted, recalled, or returned at a job's end. So once a
-    wait for a cut ends, I can use the memory that was returned, on any number of threads, and once a
-    stage ends, jobs can use its room. Where README.md says that no pause can help, it stays within
-    the process limit that README.md gives. Under that limit, no job is stopped for its pages.
+    and the known limits that README.md lists, whether a job is called directly, on a thread, in a
+    pool or in isolation. That includes the moments when pages are granted, recalled, or returned at a
+    job's end. So once a wait for a cut ends, I can use the memory that was returned, on any number of
+    threads, and once a stage ends, jobs can use its room. Where README.md says that no pause can
+    help, it stays within the process limit that README.md gives. That limit never stops a job for its
+    pages.
 
 ## Other rules
 ### Tables and plans
@@ -77,8 +78,9 @@ None.
 ### Cuts and stages
 - If the pages come within one goal, and I ask for a lower one before a waiter has run, it goes on
   waiting.
-- The safe point that begins a job's wait for a cut may collect pages. After it, the wait only answers
-  recalls, so pages that a rise puts on offer arrive at the job's next safe point.
+- Several jobs may wait for a cut at once. The safe point that begins a job's wait may collect pages.
+  After it, the wait only answers recalls, so pages that a rise puts on offer arrive at the job's next
+  safe point.
 - A wait for a cut pauses at most once. If the pages are over the goal again by then, it goes on
   waiting, and the memory that this further cut frees is for whoever waits for that.
 - A stage pauses at its end if its room, with that of every stage that's no larger, is 32 MiB or more.

@@ -1,16 +1,27 @@
 # broker
-A memory broker for threads that each go faster with more memory, such as the sorts and counts of a
-sequencing pipeline. A job declares its minimum, and how many bytes it expects to spill to disk at
-larger sizes. The broker lends spare pages to whoever saves the most per page, and recalls them when
-a newcomer needs room or another job would save more. Jobs answer at their own safe points. The
-budget can change while they run.
+This package shares a fixed amount of memory among threads that each go faster with more of it, such
+as the sorts and counts of a sequencing pipeline. Each one says how little it can run in, and how much
+it expects to *spill* to disk at larger sizes. The broker lends spare memory to whoever saves the most
+by it, and asks for it back when someone else needs it more.
 
-## Using it
-Add this folder to your program with `stet add DIR lab/broker`, put `may use tasks` under its entry
-in package.stet, and import it as `lab/broker`. This is examples/basic.stet:
+It's proved that, by its own books, the broker never lends more than its budget, never takes a running
+job below its minimum, and always leaves some job able to go on. How much real memory the process
+takes, how good the broker's choices are, and that real threads wake up are only tested.
+[What's proved](#whats-proved) has the whole list. Every user needs the next four sections.
+
+## Run a job
+The broker lends memory in *pages*, and its *budget* is how many it may lend. A *job* is a piece of
+work that runs inside `broker.with_lease`. Its *table* gives its *minimum* number of pages, and the
+bytes that it would spill at each larger size. The job waits until it has its minimum, and then gets a
+*lease*, which holds its pages. They go back when the job returns, fails or panics. The broker doesn't
+count any other memory that the job uses.
+
+1. In your program's folder, run `stet add DIR lab/broker`, where `DIR` is this package's folder.
+2. In your package.stet, add the indented line `may use tasks` under `package lab/broker`.
+3. Put this in src/main.stet, and run `stet run`.
 
 ```stet
-import broker { CostTable, Memory }
+import lab/broker { CostTable, Memory }
 import cores
 
 const page_size = 4096
@@ -47,55 +58,32 @@ fn main() {
 }
 ```
 
-| Call | What it does |
-|-|-|
-| `broker.new(budget, page_size)` | Makes a broker, to provide as `Memory` around your threads or tasks. Pages are 64 KiB by default. |
-| `CostTable.new(minimum, larger)` | Makes a table from `Cost { pages, spill }` rows. `sampled` makes one from a formula, and `fixed` is for a job with one size. |
-| `broker.with_lease(costs, name, max_wait, work)` | Waits for the job's minimum, and runs `work`. `name` and `max_wait` are optional. The pages go back when it returns, fails or panics. |
-| `lease.pages` | The memory: `count()`, `at(n)` for a page's bytes, `swap(a, b)` and `record_spill(bytes)`. |
-| `lease.safe_point(save)` | Answers a recall by calling `save(pages, keep)`, or adds zeroed pages that are on offer. It never waits for another job. |
-| `lease.is_recalled()` | Only asks, for a loop that has work to do to reach a safe point. |
-| `lease.declare(costs, save)` | Replaces the table. For a larger minimum it waits, and answers recalls meanwhile. It fails with `WouldDeadlock` if the wait could never end. |
-| `broker.set_budget(pages)` | Asks for a new budget, which may be 0. It needs no lease, and never waits or fails. Stages' room comes off it. |
-| `broker.with_room(pages, max_wait, stage)` | Takes `pages` off the goal, waits until the pages held are within that, and runs `stage`. The room comes back however it ends. A large stage may start and end 2 s later. |
-| `lease.with_room(pages, max_wait, save, stage)` | The same, in the middle of a job. It waits as `lease.wait_for_cut` does. |
-| `broker.wait_for_cut()` | Waits until the pages held are within the latest goal. If it's canceled or times out, it fails and the goal stands. After a large cut it takes 2 s more. |
-| `lease.wait_for_cut(max_wait, save)` | The same wait, for a job. It begins with a safe point, and answers recalls meanwhile. It also fails if `save` does, or with `WouldDeadlock` if no job could end the wait. |
-| `broker.report()`, `lease.report()` | Pages held, grants, recalls and bytes spilled. The broker's also has the `budget` in force and the `goal`. |
+It runs three jobs on three threads in 100 pages, and prints how much they were lent and how much
+they spilled. To try it in this folder instead, run `stet run examples/basic.stet`.
 
-- A table gives the spill *from now on*, so include the cost of writing out what's in the pages that
-  a smaller size would lose, and declare it again as the job goes on.
-- If a new table leaves a job between two of its sizes, the pages above the smaller are its *odd
-  pages*. It keeps them while they all fit beside what's planned for every job. They count as saving
-  nothing, so any minimum or loan comes first, and the job is then cut to a listed size. If the size
-  that it has now is worth more than that, list it. `sampled` may miss it by up to a ninth.
-- Pages above the largest size that saves anything always go back.
-- Recalls are requests. A job that never reaches a safe point keeps newcomers waiting, and so does one
-  that holds a lease while it waits for a second lease, or for anything else that needs those pages.
-- To give up on a wait to start, pass `max_wait`, as in `broker.with_lease(costs, max_wait: 1s, work)`
-  or `broker.with_room(60, max_wait: 1s, stage)`. If that runs out, the call fails with `:timed_out`
-  without running anything, and a job leaves the queue. With `0s`, it starts only if it needn't wait
-  for another job. The limit never affects work that has started, or `save`. A real cancel does.
-- Put `tasks.limit_waits` around `declare` or `broker.wait_for_cut` to give up on those. It covers
-  everything inside it, including `save`, so around `with_lease` or `with_room` it stops the work too.
-- A running job that asks to grow may go ahead of a queued newcomer. This can keep the newcomer
-  waiting for as long as that job runs.
+## Reach safe points often
+The broker never takes pages away. It makes a request, called a *recall*, which the job answers at a
+*safe point*: a call of `lease.safe_point(save)`, wherever it could stand to have more or fewer pages.
+- If pages are recalled, the broker calls `save(pages, keep)`. That has to rescue whatever the job
+  needs from page number `keep` on, and then those pages go back. If `save` fails, the job keeps them
+  and is asked again.
+- If spare pages are on offer, they're added at the end, full of zeros. A job never waits for those.
 
-## Making room for a stage
-A *stage* is work that needs memory of its own, such as loading an index. The *goal* is the budget that
-you last asked for, less the room of every stage that's waiting or running, and never below 0. All
-plans go by it. The *budget in force* is the larger of the goal and the pages held. So a rise counts
-at once, and a cut as jobs return pages at their safe points. This is from examples/stage.stet:
+A safe point with nothing to do takes a few nanoseconds. A job that never reaches one keeps others
+waiting, and so does one that holds a lease while it waits for a second lease, or for anything else
+that needs its pages.
+
+## Make room for a stage
+A *stage* is work that needs memory of its own, such as loading an index. Its *room* is the number of
+pages that the jobs have to do without meanwhile. This line from examples/stage.stet waits until the
+jobs have left room for 60 pages, runs `align`, and then gives the room back:
 
 ```stet
 broker.with_room(60, align)
 ```
 
-It takes 60 pages off the goal, waits until the jobs are within that, and runs `align`.
-
-**`broker.with_room` and `broker.wait_for_cut` aren't safe points. A job that calls one can wait
-forever for its own pages.** Inside `with_lease`, call the lease's own, with the `save` that you'd
-give a safe point:
+**That call isn't a safe point, so a job that makes it can wait forever for its own pages.** Inside
+`with_lease`, use the lease's own `with_room`, with the `save` that you'd give a safe point:
 
 ```stet
 lease.with_room(
@@ -105,55 +93,116 @@ lease.with_room(
 )
 ```
 
-- Stages may overlap, and you may change the budget meanwhile. A stage's room comes back however it
-  ends, even if its wait failed.
-- If its room and the other stages' add up to more than the budget, it fails at once with `NoRoom`,
-  which gives the room `left`, and changes nothing.
-- Ask for all the room that the stage really takes. 300,000 lists of 1,000 bytes take about 345 MiB.
-- A job's stage is given the lease. Other jobs and stages that need its pages wait until it reaches a
-  safe point, so a long one should.
-- Any job may wait on its lease, whoever asked for the cut, and several may at once. Recalls are chosen as
-  usual, so the job that waits may not be the one that shrinks. Reports show it as waiting.
-- If a wait fails, returned pages stay returned. After `wait_for_cut`, the goal and any unanswered
-  recall stand too.
-- A wait only answers recalls for its own lease, and not for another that the same thread holds.
-- Running jobs keep their minimums. If those add up to more than the goal, the cut isn't done, and
-  nobody starts or gets a larger minimum, until jobs end or declare smaller ones. If every job is then
-  waiting, one fails with `WouldDeadlock`: a `declare` if there is one, and otherwise a wait for a
-  cut. So a job that's alone gets that error for a cut below its own minimum, even if a rise is
-  coming. The error's `cut` gives the total of the `minimums`, and the `goal`.
-- A minimum above the goal fails with `OverBudget`, from `with_lease` or `declare`, even if the job
-  was already waiting for it, and even if the cut is soon undone. A running job may always keep or
-  lower the minimum that it has.
+Ask for all the room that the stage really takes. For example, 300,000 lists of 1,000 bytes take about
+345 MiB. A stage of 32 MiB or more may start two seconds later, and it ends two seconds later.
 
-### A large stage pauses
+## Set the process's limit
+Stet takes the process's memory limit from `STET_MEMORY`, or else from the cgroup or the machine. If
+it's too low, Stet stops jobs that run in a pool of workers or in an isolated call, which it does once
+seven eighths of the limit is in use. If it's far too high, a large stage can take its room twice
+over, since the runtime is slow to give back freed memory until it nears the limit.
+
+Add up your largest budget and 1% more, your program's own memory, 1 MiB for each running job, and
+8 MiB for each thread that runs jobs. Then set the limit from that total:
+
+| Page size | Set the limit to | For one job in 512 MiB | In 1 GiB |
+|-|-|-|-|
+| A power of two up to 512 KiB, as the default is | 1.15 times the total | `STET_MEMORY=605M` | `1200M` |
+| Any other | 1.45 times the total | `771M` | `1528M` |
+
+The least that Stet takes is `16M`. A server stops work at three quarters, so there add a fifth more.
+
+## The details
+### The calls
+Four more terms help here. The *goal* is the budget that you last asked for, less the room of every
+stage that's waiting or running, and never below 0. The broker plans by the goal. A *cut* lowers it,
+and a *rise* raises it. The *budget in force* is the larger of the goal and the pages held, so a rise
+counts at once, and a cut as jobs return pages.
+
+| Call | What it does |
+|-|-|
+| `broker.new(budget, page_size)` | It makes a broker, to provide as `Memory` around your threads or tasks. Pages are 64 KiB by default. |
+| `CostTable.new(minimum, larger)` | It makes a table from `Cost { pages, spill }` rows. `sampled` makes one from a formula, and `fixed` is for a job with one size. |
+| `broker.with_lease(costs, name, max_wait, work)` | It waits for the job's minimum, and runs `work`. `name` and `max_wait` are optional. |
+| `lease.pages` | This is the memory. It has `count()`, `at(n)` for a page's bytes, `swap(a, b)` and `record_spill(bytes)`. |
+| `lease.safe_point(save)` | It answers a recall, or collects pages that are on offer. It never waits for another job. |
+| `lease.is_recalled()` | It only asks, for a loop that has work to do to reach a safe point. |
+| `lease.declare(costs, save)` | It replaces the table. For a larger minimum it waits, and answers recalls meanwhile. |
+| `broker.set_budget(pages)` | It asks for a new budget, which may be 0. It needs no lease, and never waits or fails. |
+| `broker.wait_for_cut()` | It waits until the pages held are within the latest goal. It isn't a safe point, so a job shouldn't call it. |
+| `lease.wait_for_cut(max_wait, save)` | This is the same wait, for a job. It begins with a safe point, answers recalls meanwhile, and fails if `save` does. |
+| `broker.with_room(pages, max_wait, stage)` | It takes `pages` off the goal, waits as `broker.wait_for_cut` does, and runs `stage`. |
+| `lease.with_room(pages, max_wait, save, stage)` | It does the same in the middle of a job, and waits as `lease.wait_for_cut` does. |
+| `broker.report()`, `lease.report()` | They give the pages held, grants, recalls and bytes spilled. The broker's also has the `budget` in force and the `goal`. |
+
+### Tables
+- A table gives the spill *from now on*. So include the cost of writing out what's in the pages that
+  a smaller size would lose, and declare it again as the job goes on.
+- A job only grows to a listed size, and is only recalled to one. Pages above the largest size that
+  saves anything always go back.
+- If a new table leaves a job between two of its sizes, the pages above the smaller are its *odd
+  pages*. It keeps them while they all fit beside what's planned for every job. They count as saving
+  nothing, so any other use comes first. If the size that it has now is worth more than that, list
+  it, since `sampled` may miss it by up to a ninth.
+
+### Waiting for a minimum
+- A job whose minimum doesn't fit beside the others' is *queued*. Queued newcomers start in the order
+  that they came. A running job that asks to grow goes ahead of them, which can keep them waiting for
+  as long as it runs.
+- A minimum above the goal fails with `OverBudget`, from `with_lease` or `declare`. That happens even
+  if the job was already waiting for it, and even if the cut is soon undone, as a stage's is. A
+  running job may always keep or lower the minimum that it has.
+- `declare` fails with `WouldDeadlock` if its wait could never end, because every other job is
+  waiting too.
+
+### Cuts and stages
+- Any job may wait on its lease, whoever asked for the cut, but it may not be the one that shrinks.
+  It only answers recalls for that lease, and not for another that the same thread holds.
+- If the running jobs' minimums add up to more than the goal, each job is recalled to its minimum, and
+  the cut isn't done until jobs end or declare smaller ones. If every job is then waiting, one fails
+  with `WouldDeadlock`, whose `cut` has the `minimums` and the `goal` if it was waiting for the cut. A
+  job that's alone gets that error for a cut below its own minimum, even if a rise is coming.
+- Stages may overlap, and you may change the budget meanwhile. If a stage's room and the others' add up
+  to more than the budget, it fails at once with `NoRoom`, which gives the room `left`.
+- A job's stage is given the lease, so that a long one can reach safe points for the others' sake.
+
+### Giving up on a wait
+Pass `max_wait`, as in `broker.with_lease(costs, max_wait: 1s, work)` or
+`broker.with_room(60, max_wait: 1s, stage)`. If that runs out, the call fails with `:timed_out` without
+running anything, and a job leaves the queue. With `0s`, it starts only if it needn't wait for another
+job. The limit never affects `save`, or work that has started, but a real cancel does. However a wait
+fails, returned pages stay returned. After `wait_for_cut`, the goal and any unanswered recall stand too.
+
+`declare` and `broker.wait_for_cut` have no `max_wait`, so put `tasks.limit_waits` around those. It
+covers everything inside it, including `save`, so around `with_lease` or `with_room` it stops the work
+too.
+
+### Pauses
 Stet's runtime keeps freed memory for one to two seconds before it hands it back to the system, and
-until then new allocations may land beside it. So the broker pauses for 2 s:
-- Before a wait for a cut ends, and so before a stage starts, if the jobs have held at least 32 MiB
-  more than the goal since the last such pause. A large stage that has ended counts as having held
-  its room. A job still answers recalls meanwhile.
-- After a stage with 32 MiB of room or more, before that comes back. Smaller stages that overlap
-  count together. `set_budget` never waits, so use `with_room` for memory that jobs will want again.
+until then new allocations may land beside it. So the broker *pauses* for 2 s at these times:
+- It pauses before a wait for a cut ends, and so before a stage starts, if the jobs have held at least
+  32 MiB more than the goal since the last such pause. A job still answers recalls meanwhile. A large
+  stage that has ended counts as having held its room, so there can be two pauses between two stages.
+- It pauses after a stage with 32 MiB of room or more, before that comes back. Smaller stages that
+  overlap count together. `set_budget` never waits, so use `with_room` for memory that jobs will want
+  again.
 
 A time limit neither shortens a pause nor makes it fail. After any other cancel, a wait fails once
 its pause is over. With a job in 512 MiB, cutting it to 128, loading 384 MiB on four threads and
 growing back peaks at about 520 MiB.
 
-**Set the process's limit, as below, if you run large stages.** The runtime then gives back freed
-memory as it nears the limit. Without one, the process can take a stage's room twice over, such as
-870 MiB on a budget of 512, in these cases:
+No pause can help in the cases below, and without the process's limit they can take 870 MiB on that
+budget. So allow all of the limit for them. Under `STET_MEMORY=605M`, the first two peak at about
+560 MiB.
 - Another thread or task computes during a pause, or wakes 100 times a second or more. The runtime only
-  hands memory back while the whole process is idle, so this is usual if other jobs run beside the stage.
+  hands memory back while the whole process is idle, so this is usual if other jobs run beside a stage.
 - The stage is in a pool item or an isolated call, and frees small allocations without waiting, as
   lists do when they grow.
 - A pause is cut short, which happens from 5 s after its task's cancel or deadline.
 - The runtime takes a moment longer than the pause, which is rare, and several threads then allocate
   at once.
 
-In those cases allow all of the limit, in place of the allowance below. Under `STET_MEMORY=605M`, the
-first two peak at about 560 MiB.
-
-## What to allow for beyond the budget
+### Real memory
 The budget in force bounds the real memory that pages take, whether a job is called directly, on a
 thread, in a pool or in isolation. Each job allocates its own pages, in blocks of about 512 KiB, and
 frees them before they're lent again. On top of the budget, and of your program's own memory, allow:
@@ -166,79 +215,40 @@ frees them before they're lent again. On top of the budget, and of your program'
 | Stages and cuts, if you use any | 32 MiB, of freed memory that the runtime leaves idle |
 
 So one job with 512 MiB brings a process to 519 MiB, and four threads that compete for it to about 535.
-- Keep pages to 768 KiB or less. The allocator may round a larger one up by as much as a quarter.
-- The process may not get smaller when jobs end, since the runtime keeps freed memory to use again.
-- A job's pages count toward the `memory` limit of the pool item or isolated call that it's in.
+The process may not get smaller when jobs end, since the runtime keeps freed memory to use again.
 
-### The process's limit
-Stet stops a pool item or an isolated call once seven eighths of the process's limit is in use, so the
-limit has to be higher than that. It comes from `STET_MEMORY`, or else from the cgroup or the machine.
-Add up your largest budget, your program's own memory and the first three rows above. Then:
+### Speed
+On four cores, bench/main.stet measures about 5 ns for a safe point with nothing to do, or 25 ns with
+four threads calling nonstop. Each `declare`, `set_budget`, and start or end of a job or a stage makes
+a new plan under the broker's lock, and so does a safe point that leaves a recall with nothing to gain.
+With tables of 70 rows, a plan takes about 10 µs for 4 jobs and 1 ms for 256.
 
-| Page size | Set the limit to | For one job in 512 MiB | In 1 GiB |
-|-|-|-|-|
-| A power of two up to 512 KiB, as the default is | 1.15 times that | `STET_MEMORY=605M` | `1200M` |
-| Any other | 1.45 times that | `771M` | `1528M` |
-
-The least that Stet takes is `16M`. A server stops work at three quarters, so there add a fifth more.
+### Known limits
+- **Thousands of waiting jobs can take minutes,** since every plan covers them too. After a rise, 4,000
+  jobs that waited on their leases took about 90 s to end, and 4,000 queued newcomers took about 30 s
+  to start.
+- **Many small jobs can leave a later large one over its allowance.** After 1,024 jobs of 7 pages, one
+  with all 512 MiB peaked at 543 MiB, against the 526 allowed.
+- **A loan can kill a job that has a `memory` limit.** A *loan* is any pages above a job's minimum. All
+  of its pages count toward the limit of the pool item or isolated call that it's in, and the broker
+  doesn't know that limit. So the job's table has to stop short of it.
+- **Pages should be 768 KiB or less.** The allocator may round a larger one up by as much as a quarter.
 
 ## The demo
     stet build demo/main.stet -o tmp/demo && tmp/demo
 
 Four threads run six external sorts and four k-mer counts in 32 MiB, with real spill files, and check
-their answers. It takes a few seconds, and the numbers vary with the threads' timing.
-
-```text
-job             pages held over time                              peak  grants  recalls    spilled
-sort genome     ▃▃▄▄▃▃▃▃▃▃▁                                        461       3        5   35.2 MiB
-sort lane 1     ▁▁▁                                                 64       3        2   12.8 MiB
-count 11-mers   ▅▅▅▅▅▅▅▅▅▅▅▄▅▅▅▅▅▅▅▅▅▅▅▅▅▅▅▅▅▅▅▅▅▅▅▅▅▅▅▅▅▅▅▅▅▅     257       2        1    2.2 MiB
-count barcodes  ▁▁▁▁▁▁▁▁▁▁                                           5       1        0        0 B
-count 10-mers      ▁▂▂▂▂▂▂▂▂▂▂▂▂▂▂▂▂▂▂▂▂▂▂▂▂▂▂▂▂▂▂▂▂▂▂▂▂            65       2        0  832.0 KiB
-count variants            ▃▄▃▃▃▃▃▃▃▃▃▃▃▃▃▃▃▃▃▃▃▃▃▃▃▃▃▃▃▃▄▃▃▃▃▃▃    229       7        2   41.0 MiB
-sort plasmids              ▁                                        14       2        0    7.4 MiB
-sort exome                  ▁▁▁▁                                    27       2        0   22.2 MiB
-sort lane 2                                              ▂▂         72       2        0   11.1 MiB
-sort repeats                                                  ▄▄   246       1        0        0 B
-all             ███████████████████████████████████████████▇▇▇▇▄   512      25       11  133.7 MiB
-
-Spilled with the broker:   133.7 MiB
-Spilled with equal shares: 210.2 MiB
-```
-
-It then runs them again, and halves the budget while "count 10-mers" runs:
-
-```text
-job             pages held over time                              peak  grants  recalls    spilled
-count 11-mers   ▅▅▅▄▃▃▃▃▃▃▃▃▁▁▁▁▁▁▁▁▁▁▁▁▁▁▁▁▁▁▁▁▁▁▁▁▁▁▁▁▁▁▁▁▁      257       4        4  122.2 MiB
-count barcodes  ▁▁▁▁▁▁▁▁▁▁▁▁                                         5       1        0        0 B
-sort lane 1     ▂▁▁                                                246       2        2   12.8 MiB
-sort genome     ▃▃▄▄▁▁▁▁▁▁                                         204       3        4   45.7 MiB
-count 10-mers       ▂▂▂▂▂▂▂▂▂▂▂▂▂▂▂▂▂▂▂▂▂                           65       3        0  381.7 KiB
-sort plasmids             ▁▁                                        24       2        0    6.6 MiB
-count variants              ▃▃▃▃▃▃▃▃▃▃▃▃▃▃▃▃▃▃                     182       5        1   50.7 MiB
-sort exome                  ▁▁▁▁                                    22       1        1   22.9 MiB
-sort lane 2                              ▄▄▄                       246       1        0        0 B
-sort repeats                                                  ▄▄   246       1        0        0 B
-all             ███▇▄▄▄▄▄▄▄▄▄▄▄▄▄▄▄▄▄▄▄▄▄▇▇▇▃▃▁▁▁▁▁▁▁▁▁▁▁▁▁▁▁ ▄▄   512      24       16  261.9 MiB
-goal            ███▄▄▄▄▄▄▄▄▄▄▄▄▄▄▄▄▄▄▄▄▄▄███████████████████████
-
-Spilled with the cut:      261.9 MiB
-```
-
-## Speed
-On four cores, bench/main.stet measures about 5 ns for a safe point with nothing to do, or 25 ns with
-four threads calling nonstop. Each `declare`, `set_budget`, and start or end of a job or a stage makes
-a new plan under the broker's lock, and so does a safe point that leaves a recall with nothing to gain.
-With tables of 70 rows, a plan takes about 10 µs for 4 jobs and 1 ms for 256. Jobs that are waiting
-count too, so thousands at once can take seconds in all.
+their answers. It takes a few seconds, and charts the pages that each job held over time. The numbers
+vary with the threads' timing, but one run spilled 134 MiB with the broker and 210 MiB with equal
+shares. It then runs them again, and halves the budget while "count 10-mers" runs.
 
 ## What's proved
 The broker keeps *books* of what each job holds, and of its *target*, the size that's planned for it.
-A job that waits for a minimum is *queued* until the plan has room for it. That minimum is then
-*promised*, and the job only waits for the pages. A *loan* is any pages above a job's minimum.
+Once the plan has room for a queued job's minimum, that minimum is *promised*, and the job only waits
+for the pages.
 
-These are proved of the books (core/ledger.stet), for any tables, goals and order of calls:
+These are proved of the books (core/ledger.stet and its parts), for any tables, goals and order of
+calls:
 - No grant takes the pages that jobs hold above the goal, so they never rise while they're over it.
 - While they're over it, some job has a recall to answer, unless every job is down to its minimum.
 - Nobody starts or gets a larger minimum unless the running jobs' minimums then fit in the goal.
@@ -265,13 +275,13 @@ These are proved of the books (core/ledger.stet), for any tables, goals and orde
 - Newcomers that were queued when they came, or left queued by a cut, start in the order that they
   came, and never while a running job is queued.
 
-These are proved of each plan (core/planner.stet, and `keep_odd_pages` in core/ledger.stet). That the
-books follow it is only tested:
+These are proved of each plan (core/planner.stet, and `keep_odd_pages` in core/ledger/targets.stet).
+That the books follow it is only tested:
 - If one job could make all the room that the minimums or a cut need, the plan spills no more than
   asking that job would.
 - Letting jobs keep their odd pages takes nothing from the listed size that's planned for any job.
 
-These carry the books' rules to a job (state.stet, broker.stet and proved.stet):
+These carry the books' rules to a job (broker.stet's parts, and proved.stet):
 - The broker answers each job from its own entry in the books. The pages that it holds there change
   only at its own safe point, or when it ends.
 - `is_recalled` is true just when the broker's answer is a recall.
@@ -342,6 +352,7 @@ Besides the parts that are marked above:
 - That no job stays queued without cause, which of several queued running jobs gets room first, and
   which wait is refused in a deadlock.
 - The reports' names, totals and text, and the demo's sorts and counts.
+- That the example above runs in a new program (test/readme.sh).
 
 ## What's checked at run time
 Each of these is a panic in the job that made the call, outside the broker's lock:
